@@ -1,0 +1,40 @@
+// The slow and obvious sort that the tests compare with, and the data that they give it.
+import random
+import ./records { Shape }
+
+pub fn split(shape: Shape, contents: [u8]) -> List<List<u8>> {
+  List.filled_by(contents.size / shape.size, n => {
+    copy contents[n * shape.size..(n + 1) * shape.size]
+  })
+}
+
+pub fn sort(shape: Shape, contents: [u8]) -> List<u8> {
+  split(shape, contents)
+    .sorted_by(record => copy record[shape.key_start..shape.key_start + shape.key_size])
+    .flatten()
+}
+
+pub type Small = Int where 0 <= it <= 20
+
+pub data AnyShape { before_key: Small, longer_key: Small, after_key: Small }
+
+pub fn AnyShape.shape(self) -> Shape {
+  key_size = 1 + @longer_key
+  Shape { size: @before_key + key_size + @after_key, key_start: @before_key, key_size }
+}
+
+// Apart from `noise`, these make long ties, and keys that are all zeros or all ones.
+pub type Texture = noise | two_values | mostly_zeros | mostly_ones
+
+pub fn contents(shape: Shape, count: Int, texture: Texture, seed: Int) -> List<u8> {
+  var rng = random.new(seed)
+  List.filled_by(count * shape.size, at => {
+    is_in_key = shape.key_start <= at % shape.size < shape.key_start + shape.key_size
+    u8(match if is_in_key { texture } else { Texture.noise } {
+      :noise => rng.below(256)
+      :two_values => 127 + rng.below(2)
+      :mostly_zeros => if rng.below(12) == 0 { 1 } else { 0 }
+      :mostly_ones => if rng.below(12) == 0 { 254 } else { 255 }
+    })
+  })
+}
