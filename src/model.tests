@@ -38,3 +38,14 @@ pub fn contents(shape: Shape, count: Int, texture: Texture, seed: Int) -> List<u
     })
   })
 }
+
+pub fn has_same_records(shape: Shape, a: [u8], b: [u8]) -> Bool {
+  a.size == b.size and split(shape, a).sorted() == split(shape, b).sorted()
+}
+
+// The contents, with each stretch of this many bytes sorted by itself.
+pub fn sort_runs(shape: Shape, unsorted: [u8], run_size: Int) -> List<u8> {
+  var runs = List<u8>()
+  for run in unsorted.chunks(run_size) { runs.append(sort(shape, run)) }
+  runs
+}
