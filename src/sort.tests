@@ -1,0 +1,68 @@
+import ./device { Halted }
+import ./fake_device { FakeDevice, Job }
+import ./model
+import ./records { Shape }
+
+test "the file ends up as the model sorts it, within the previewed traffic" (job: Job) {
+  plan = job.plan()
+  var device = FakeDevice { contents: job.contents() }
+  sort(edit device, plan)
+  expect device.contents == model.sort(plan.shape, job.contents())
+
+  traffic = plan.traffic()
+  expect traffic.pieces + traffic.merging <= device.bytes_written <= traffic.total()
+  expect device.bytes_read == device.bytes_written
+  expect device.bytes_announced == device.bytes_written
+}
+
+test "no block is moved home in a file that was already in order" (job: Job) {
+  plan = job.plan()
+  var device = FakeDevice { contents: model.sort(plan.shape, job.contents()) }
+  sort(edit device, plan)
+  expect device.bytes_written == plan.traffic().pieces + plan.traffic().merging
+}
+
+test "a halt keeps every record, and another run finishes the job" (job: Job, choice: u16) {
+  plan = job.plan()
+  before = job.contents()
+  var whole_run = FakeDevice { contents: before }
+  sort(edit whole_run, plan)
+  reads = whole_run.bytes_read / plan.block_size
+  if reads == 0 { return }
+
+  var device = FakeDevice { contents: before, reads_before_halt: Int(choice) % reads }
+  expect sort(edit device, plan) fails Halted {}
+  expect model.has_same_records(plan.shape, device.contents, before)
+
+  var again = FakeDevice { contents: device.contents }
+  sort(edit again, plan)
+  expect again.contents == model.sort(plan.shape, device.contents)
+}
+
+test "every small file survives a halt at every read" {
+  shape = Shape { size: 2, key_start: 0, key_size: 1 }
+  count = each(0..=26)
+  plan = Plan { shape, file_size: 2 * count, block_size: each(2, 6), piece_blocks: each(2, 3) }
+  before = model.contents(shape, count, :noise, count)
+
+  var reads = 0
+  loop {
+    var device = FakeDevice { contents: before, reads_before_halt: reads }
+    sort(edit device, plan) catch _ {
+      expect model.has_same_records(shape, device.contents, before)
+      reads += 1
+      continue
+    }
+
+    expect device.contents == model.sort(shape, before)
+    break
+  }
+}
+
+test "the stages are announced in order" {
+  shape = Shape { size: 1, key_start: 0, key_size: 1 }
+  var device = FakeDevice { contents: "telecenter".bytes }
+  sort(edit device, Plan { shape, file_size: 10, block_size: 2, piece_blocks: 2 })
+  expect device.contents == "ceeeelnrtt".bytes
+  expect device.stages == [:sorting_pieces, :merging(1, 2), :merging(2, 2), :moving_home]
+}
