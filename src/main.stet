@@ -14,6 +14,7 @@ import ./session { Outcome }
 table Exit       | code: u8 {
   done           | 0
   refused        | 1
+  stopped        | 3
   read_failed    | 4
   may_be_damaged | 5
 }
@@ -38,6 +39,10 @@ fn run(options: Options) -> u8 {
 fn report_outcome(outcome: Outcome, chosen: Plan) -> u8 {
   match outcome {
     :sorted => report(:done, "sorted {chosen.record_count().with_noun("record", "records")}")
+    :stopped => report(
+      :stopped,
+      "stopped as asked. The file isn't sorted yet, but it has every record exactly once",
+    )
     :read_failed(e) => report(
       :read_failed,
       "can't read {e}. The sort has stopped, and all the records that it had read are written back",

@@ -1,27 +1,36 @@
 // Runs the sort on the real file.
 import io
+import sockets { SignalQueue }
+import unix { SignalKind }
 import ./device { Device, Halted, Stage }
 import ./plan { Plan }
 import ./record_file { RecordFile }
 import ./sort
 
 // After any of these but `write_failed`, the file has every record exactly once, and is synced.
-pub type Outcome = sorted | read_failed(io.Error) | write_failed(io.Error)
+pub type Outcome = sorted | stopped | read_failed(io.Error) | write_failed(io.Error)
 
-pub fn run(take file: RecordFile, plan: Plan) -> Outcome {
-  var session = Session { file }
-  sort.sort(edit session, plan) catch _ {}  // The session has the reason.
-  session.file.sync() catch e { session.note_failed_write(e) }
-  session.halt else :sorted
+// Each of these would otherwise end the program with records in memory, so it's a request to stop.
+const stop_signals: List<SignalKind> = [:int, :term, :hup, :quit, :xcpu, :pwr, :alrm, :usr1, :usr2]
+
+pub fn run(file: RecordFile, plan: Plan) -> Outcome {
+  // A queue, unlike `until_signal`, has no grace period, and a second Ctrl-C doesn't kill it.
+  sockets.receive_signals(stop_signals, signals => {
+    var session = Session { file, signals }
+    sort.sort(edit session, plan) catch _ {}  // The session has the reason.
+    file.sync() catch e { session.note_failed_write(e) }
+    session.halt else :sorted
+  })
 }
 
 // Once `halt` is set, nothing more is read.
-type Session { file: RecordFile, halt: Outcome? = none }
+type Session { file: read RecordFile, signals: read SignalQueue, halt: Outcome? = none }
 
 Session is Device {
   fn begin(edit self, _stage: Stage, _bytes: Int) {}
 
   fn read(edit self, at: Int, edit into: [u8]) {
+    if @halt is none and @signals.next(wait: 0s) is not none { @halt = :stopped }
     if @halt is none {
       @file.read(at, edit into) catch e { @halt = :read_failed(e) }
     }

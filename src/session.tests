@@ -1,0 +1,41 @@
+import sockets { FakeSignals }
+import system { FakeDisk }
+import ./model
+import ./records { Shape }
+
+with Fs, Disk, FileInfo, FileControl = FakeDisk.new(), Signals = FakeSignals.new()
+
+// Seven blocks, the last of them short, take two merge passes.
+const shape = Shape { size: 2, key_start: 0, key_size: 2 }
+const small_plan = Plan { shape, file_size: 26, block_size: 4, piece_blocks: 2 }
+const unsorted = "mMkKlLaAiIjJcCgGhHeEfFbBdD"
+
+// One for each block in the first stage, and in each pass, and one for each that's moved home.
+const reads = 7 + 7 + 7 + 5
+
+fn open_records() -> RecordFile {
+  Fs.files["records"] = unsorted.bytes
+  Fs.free_bytes = 0
+  RecordFile.open_to_sort("records")
+}
+
+// What's on the disk after a power cut, which loses anything that wasn't synced.
+fn saved_records() -> List<u8> {
+  Disk.restart(0)
+  copy Fs.files["records"]
+}
+
+test "a request to stop, at any read, leaves every record on the disk" {
+  quiet_reads = each(0..=reads)
+  for _ in 0..quiet_reads { Signals.received.answer_next(:quiet) }
+  if quiet_reads < reads { Signals.received.answer_next(:ok(:int)) }
+
+  expect run(open_records(), small_plan) == if quiet_reads < reads { :stopped } else { :sorted }
+  expect model.has_same_records(shape, saved_records(), unsorted)
+}
+
+test "each of the signals asks for a stop" {
+  Signals.scheduled.push(each(stop_signals))
+  expect run(open_records(), small_plan) == :stopped
+  expect saved_records() == unsorted.bytes
+}
