@@ -7,8 +7,20 @@ import system
 import ./memory
 import ./options { Options }
 import ./plan { Plan }
+import ./preview
 import ./record_file { RecordFile }
 import ./session { Outcome }
+
+// The only change that the program makes to any file is to write over bytes that this one has.
+claim never uses files except [
+  files.read,
+  io.open_to_write,
+  io.File.lock,
+  io.File.sync,
+  RecordFile.write,
+]
+
+claim before io.open_to_write(_, create, _) { not create }
 
 // A wrong command line exits with 2.
 table Exit       | code: u8 {
@@ -27,12 +39,22 @@ fn make_plan(options: Options, file_size: Size) -> Plan {
   plan.choose(shape, file_size, memory.budget(options.memory?.bytes))
 }
 
+fn show_preview(chosen: Plan) { io.write_stdout(preview.text(chosen)) }
+
 // A failure is a refusal, and comes before anything has changed.
 fn run(options: Options) -> u8 {
-  claim if fails { session.run never called }
+  claim if fails { RecordFile.write never called }
+  claim if options.preview { RecordFile.write never called }
+  claim before session.run(_, followed) { show_preview(followed) returned _ }
+
+  if options.preview {
+    show_preview(make_plan(options, record_file.size_of(options.file.path())))
+    return Exit.done.code
+  }
 
   file = RecordFile.open_to_sort(options.file.path())
   chosen = make_plan(options, file.size)
+  show_preview(chosen)
   report_outcome(session.run(file, chosen), chosen)
 }
 

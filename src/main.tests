@@ -8,7 +8,7 @@ import ./model
 const fruit = "pear 1\nfig  2\nplum 3\nfig  0\nkiwi 4\ndate 5\nlime 6\n"
 const sorted_fruit = "date 5\nfig  0\nfig  2\nkiwi 4\nlime 6\npear 1\nplum 3\n"
 
-// With so little memory, the fruit takes two merge passes.
+// With so little memory, the fruit is sorted in two pieces, which are then merged.
 const sort_fruit = "fruit -r 7 --memory 280"
 
 // The disk has no room for even one more byte.
@@ -39,6 +39,36 @@ test "a sorted file survives a power cut straight afterward" with scenarios {
     expect run_command(sort_fruit).exit_code == 0
     scenarios.power_loss()
     expect read_file("fruit") == sorted_fruit
+  })
+}
+
+const fruit_preview = """
+  File    49 B, 7 records in 4 blocks
+  Memory  266 B
+  Disk    no extra space
+
+  Disk traffic                       read     written
+    Sort 2 pieces                    49 B        49 B
+    Merge in 1 pass                  49 B        49 B
+    Move blocks home, at most        49 B        49 B
+    Total, at most                  147 B       147 B
+
+  """
+
+test "a preview changes nothing, and a sort begins with the same one" with scenarios {
+  with_tool(() => {
+    expect run_command("{sort_fruit} --preview") == CommandResult { stdout: fruit_preview }
+    expect read_file("fruit") == fruit
+    expect run_command(sort_fruit).stdout == fruit_preview
+  })
+}
+
+test "a sort whose preview can't be shown doesn't start" with scenarios {
+  with_tool(() => {
+    process = scenarios.start_command(sort_fruit)
+    process.close_output()
+    expect process.wait_for_exit(1m) == 1
+    expect read_file("fruit") == fruit
   })
 }
 

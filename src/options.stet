@@ -10,6 +10,7 @@ pub data Options {
   key_start: Size = 0,        // how many bytes of each record come before its key
   key_size: PositiveSize?,    // the size of the key, if it isn't the rest of the record
   memory: ByteCount?,         // use at most this much, such as 64M, and not half of what's free
+  preview: Bool,              // show the memory and the disk traffic, and change nothing
 } where key_start + (key_size else 1) <= record_size, "the key doesn't fit in the record"
 
 pub Options is cli.Cli {
@@ -18,6 +19,7 @@ pub Options is cli.Cli {
   key_start as "--key-start BYTES"
   key_size as "--key-size BYTES"
   memory as "-m --memory SIZE"
+  preview as "-n --preview"
 }
 
 pub fn Options.shape(self) -> Shape {

@@ -14,6 +14,12 @@ pub fn RecordFile.open_to_sort(path: Path) -> RecordFile {
   RecordFile { size: file.size(), file }
 }
 
+// For a preview, which needs no right to write the file.
+pub fn size_of(path: Path) -> Size {
+  check_is_file(path)
+  io.open(path).size()
+}
+
 // This comes before opening it, which would wait forever on a named pipe.
 fn check_is_file(path: Path) {
   stat = io.stat(path) else fail io.error(path, :missing)
@@ -28,6 +34,7 @@ pub fn RecordFile.read(self, at: Int, edit into: [u8]) {
 pub fn RecordFile.write(self, at: Int, bytes: [u8]) {
   require 0 <= at, at + bytes.size <= @size
   claim before io.File.write_at(_, start, written) { start + written.size <= @size }
+  claim never uses files except [io.File.write_at]
 
   @file.write_at(at, bytes)
 }
