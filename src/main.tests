@@ -72,6 +72,26 @@ test "a sort whose preview can't be shown doesn't start" with scenarios {
   })
 }
 
+test "each stage is reported as it ends" with scenarios {
+  with_tool(() => {
+    expect run_command(sort_fruit).stderr.lines() == [
+      "Sorting pieces: done",
+      "Merging, pass 1 of 1: done",
+      "Moving blocks home: done",
+      "Waiting for the disk to save it all",
+      "tightsort: sorted 7 records",
+    ]
+  })
+}
+
+test "a terminal shows a bar" with scenarios {
+  with_tool(() => {
+    process = scenarios.start_command(sort_fruit, has_terminal: true)
+    expect process.wait_for_exit(1m) == 0
+    expect process.terminal_output().contains("0%")
+  })
+}
+
 test "an empty file is already sorted" with scenarios {
   with_tool(() => {
     expect run_command("empty -r 7").exit_code == 0

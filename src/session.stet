@@ -4,6 +4,7 @@ import sockets { SignalQueue }
 import unix { SignalKind }
 import ./device { Device, Halted, Stage }
 import ./plan { Plan }
+import ./progress { Progress }
 import ./record_file { RecordFile }
 import ./sort
 
@@ -16,30 +17,45 @@ const stop_signals: List<SignalKind> = [:int, :term, :hup, :quit, :xcpu, :pwr, :
 pub fn run(file: RecordFile, plan: Plan) -> Outcome {
   // A queue, unlike `until_signal`, has no grace period, and a second Ctrl-C doesn't kill it.
   sockets.receive_signals(stop_signals, signals => {
-    var session = Session { file, signals }
+    var session = Session { file, signals, progress: Progress() }
     sort.sort(edit session, plan) catch _ {}  // The session has the reason.
+    session.progress.end(if session.halt is none { "done" } else { "stopped" })
+    session.progress.say("Waiting for the disk to save it all")
     file.sync() catch e { session.note_failed_write(e) }
     session.halt else :sorted
   })
 }
 
 // Once `halt` is set, nothing more is read.
-type Session { file: read RecordFile, signals: read SignalQueue, halt: Outcome? = none }
+type Session {
+  file: read RecordFile,
+  signals: read SignalQueue,
+  progress: Progress,
+  halt: Outcome? = none,
+}
 
 Session is Device {
-  fn begin(edit self, _stage: Stage, _bytes: Int) {}
+  // The bar counts the bytes that are read, and the bytes that are written.
+  fn begin(edit self, stage: Stage, bytes: Int) { @progress.begin(stage, 2 * bytes) }
 
   fn read(edit self, at: Int, edit into: [u8]) {
-    if @halt is none and @signals.next(wait: 0s) is not none { @halt = :stopped }
-    if @halt is none {
-      @file.read(at, edit into) catch e { @halt = :read_failed(e) }
+    if @halt is none and @signals.next(wait: 0s) is not none {
+      @halt = :stopped
+      @progress.say("Stopping. Leave this running while the records in memory are written back")
     }
 
     if @halt is not none { fail Halted {} }
+    @file.read(at, edit into) catch e {
+      @halt = :read_failed(e)
+      fail Halted {}
+    }
+
+    @progress.advance(into.size)
   }
 
   fn write(edit self, at: Int, bytes: [u8]) {
     @file.write(at, bytes) catch e { @note_failed_write(e) }
+    @progress.advance(bytes.size)
   }
 }
 

@@ -1,9 +1,11 @@
 import sockets { FakeSignals }
-import system { FakeDisk }
+import system { FakeDisk, FakeEnv }
+import unix { FakeStderr, FakeTerminal }
 import ./model
 import ./records { Shape }
 
 with Fs, Disk, FileInfo, FileControl = FakeDisk.new(), Signals = FakeSignals.new()
+with Terminal = FakeTerminal.new(), Stderr = FakeStderr.new(), Env = FakeEnv.new()
 
 // Seven blocks, the last of them short, take two merge passes.
 const shape = Shape { size: 2, key_start: 0, key_size: 2 }
