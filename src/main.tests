@@ -143,3 +143,40 @@ test "a wrong command line exits with 2" with scenarios {
 test "two sorts of one file don't run at once" with scenarios {
   with_tool(() => check_concurrent(sort_fruit, "{sort_fruit} --key-start 5", busy: ["busy"]))
 }
+
+test "a disk that's too full to overwrite is waited for, even after Ctrl-C" with scenarios {
+  with_tool(() => {
+    main_host().edit_disk(disk => { disk.fullness = :full })
+    process = scenarios.start_command(sort_fruit)
+    scenarios.wait(1m)
+    expect process.stderr().count("Free some space") == 1
+
+    is_stopped = each(false, true)
+    for _ in 0..2 {
+      if is_stopped { process.signal(:int) }
+      scenarios.wait(1m)
+    }
+
+    expect process.exit_code() is none
+    main_host().edit_disk(disk => { disk.fullness = :not_full })
+    expect process.wait_for_exit(1m) == if is_stopped { 3 } else { 0 }
+    first_piece_sorted = "fig  0\nfig  2\npear 1\nplum 3\nkiwi 4\ndate 5\nlime 6\n"
+    expect read_file("fruit") == if is_stopped { first_piece_sorted } else { sorted_fruit }
+  })
+}
+
+test "whichever call to the disk fails, the exit code tells the truth" with scenarios {
+  with_tool(() => {
+    call = each(0..40)
+    main_host().edit_disk(disk => { disk.failing_calls = [call] })
+    result = run_command(sort_fruit)
+    main_host().edit_disk(disk => { disk.failing_calls = [] })
+    after = read_file("fruit") else ""
+    match result.exit_code {
+      0 => expect after == sorted_fruit
+      1 => expect after == fruit
+      4 => expect after.lines().sorted() == sorted_fruit.lines()
+      else => expect result.exit_code == 5 and result.stderr.contains("MAY BE DAMAGED")
+    }
+  })
+}

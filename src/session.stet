@@ -1,6 +1,7 @@
 // Runs the sort on the real file.
 import io
 import sockets { SignalQueue }
+import tasks
 import unix { SignalKind }
 import ./device { Device, Halted, Stage }
 import ./plan { Plan }
@@ -13,6 +14,9 @@ pub type Outcome = sorted | stopped | read_failed(io.Error) | write_failed(io.Er
 
 // Each of these would otherwise end the program with records in memory, so it's a request to stop.
 const stop_signals: List<SignalKind> = [:int, :term, :hup, :quit, :xcpu, :pwr, :alrm, :usr1, :usr2]
+
+// How often a write is tried, a second apart, if it fails for any reason but a full disk.
+const max_tries = 5
 
 pub fn run(file: RecordFile, plan: Plan) -> Outcome {
   // A queue, unlike `until_signal`, has no grace period, and a second Ctrl-C doesn't kill it.
@@ -54,8 +58,32 @@ Session is Device {
   }
 
   fn write(edit self, at: Int, bytes: [u8]) {
-    @file.write(at, bytes) catch e { @note_failed_write(e) }
+    @write_patiently(at, bytes) catch e { @note_failed_write(e) }
     @progress.advance(bytes.size)
+  }
+}
+
+// These bytes may be the only copy of their records. A disk that copies on write can be too full
+// even to overwrite, and someone can mend that, so this waits for as long as it takes.
+fn Session.write_patiently(edit self, at: Int, bytes: [u8]) {
+  var tries = 0, has_asked = false
+  loop {
+    @file.write(at, bytes) catch e {
+      if e.reason is not :full {
+        tries += 1
+        if tries == max_tries or @halt is some(:write_failed(_)) { fail e }
+      } else if not replace(edit has_asked, true) {
+        @progress.say(
+          "The disk is too full to overwrite the file. Free some space, and the sort will go on."
+            + " Killing it now would lose records"
+        )
+      }
+
+      if tasks.sleep(1s) is not :woke { fail e }  // Nothing cancels the main task.
+      continue
+    }
+
+    return
   }
 }
 

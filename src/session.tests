@@ -41,3 +41,40 @@ test "each of the signals asks for a stop" {
   expect run(open_records(), small_plan) == :stopped
   expect saved_records() == unsorted.bytes
 }
+
+// Each read has one write.
+const writes = reads
+
+test "a read that fails, at any point, leaves every record on the disk" {
+  file = open_records()
+  Fs.failing_calls = [each(0..reads + writes)]
+  outcome = run(file, small_plan)
+  saved = saved_records()
+
+  // If the call was a write, it was tried again.
+  expect outcome is :read_failed(_) or (outcome == :sorted and saved == model.sort(shape, unsorted))
+  expect model.has_same_records(shape, saved, unsorted)
+}
+
+test "a write that's torn, at any point, is made again" {
+  file = open_records()
+  Fs.failing_changes = [each(0..writes)]
+  expect run(file, small_plan) == :sorted
+  expect saved_records() == model.sort(shape, unsorted)
+}
+
+test "a write that never works is reported, and costs only its own block" {
+  file = open_records()
+  Fs.failing_changes = [each(0..writes)].list() + List.filled(max_tries - 1, 0)
+  expect run(file, small_plan) is :write_failed(_)
+
+  left = model.split(shape, saved_records())
+  expect model.split(shape, unsorted).count(record => not left.has(record)) <= 2
+}
+
+test "a sync that fails is reported, even after a request to stop" {
+  file = open_records()
+  if each(false, true) { Signals.scheduled.push(:int) }
+  Fs.failing_syncs = 1
+  expect run(file, small_plan) is :write_failed(_)
+}
