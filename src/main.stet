@@ -8,7 +8,7 @@ import ./memory
 import ./options { Options }
 import ./plan { Plan }
 import ./preview
-import ./record_file { RecordFile }
+import ./record_file { RecordFile, Unwritable }
 import ./session { Outcome }
 
 // The only change that the program makes to any file is to write over bytes that this one has.
@@ -39,22 +39,25 @@ fn make_plan(options: Options, file_size: Size) -> Plan {
   plan.choose(shape, file_size, memory.budget(options.memory?.bytes))
 }
 
-fn show_preview(chosen: Plan) { io.write_stdout(preview.text(chosen)) }
+fn show_preview(chosen: Plan, unstored: Int) { io.write_stdout(preview.text(chosen, unstored)) }
 
 // A failure is a refusal, and comes before anything has changed.
 fn run(options: Options) -> u8 {
   claim if fails { RecordFile.write never called }
   claim if options.preview { RecordFile.write never called }
-  claim before session.run(_, followed) { show_preview(followed) returned _ }
+  claim before session.run(_, followed) { show_preview(chosen: followed) returned _ }
 
-  if options.preview {
-    show_preview(make_plan(options, record_file.size_of(options.file.path())))
-    return Exit.done.code
+  path = options.file.path()
+  file = if options.preview {
+    RecordFile.open_to_preview(path)
+  } else {
+    RecordFile.open_to_sort(path)
   }
 
-  file = RecordFile.open_to_sort(options.file.path())
   chosen = make_plan(options, file.size)
-  show_preview(chosen)
+  show_preview(chosen, file.unstored)
+  if options.preview { return Exit.done.code }
+
   report_outcome(session.run(file, chosen), chosen)
 }
 
@@ -87,6 +90,11 @@ fn main() -> u8 {
       io.Error(e) => "{e}"
       PartialRecord(e) =>
         "the file's {e.file_size} bytes aren't a whole number of {e.record_size}-byte records"
+      Unwritable(:no_room(needed, free)) =>
+        "the file is sparse or compressed, so sorting it may take {needed} more bytes of disk, "
+          + "and only {free} are free"
+      Unwritable(:over_size_limit(limit)) =>
+        "this process may not write past byte {limit} of a file (see ulimit -f)"
       memory.UnknownMemory(_) => "can't tell how much memory is free, so give --memory"
       plan.TooLittleMemory(e) =>
         "the block map and buffers need {e.needed} bytes of memory, and only {e.budget} can be used"

@@ -4,12 +4,17 @@ import ./plan { Plan }
 
 pub fn size_text(bytes: Int) -> Text { printf.format_size(bytes, :binary) }
 
-pub fn text(plan: Plan) -> Text {
+// `unstored` is the most that the file's use of the disk can go up by.
+pub fn text(plan: Plan, unstored: Int) -> Text {
   records = plan.record_count().with_noun("record", "records")
   blocks = plan.block_count().with_noun("block", "blocks")
   var lines = "File    {size_text(plan.file_size)}, {records} in {blocks}\n"
   lines += "Memory  {size_text(plan.memory())}\n"
-  lines += "Disk    no extra space\n\n"
+  lines += if unstored == 0 {
+    "Disk    no extra space\n\n"
+  } else {
+    "Disk    up to {size_text(unstored)} more, since the file is sparse or compressed\n\n"
+  }
 
   traffic = plan.traffic()
   passes = plan.passes().size

@@ -1,8 +1,14 @@
 // The file that's being sorted. All the program's access to files is here.
 import io
+import system { Disk }
+import unix { FileInfo, Process }
 
-// `size` is the file's size when it was opened.
-pub type RecordFile { file: io.File, pub readonly size: Size }
+// `size` is the file's size when it was opened. `unstored` is how many of its bytes take no room on
+// the disk, because it's sparse or compressed. They may once they've been written.
+pub type RecordFile { file: io.File, pub readonly size: Size, pub readonly unstored: Int }
+
+// Why writes over the file's own bytes would fail partway through the sort.
+pub type Unwritable = no_room(needed: Int, free: Int) | over_size_limit(Int)
 
 // Fails with `busy` if another sort has the file, or any program is seen to have it open to write.
 pub fn RecordFile.open_to_sort(path: Path) -> RecordFile {
@@ -11,13 +17,32 @@ pub fn RecordFile.open_to_sort(path: Path) -> RecordFile {
 
   file = io.open_to_write(path, create: false)
   file.lock(wait: 0s)
-  RecordFile { size: file.size(), file }
+  measure(file)
 }
 
-// For a preview, which needs no right to write the file.
-pub fn size_of(path: Path) -> Size {
+// A preview needs no right to write the file.
+pub fn RecordFile.open_to_preview(path: Path) -> RecordFile {
   check_is_file(path)
-  io.open(path).size()
+  measure(io.open(path))
+}
+
+fn measure(take file: io.File) -> RecordFile {
+  size = file.size()
+  unstored = match FileInfo.stat_of(file.handle) {
+    :ok(metadata) => max(size - metadata.blocks * 512, 0)
+    :failed(reason) => fail file.error(reason)
+  }
+
+  // Some file systems don't say what's free. If one fills up, the sort waits for room.
+  if Disk.free_space(file.handle) is :ok(free) and unstored > free {
+    fail Unwritable.no_room(unstored, free)
+  }
+
+  if Process.resource_limit(:file_size) is :ok(limit, _) and size > limit {
+    fail Unwritable.over_size_limit(limit)
+  }
+
+  RecordFile { file, size, unstored }
 }
 
 // This comes before opening it, which would wait forever on a named pipe.

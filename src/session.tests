@@ -1,11 +1,13 @@
 import sockets { FakeSignals }
 import system { FakeDisk, FakeEnv }
-import unix { FakeStderr, FakeTerminal }
+import unix { FakeProcess, FakeStderr, FakeTerminal }
 import ./model
+import ./record_file { Unwritable }
 import ./records { Shape }
 
 with Fs, Disk, FileInfo, FileControl = FakeDisk.new(), Signals = FakeSignals.new()
 with Terminal = FakeTerminal.new(), Stderr = FakeStderr.new(), Env = FakeEnv.new()
+with Process = FakeProcess.new()
 
 // Seven blocks, the last of them short, take two merge passes.
 const shape = Shape { size: 2, key_start: 0, key_size: 2 }
@@ -77,4 +79,11 @@ test "a sync that fails is reported, even after a request to stop" {
   if each(false, true) { Signals.scheduled.push(:int) }
   Fs.failing_syncs = 1
   expect run(file, small_plan) is :write_failed(_)
+}
+
+test "a file is refused if the process may not write all of it" {
+  Process.limits[:file_size] = (25, 25)
+  expect open_records() fails Unwritable.over_size_limit(25)
+  Process.limits[:file_size] = (26, 26)
+  expect open_records().size == 26
 }

@@ -42,11 +42,24 @@ expect_text err 'the block map and buffers need'
 # Another program has the file open to write.
 expect_exit 1 "$PROGRAM" disk/records -r 32 3>> disk/records
 expect_text err 'busy'
+
+expect_exit 1 sh -c 'ulimit -f 100; exec "$PROGRAM" disk/records -r 32'
+expect_text err 'ulimit -f'
 cmp original disk/records
 
 ln -s disk/records link
 expect_exit 0 "$PROGRAM" link -r 32
 cmp by_record disk/records
+
+# The fake disk doesn't report a file's holes, so they're tested here. These are only previews, so
+# that a mistake can't fill the real disk.
+truncate -s 1M sparse
+expect_exit 0 "$PROGRAM" sparse -r 1024 --preview
+expect_text out 'up to 1.0 MiB more'
+truncate -s "$(df -Pk . | awk 'NR == 2 { printf "%.0fK", $2 + 1024 }')" sparse
+expect_exit 1 "$PROGRAM" sparse -r 1024 --preview
+expect_text err 'the file is sparse or compressed'
+rm sparse
 
 mkfifo pipe
 expect_exit 1 "$PROGRAM" pipe -r 32
