@@ -10,6 +10,9 @@ import ./plan { Pass, Plan }
 import ./records { Shape, prefix }
 import ./tournament { Tournament }
 
+// There are too many runs for the processor to follow, so it's told to load this far ahead in each.
+const prefetch_bytes = 256
+
 // A run's records that are in the buffer, from `at` to `end`, and the blocks that it has left.
 data Cursor { at: Int = 0, end: Int = 0, next_block: Int = 0, end_block: Int = 0 }
 
@@ -81,6 +84,7 @@ fn Merger.drain<D: Device>(
       filled = 0
     }
 
+    buffer.prefetch(at + size + prefetch_bytes)
     @runs.cursors[run].at = at + size
     if @runs.cursors[run].has_ended() { @runs.refill(edit device, edit map, run, edit buffer) }
     @tournament.replay(@runs.prefix(buffer, run), (a, b) => @runs.wins_tie(buffer, a, b))

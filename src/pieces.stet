@@ -3,6 +3,9 @@ import ./device { Device }
 import ./piece_order { Index }
 import ./plan { Plan }
 
+// Records are gathered from all over the piece, so each is asked for this many records early.
+const prefetch_distance = 16
+
 // A piece is read whole before any of it is written, so a halt leaves nothing to write back.
 pub fn sort_pieces<D: Device>(
   edit device: D,
@@ -31,8 +34,15 @@ pub fn sort_pieces<D: Device>(
 
 // Fills the block with the piece's records in order, from this rank on.
 fn gather(edit block: [u8], piece: [u8], index: Index, first_rank: Int, record_size: Int) {
+  end_rank = first_rank + block.size / record_size
   var rank = first_rank
   for to in 0..block.size by record_size {
+    if rank + prefetch_distance < end_rank {
+      coming = index.record_at(rank + prefetch_distance) * record_size
+      piece.prefetch(coming)
+      piece.prefetch(coming + record_size - 1)
+    }
+
     from = index.record_at(rank) * record_size
     block[to..to + record_size].copy_from(piece[from..from + record_size])
     rank += 1

@@ -50,7 +50,13 @@ pub inline fn Tournament.replay(edit self, prefix: u64, wins_tie: fn(Int, Int) -
   var winner = Player { prefix, run: @winner() }
   var node = (@runs + winner.run) >> 1
   while node > 0 {
-    if beats(@nodes[node], winner, wins_tie) { swap(edit @nodes[node], edit winner) }
+    // Nothing can predict who wins, so the two are swapped by a mask and not by a branch.
+    other = @nodes[node]
+    mask = -Int(beats(other, winner, wins_tie))
+    prefixes = (other.prefix ^ winner.prefix) & u64.wrap(mask)
+    runs = (other.run ^ winner.run) & mask
+    @nodes[node] = Player { prefix: other.prefix ^ prefixes, run: other.run ^ runs }
+    winner = Player { prefix: winner.prefix ^ prefixes, run: winner.run ^ runs }
     node >>= 1
   }
 
