@@ -1,6 +1,6 @@
 // What a record looks like, and how two records are ordered.
 
-pub type PositiveSize = Size where it > 0
+pub type PositiveSize = Int where 1 <= it <= Size.largest(), "must be from 1 to 2^56"
 
 // Records are ordered by their keys, which are compared as unsigned bytes.
 pub data Shape { size: PositiveSize, key_start: Size, key_size: PositiveSize }
