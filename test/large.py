@@ -1,0 +1,89 @@
+#!/usr/bin/env python3
+# Watches the built program, $PROGRAM, sort a file of 15 times its memory, and stops it by real
+# signals in the middle of each stage. It runs in an empty folder.
+import os
+import signal
+import subprocess
+import sys
+import time
+
+COUNT, RECORD_SIZE, MEMORY = 2_000_003, 64, 8 << 20
+SIZE = COUNT * RECORD_SIZE
+COMMAND = [os.environ["PROGRAM"], "records", "-r", str(RECORD_SIZE), "-m", str(MEMORY)]
+
+if not os.path.exists("/proc/self/io"):
+    with open(os.environ["SKIP_FILE"], "w") as skip:
+        skip.write("needs Linux's /proc/PID/io")
+    sys.exit(0)
+
+in_order = [b"%012d%51d\n" % (n, n * n) for n in range(COUNT)]
+shuffled = b"".join(in_order[n * 1_234_567 % COUNT] for n in range(COUNT))
+
+
+def records():
+    with open("records", "rb") as file:
+        return file.readlines()
+
+
+def start():
+    with open("records", "wb") as file:
+        file.write(shuffled)
+    return subprocess.Popen(COMMAND, stdout=subprocess.PIPE, stderr=subprocess.PIPE, text=True)
+
+
+def counter(process, file, name):
+    with open(f"/proc/{process.pid}/{file}") as lines:
+        return next(int(line.split()[1]) for line in lines if line.startswith(name))
+
+
+def step(process):
+    """Lets it run for a moment, and pauses it. Returns false if it has ended."""
+    os.kill(process.pid, signal.SIGCONT)
+    time.sleep(0.001)
+    os.kill(process.pid, signal.SIGSTOP)
+    state = os.waitid(os.P_PID, process.pid, os.WSTOPPED | os.WEXITED | os.WNOWAIT)
+    assert os.listdir(".") == ["records"] and os.path.getsize("records") == SIZE
+    return state.si_code == os.CLD_STOPPED
+
+
+def paused_in_stage(stage):
+    """Each stage writes about the file's size. On a busy machine, a step can run right past one."""
+    for _ in range(20):
+        process = start()
+        while step(process):
+            done = counter(process, "io", "wchar") / SIZE - stage
+            if 0.2 < done < 0.8:
+                return process
+        process.communicate()
+    sys.exit(f"never caught it in stage {stage}")
+
+
+process = start()
+peak = written = 0
+while step(process):
+    peak = counter(process, "status", "VmHWM") * 1024
+    written = counter(process, "io", "wchar")
+preview = process.communicate()[0]
+assert process.returncode == 0 and records() == in_order
+assert peak <= MEMORY + (4 << 20), peak  # The program's own code and stack come on top.
+assert "Merge in 2 passes" in preview and preview.endswith(f"{4 * SIZE / (1 << 20):.1f} MiB\n")
+assert written <= 4 * SIZE + 4096, written  # Its messages count as writes too.
+
+for stage, label, request in [
+    (0, "Sorting pieces", signal.SIGTERM),
+    (1, "Merging, pass 1 of 2", signal.SIGINT),
+    (2, "Merging, pass 2 of 2", signal.SIGQUIT),
+    (3, "Moving blocks home", signal.SIGHUP),
+]:
+    process = paused_in_stage(stage)
+    process.send_signal(request)
+    process.send_signal(signal.SIGCONT)
+    messages = process.communicate()[1]
+    assert process.returncode == 3 and f"{label}: stopped" in messages, messages
+    assert sorted(records()) == in_order
+
+# It goes on if whatever was showing its progress has gone.
+process = paused_in_stage(1)
+process.stderr.close()
+process.send_signal(signal.SIGCONT)
+assert process.wait() == 0 and records() == in_order
