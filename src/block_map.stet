@@ -76,6 +76,7 @@ pub fn BlockMap.finish_run(edit self, first: Int) {
 // Each block's slot, once the merging is over.
 pub fn BlockMap.into_slots(take self) -> List<Int> {
   require @free.is_empty(), @merged.is_empty()
+  claim result == old @slots
   claim every slot in 0..result.size { result.count_of(slot) == 1 }
 
   take @slots

@@ -46,6 +46,9 @@ fn run(options: Options) -> u8 {
   claim if fails { RecordFile.write never called }
   claim if options.preview { RecordFile.write never called }
   claim before session.run(_, followed) { show_preview(chosen: followed) returned _ }
+  claim before session.run(_, followed) {
+    any memory.budget(_) returned budget { followed.memory() <= budget }
+  }
 
   path = options.file.path()
   file = if options.preview {
