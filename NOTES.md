@@ -11,3 +11,16 @@
 4. If the block map and the buffers won't fit in memory, I'm refused before anything has changed.
 5. A preview changes nothing, and the sort never moves more data than the preview said.
 6. If the disk fails, I'm told truthfully whether my records are all there.
+
+## Other rules that a user would notice
+- A file whose size isn't a whole number of records is refused, and so is anything but a regular file. An empty file counts as sorted.
+- A file is refused as busy if another sort has it, or if the system can tell that another program has it open to write. Linux can't for a symbolic link or another user's file. Nothing else may change the file during a sort.
+- A sparse or compressed file is refused if the disk has no room for its full size. So is a file that's larger than `ulimit -f`.
+- `--memory` is a ceiling: the sort never plans for more than what's free, less 8 MiB. If the system won't say what's free, `--memory` is required.
+- The block size is chosen for a spinning disk, so the sort may make an extra pass to save seeks.
+- If the preview can't be printed, the sort is refused. If the progress can't be, the sort goes on.
+- SIGINT, SIGTERM, SIGHUP, SIGQUIT, SIGXCPU, SIGPWR, SIGALRM, SIGUSR1 and SIGUSR2 all ask for a stop, and repeating one doesn't hurry it. One that comes after the last read is ignored, and the sort finishes.
+- A stop may change the order of records with equal keys, and the next run keeps the order that it finds.
+- If the disk is too full even to overwrite, as btrfs or ZFS can be, the sort says so and waits for room, however long that takes, and even after a request to stop.
+- A write that fails in another way is tried five times, a second apart. Then the sort writes back the other records in memory, and exits with 5.
+- The file is synced before the command says that it's sorted or stopped.
