@@ -69,18 +69,17 @@ assert peak <= MEMORY + (4 << 20), peak  # The program's own code and stack come
 assert "Merge in 2 passes" in preview and preview.endswith(f"{4 * SIZE / (1 << 20):.1f} MiB\n")
 assert written <= 4 * SIZE + 4096, written  # Its messages count as writes too.
 
-for stage, label, request in [
-    (0, "Sorting pieces", signal.SIGTERM),
-    (1, "Merging, pass 1 of 2", signal.SIGINT),
-    (2, "Merging, pass 2 of 2", signal.SIGQUIT),
-    (3, "Moving blocks home", signal.SIGHUP),
-]:
+STAGES = ["Sorting pieces", "Merging, pass 1 of 2", "Merging, pass 2 of 2", "Moving blocks home"]
+
+# Each signal in NOTES.md is sent once, and the stages take turns.
+for turn, name in enumerate("TERM INT QUIT HUP XCPU PWR ALRM USR1 USR2".split()):
+    stage = turn % len(STAGES)
     process = paused_in_stage(stage)
-    process.send_signal(request)
+    process.send_signal(getattr(signal, f"SIG{name}"))
     process.send_signal(signal.SIGCONT)
     messages = process.communicate()[1]
-    assert process.returncode == 3 and f"{label}: stopped" in messages, messages
-    assert sorted(records()) == in_order
+    assert process.returncode == 3 and f"{STAGES[stage]}: stopped" in messages, (name, messages)
+    assert sorted(records()) == in_order, name
 
 # It goes on if whatever was showing its progress has gone.
 process = paused_in_stage(1)
