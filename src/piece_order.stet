@@ -1,34 +1,78 @@
 // Puts the records of one piece in order, in memory. The records stay where they are, and an index
 // of them is sorted instead.
+part proofs/piece_order
+
 import sorted
-import ./records { Shape, prefix }
+import ./records { Shape, prefix, prefix_of }
 
 // Keys that still tie after this many rounds are compared whole, which bounds the recursion.
 const max_rounds = 8
 
 // An entry has some bytes of a record's key in its high bits, and the record's number in the low
 // ones. So entries sort as plain numbers, and records with equal keys keep their order.
-pub type Index { entries: List<u64>, number_bits: NumberBits }
+//
+// `order` has the numbers of the records in the piece that was sorted last, by rank.
+pub type Index {
+  entries: List<u64>,
+  number_bits: NumberBits,
+  pub readonly order: ProofOnly<List<Int>>,
+}
+  claim @order.size <= @entries.size
+  claim every rank, number in @order { number == number_in(@entries[rank], @number_bits) }
 
 type NumberBits = Int where 0 <= it <= 56
 
 pub const bytes_per_record = 8
 
 pub fn Index.new(capacity: Size) -> Index {
+  claim result.capacity() == capacity
+
   // The filler isn't zero, so that the system has to find the memory now.
-  Index { entries: List.filled(capacity, u64.max_value()), number_bits: 0 }
+  Index { entries: List.filled(capacity, u64.max_value()), number_bits: 0, order: proof_only([]) }
 }
 
+pub spec fn Index.capacity(self) -> Int { @entries.size }
+
 // The number of the record that has this rank in the piece that was sorted last.
-pub inline fn Index.record_at(self, rank: Int) -> Int { number_in(@entries[rank], @number_bits) }
+pub inline fn Index.record_at(self, rank: Int) -> Int {
+  claim if 0 <= rank < @order.size { result == @order[rank] }
+
+  number_in(@entries[rank], @number_bits)
+}
 
 pub fn Index.sort(edit self, shape: Shape, piece: [u8]) {
   require piece.size % shape.size == 0, piece.size / shape.size <= @entries.size
+  claim @capacity() == (old self).capacity()
+
+  // Each record has one rank, and their keys ascend.
+  claim is_permutation(@order, range_list(0, piece.size / shape.size))
+  claim every rank in 1..@order.size {
+    key_of(shape, piece, @order[rank - 1]) <= key_of(shape, piece, @order[rank])
+  }
 
   count = piece.size / shape.size
   @number_bits = u64(max(count - 1, 0)).bit_width()
-  for number in 0..count { @entries[number] = u64(number) }
-  sort_entries(edit @entries[..count], Keys { shape, piece, number_bits: @number_bits }, 0, 1)
+  keys = Keys { shape, piece, number_bits: @number_bits }
+  edit entries = @entries[..count]
+  for number in 0..count {
+    invariant every done in 0..number { entries[done] == done }
+
+    entries[number] = u64(number)
+  }
+
+  prove every number in 0..count { keys.number(entries[number]) == number }
+  prove keys.numbers(entries) == range_list(0, count)
+  sort_entries(edit entries, keys, 0, 1)
+  @order = proof_only(keys.numbers(entries))
+}
+
+pub spec fn key_of(shape: Shape, piece: [u8], number: Int) -> [u8] {
+  opaque
+
+  claim if 0 <= number < piece.size / shape.size { result.size == shape.key_size }
+
+  if not 0 <= number < piece.size / shape.size { return [] }
+  shape.first_key(piece[number * shape.size..(number + 1) * shape.size])
 }
 
 inline fn number_in(entry: u64, number_bits: NumberBits) -> Int {
@@ -39,58 +83,167 @@ inline fn number_in(entry: u64, number_bits: NumberBits) -> Int {
 type Keys { shape: Shape, piece: [u8], number_bits: NumberBits }
 
 inline fn Keys.of(self, entry: u64, skipped: Int) -> [u8] {
+  proved require @has(@number(entry)), 0 <= skipped <= @shape.key_size
+  claim result == @key(@number(entry))[skipped..]
+
   @shape.key(@piece, number_in(entry, @number_bits) * @shape.size, skipped)
 }
 
 // Sorts entries whose keys are known to agree on their first `known` bytes, and whose numbers
 // ascend. Each round sorts by the next few bytes that tell any of them apart.
 fn sort_entries(edit entries: [u64], keys: Keys, known: Int, round: Int) {
+  require 1 <= round <= max_rounds + 1
+  proved require keys.agree(keys.numbers(entries), known)
+  decreases max_rounds + 1 - round
+  claim is_permutation(keys.numbers(entries), keys.numbers(old entries))
+  claim keys.ascend(keys.numbers(entries))
+
   if entries.size < 2 { return }
 
   skipped = known + shared_bytes(entries, keys, known)
   if skipped == keys.shape.key_size { return }
   if round > max_rounds { return sort_by_whole_keys(edit entries, keys, skipped) }
 
+  sort_by_next_bytes(edit entries, keys, skipped)
+  spec tagged = entries
   bits = keys.number_bits
-  for edit entry in entries {
-    entry = (prefix(keys.of(entry, skipped)) >> bits << bits) | u64(number_in(entry, bits))
+  compared = skipped + (64 - bits) / 8
+  if compared >= keys.shape.key_size {
+    proof all_tags_decide(keys, tagged, skipped)
+    return
   }
 
-  sorted.sort_unstable(edit entries, (a, b) => a < b)
-
-  compared = skipped + (64 - bits) / 8
-  if compared >= keys.shape.key_size { return }
-
   var start = 0
-  for end in 1..=entries.size {
+  for end in 1..entries.size + 1 {
+    invariant 0 <= start < end, end <= entries.size or start == entries.size
+    invariant every i in start..entries.size { entries[i] == tagged[i] }
+    invariant every i in start..end - 1 { tagged[i + 1] >> bits == tagged[start] >> bits }
+    invariant keys.ties_are_sorted(keys.numbers(entries), tagged, skipped, start)
+
     if end < entries.size and entries[end] >> bits == entries[start] >> bits { continue }
+    spec before = entries
+    proof ties_agree(keys, before, tagged, skipped, start, end)
     if end - start > 1 {
       sort_entries(edit entries[start..end], keys, compared, round + 1)
     }
 
+    proof one_more_tie(keys, before, entries, tagged, skipped, start, end)
     start = end
   }
+
+  proof sorted_ties_ascend(keys, keys.numbers(entries), tagged, skipped)
 }
 
 // How many more bytes all these keys have in common, as dates or padded numbers often do.
 fn shared_bytes(entries: [u64], keys: Keys, known: Int) -> Int {
+  proved require entries.size > 0, keys.agree(keys.numbers(entries), known)
+  claim result >= 0 and keys.agree(keys.numbers(entries), known + result)
+
+  spec numbers = keys.numbers(entries)
   first = keys.of(entries[0], known)
   var shared = first.size
-  for entry in entries[1..] {
-    shared = first[..shared].common_prefix(keys.of(entry, known)).size
-    if shared == 0 { break }
+  for at in 1..entries.size {
+    invariant 0 <= shared <= first.size
+    invariant every i in 0..at {
+      every byte in 0..known + shared { keys.key(numbers[i])[byte] == keys.key(numbers[0])[byte] }
+    }
+
+    shared = first[..shared].common_prefix(keys.of(entries[at], known)).size
+    if shared == 0 { return 0 }
   }
 
   shared
 }
 
-fn sort_by_whole_keys(edit entries: [u64], keys: Keys, skipped: Int) {
-  // The entries' high bits tie, so `a < b` compares their numbers.
-  sorted.sort_unstable(edit entries, (a, b) => {
-    if a < b {
-      keys.of(a, skipped) <= keys.of(b, skipped)
-    } else {
-      keys.of(a, skipped) < keys.of(b, skipped)
+// Puts the bytes that follow the skipped ones in the entries' high bits, and sorts by those.
+fn sort_by_next_bytes(edit entries: [u64], keys: Keys, skipped: Int) {
+  proved require keys.agree(keys.numbers(entries), skipped)
+  claim is_permutation(keys.numbers(entries), keys.numbers(old entries))
+  claim keys.are_tagged(entries, skipped)
+
+  bits = keys.number_bits
+  for at in 0..entries.size {
+    invariant every i in 0..entries.size {
+      keys.number(entries[i]) == keys.number((old entries)[i])
     }
-  })
+
+    invariant every i in 0..at {
+      entries[i] >> bits == keys.tag(keys.number(entries[i]), skipped)
+    }
+
+    prove keys.has(keys.numbers(old entries)[at])
+    entries[at] = with_high_bits(entries[at], prefix(keys.of(entries[at], skipped)), bits)
+  }
+
+  spec before = entries
+  prove keys.numbers(before) == keys.numbers(old entries)
+  sort_checked(edit entries, (a, b) => a < b)
+  proof numbers_follow(keys, entries, before)
+  proof agreement_is_kept(keys, keys.numbers(entries), keys.numbers(before), skipped)
+}
+
+inline fn with_high_bits(entry: u64, high: u64, bits: NumberBits) -> u64 {
+  claim number_in(result, bits) == number_in(entry, bits) by bits
+  claim result >> bits == high >> bits by bits
+
+  (high >> bits << bits) | u64(number_in(entry, bits))
+}
+
+fn sort_by_whole_keys(edit entries: [u64], keys: Keys, skipped: Int) {
+  proved require keys.agree(keys.numbers(entries), skipped)
+  claim is_permutation(keys.numbers(entries), keys.numbers(old entries))
+  claim keys.ascend(keys.numbers(entries))
+
+  sort_checked(edit entries, (a, b) => keys.precedes(a, b, skipped))
+  proof numbers_follow(keys, entries, old entries)
+  proof agreement_is_kept(keys, keys.numbers(entries), keys.numbers(old entries), skipped)
+  prove every i in 1..entries.size {
+    keys.key(keys.numbers(entries)[i - 1]) <= keys.key(keys.numbers(entries)[i])
+  } by {
+    the_rest_decides(keys, keys.numbers(entries), skipped, i - 1, i)
+  }
+}
+
+// The entries' high bits tie, so `a < b` compares their numbers.
+fn Keys.precedes(self, a: u64, b: u64, skipped: Int) -> Bool {
+  claim never panics
+  claim terminates
+
+  // Nothing fails this test, but std's sort doesn't claim to compare only the entries it's given.
+  last = max(number_in(a, @number_bits), number_in(b, @number_bits))
+  if last >= @piece.size / @shape.size or not 0 <= skipped <= @shape.key_size { return false }
+
+  if a < b { @of(a, skipped) <= @of(b, skipped) } else { @of(a, skipped) < @of(b, skipped) }
+}
+
+// std's sort is proved to lose nothing, but not to put things in order. So an insertion sort
+// follows it, which is proved to, and which only makes one comparison for each entry that's in
+// place.
+inline fn sort_checked(edit entries: [u64], before: fn(u64, u64) -> Bool) {
+  sorted.sort_unstable(edit entries, before)
+  insertion_sort(edit entries, before)
+}
+
+inline fn insertion_sort(edit entries: [u64], before: fn(u64, u64) -> Bool) {
+  claim is_permutation(entries, old entries)
+  claim every i in 1..entries.size { is_settled(entries[i - 1], entries[i], before) }
+
+  for next in 1..entries.size {
+    invariant is_permutation(entries, old entries)
+    invariant every i in 1..next { is_settled(entries[i - 1], entries[i], before) }
+
+    var at = next
+    while at > 0 and before(entries[at], entries[at - 1]) {
+      invariant 0 <= at <= next, is_permutation(entries, old entries)
+      invariant every i in 1..next + 1 { i == at or is_settled(entries[i - 1], entries[i], before) }
+      invariant if 0 < at < next { is_settled(entries[at - 1], entries[at + 1], before) }
+
+      entries.swap(at - 1, at)
+      at -= 1
+    }
+  }
+}
+
+spec fn is_settled(a: u64, b: u64, before: fn(u64, u64) -> Bool) -> Bool {
+  before(a, b) or not before(b, a)
 }

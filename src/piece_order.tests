@@ -29,3 +29,10 @@ test "long keys that tie for more rounds than are allowed" {
 
   expect in_index_order(shape, piece) == model.sort(shape, piece)
 }
+
+// std's sort leaves it nothing to do, so it's tried by itself.
+test "the insertion sort puts entries in order" (unsorted: List<u64>) {
+  var entries = copy unsorted
+  insertion_sort(edit entries, (a, b) => a < b)
+  expect entries == unsorted.sorted()
+}

@@ -1,0 +1,65 @@
+// Words that claims use for cutting a list into parts and joining them again. None of this runs.
+
+// Parts of `size` items each, of which only the last can be short.
+pub spec fn cut<T: Exact>(items: [T], size: Int) -> [List<T>] {
+  require size >= 1
+  decreases items.size
+
+  if items.size == 0 { return [] }
+  if items.size <= size { [items] } else { [items[..size]] + cut(items[size..], size) }
+}
+
+pub spec fn join(parts: [List<u8>]) -> [u8] { parts.flat_map(part => part) }
+
+pub proof fn join_two(a: [List<u8>], b: [List<u8>]) { claim join(a + b) == join(a) + join(b) }
+
+pub proof fn multiples_are_apart(a: Int, b: Int, size: Int) {
+  require size >= 1, 0 <= a <= b, a % size == 0, b % size == 0
+  claim (b - a) % size == 0, (a + b) % size == 0, (a + size) % size == 0
+  claim a == b or a + size <= b
+}
+
+pub proof fn multiple_of_multiple(a: Int, b: Int, size: Int) {
+  require size >= 1, a >= 0, b >= 1, a % b == 0, b % size == 0
+  claim a % size == 0
+}
+
+pub proof fn cut_two<T: Exact>(a: [T], b: [T], size: Int) {
+  require size >= 1, a.size % size == 0
+  decreases a.size
+  claim identical(cut(a + b, size), cut(a, size) + cut(b, size))
+
+  if a.size > 0 {
+    multiples_are_apart(0, a.size, size)
+    multiples_are_apart(size, a.size, size)
+    cut_two(a[size..], b, size)
+  }
+}
+
+pub proof fn cut_size<T: Exact>(items: [T], size: Int) {
+  require size >= 1
+  decreases items.size
+  claim (cut(items, size).size - 1) * size < items.size <= cut(items, size).size * size
+
+  if items.size > size { cut_size(items[size..], size) }
+}
+
+pub proof fn cut_at<T: Exact>(items: [T], size: Int, at: Int) {
+  require size >= 1, 0 <= at < cut(items, size).size
+  decreases at
+  claim 0 <= at * size < items.size
+  claim identical(cut(items, size)[at], items[at * size..min(at * size + size, items.size)])
+
+  if at > 0 { cut_at(items[size..], size, at - 1) }
+}
+
+pub proof fn join_cut(bytes: [u8], size: Int) {
+  require size >= 1
+  decreases bytes.size
+  claim join(cut(bytes, size)) == bytes
+
+  if bytes.size > size {
+    join_cut(bytes[size..], size)
+    join_two([bytes[..size]], cut(bytes[size..], size))
+  }
+}

@@ -1,0 +1,104 @@
+part of records
+
+spec fn byte_at(key: [u8], at: Int) -> Int { key.get(at) else 0 }
+
+proof fn prefix_by_bytes(key: [u8]) {
+  claim prefix_of(key)
+    == (byte_at(key, 0) << 56)
+      + (byte_at(key, 1) << 48)
+      + (byte_at(key, 2) << 40)
+      + (byte_at(key, 3) << 32)
+      + (byte_at(key, 4) << 24)
+      + (byte_at(key, 5) << 16)
+      + (byte_at(key, 6) << 8)
+      + byte_at(key, 7)
+
+  prove every at in 0..8 { padded(key)[at] == byte_at(key, at) }
+
+  unfold prefix_of(key)
+  unfold big_endian(padded(key)) 9
+}
+
+pub proof fn prefixes_order_keys(a: [u8], b: [u8]) {
+  require a.size == b.size, prefix_of(a) < prefix_of(b)
+  claim a < b
+
+  big_endian_order(padded(a), padded(b))
+  prove padded(a) < padded(b)
+  if a.size >= 8 {
+    less_before(a, b, 8)
+  } else {
+    prove padded(a)[..a.size] == a and padded(b)[..a.size] == b
+    prove a != b
+    less_before(padded(a), padded(b), a.size)
+  }
+}
+
+// Keys agree on each byte that's whole in the high bits that their prefixes share.
+pub proof fn prefixes_hold_bytes(a: [u8], b: [u8], bits: Int) {
+  require a.size == b.size, 0 <= bits <= 56, prefix_of(a) >> bits == prefix_of(b) >> bits
+  claim every at in 0..min((64 - bits) / 8, a.size) { a[at] == b[at] }
+
+  whole = (64 - bits) / 8
+  prove prefix_of(a) >> (64 - 8 * whole) == prefix_of(b) >> (64 - 8 * whole) by { cases bits }
+  high_bytes(a, whole)
+  high_bytes(b, whole)
+  big_endian_order(padded(a)[..whole], padded(b)[..whole])
+  prove every at in 0..whole { padded(a)[at] == padded(b)[at] }
+}
+
+proof fn high_bytes(key: [u8], count: Int) {
+  require 1 <= count <= 8
+  claim prefix_of(key) >> (64 - 8 * count) == big_endian(padded(key)[..count]) by { cases count }
+
+  prove padded(key)[..count] + padded(key)[count..] == padded(key)
+
+  big_endian_join(padded(key)[..count], padded(key)[count..])
+  unfold prefix_of(key)
+}
+
+pub proof fn copies_add_up(shape: Shape, a: [u8], b: [u8]) {
+  require shape.is_whole(a)
+  claim every record: List<u8> {
+    shape.copies(a + b, record) == shape.copies(a, record) + shape.copies(b, record)
+  }
+
+  lists.cut_two(a, b, shape.size)
+}
+
+// Records that each have the right size are found again in their bytes.
+pub proof fn cut_join(shape: Shape, records: [List<u8>]) {
+  require every record in records { record.size == shape.size }
+  decreases records.size
+  claim cut(join(records), shape.size) == records
+  claim join(records).size == records.size * shape.size
+
+  if records.size > 0 {
+    cut_join(shape, records[1..])
+    lists.join_two([records[0]], records[1..])
+    prove [records[0]] + records[1..] == records
+    lists.cut_two(records[0], join(records[1..]), shape.size)
+  }
+}
+
+pub proof fn join_in_order(shape: Shape, records: [List<u8>]) {
+  require every record in records { record.size == shape.size }
+  require every i in 1..records.size {
+    shape.first_key(records[i - 1]) <= shape.first_key(records[i])
+  }
+
+  decreases records.size
+  claim shape.is_in_order(join(records))
+  claim if records.size > 0 {
+    join(records).size >= shape.size
+      and shape.first_key(join(records)) == shape.first_key(records[0])
+  }
+
+  if records.size > 0 {
+    join_in_order(shape, records[1..])
+    lists.join_two([records[0]], records[1..])
+    prove [records[0]] + records[1..] == records
+    prove join(records) == records[0] + join(records[1..])
+    prove join(records)[shape.size..] == join(records[1..])
+  }
+}
