@@ -12,8 +12,30 @@ pub data Halted {}
 // So a write can't fail, since that would abandon the other records in memory. If the disk won't
 // take one, the device remembers that, and halts the next read.
 pub trait Device {
+  // For proofs, the bytes that the file should hold, given all the writes so far.
+  spec contents(self) -> [u8]
+
+  // True until a write is lost, or a read returns something other than those bytes.
+  spec is_faithful(self) -> Bool
+
   // Begins a stage that will write this many bytes.
-  begin(edit self, stage: Stage, bytes: Int)
+  begin(edit self, stage: Stage, bytes: Size)
+    claim @contents() == (old self).contents()
+    claim if @is_faithful() { (old self).is_faithful() }
+
   read(edit self, at: Int, edit into: [u8]) fails Halted
+    claim @contents() == (old self).contents()
+    claim if @is_faithful() { (old self).is_faithful() }
+    claim if succeeds and @is_faithful() { appears_at(@contents(), into, at) }
+
   write(edit self, at: Int, bytes: [u8])
+    claim @contents() == overwritten((old self).contents(), at, bytes)
+    claim if @is_faithful() { (old self).is_faithful() }
+}
+
+pub spec fn overwritten(contents: [u8], at: Int, bytes: [u8]) -> [u8] {
+  claim result.size == contents.size
+
+  if at < 0 or at + bytes.size > contents.size { return contents }
+  contents[..at] + bytes + contents[at + bytes.size..]
 }

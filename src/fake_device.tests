@@ -15,7 +15,10 @@ pub data FakeDevice {
 }
 
 pub FakeDevice is Device {
-  fn begin(edit self, stage: Stage, bytes: Int) {
+  spec fn contents(self) -> [u8] { @contents }
+  spec fn is_faithful(self) -> Bool { true }
+
+  fn begin(edit self, stage: Stage, bytes: Size) {
     if @bytes_written != @bytes_announced { panic("a stage didn't write what it announced") }
     @stages.push(stage)
     @bytes_announced += bytes

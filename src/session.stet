@@ -3,7 +3,7 @@ import io
 import sockets { SignalQueue }
 import tasks
 import unix { SignalKind }
-import ./device { Device, Halted, Stage }
+import ./device { Device, Halted, Stage, overwritten }
 import ./plan { Plan }
 import ./progress { Progress }
 import ./record_file { RecordFile }
@@ -21,14 +21,14 @@ const max_tries = 5
 pub fn run(file: RecordFile, plan: Plan) -> Outcome {
   // A queue, unlike `until_signal`, has no grace period, and a second Ctrl-C doesn't kill it.
   sockets.receive_signals(stop_signals, signals => {
-    var session = Session { file, signals, progress: Progress() }
-    sort.sort(edit session, plan) catch _ {}  // The session has the reason.
-    session.progress.end(if session.halt is none { "done" } else { "stopped" })
-    session.progress.say("Waiting for the disk to save it all")
-    file.sync() catch e { session.note_failed_write(e) }
-    session.halt else :sorted
+    var session = Session { file, signals, progress: Progress(), contents: placeholder(file.size) }
+    session.sort(plan)
   })
 }
+
+// No proof can know what a file holds at first. So `Session.sort` is proved for any contents, and
+// which are given here makes no difference to what runs.
+fn placeholder(size: Size) -> ProofOnly<List<u8>> { proof_only(repeated_byte(0, size)) }
 
 // Once `halt` is set, nothing more is read.
 type Session {
@@ -36,13 +36,36 @@ type Session {
   signals: read SignalQueue,
   progress: Progress,
   halt: Outcome? = none,
+  contents: ProofOnly<List<u8>>,
+  has_misread: ProofOnly<Bool> = proof_only(false),
+}
+  claim @contents.size == @file.size
+
+fn Session.sort(edit self, plan: Plan) -> Outcome {
+  // Anything but a failed write is only reported once the file has been synced.
+  claim result is :write_failed(_) or io.File.sync returned _
+
+  sort.sort(edit self, plan) catch _ {}  // The session has the reason.
+  @progress.end(if @halt is none { "done" } else { "stopped" })
+  @progress.say("Waiting for the disk to save it all")
+  @file.sync() catch e { @note_failed_write(e) }
+  @halt else :sorted
 }
 
 Session is Device {
+  spec fn contents(self) -> [u8] { @contents }
+  spec fn is_faithful(self) -> Bool { not @has_misread and @halt is not some(:write_failed(_)) }
+
   // The bar counts the bytes that are read, and the bytes that are written.
-  fn begin(edit self, stage: Stage, bytes: Int) { @progress.begin(stage, 2 * bytes) }
+  fn begin(edit self, stage: Stage, bytes: Size) { @progress.begin(stage, 2 * bytes) }
 
   fn read(edit self, at: Int, edit into: [u8]) {
+    claim if succeeds {
+      any io.File.read_at(_, start, got) returned count {
+        start == at and got == into and count == into.size
+      }
+    }
+
     if @halt is none and @signals.next(wait: 0s) is not none {
       @halt = :stopped
       @progress.say("Stopping. Leave this running while the records in memory are written back")
@@ -54,11 +77,17 @@ Session is Device {
       fail Halted {}
     }
 
+    @has_misread = proof_only(@has_misread or not appears_at(@contents, into, at))
     @progress.advance(into.size)
   }
 
   fn write(edit self, at: Int, bytes: [u8]) {
+    // `contents` follows the real file: it's given just these bytes, and takes them or is reported.
+    claim before io.File.write_at(_, start, written) { start == at and written == bytes }
+    claim @halt is some(:write_failed(_)) or last io.File.write_at returned _
+
     @write_patiently(at, bytes) catch e { @note_failed_write(e) }
+    @contents = proof_only(overwritten(@contents, at, bytes))
     @progress.advance(bytes.size)
   }
 }
