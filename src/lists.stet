@@ -15,8 +15,13 @@ pub proof fn join_two(a: [List<u8>], b: [List<u8>]) { claim join(a + b) == join(
 
 pub proof fn multiples_are_apart(a: Int, b: Int, size: Int) {
   require size >= 1, 0 <= a <= b, a % size == 0, b % size == 0
-  claim (b - a) % size == 0, (a + b) % size == 0, (a + size) % size == 0
+  claim (b - a) % size == 0, (a + size) % size == 0
   claim a == b or a + size <= b
+}
+
+pub proof fn multiples_add_up(a: Int, b: Int, size: Int) {
+  require size >= 1, a >= 0, b >= 0, a % size == 0, b % size == 0
+  claim (a + b) % size == 0
 }
 
 pub proof fn multiple_of_multiple(a: Int, b: Int, size: Int) {
@@ -61,5 +66,29 @@ pub proof fn join_cut(bytes: [u8], size: Int) {
   if bytes.size > size {
     join_cut(bytes[size..], size)
     join_two([bytes[..size]], cut(bytes[size..], size))
+  }
+}
+
+pub proof fn cut_twice(bytes: [u8], size: Int, count: Int) {
+  require size >= 1, count >= 1
+  decreases bytes.size
+  claim count * size >= 1
+  claim cut(cut(bytes, size), count).map(parts => join(parts)) == cut(bytes, count * size)
+
+  whole = count * size
+  mul_monotonic(1, count, size)
+  if bytes.size > whole {
+    prove bytes[..whole] + bytes[whole..] == bytes
+    cut_two(bytes[..whole], bytes[whole..], size)
+    cut_size(bytes[..whole], size)
+    prove cut(bytes[..whole], size).size == count
+    prove cut(bytes, size)[..count] == cut(bytes[..whole], size)
+    prove cut(bytes, size)[count..] == cut(bytes[whole..], size)
+    join_cut(bytes[..whole], size)
+    cut_twice(bytes[whole..], size, count)
+  } else {
+    cut_size(bytes, size)
+    prove cut(bytes, size).size <= count
+    join_cut(bytes, size)
   }
 }

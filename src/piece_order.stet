@@ -35,7 +35,8 @@ pub spec fn Index.capacity(self) -> Int { @entries.size }
 
 // The number of the record that has this rank in the piece that was sorted last.
 pub inline fn Index.record_at(self, rank: Int) -> Int {
-  claim if 0 <= rank < @order.size { result == @order[rank] }
+  proved require 0 <= rank < @order.size
+  claim result == @order[rank]
 
   number_in(@entries[rank], @number_bits)
 }

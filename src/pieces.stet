@@ -1,12 +1,15 @@
 // The first stage, which sorts each memory-sized piece where it lies.
-import ./device { Device }
+part proofs/pieces
+
+import ./device { Device, overwritten }
+import ./lists { cut, join }
 import ./piece_order { Index }
 import ./plan { Plan }
+import ./records { Shape }
 
 // Records are gathered from all over the piece, so each is asked for this many records early.
 const prefetch_distance = 16
 
-// A piece is read whole before any of it is written, so a halt leaves nothing to write back.
 pub fn sort_pieces<D: Device>(
   edit device: D,
   plan: Plan,
@@ -15,36 +18,132 @@ pub fn sort_pieces<D: Device>(
   edit index: Index,
 ) {
   require buffer.size == plan.piece_size(), output.size == plan.block_size
+  proved require device.contents().size == plan.file_size
+  proved require index.capacity() == buffer.size / plan.shape.size
+  claim device.contents().size == plan.file_size
+  claim if device.is_faithful() {
+    (old device).is_faithful()
+      and plan.shape.has_same_records(device.contents(), (old device).contents())
+  }
+
+  claim if succeeds and device.is_faithful() {
+    plan.shape.is_in_runs(plan.blocks(device.contents()), plan.piece_blocks)
+  }
 
   device.begin(:sorting_pieces, plan.file_size)
-  for start in 0..plan.file_size by plan.piece_size() {
-    edit piece = buffer[..min(plan.piece_size(), plan.file_size - start)]
-    for at in 0..piece.size by plan.block_size {
-      device.read(start + at, edit piece[at..min(at + plan.block_size, piece.size)])
+  var start = 0
+  while start < plan.file_size {
+    invariant device.contents().size == plan.file_size, index.capacity() == (old index).capacity()
+    invariant 0 <= start <= plan.file_size, start == plan.file_size or start % buffer.size == 0
+    invariant if device.is_faithful() {
+      (old device).is_faithful()
+        and plan.shape.has_same_records(device.contents(), (old device).contents())
+        and are_sorted(plan.shape, device.contents()[..start], buffer.size)
     }
 
-    index.sort(plan.shape, piece)
-    for at in 0..piece.size by plan.block_size {
-      edit block = output[..min(plan.block_size, piece.size - at)]
-      gather(edit block, piece, index, at / plan.shape.size, plan.shape.size)
-      device.write(start + at, block)
+    spec before = device.contents()
+    size = min(buffer.size, plan.file_size - start)
+    proof pieces_are_whole(plan, start)
+
+    // A piece is read whole before any of it is written, so a halt leaves nothing to write back.
+    read_piece(edit device, plan, start, edit buffer[..size])
+    spec piece = buffer[..size]
+    index.sort(plan.shape, buffer[..size])
+    write_piece(edit device, plan, start, buffer[..size], index, edit output)
+
+    spec sorted = arranged(plan.shape, piece, index.order)
+    prove device.contents() == overwritten(before, start, sorted)
+    proof arranged_is_sorted(plan.shape, piece, index.order)
+    proof if device.is_faithful() {
+      one_more_piece(plan.shape, before, start, sorted, buffer.size)
     }
+
+    start += size
+  }
+
+  proof if device.is_faithful() { pieces_are_runs(plan, device.contents()) }
+}
+
+fn read_piece<D: Device>(edit device: D, plan: Plan, start: Size, edit piece: [u8]) {
+  proved require start + piece.size <= device.contents().size
+  claim device.contents() == (old device).contents()
+  claim if device.is_faithful() { (old device).is_faithful() }
+  claim if succeeds and device.is_faithful() {
+    piece == device.contents()[start..start + piece.size]
+  }
+
+  var at = 0
+  while at < piece.size {
+    invariant 0 <= at <= piece.size, device.contents() == (old device).contents()
+    invariant if device.is_faithful() {
+      (old device).is_faithful() and piece[..at] == device.contents()[start..start + at]
+    }
+
+    end = min(at + plan.block_size, piece.size)
+    device.read(start + at, edit piece[at..end])
+    at = end
+  }
+}
+
+fn write_piece<D: Device>(
+  edit device: D,
+  plan: Plan,
+  start: Size,
+  piece: [u8],
+  index: Index,
+  edit output: [u8],
+) {
+  spec sorted = arranged(plan.shape, piece, index.order)
+  proved require start + piece.size <= device.contents().size, output.size == plan.block_size
+  proved require is_order_of(plan.shape, piece, index.order)
+  claim device.contents() == overwritten((old device).contents(), start, sorted)
+  claim if device.is_faithful() { (old device).is_faithful() }
+
+  proof arranged_is_whole(plan.shape, piece, index.order)
+  var at = 0
+  while at < piece.size {
+    invariant 0 <= at <= piece.size, at % plan.shape.size == 0
+    invariant device.contents() == overwritten((old device).contents(), start, sorted[..at])
+    invariant if device.is_faithful() { (old device).is_faithful() }
+
+    proof lists.multiples_are_apart(at, piece.size, plan.shape.size)
+    edit block = output[..min(plan.block_size, piece.size - at)]
+    proof lists.multiples_add_up(at, block.size, plan.shape.size)
+    gather(edit block, piece, index, at / plan.shape.size, plan.shape)
+    device.write(start + at, block)
+    proof one_more_block((old device).contents(), start, sorted, at, at + block.size)
+    at += block.size
   }
 }
 
 // Fills the block with the piece's records in order, from this rank on.
-fn gather(edit block: [u8], piece: [u8], index: Index, first_rank: Int, record_size: Int) {
+fn gather(edit block: [u8], piece: [u8], index: Index, first_rank: Size, shape: Shape) {
+  spec sorted = arranged(shape, piece, index.order)
+  spec first = first_rank * shape.size
+  proved require is_order_of(shape, piece, index.order), shape.is_whole(block)
+  proved require first + block.size <= piece.size
+  claim appears_at(sorted, block, first)
+
+  proof arranged_is_whole(shape, piece, index.order)
+  record_size = shape.size
   end_rank = first_rank + block.size / record_size
-  var rank = first_rank
-  for to in 0..block.size by record_size {
+  prove end_rank * record_size == first + block.size and end_rank <= index.order.size
+  var to = 0
+  for rank in first_rank..end_rank {
+    invariant first + to == rank * record_size, 0 <= to <= block.size
+    invariant block[..to] == sorted[first..first + to]
+
     if rank + prefetch_distance < end_rank {
+      proof record_of_rank(shape, piece, index.order, rank + prefetch_distance)
       coming = index.record_at(rank + prefetch_distance) * record_size
       piece.prefetch(coming)
       piece.prefetch(coming + record_size - 1)
     }
 
+    proof record_of_rank(shape, piece, index.order, rank)
+    proof mul_monotonic(rank + 1, end_rank, record_size)
     from = index.record_at(rank) * record_size
     block[to..to + record_size].copy_from(piece[from..from + record_size])
-    rank += 1
+    to += record_size
   }
 }

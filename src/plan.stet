@@ -1,5 +1,6 @@
 // Decides how a file is cut into blocks and pieces, and works out what that costs in memory and in
 // disk traffic. Nothing here touches the file.
+import ./lists { cut }
 import ./piece_order
 import ./records { PositiveSize, Shape }
 
@@ -26,7 +27,11 @@ pub data Plan {
 }
   where file_size % shape.size == 0,
     block_size % shape.size == 0,
-    piece_blocks >= 2 or file_size <= block_size
+    piece_blocks >= 2 or file_size <= block_size,
+    piece_blocks * block_size <= Size.largest()
+
+// For proofs, a file's contents a block at a time.
+pub spec fn Plan.blocks(self, contents: [u8]) -> [List<u8>] { cut(contents, @block_size) }
 
 pub fn Plan.record_count(self) -> Size { @file_size / @shape.size }
 pub fn Plan.block_count(self) -> Size { @file_size.ceil_div(@block_size) }

@@ -65,6 +65,13 @@ pub spec fn Shape.is_in_order(self, bytes: [u8]) -> Bool {
   @first_key(bytes) <= @first_key(bytes[@size..]) and @is_in_order(bytes[@size..])
 }
 
+// True if each stretch of this many blocks is in order by itself.
+pub spec fn Shape.is_in_runs(self, blocks: [List<u8>], run_blocks: Int) -> Bool {
+  opaque
+
+  run_blocks >= 1 and every run in cut(blocks, run_blocks) { @is_in_order(join(run)) }
+}
+
 expect Shape { size: 4, key_start: 1, key_size: 2 }.key("abcdefgh", 4) == "fg".bytes
 expect prefix([1, 2]) == 0x0102_0000_0000_0000
 expect prefix([1, 2, 3, 4, 5, 6, 7, 8, 9]) == 0x0102_0304_0506_0708

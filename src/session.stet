@@ -19,6 +19,8 @@ const stop_signals: List<SignalKind> = [:int, :term, :hup, :quit, :xcpu, :pwr, :
 const max_tries = 5
 
 pub fn run(file: RecordFile, plan: Plan) -> Outcome {
+  proved require plan.file_size == file.size
+
   // A queue, unlike `until_signal`, has no grace period, and a second Ctrl-C doesn't kill it.
   sockets.receive_signals(stop_signals, signals => {
     var session = Session { file, signals, progress: Progress(), contents: placeholder(file.size) }
@@ -42,6 +44,8 @@ type Session {
   claim @contents.size == @file.size
 
 fn Session.sort(edit self, plan: Plan) -> Outcome {
+  proved require plan.file_size == @file.size
+
   // Anything but a failed write is only reported once the file has been synced.
   claim result is :write_failed(_) or io.File.sync returned _
 

@@ -9,6 +9,8 @@ import ./untangle
 
 // If this fails, it was halted, and has written back every record that it had read.
 pub fn sort<D: Device>(edit device: D, plan: Plan) {
+  proved require device.contents().size == plan.file_size
+
   if plan.file_size == 0 { return }
 
   // All that `Plan.memory` counts is allocated and touched here. So if the system turns out not to

@@ -102,3 +102,15 @@ pub proof fn join_in_order(shape: Shape, records: [List<u8>]) {
     prove join(records)[shape.size..] == join(records[1..])
   }
 }
+
+pub proof fn copies_of_three(shape: Shape, a: [u8], b: [u8], c: [u8]) {
+  require shape.is_whole(a), shape.is_whole(b)
+  claim every record: List<u8> {
+    shape.copies(a + b + c, record)
+      == shape.copies(a, record) + shape.copies(b, record) + shape.copies(c, record)
+  }
+
+  lists.multiples_add_up(a.size, b.size, shape.size)
+  copies_add_up(shape, a, b)
+  copies_add_up(shape, a + b, c)
+}
