@@ -14,6 +14,9 @@ const merge_bytes_per_run = 64
 // Larger blocks would save few seeks, and make the progress jerky. A larger record is one block.
 const max_block_size = 4 << 20
 
+// Each pass at least doubles the runs' length, and a size has 56 bits.
+const max_passes = 56
+
 // An old disk could transfer about this many bytes in the time that it takes to seek.
 const seek_cost = 512.0 * 1024.0
 
@@ -28,7 +31,8 @@ pub data Plan {
   where file_size % shape.size == 0,
     block_size % shape.size == 0,
     piece_blocks >= 2 or file_size <= block_size,
-    piece_blocks * block_size <= Size.largest()
+    piece_blocks * block_size <= Size.largest(),
+    file_size / block_size * map_bytes_per_block <= Size.largest()
 
 // For proofs, a file's contents a block at a time.
 pub spec fn Plan.blocks(self, contents: [u8]) -> [List<u8>] { cut(contents, @block_size) }
@@ -39,8 +43,31 @@ pub fn Plan.piece_size(self) -> Size { @piece_blocks * @block_size }
 pub fn Plan.piece_count(self) -> Size { @block_count().ceil_div(@piece_blocks) }
 
 // Where the block with this number starts. The one after the last starts at the end of the file.
-pub fn Plan.offset(self, block: Int) -> Int { min(block * @block_size, @file_size) }
-pub fn Plan.size_of(self, block: Int) -> Int { @offset(block + 1) - @offset(block) }
+pub fn Plan.offset(self, block: Int) -> Size {
+  require 0 <= block <= @block_count()
+
+  min(block * @block_size, @file_size)
+}
+
+pub fn Plan.size_of(self, block: Int) -> Size {
+  require 0 <= block < @block_count()
+  claim result == @block_bytes(block)
+
+  @offset(block + 1) - @offset(block)
+}
+
+// The same for proofs, with no product to reason about.
+pub spec fn Plan.block_bytes(self, block: Int) -> Int {
+  if block == @block_count() - 1 { @last_block_bytes() } else { @block_size }
+}
+
+pub spec fn Plan.last_block_bytes(self) -> Int {
+  opaque
+
+  claim 1 <= result <= @block_size and result % @shape.size == 0
+
+  @file_size - (@block_count() - 1) * @block_size
+}
 
 // The bytes that the sort allocates: a piece and its index, an output block, and the map.
 pub fn Plan.memory(self) -> Int {
@@ -59,11 +86,41 @@ fn memory_per_block(shape: Shape, block_size: PositiveSize) -> Int {
 // no other in its group is left where it is, and isn't counted there.
 pub data Pass { run_blocks: Size, group_blocks: Size, blocks: Size }
 
+// A group is a whole number of runs, which fit in memory together.
+pub spec fn Plan.allows(self, pass: Pass) -> Bool {
+  left_out = @block_count() - pass.blocks
+  pass.run_blocks >= 1
+    and pass.group_blocks % pass.run_blocks == 0
+    and pass.run_blocks <= pass.group_blocks <= pass.run_blocks * @piece_blocks
+    and 0 <= left_out <= pass.run_blocks
+    and (left_out == 0 or pass.blocks % pass.group_blocks == 0)
+}
+
+// The blocks in each run, once this many passes are done.
+pub spec fn Plan.run_blocks_after(self, passes: [Pass], done: Int) -> Int {
+  if 0 < done <= passes.size { passes[done - 1].group_blocks } else { @piece_blocks }
+}
+
 pub fn Plan.passes(self) -> List<Pass> {
+  // Each pass takes the runs that the last one left, until there's only one.
+  claim every done, pass in result {
+    @allows(pass) and pass.run_blocks == @run_blocks_after(result, done)
+  }
+
+  claim @run_blocks_after(result, result.size) >= @block_count()
+  claim result.size <= max_passes
+
   total = @block_count()
   var passes = List<Pass>(), run_blocks: Size = @piece_blocks
   while run_blocks < total {
+    invariant run_blocks == @run_blocks_after(passes, passes.size)
+    invariant passes.size <= max_passes and run_blocks >= 1 << passes.size
+    invariant every done, pass in passes {
+      @allows(pass) and pass.run_blocks == @run_blocks_after(passes, done)
+    }
+
     group_blocks = run_blocks * min(@piece_blocks, total.ceil_div(run_blocks))
+    prove 2 * run_blocks <= group_blocks < total + run_blocks
     left_over = total % group_blocks
     blocks = if left_over <= run_blocks { total - left_over } else { total }
     passes.push(Pass { run_blocks, group_blocks, blocks })
@@ -75,7 +132,8 @@ pub fn Plan.passes(self) -> List<Pass> {
 
 // The bytes that each stage reads. It writes just as many. `moving` is an upper limit, since blocks
 // that are already home aren't moved.
-pub data Traffic { pieces: Int, merging: Int, moving: Int }
+pub data Traffic { pieces: Size, merging: Int, moving: Size }
+  where 0 <= merging <= max_passes * Size.largest()
 
 pub fn Traffic.total(self) -> Int { @pieces + @merging + @moving }
 
