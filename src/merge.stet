@@ -6,6 +6,7 @@
 // stops reading, and goes on until it has output all that it holds.
 import ./block_map { BlockMap }
 import ./device { Device, Halted }
+import ./mapped
 import ./plan { Pass, Plan }
 import ./runs { Runs }
 import ./tournament { Head, Tournament }
@@ -27,7 +28,8 @@ pub fn Merger.merge_pass<D: Device>(
   require buffer.size == @runs.plan.piece_size(), output.size == @runs.plan.block_size
 
   for first in 0..pass.blocks by pass.group_blocks {
-    @runs.begin(first, min(first + pass.group_blocks, pass.blocks), pass.run_blocks)
+    end = min(first + pass.group_blocks, pass.blocks)
+    @runs.begin(first, end, pass.run_blocks)
     count = @runs.cursors.size
 
     // The first run is read last, so that its slot is the first to be used again.
@@ -36,7 +38,7 @@ pub fn Merger.merge_pass<D: Device>(
     @tournament.start(count, @runs.entrants(buffer))
     @drain(edit device, edit map, edit buffer, edit output)
     if @runs.is_halted { fail Halted {} }
-    map.finish_run(first)
+    mapped.finish_run(edit map, @runs.plan, first, proof_only(end), proof_only(device.contents()))
   }
 }
 
@@ -58,7 +60,7 @@ fn Merger.drain<D: Device>(
     @runs.take_record(run, buffer, edit output[filled..filled + size])
     filled += size
     if filled == output.size {
-      write_block(edit device, edit map, @runs.plan, output)
+      mapped.write(edit device, edit map, @runs.plan, output)
       filled = 0
     }
 
@@ -67,12 +69,6 @@ fn Merger.drain<D: Device>(
   }
 
   if filled > 0 {
-    write_block(edit device, edit map, @runs.plan, output[..filled])
+    mapped.write(edit device, edit map, @runs.plan, output[..filled])
   }
-}
-
-fn write_block<D: Device>(edit device: D, edit map: BlockMap, plan: Plan, block: [u8]) {
-  slot = map.place()
-  if block.size != plan.size_of(slot) { panic("an output block doesn't fit its slot") }
-  device.write(plan.offset(slot), block)
 }

@@ -35,7 +35,16 @@ pub data Plan {
     file_size / block_size * map_bytes_per_block <= Size.largest()
 
 // For proofs, a file's contents a block at a time.
-pub spec fn Plan.blocks(self, contents: [u8]) -> [List<u8>] { cut(contents, @block_size) }
+pub spec fn Plan.blocks(self, contents: [u8]) -> [List<u8>] {
+  opaque
+
+  cut(contents, @block_size)
+}
+
+// True if these blocks have the sizes of the file's.
+pub spec fn Plan.has_shape_of(self, blocks: [List<u8>]) -> Bool {
+  blocks.size == @block_count() and every at, block in blocks { block.size == @block_bytes(at) }
+}
 
 pub fn Plan.record_count(self) -> Size { @file_size / @shape.size }
 pub fn Plan.block_count(self) -> Size { @file_size.ceil_div(@block_size) }

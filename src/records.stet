@@ -49,6 +49,10 @@ pub spec fn Shape.copies(self, bytes: [u8], record: List<u8>) -> Int {
   cut(bytes, @size).count_of(record)
 }
 
+pub spec fn Shape.copies_in(self, parts: [List<u8>], record: List<u8>) -> Int {
+  parts.sum(part => @copies(part, record))
+}
+
 pub spec fn Shape.has_same_records(self, a: [u8], b: [u8]) -> Bool {
   a.size == b.size and every record: List<u8> { @copies(a, record) == @copies(b, record) }
 }

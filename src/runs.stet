@@ -1,6 +1,7 @@
 // The runs that are being merged. Each has one block of the buffer.
 import ./block_map { BlockMap }
 import ./device { Device }
+import ./mapped
 import ./plan { Plan }
 import ./records { Shape, prefix, prefix_of }
 import ./tournament { Entrants, Head }
@@ -67,15 +68,13 @@ pub fn Runs.refill<D: Device>(
   block = @cursors[run].next_block
   if @is_halted or block == @cursors[run].end_block { return }
 
-  slot = map.slot_of(block)
   at = run * @plan.block_size
-  end = at + @plan.size_of(slot)
-  device.read(@plan.offset(slot), edit buffer[at..end]) catch _ {
+  end = at + @plan.size_of(block)
+  mapped.read(edit device, edit map, @plan, block, edit buffer[at..end]) catch _ {
     @is_halted = true
     return
   }
 
-  map.consume(block)
   @cursors[run] = Cursor { ..@cursors[run], at, end, next_block: block + 1 }
 }
 

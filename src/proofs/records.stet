@@ -114,3 +114,24 @@ pub proof fn copies_of_three(shape: Shape, a: [u8], b: [u8], c: [u8]) {
   copies_add_up(shape, a, b)
   copies_add_up(shape, a + b, c)
 }
+
+pub proof fn copies_of_parts(shape: Shape, parts: [List<u8>]) {
+  require every part in parts { shape.is_whole(part) }
+  decreases parts.size
+  claim shape.is_whole(join(parts))
+  claim every record: List<u8> {
+    shape.copies(join(parts), record) == shape.copies_in(parts, record)
+  }
+
+  if parts.size > 0 {
+    (rest, last) = (parts[..parts.size - 1], parts[parts.size - 1])
+    copies_of_parts(shape, rest)
+    prove parts == rest + [last] and join(parts) == join(rest) + last
+    copies_add_up(shape, join(rest), last)
+    lists.multiples_add_up(join(rest).size, last.size, shape.size)
+  }
+}
+
+pub proof fn no_copies(shape: Shape) {
+  claim every record: List<u8> { shape.copies([], record) == 0 }
+}
