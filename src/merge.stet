@@ -29,8 +29,8 @@ pub fn Merger.merge_pass<D: Device>(
 
   for first in 0..pass.blocks by pass.group_blocks {
     end = min(first + pass.group_blocks, pass.blocks)
-    @runs.begin(first, end, pass.run_blocks)
-    count = @runs.cursors.size
+    @runs.begin(first, end, pass.run_blocks, buffer)
+    count = @runs.count()
 
     // The first run is read last, so that its slot is the first to be used again.
     for run in reverse 0..count { @runs.refill(edit device, edit map, run, edit buffer) }
@@ -53,9 +53,9 @@ fn Merger.drain<D: Device>(
   size = @runs.plan.shape.size
   var filled = 0
   loop {
-    heads: ProofOnly<List<Head>> = proof_only(@runs.heads(buffer))
+    heads: ProofOnly<List<Head>> = proof_only(runs.heads_of(@runs.plan.shape, @runs.list(buffer)))
     run = @tournament.winner(heads)
-    if @runs.has_ended(run) { break }
+    if @runs.has_ended(run, buffer) { break }
 
     @runs.take_record(run, buffer, edit output[filled..filled + size])
     filled += size
@@ -64,7 +64,7 @@ fn Merger.drain<D: Device>(
       filled = 0
     }
 
-    if @runs.has_ended(run) { @runs.refill(edit device, edit map, run, edit buffer) }
+    if @runs.has_ended(run, buffer) { @runs.refill(edit device, edit map, run, edit buffer) }
     @tournament.replay(@runs.entrants(buffer), heads)
   }
 
