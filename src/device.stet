@@ -1,4 +1,5 @@
 // The file, as the stages of the sort see it.
+import ./records { Shape }
 
 // The stages tell the device where they've got to, for the progress display.
 pub type Stage = sorting_pieces | merging(pass: Int, passes: Int) | moving_home
@@ -38,4 +39,11 @@ pub spec fn overwritten(contents: [u8], at: Int, bytes: [u8]) -> [u8] {
 
   if at < 0 or at + bytes.size > contents.size { return contents }
   contents[..at] + bytes + contents[at + bytes.size..]
+}
+
+// True if the file has the records that it had before, unless the disk has let it down.
+pub spec fn keeps_records<D: Device>(shape: Shape, before: D, after: D) -> Bool {
+  if after.is_faithful() {
+    before.is_faithful() and shape.has_same_records(after.contents(), before.contents())
+  }
 }

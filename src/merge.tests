@@ -1,6 +1,5 @@
 import ./fake_device { FakeDevice, Job }
 import ./model
-import ./records { Shape }
 
 // Makes the plan's first pass, and returns each block's slot.
 fn first_pass(edit device: FakeDevice, plan: Plan) -> List<Int> {

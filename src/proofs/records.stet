@@ -135,3 +135,49 @@ pub proof fn copies_of_parts(shape: Shape, parts: [List<u8>]) {
 pub proof fn no_copies(shape: Shape) {
   claim every record: List<u8> { shape.copies([], record) == 0 }
 }
+
+// Output that either of two runs could follow can take the first record of the lesser.
+pub proof fn lesser_goes_first(shape: Shape, output: [u8], lesser: [u8], other: [u8]) {
+  require shape.is_whole(output), shape.is_whole(other), lesser.size >= shape.size
+  require shape.is_in_order(output + lesser), shape.is_in_order(output + other)
+  require other.size == 0 or shape.first_key(lesser) <= shape.first_key(other)
+  decreases output.size
+  claim shape.is_in_order(output + lesser[..shape.size] + other)
+
+  size = shape.size
+  both = output + lesser[..size] + other
+  lists.multiples_are_apart(0, other.size, size)
+  if output.size == 0 {
+    prove both[size..] == other and output + other == other
+    prove shape.first_key(both) == shape.first_key(lesser)
+  } else {
+    lists.multiples_are_apart(0, output.size, size)
+    lists.multiples_are_apart(size, output.size, size)
+    lists.multiples_are_apart(0, output.size - size, size)
+    rest = output[size..]
+    prove (output + lesser)[size..] == rest + lesser and (output + other)[size..] == rest + other
+    prove both[size..] == rest + lesser[..size] + other
+    prove shape.is_in_order(rest + other)
+    lesser_goes_first(shape, rest, lesser, other)
+    prove shape.first_key(both) == shape.first_key(output + lesser)
+    prove shape.first_key(both[size..]) == shape.first_key(rest + lesser)
+  }
+}
+
+pub proof fn runs_split(shape: Shape, a: [List<u8>], b: [List<u8>], run_blocks: Int) {
+  require run_blocks >= 1, a.size % run_blocks == 0 or b.size == 0
+  claim shape.is_in_runs(a + b, run_blocks)
+    == (shape.is_in_runs(a, run_blocks) and shape.is_in_runs(b, run_blocks))
+
+  if b.size > 0 { lists.cut_two(a, b, run_blocks) } else { prove a + b == a }
+  unfold shape.is_in_runs(a + b, run_blocks)
+  unfold shape.is_in_runs(a, run_blocks)
+  unfold shape.is_in_runs(b, run_blocks)
+}
+
+pub proof fn one_run(shape: Shape, blocks: [List<u8>], run_blocks: Int) {
+  require run_blocks >= 1, blocks.size <= run_blocks
+  claim shape.is_in_runs(blocks, run_blocks) == shape.is_in_order(join(blocks))
+
+  unfold shape.is_in_runs(blocks, run_blocks)
+}
