@@ -27,6 +27,12 @@ fn run(edit device: FakeDevice, take slots: List<Int>) {
   move_home(edit device, plan, edit slots, edit held, edit moving)
 }
 
+fn count_misplaced(slots: [Int]) -> Int {
+  var count = 0
+  for block, slot in slots { count += Int(slot != block) }
+  count
+}
+
 test "every arrangement of five blocks goes home, and each misplaced block moves once" {
   for number in 0..120 {
     slots = arrangement(number)
