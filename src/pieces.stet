@@ -1,7 +1,7 @@
 // The first stage, which sorts each memory-sized piece where it lies.
 part proofs/pieces
 
-import ./device { Device, overwritten }
+import ./device { Device, keeps_records, overwritten }
 import ./lists { cut, join }
 import ./piece_order { Index }
 import ./plan { Plan }
@@ -20,12 +20,7 @@ pub fn sort_pieces<D: Device>(
   require buffer.size == plan.piece_size(), output.size == plan.block_size
   proved require device.contents().size == plan.file_size
   proved require index.capacity() == buffer.size / plan.shape.size
-  claim device.contents().size == plan.file_size
-  claim if device.is_faithful() {
-    (old device).is_faithful()
-      and plan.shape.has_same_records(device.contents(), (old device).contents())
-  }
-
+  claim device.contents().size == plan.file_size, keeps_records(plan.shape, old device, device)
   claim if succeeds and device.is_faithful() {
     plan.shape.is_in_runs(plan.blocks(device.contents()), plan.piece_blocks)
   }
@@ -35,10 +30,9 @@ pub fn sort_pieces<D: Device>(
   while start < plan.file_size {
     invariant device.contents().size == plan.file_size, index.capacity() == (old index).capacity()
     invariant 0 <= start <= plan.file_size, start == plan.file_size or start % buffer.size == 0
+    invariant keeps_records(plan.shape, old device, device)
     invariant if device.is_faithful() {
-      (old device).is_faithful()
-        and plan.shape.has_same_records(device.contents(), (old device).contents())
-        and are_sorted(plan.shape, device.contents()[..start], buffer.size)
+      are_sorted(plan.shape, device.contents()[..start], buffer.size)
     }
 
     spec before = device.contents()

@@ -42,14 +42,21 @@ type Session {
   has_misread: ProofOnly<Bool> = proof_only(false),
 }
   claim @contents.size == @file.size
+  claim @halt is not some(:sorted)
 
 fn Session.sort(edit self, plan: Plan) -> Outcome {
   proved require plan.file_size == @file.size
 
+  // So long as reads gave back what was in the file, each outcome tells the truth about it.
+  claim @has_misread
+    or result is :write_failed(_)
+    or plan.shape.has_same_records(@contents, old @contents)
+  claim if result is :sorted and not @has_misread { plan.shape.is_in_order(@contents) }
+
   // Anything but a failed write is only reported once the file has been synced.
   claim result is :write_failed(_) or io.File.sync returned _
 
-  sort.sort(edit self, plan) catch _ {}  // The session has the reason.
+  sort.sort(edit self, plan) catch _ { @halt = @halt else :stopped }
   @progress.end(if @halt is none { "done" } else { "stopped" })
   @progress.say("Waiting for the disk to save it all")
   @file.sync() catch e { @note_failed_write(e) }
