@@ -25,11 +25,13 @@ pub trait Device {
     claim if @is_faithful() { (old self).is_faithful() }
 
   read(edit self, at: Int, edit into: [u8]) fails Halted
+    proved require 0 <= at, at + into.size <= @contents().size
     claim @contents() == (old self).contents()
     claim if @is_faithful() { (old self).is_faithful() }
     claim if succeeds and @is_faithful() { appears_at(@contents(), into, at) }
 
   write(edit self, at: Int, bytes: [u8])
+    proved require 0 <= at, at + bytes.size <= @contents().size
     claim @contents() == overwritten((old self).contents(), at, bytes)
     claim if @is_faithful() { (old self).is_faithful() }
 }

@@ -27,6 +27,8 @@ pub fn RecordFile.open_to_preview(path: Path) -> RecordFile {
 }
 
 fn measure(take file: io.File) -> RecordFile {
+  claim if succeeds { io.File.size returned result.size }
+
   size = file.size()
   unstored = match FileInfo.stat_of(file.handle) {
     :ok(metadata) => max(size - metadata.blocks * 512, 0)
@@ -58,6 +60,7 @@ pub fn RecordFile.read(self, at: Int, edit into: [u8]) {
 
 pub fn RecordFile.write(self, at: Int, bytes: [u8]) {
   require 0 <= at, at + bytes.size <= @size
+  proved require 0 <= at, at + bytes.size <= @size
   claim before io.File.write_at(_, start, written) { start + written.size <= @size }
   claim never uses files except [io.File.write_at]
 

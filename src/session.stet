@@ -106,6 +106,8 @@ Session is Device {
 // These bytes may be the only copy of their records. A disk that copies on write can be too full
 // even to overwrite, and someone can mend that, so this waits for as long as it takes.
 fn Session.write_patiently(edit self, at: Int, bytes: [u8]) {
+  proved require 0 <= at, at + bytes.size <= @file.size
+
   var tries = 0, has_asked = false
   loop {
     @file.write(at, bytes) catch e {
