@@ -23,6 +23,7 @@ pub type BlockMap {
 
 // Every block starts at home. A merge frees a slot for each run, and one for its output block.
 pub fn BlockMap.new(block_count: Size, max_runs: Size) -> BlockMap {
+  require max_runs < Size.largest()
   claim result.slots == range_list(0, block_count), result.free.is_empty(), result.merged.is_empty()
 
   BlockMap {

@@ -31,7 +31,7 @@ pub data Plan {
   where file_size % shape.size == 0,
     block_size % shape.size == 0,
     piece_blocks >= 2 or file_size <= block_size,
-    piece_blocks * block_size <= Size.largest(),
+    (piece_blocks + 1) * block_size <= Size.largest(),
     file_size / block_size * map_bytes_per_block <= Size.largest()
 
 // For proofs, a file's contents a block at a time.

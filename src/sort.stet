@@ -1,4 +1,9 @@
 // The whole sort: pieces, then merge passes, then blocks moved home.
+//
+// A panic would lose the records in memory, so none is possible here or in anything that this
+// calls.
+must not panic
+
 import ./block_map { BlockMap }
 import ./device { Device, keeps_records }
 import ./mapped { blocks_in, is_at_rest, view }
