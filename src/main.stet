@@ -22,6 +22,9 @@ claim never uses files except [
 
 claim before io.open_to_write(_, create, _) { not create }
 
+// Each write goes through the device, so the sort's proofs know of it.
+claim never uses RecordFile.write except [session.Session.write]
+
 // A wrong command line exits with 2.
 table Exit       | code: u8 {
   done           | 0
@@ -65,6 +68,10 @@ fn run(options: Options) -> u8 {
 }
 
 fn report_outcome(outcome: Outcome, chosen: Plan) -> u8 {
+  // These are README.md's exit codes.
+  claim (result == 0) == (outcome is :sorted), (result == 5) == (outcome is :write_failed(_))
+  claim result is 0 | 3 | 4 | 5
+
   match outcome {
     :sorted => report(:done, "sorted {chosen.record_count().with_noun("record", "records")}")
     :stopped => report(

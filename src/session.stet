@@ -53,8 +53,9 @@ fn Session.sort(edit self, plan: Plan) -> Outcome {
     or plan.shape.has_same_records(@contents, old @contents)
   claim if result is :sorted and not @has_misread { plan.shape.is_in_order(@contents) }
 
-  // Anything but a failed write is only reported once the file has been synced.
+  // Anything but a failed write is only reported once all the writes have been synced.
   claim result is :write_failed(_) or io.File.sync returned _
+  claim before io.File.write_at(_, _, _) { io.File.sync never called }
 
   sort.sort(edit self, plan) catch _ { @halt = @halt else :stopped }
   @progress.end(if @halt is none { "done" } else { "stopped" })
