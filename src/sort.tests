@@ -1,3 +1,5 @@
+import sim
+import tasks
 import ./device { Halted }
 import ./fake_device { FakeDevice, Job }
 import ./model
@@ -65,4 +67,35 @@ test "the stages are announced in order" {
   sort(edit device, Plan { shape, file_size: 10, block_size: 2, piece_blocks: 2 })
   expect device.contents == "ceeeelnrtt".bytes
   expect device.stages == [:sorting_pieces, :merging(1, 2), :merging(2, 2), :moving_home]
+}
+
+// Starts a sort that's halted at its first read, by when it has allocated all its lists.
+fn starts_within(plan: Plan, memory: Int) -> Bool {
+  tasks.isolated(limits: tasks.Limits { memory }, () => {
+    var device = FakeDevice { contents: [], reads_before_halt: 0 }
+    sort(edit device, plan) catch _ {}
+  }) catch _ {
+    return false
+  }
+
+  true
+}
+
+test "the sort allocates what its plan says, whichever list is the largest" {
+  sim.allow_panics(1)  // Going over the limit counts as one.
+  (size, file_size, block_size, piece_blocks) = each(
+    (64, 1 << 36, 1 << 16, 2),       // the block map
+    (1, 1 << 24, 1 << 20, 2),        // the index
+    (1 << 22, 1 << 26, 1 << 22, 3),  // the buffers
+    (8, 1 << 21, 8, 1 << 18),        // what's kept for each run
+  )
+  plan = Plan {
+    shape: Shape { size, key_start: 0, key_size: size },
+    file_size,
+    block_size,
+    piece_blocks,
+  }
+
+  expect starts_within(plan, plan.memory() + (32 << 10))
+  expect not starts_within(plan, plan.memory() * 3 / 4)
 }

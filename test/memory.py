@@ -1,0 +1,85 @@
+#!/usr/bin/env python3
+# Measures the memory that the built program, $PROGRAM, really uses, to the page, and compares it
+# with what its preview says. It runs in an empty folder.
+import ctypes
+import os
+import re
+import signal
+import subprocess
+import sys
+import time
+
+# Each of the sort's lists may be rounded up to a whole page, and its stack may be a little deeper.
+SLACK = 8 * os.sysconf("SC_PAGE_SIZE")
+
+# Huge pages would round the lists up further, by an amount that depends on the machine.
+PR_SET_THP_DISABLE = 41
+
+if not os.path.exists("/proc/self/smaps_rollup"):
+    with open(os.environ["SKIP_FILE"], "w") as skip:
+        skip.write("needs Linux's /proc/PID/smaps_rollup")
+    sys.exit(0)
+
+ctypes.CDLL(None).prctl(PR_SET_THP_DISABLE, 1, 0, 0, 0)
+
+
+def command(record_size, memory):
+    return [os.environ["PROGRAM"], "records", "-r", str(record_size), "-m", str(memory)]
+
+
+def least_memory(record_size):
+    refusal = subprocess.run(command(record_size, 1), capture_output=True, text=True).stderr
+    return int(re.search(r"need (\d+) bytes", refusal)[1])
+
+
+def counter(process, file, name):
+    with open(f"/proc/{process.pid}/{file}") as lines:
+        return next(int(line.split()[1]) for line in lines if line.startswith(name))
+
+
+def samples(process):
+    """Pauses it again and again, and gives the bytes that it has written and the bytes it holds."""
+    while True:
+        os.kill(process.pid, signal.SIGSTOP)
+        state = os.waitid(os.P_PID, process.pid, os.WSTOPPED | os.WEXITED | os.WNOWAIT)
+        if state.si_code != os.CLD_STOPPED:
+            return
+        yield counter(process, "io", "wchar"), counter(process, "smaps_rollup", "Anonymous") * 1024
+        os.kill(process.pid, signal.SIGCONT)
+        time.sleep(0.001)
+
+
+def extra_memory(record_size, count, memory=None):
+    """Sorts a file, and returns how much more it held than its preview said, and that preview."""
+    size = record_size * count
+    for _ in range(20):
+        with open("records", "wb") as file:
+            file.write(os.urandom(size))
+        arguments = command(record_size, memory or least_memory(record_size))
+        process = subprocess.Popen(arguments, stdout=subprocess.PIPE, stderr=subprocess.DEVNULL)
+        taken = list(samples(process))
+        preview = process.communicate()[0].decode()
+        assert process.returncode == 0
+
+        # On a busy machine, it may have run through all its merging between two samples.
+        if any(1.5 * size < written < 3 * size for written, _ in taken):
+            stated = float(re.search(r"Memory +([\d.]+) KiB", preview)[1]) * 1024
+            return max(held for _, held in taken) - stated, preview
+    sys.exit("never caught it merging")
+
+
+# What the program needs for itself is found from a sort whose lists are tiny.
+own, _ = extra_memory(1, 400_000)
+assert own <= 1 << 20, own
+
+for record_size, count, memory in [
+    (1, 4_000_003, 1 << 20),  # The index is most of it.
+    (8, 2_000_003, 1 << 20),
+    (100, 300_003, 1 << 20),
+    (1 << 18, 100, 1 << 20),  # Each block is one record.
+    (4096, 50_000, None),  # With the least memory that works, the block map is half of it.
+]:
+    extra, preview = extra_memory(record_size, count, memory)
+    assert abs(extra - own) <= SLACK, (record_size, extra - own, preview)
+
+assert "6,250 blocks" in preview and "Memory  193.9 KiB" in preview, preview
