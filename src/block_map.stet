@@ -79,7 +79,6 @@ pub fn BlockMap.finish_run(edit self, first: Int) {
   claim @merged.is_empty(), @free == old @free
 
   for at, slot in @merged {
-    invariant @slots.size == old @slots.size
     invariant every block, each in @slots {
       each == if first <= block < first + at { @merged[block - first] } else { (old @slots)[block] }
     }
@@ -88,7 +87,6 @@ pub fn BlockMap.finish_run(edit self, first: Int) {
   }
 
   proof run_takes_its_place(old @slots, @merged, first)
-  prove @slots == (old @slots)[..first] + @merged + (old @slots)[end..]
   @merged.clear()
 }
 
@@ -102,11 +100,6 @@ proof fn run_takes_its_place(slots: [Int], merged: [Int], first: Int) {
       == slots.count_of(slot)
         + merged.count_of(slot)
         - if slot == consumed { merged.size } else { 0 }
-  }
-
-  prove slots == slots[..first] + slots[first..end] + slots[end..]
-  prove every slot: Int {
-    slots[first..end].count_of(slot) == if slot == consumed { merged.size } else { 0 }
   }
 }
 

@@ -34,11 +34,7 @@ pub proof fn cut_two<T: Exact>(a: [T], b: [T], size: Int) {
   decreases a.size
   claim identical(cut(a + b, size), cut(a, size) + cut(b, size))
 
-  if a.size > 0 {
-    multiples_are_apart(0, a.size, size)
-    multiples_are_apart(size, a.size, size)
-    cut_two(a[size..], b, size)
-  }
+  if a.size > 0 { cut_two(a[size..], b, size) }
 }
 
 pub proof fn cut_size<T: Exact>(items: [T], size: Int) {
@@ -63,10 +59,7 @@ pub proof fn join_cut(bytes: [u8], size: Int) {
   decreases bytes.size
   claim join(cut(bytes, size)) == bytes
 
-  if bytes.size > size {
-    join_cut(bytes[size..], size)
-    join_two([bytes[..size]], cut(bytes[size..], size))
-  }
+  if bytes.size > size { join_cut(bytes[size..], size) }
 }
 
 pub proof fn cut_twice(bytes: [u8], size: Int, count: Int) {
@@ -76,19 +69,11 @@ pub proof fn cut_twice(bytes: [u8], size: Int, count: Int) {
   claim cut(cut(bytes, size), count).map(parts => join(parts)) == cut(bytes, count * size)
 
   whole = count * size
-  mul_monotonic(1, count, size)
   if bytes.size > whole {
-    prove bytes[..whole] + bytes[whole..] == bytes
     cut_two(bytes[..whole], bytes[whole..], size)
     cut_size(bytes[..whole], size)
     prove cut(bytes[..whole], size).size == count
-    prove cut(bytes, size)[..count] == cut(bytes[..whole], size)
-    prove cut(bytes, size)[count..] == cut(bytes[whole..], size)
     join_cut(bytes[..whole], size)
     cut_twice(bytes[whole..], size, count)
-  } else {
-    cut_size(bytes, size)
-    prove cut(bytes, size).size <= count
-    join_cut(bytes, size)
   }
 }

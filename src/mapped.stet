@@ -76,7 +76,6 @@ pub fn read<D: Device>(
   claim if device.is_faithful() { (old device).is_faithful() }
   claim if succeeds and device.is_faithful() { into == was.unread[block] }
 
-  proof view_by_block(plan, map, device.contents())
   slots.read(edit device, plan, map.slots[block], edit into)
   spec before = map
   map.consume(block)
@@ -121,6 +120,4 @@ pub fn finish_run(
 
   proof output_fits_run(plan, map, contents, first, end)
   map.finish_run(first)
-  proof unfold view(plan, old map, contents)
-  proof unfold view(plan, map, contents)
 }

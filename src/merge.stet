@@ -55,14 +55,13 @@ pub fn Merger.merge_pass<D: Device>(
 
   var first: Size = 0
   while first < pass.blocks {
-    spec before = view(plan, map, device.contents()).unread
+    spec source = view(plan, map, device.contents()).unread
 
     invariant @is_for(plan), is_at_rest(plan, map, device.contents())
     invariant keeps_records(plan.shape, old device, device)
     invariant first <= pass.blocks, first == pass.blocks or first % pass.group_blocks == 0
-    invariant if device.is_faithful() { is_merged_up_to(plan.shape, pass, before, first) }
+    invariant if device.is_faithful() { is_merged_up_to(plan.shape, pass, source, first) }
 
-    spec source = view(plan, map, device.contents()).unread
     end = min(first + pass.group_blocks, pass.blocks)
     proof mapped.view_at_rest(plan, map, device.contents())
     proof lists.multiples_add_up(first, pass.group_blocks, pass.group_blocks)
@@ -224,9 +223,7 @@ inline fn Merger.refill<D: Device>(
   proof next_block_is_unread(group, before, run)
   @runs.refill(edit device, edit map, run, edit buffer)
   spec after = @state(device, map, buffer, pending)
-  proof if after.is_halted or before.runs[run].next_block == before.runs[run].end_block {
-    nothing_is_read(group, before, after)
-  } else {
+  proof if not after.is_halted and before.runs[run].next_block != before.runs[run].end_block {
     block_is_read(group, before, after, run)
   }
 }

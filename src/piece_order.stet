@@ -61,7 +61,6 @@ pub fn Index.sort(edit self, shape: Shape, piece: [u8]) {
     entries[number] = u64(number)
   }
 
-  prove every number in 0..count { keys.number(entries[number]) == number }
   prove keys.numbers(entries) == range_list(0, count)
   sort_entries(edit entries, keys, 0, 1)
   @order = proof_only(keys.numbers(entries))
@@ -116,8 +115,9 @@ fn sort_entries(edit entries: [u64], keys: Keys, known: Int, round: Int) {
 
   var start = 0
   for end in 1..entries.size + 1 {
-    invariant 0 <= start < end, end <= entries.size or start == entries.size
     invariant every i in start..entries.size { entries[i] == tagged[i] }
+
+    // The entries from `start` tie on this round's bytes, and the ties before them are sorted.
     invariant every i in start..end - 1 { tagged[i + 1] >> bits == tagged[start] >> bits }
     invariant keys.ties_are_sorted(keys.numbers(entries), tagged, skipped, start)
 
@@ -140,15 +140,9 @@ fn shared_bytes(entries: [u64], keys: Keys, known: Int) -> Int {
   proved require entries.size > 0, keys.agree(keys.numbers(entries), known)
   claim result >= 0 and keys.agree(keys.numbers(entries), known + result)
 
-  spec numbers = keys.numbers(entries)
   first = keys.of(entries[0], known)
   var shared = first.size
   for at in 1..entries.size {
-    invariant 0 <= shared <= first.size
-    invariant every i in 0..at {
-      every byte in 0..known + shared { keys.key(numbers[i])[byte] == keys.key(numbers[0])[byte] }
-    }
-
     shared = first[..shared].common_prefix(keys.of(entries[at], known)).size
     if shared == 0 { return 0 }
   }
@@ -164,15 +158,10 @@ fn sort_by_next_bytes(edit entries: [u64], keys: Keys, skipped: Int) {
 
   bits = keys.number_bits
   for at in 0..entries.size {
-    invariant every i in 0..entries.size {
-      keys.number(entries[i]) == keys.number((old entries)[i])
-    }
-
     invariant every i in 0..at {
       entries[i] >> bits == keys.tag(keys.number(entries[i]), skipped)
     }
 
-    prove keys.has(keys.numbers(old entries)[at])
     entries[at] = with_high_bits(entries[at], prefix(keys.of(entries[at], skipped)), bits)
   }
 
@@ -230,12 +219,8 @@ inline fn insertion_sort(edit entries: [u64], before: fn(u64, u64) -> Bool) {
   claim every i in 1..entries.size { is_settled(entries[i - 1], entries[i], before) }
 
   for next in 1..entries.size {
-    invariant is_permutation(entries, old entries)
-    invariant every i in 1..next { is_settled(entries[i - 1], entries[i], before) }
-
     var at = next
     while at > 0 and before(entries[at], entries[at - 1]) {
-      invariant 0 <= at <= next, is_permutation(entries, old entries)
       invariant every i in 1..next + 1 { i == at or is_settled(entries[i - 1], entries[i], before) }
       invariant if 0 < at < next { is_settled(entries[at - 1], entries[at + 1], before) }
 

@@ -68,7 +68,6 @@ fn read_piece<D: Device>(edit device: D, plan: Plan, start: Size, edit piece: [u
 
   var at = 0
   while at < piece.size {
-    invariant 0 <= at <= piece.size, device.contents() == (old device).contents()
     invariant if device.is_faithful() {
       (old device).is_faithful() and piece[..at] == device.contents()[start..start + at]
     }
@@ -121,21 +120,18 @@ fn gather(edit block: [u8], piece: [u8], index: Index, first_rank: Size, shape: 
   proof arranged_is_whole(shape, piece, index.order)
   record_size = shape.size
   end_rank = first_rank + block.size / record_size
-  prove end_rank * record_size == first + block.size and end_rank <= index.order.size
   var to = 0
   for rank in first_rank..end_rank {
     invariant first + to == rank * record_size, 0 <= to <= block.size
     invariant block[..to] == sorted[first..first + to]
 
     if rank + prefetch_distance < end_rank {
-      proof record_of_rank(shape, piece, index.order, rank + prefetch_distance)
       coming = index.record_at(rank + prefetch_distance) * record_size
       piece.prefetch(coming)
       piece.prefetch(coming + record_size - 1)
     }
 
     proof record_of_rank(shape, piece, index.order, rank)
-    proof mul_monotonic(rank + 1, end_rank, record_size)
     from = index.record_at(rank) * record_size
     block[to..to + record_size].copy_from(piece[from..from + record_size])
     to += record_size

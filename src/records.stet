@@ -19,7 +19,6 @@ pub inline fn Shape.key(self, records: [u8], at: Int, skipped: Int = 0) -> [u8] 
 pub inline fn prefix(key: [u8]) -> u64 {
   claim result == prefix_of(key)
 
-  proof prefix_by_bytes(key)
   if key.size >= 8 { key.load_be64(0) } else { key.load_le64_padded().swap_bytes() }
 }
 

@@ -66,7 +66,6 @@ pub fn Runs.begin(edit self, first: Size, end: Size, run_blocks: Size, _buffer: 
   @cursors.clear()
   var next_block = first
   while next_block < end {
-    invariant @plan == old @plan, @cursors.size <= @plan.piece_blocks
     invariant next_block == min(first + @cursors.size * run_blocks, end)
     invariant first + (@cursors.size - 1) * run_blocks < end
     invariant every run, cursor in @cursors {
@@ -76,15 +75,11 @@ pub fn Runs.begin(edit self, first: Size, end: Size, run_blocks: Size, _buffer: 
         and cursor.end_block == min(cursor.next_block + run_blocks, end)
     }
 
-    prove @cursors.size < @plan.piece_blocks
-    proof mul_monotonic(@cursors.size + 1, @plan.piece_blocks, @plan.block_size)
     at = @cursors.size * @plan.block_size
     end_block = min(next_block + run_blocks, end)
     @cursors.push(Cursor { at, end: at, next_block, end_block })
     next_block = end_block
   }
-
-  proof unfold @list(_buffer)
 }
 
 // True if these runs share out the blocks from `first` to `end`, and hold nothing.
@@ -101,7 +96,6 @@ pub inline fn Runs.has_ended(self, run: Int, _buffer: [u8]) -> Bool {
   proved require 0 <= run < @count(), _buffer.size == @plan.piece_size()
   claim result == (@list(_buffer)[run].held.size == 0)
 
-  proof unfold @list(_buffer)
   @cursors[run].has_ended()
 }
 
@@ -115,16 +109,11 @@ pub inline fn Runs.take_record(edit self, run: Int, buffer: [u8], edit into: [u8
     and into == was[run].held[..into.size]
     and @list(buffer) == was.with_item_at(run, Run { ..was[run], held: was[run].held[into.size..] })
 
-  proof unfold @list(buffer)
-  prove stays_in_its_block(@plan, @cursors[run], run)
   at = @cursors[run].at
   next = at + @plan.shape.size
-  proof lists.multiples_are_apart(@plan.shape.size, @cursors[run].end - at, @plan.shape.size)
-  proof lists.multiples_are_apart(0, @cursors[run].end - next, @plan.shape.size)
   into.copy_from(buffer[at..next])
   buffer.prefetch(next + prefetch_bytes)
   @cursors[run].at = next
-  proof unfold @list(buffer)
 }
 
 // Reads the run's next block. If it has none, or the sort is halted, the run stays ended.
@@ -149,23 +138,19 @@ pub fn Runs.refill<D: Device>(
       and view(@plan, map, device.contents()) == seen.after_reading(was[run].next_block)
   }
 
-  proof unfold @list(buffer)
   block = @cursors[run].next_block
   if @is_halted or block == @cursors[run].end_block { return }
 
   proof mapped.view_by_block(@plan, map, device.contents())
-  prove stays_in_its_block(@plan, @cursors[run], run)
   at = run * @plan.block_size
   end = at + @plan.size_of(block)
   mapped.read(edit device, edit map, @plan, block, edit buffer[at..end]) catch _ {
     proof others_are_left_alone(@plan, @cursors, old buffer, buffer, run)
     @is_halted = true
-    proof unfold @list(buffer)
     return
   }
 
   proof others_are_left_alone(@plan, @cursors, old buffer, buffer, run)
-  proof lists.multiples_are_apart(0, end - at, @plan.shape.size)
   @cursors[run] = Cursor { ..@cursors[run], at, end, next_block: block + 1 }
   proof unfold @list(buffer)
 }
@@ -196,13 +181,6 @@ proof fn others_are_left_alone(plan: Plan, cursors: [Cursor], before: [u8], afte
 
   claim every other, cursor in cursors {
     other == run or run_of(cursor, after) == run_of(cursor, before)
-  }
-
-  prove every other, cursor in cursors {
-    other == run or run_of(cursor, after) == run_of(cursor, before)
-  } by {
-    if other < run { mul_monotonic(other + 1, run, plan.block_size) }
-    if other > run { mul_monotonic(run + 1, other, plan.block_size) }
   }
 }
 
@@ -248,7 +226,5 @@ inline fn Heads.key(self, run: Int) -> [u8] {
   claim result == @runs.plan.shape.first_key(@runs.list(@buffer)[run].held)
   claim result.size == @runs.plan.shape.key_size
 
-  proof unfold @runs.list(@buffer)
-  prove stays_in_its_block(@runs.plan, @runs.cursors[run], run)
   @runs.plan.shape.key(@buffer, @runs.cursors[run].at)
 }

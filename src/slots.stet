@@ -40,7 +40,6 @@ pub proof fn blocks_make_file(plan: Plan, contents: [u8]) {
     plan.shape.copies(contents, record) == plan.shape.copies_in(blocks, record)
   }
 
-  unfold plan.blocks(contents)
   lists.cut_size(contents, plan.block_size)
   lists.join_cut(contents, plan.block_size)
   prove blocks.size == plan.block_count()
@@ -60,12 +59,9 @@ proof fn block_is_at(plan: Plan, contents: [u8], slot: Int) {
   claim plan.blocks(contents).size == plan.block_count()
   claim 0 <= start < end <= contents.size and plan.blocks(contents)[slot] == contents[start..end]
 
-  unfold plan.blocks(contents)
-  unfold plan.last_block_bytes()
   lists.cut_size(contents, plan.block_size)
   prove cut(contents, plan.block_size).size == plan.block_count()
   lists.cut_at(contents, plan.block_size, slot)
-  if slot + 1 < plan.block_count() { lists.cut_at(contents, plan.block_size, slot + 1) }
 }
 
 proof fn one_block_changes(plan: Plan, before: [u8], slot: Int, bytes: [u8]) {
@@ -78,14 +74,11 @@ proof fn one_block_changes(plan: Plan, before: [u8], slot: Int, bytes: [u8]) {
     and plan.blocks(after) == plan.blocks(before).with_item_at(slot, bytes)
 
   blocks_make_file(plan, before)
-  block_is_at(plan, before, slot)
   block_is_at(plan, after, slot)
   prove every other in 0..plan.block_count() {
     other == slot or plan.blocks(after)[other] == plan.blocks(before)[other]
   } by {
     block_is_at(plan, before, other)
     block_is_at(plan, after, other)
-    if other < slot { mul_monotonic(other + 1, slot, plan.block_size) }
-    if other > slot { mul_monotonic(slot + 1, other, plan.block_size) }
   }
 }

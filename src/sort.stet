@@ -93,5 +93,4 @@ proof fn one_run_is_sorted(plan: Plan, contents: [u8], run_blocks: Int) {
   claim plan.shape.is_in_order(contents)
 
   slot_io.blocks_make_file(plan, contents)
-  records.one_run(plan.shape, plan.blocks(contents), run_blocks)
 }

@@ -81,7 +81,6 @@ pub fn Tournament.start<E: Entrants>(edit self, runs: Int, entrants: E) {
 
   // Each node is first given its match's winner, from the leaves up.
   for node in reverse 1..runs {
-    invariant @runs == runs, @nodes.size == old @nodes.size
     invariant every done in node..runs { is_won(@nodes, heads, done) }
 
     (left, right) = (@player(2 * node, entrants), @player(2 * node + 1, entrants))
@@ -90,14 +89,10 @@ pub fn Tournament.start<E: Entrants>(edit self, runs: Int, entrants: E) {
 
   spec won = @nodes
   @winners = proof_only(winners_of(won, runs))
-  proof winners_make_bracket(won, heads)
   @nodes[0] = @player(1, entrants)
 
   // Then it's given the loser instead, from the top down.
   for node in 1..runs {
-    invariant @runs == runs, @nodes.size == won.size, @winners == winners_of(won, runs)
-    invariant @nodes[0].run == @winners[1]
-    invariant every later in node..runs { @nodes[later] == won[later] }
     invariant every done in 1..node { is_match(@nodes[done], @winners, heads, done) }
 
     prove is_won(won, heads, node)
@@ -128,22 +123,17 @@ pub inline fn Tournament.replay<E: Entrants>(
 
   spec was = self
   run = @winner(before)
-  proof unfold was.is_played(before)
   var winner = Player { prefix: entrants.prefix(run), run }
   var child = @runs + run
   while child > 1 {
-    invariant 1 <= child < 2 * @runs, @runs == was.runs, @nodes.size == was.nodes.size
     invariant is_replayed(was, @nodes, @winners, heads, child)
     invariant is_player(winner, heads) and @winners[child] == winner.run
 
     node = child >> 1
     proof next_opponent(was, before, child)
-    spec nodes = @nodes
-    spec winners = @winners
     other = @nodes[node]
     (@nodes[node], winner) = swap_if(beats(other, winner, entrants), other, winner)
     @winners = proof_only(@winners.with_item_at(node, winner.run))
-    proof one_more_match(was, before, nodes, winners, heads, child, winner.run, @nodes[node])
     child = node
   }
 

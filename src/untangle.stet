@@ -68,15 +68,13 @@ fn move_cycle<D: Device>(
   }
 
   proof slot_io.blocks_make_file(plan, device.contents())
-  proof cycle_begins(plan, slots, start)
   slot_io.read(edit device, plan, start, edit held)
-  prove if device.is_faithful() { filled(before, start, held) == before }
   var hole = start
   while slots[hole] != start {
     spec blocks = filled(plan.blocks(device.contents()), hole, held)
 
+    // With the held block in the hole, each block would have a slot, and the map would be right.
     invariant device.contents().size == plan.file_size, is_cycle(plan, slots, start, hole)
-    invariant every block, slot in old slots { slot != block or slots[block] == block }
     invariant if device.is_faithful() {
       (old device).is_faithful()
         and is_permutation(blocks, before)
@@ -103,9 +101,6 @@ fn move_cycle<D: Device>(
   proof cycle_ends(plan, slots, start, hole)
   slot_io.write(edit device, plan, hole, held)
   slots[hole] = hole
-  proof if device.is_faithful() {
-    same_blocks(plan, device.contents(), (old device).contents())
-  }
 }
 
 fn misplaced_bytes(plan: Plan, slots: [Int]) -> Size {

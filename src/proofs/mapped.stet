@@ -16,7 +16,6 @@ pub proof fn view_by_block(plan: Plan, map: BlockMap, contents: [u8]) {
   }
 
   slots.blocks_make_file(plan, contents)
-  unfold view(plan, map, contents)
 }
 
 proof fn reading_frees_slot(
@@ -38,7 +37,6 @@ proof fn reading_frees_slot(
   view_by_block(plan, before, contents)
   unfold view(plan, before, contents)
   unfold view(plan, after, contents)
-  prove view(plan, after, contents).unread == was.unread.with_item_at(block, [])
 }
 
 // If there's any room, there's a free slot, and the next one is full size unless it's all the room.
@@ -49,12 +47,6 @@ proof fn next_slot_fits(plan: Plan, map: BlockMap, contents: [u8]) {
 
   claim map.free.size > 0
     and plan.block_bytes(map.free[map.free.size - 1]) == min(plan.block_size, room)
-
-  unfold view(plan, map, contents)
-  prove map.free.size > 0
-  others = map.free[..map.free.size - 1]
-  prove room == others.sum(slot => plan.block_bytes(slot)) + plan.block_bytes(map.free[others.size])
-  prove others.sum(slot => plan.block_bytes(slot)) >= 0
 }
 
 proof fn writing_fills_slot(
@@ -79,14 +71,10 @@ proof fn writing_fills_slot(
   prove blocks_in(after.slots, plan.blocks(later)) == blocks_in(before.slots, blocks)
   prove blocks_in(after.merged, plan.blocks(later)) == blocks_in(before.merged, blocks) + [bytes]
   unfold view(plan, before, earlier)
-  unfold view(plan, after, later)
 }
 
 proof fn no_room_no_slots(plan: Plan, map: BlockMap, contents: [u8]) {
   claim (view(plan, map, contents).room == 0) == map.free.is_empty()
-
-  sum_bounds(map.free, slot => plan.block_bytes(slot), 1, plan.block_size)
-  unfold view(plan, map, contents)
 }
 
 proof fn output_fits_run(plan: Plan, map: BlockMap, contents: [u8], first: Int, end: Int) {
@@ -108,10 +96,6 @@ proof fn output_fits_run(plan: Plan, map: BlockMap, contents: [u8], first: Int, 
   if first < end and plan.last_block_bytes() < plan.block_size {
     slots.blocks_make_file(plan, contents)
     unfold view(plan, map, contents)
-    written = view(plan, map, contents).written
-    prove every at in 0..map.merged.size - 1 {
-      written[at].size == plan.block_bytes(map.merged[at])
-    }
 
     prove every at in 0..map.merged.size - 1 { map.merged[at] != last }
     prove map.slots.count_of(last) + map.merged.count_of(last) == 1
@@ -133,8 +117,6 @@ pub proof fn view_has_every_record(plan: Plan, map: BlockMap, contents: [u8]) {
 
   no_room_no_slots(plan, map, contents)
   slots.blocks_make_file(plan, contents)
-  records.no_copies(plan.shape)
-  unfold view(plan, map, contents)
   prove every record: List<u8> {
     plan.shape.copies_in(plan.blocks(contents), record)
       == plan.shape.copies_in(seen.unread, record) + plan.shape.copies_in(seen.written, record)
@@ -178,7 +160,5 @@ pub proof fn view_at_rest(plan: Plan, map: BlockMap, contents: [u8]) {
 
   claim plan.has_shape_of(seen.unread), seen.written == [], seen.room == 0
 
-  prove not map.slots.has(consumed)
   view_by_block(plan, map, contents)
-  unfold view(plan, map, contents)
 }

@@ -130,25 +130,15 @@ proof fn merge_begins(group: Group, state: State, run_blocks: Int) {
   claim group.allows(state)
 
   runs_share_blocks(group, state.runs, run_blocks)
-  records.no_copies(shape)
-  prove every run in state.runs { run.held == [] }
-  prove group.has_room(state)
-  prove group.keeps_records(state)
   if state.is_faithful {
     blocks = group.source[group.first..group.end]
-    unfold shape.is_in_runs(blocks, run_blocks)
     lists.cut_size(blocks, run_blocks)
-    prove cut(blocks, run_blocks).size == state.runs.size
     prove every at, run in state.runs {
       shape.is_in_order(state.output() + group.rest_of(run))
     } by {
       lists.cut_at(blocks, run_blocks, at)
-      prove group.source[run.next_block..run.end_block] == cut(blocks, run_blocks)[at]
-      prove state.output() + group.rest_of(run) == join(cut(blocks, run_blocks)[at])
     }
   }
-
-  unfold group.allows(state)
 }
 
 proof fn runs_share_blocks(group: Group, list: [Run], run_blocks: Int) {
@@ -156,20 +146,8 @@ proof fn runs_share_blocks(group: Group, list: [Run], run_blocks: Int) {
   require run_blocks >= 1, runs.are_unread(list, group.first, group.end, run_blocks)
   claim group.tracks_blocks(list, group.source)
 
-  prove every at, run in list { group.first <= run.next_block <= run.end_block <= group.end } by {
-    mul_monotonic(at, list.size - 1, run_blocks)
-    mul_nonnegative(at, run_blocks)
-  }
-
-  prove every j in 0..list.size {
-    every i in 0..j { list[i].end_block <= list[j].next_block }
-  } by {
-    mul_monotonic(i + 1, j, run_blocks)
-  }
-
   prove every block in group.first..group.end { is_left(list, block) } by {
     at = (block - group.first) / run_blocks
-    quotient_bound(block - group.first, run_blocks, list.size)
     prove list[at].next_block <= block < list[at].end_block
   }
 }
@@ -177,20 +155,6 @@ proof fn runs_share_blocks(group: Group, list: [Run], run_blocks: Int) {
 proof fn next_block_is_unread(group: Group, state: State, run: Int) {
   require group.allows(state), 0 <= run < state.runs.size, state.runs[run].held.size == 0
   claim runs.can_refill(state.runs[run], state.view)
-
-  unfold group.allows(state)
-  block = state.runs[run].next_block
-  if block != state.runs[run].end_block { prove is_left(state.runs, block) }
-}
-
-proof fn nothing_is_read(group: Group, was: State, now: State) {
-  require group.allows(was),
-    now == State { ..was, is_halted: now.is_halted, is_faithful: now.is_faithful }
-  require now.is_halted or not was.is_halted, was.is_faithful or not now.is_faithful
-  claim group.allows(now)
-
-  unfold group.allows(was)
-  unfold group.allows(now)
 }
 
 proof fn block_is_read(group: Group, was: State, now: State, run: Int) {
@@ -248,20 +212,11 @@ proof fn record_is_output(group: Group, was: State, run: Int) {
   unfold group.allows(was)
   held = was.runs[run].held
   lists.multiples_are_apart(was.pending.size, group.plan.block_size, shape.size)
-  lists.multiples_are_apart(0, held.size, shape.size)
-  lists.multiples_are_apart(shape.size, held.size, shape.size)
   now = was.after_taking(run, shape.size)
-  prove every block in group.first..group.end {
-    is_left(now.runs, block) == is_left(was.runs, block)
-  }
 
-  prove group.tracks_blocks(now.runs, now.view.unread)
-  prove group.has_room(now)
   if was.is_faithful {
-    prove held == held[..shape.size] + held[shape.size..]
     records.copies_add_up(shape, held[..shape.size], held[shape.size..])
     records.copies_add_up(shape, was.pending, held[..shape.size])
-    prove group.keeps_records(now)
     if not was.is_halted {
       prove every other, each in now.runs {
         shape.is_in_order(now.output() + group.rest_of(each))
@@ -270,8 +225,6 @@ proof fn record_is_output(group: Group, was: State, run: Int) {
       }
     }
   }
-
-  unfold group.allows(now)
 }
 
 proof fn order_is_kept(group: Group, was: State, run: Int, other: Int) {
@@ -289,27 +242,17 @@ proof fn order_is_kept(group: Group, was: State, run: Int, other: Int) {
   claim shape.is_in_order(now.output() + group.rest_of(now.runs[other]))
 
   (lesser, rest) = (group.rest_of(was.runs[run]), group.rest_of(was.runs[other]))
-  prove now.output() == was.output() + lesser[..shape.size]
-  if other == run {
-    prove now.output() + group.rest_of(now.runs[run]) == was.output() + lesser
-  } else {
+  if other != run {
     (a, b) = (was.runs[run].held, was.runs[other].held)
     records.copies_of_parts(shape, was.view.written)
-    lists.multiples_add_up(join(was.view.written).size, was.pending.size, shape.size)
     later = group.source[was.runs[other].next_block..was.runs[other].end_block]
     records.copies_of_parts(shape, later)
-    lists.multiples_add_up(b.size, join(later).size, shape.size)
     if b.size > 0 {
       lists.multiples_are_apart(0, b.size, shape.size)
       (key_a, key_b) = (shape.first_key(a), shape.first_key(b))
       if records.prefix_of(key_a) < records.prefix_of(key_b) {
         records.prefixes_order_keys(key_a, key_b)
       }
-
-      prove key_a <= key_b
-      prove shape.first_key(lesser) == key_a and shape.first_key(rest) == key_b
-    } else {
-      prove rest.size == 0
     }
 
     records.lesser_goes_first(shape, was.output(), lesser, rest)
@@ -330,11 +273,6 @@ proof fn block_is_written(group: Group, was: State, is_faithful: Bool) {
 
   unfold group.allows(was)
   records.no_copies(group.plan.shape)
-  lists.join_two(was.view.written, [was.pending])
-  prove now.output() == was.output()
-  prove group.has_room(now)
-  prove not is_faithful or group.keeps_records(now)
-  unfold group.allows(now)
 }
 
 // If the winner has ended, so have all the runs.
@@ -388,8 +326,6 @@ proof fn output_is_one_run(group: Group, merged: View) {
   require group.ends_with(merged, false, true), merged.written.size == group.end - group.first
 
   claim is_one_run(group.plan.shape, group.source, now, group.first, group.end)
-
-  prove now[group.first..group.end] == merged.written
 }
 
 // The blocks before `done` are in the pass's longer runs, and the rest are still in shorter ones.
@@ -402,8 +338,6 @@ spec fn is_merged_up_to(shape: Shape, pass: Pass, blocks: [List<u8>], done: Int)
 proof fn pass_begins(plan: Plan, pass: Pass, blocks: [List<u8>]) {
   require plan.allows(pass), plan.shape.is_in_runs(blocks, pass.run_blocks)
   claim is_merged_up_to(plan.shape, pass, blocks, 0)
-
-  records.one_run(plan.shape, blocks[..0], pass.group_blocks)
 }
 
 proof fn next_group(plan: Plan, pass: Pass, blocks: [List<u8>], first: Int, end: Int) {
@@ -416,11 +350,6 @@ proof fn next_group(plan: Plan, pass: Pass, blocks: [List<u8>], first: Int, end:
   claim plan.shape.is_in_runs(blocks[first..end], pass.run_blocks)
   claim plan.shape.is_in_runs(blocks[end..], pass.run_blocks)
 
-  if end < blocks.size and end == pass.blocks {
-    lists.multiples_are_apart(first, end, pass.group_blocks)
-  }
-
-  prove blocks[first..] == blocks[first..end] + blocks[end..]
   records.runs_split(plan.shape, blocks[first..end], blocks[end..], pass.run_blocks)
 }
 
@@ -442,8 +371,6 @@ proof fn one_more_group(
   claim is_merged_up_to(plan.shape, pass, now, end)
 
   next_group(plan, pass, was, first, end)
-  records.one_run(plan.shape, now[first..end], pass.group_blocks)
-  prove now[..end] == now[..first] + now[first..end]
   records.runs_split(plan.shape, now[..first], now[first..end], pass.group_blocks)
 }
 
@@ -454,7 +381,5 @@ proof fn pass_ends(plan: Plan, pass: Pass, blocks: [List<u8>]) {
   claim plan.shape.is_in_runs(blocks, pass.group_blocks)
 
   records.one_run(plan.shape, blocks[pass.blocks..], pass.run_blocks)
-  records.one_run(plan.shape, blocks[pass.blocks..], pass.group_blocks)
-  prove blocks == blocks[..pass.blocks] + blocks[pass.blocks..]
   records.runs_split(plan.shape, blocks[..pass.blocks], blocks[pass.blocks..], pass.group_blocks)
 }

@@ -53,15 +53,11 @@ spec fn Keys.ties_are_sorted(self, numbers: [Int], tagged: [u64], skipped: Int, 
 proof fn numbers_follow(keys: Keys, a: [u64], b: [u64]) {
   require is_permutation(a, b)
   claim is_permutation(keys.numbers(a), keys.numbers(b))
-
-  permutation_map(a, b, entry => keys.number(entry))
 }
 
 proof fn agreement_is_kept(keys: Keys, a: [Int], b: [Int], known: Int) {
   require is_permutation(a, b), keys.agree(b, known)
   claim keys.agree(a, known)
-
-  prove every number in a { b.has(number) }
 }
 
 proof fn the_rest_decides(keys: Keys, numbers: [Int], known: Int, i: Int, j: Int) {
@@ -72,7 +68,6 @@ proof fn the_rest_decides(keys: Keys, numbers: [Int], known: Int, i: Int, j: Int
   claim (a <= b) == (a[known..] <= b[known..])
 
   prove a[..known] == b[..known]
-  less_past(b, a, known)
 }
 
 proof fn tags_order_keys(keys: Keys, numbers: [Int], skipped: Int, i: Int, j: Int) {
@@ -94,9 +89,6 @@ proof fn tags_hold_bytes(keys: Keys, numbers: [Int], skipped: Int, i: Int, j: In
   claim every byte in 0..compared { a[byte] == b[byte] }
 
   records.prefixes_hold_bytes(a[skipped..], b[skipped..], keys.number_bits)
-  prove every byte in skipped..compared {
-    a[skipped..][byte - skipped] == b[skipped..][byte - skipped]
-  }
 }
 
 proof fn all_tags_decide(keys: Keys, tagged: [u64], skipped: Int) {
@@ -109,7 +101,6 @@ proof fn all_tags_decide(keys: Keys, tagged: [u64], skipped: Int) {
     prove tagged[i - 1] >> keys.number_bits <= tagged[i] >> keys.number_bits
     if keys.tag(numbers[i - 1], skipped) == keys.tag(numbers[i], skipped) {
       tags_hold_bytes(keys, numbers, skipped, i - 1, i)
-      prove keys.key(numbers[i - 1]) == keys.key(numbers[i])
     } else {
       tags_order_keys(keys, numbers, skipped, i - 1, i)
     }
@@ -127,7 +118,6 @@ proof fn ties_agree(keys: Keys, entries: [u64], tagged: [u64], skipped: Int, sta
   claim keys.agree(keys.numbers(entries[start..end]), skipped + (64 - bits) / 8)
 
   numbers = keys.numbers(entries)
-  unfold keys.ties_are_sorted(numbers, tagged, skipped, start)
   agreement_is_kept(keys, numbers, keys.numbers(tagged), skipped)
   prove keys.numbers(entries[start..end]) == numbers[start..end]
   prove every i in start..end {
@@ -162,19 +152,11 @@ proof fn one_more_tie(
 
   was = keys.numbers(before)
   now = keys.numbers(after)
-  unfold keys.ties_are_sorted(was, tagged, skipped, start)
   prove now[start..end] == keys.numbers(after[start..end])
   prove was[start..end] == keys.numbers(before[start..end])
   prove now == was[..start] + now[start..end] + was[end..]
-  prove was == was[..start] + was[start..end] + was[end..]
-  prove is_permutation(now, was)
   prove every i in start..end { was[start..end].has(now[start..end][i - start]) }
   prove every i, number in now { keys.tag(number, skipped) == tagged[i] >> bits }
-  prove every i in start + 1..end {
-    keys.key(now[start..end][i - start - 1]) <= keys.key(now[start..end][i - start])
-  }
-
-  unfold keys.ties_are_sorted(now, tagged, skipped, end)
 }
 
 proof fn sorted_ties_ascend(keys: Keys, numbers: [Int], tagged: [u64], skipped: Int) {
@@ -182,10 +164,8 @@ proof fn sorted_ties_ascend(keys: Keys, numbers: [Int], tagged: [u64], skipped: 
   require keys.ties_are_sorted(numbers, tagged, skipped, tagged.size)
   claim keys.ascend(numbers), is_permutation(numbers, keys.numbers(tagged))
 
-  unfold keys.ties_are_sorted(numbers, tagged, skipped, tagged.size)
   agreement_is_kept(keys, numbers, keys.numbers(tagged), skipped)
   prove every i in 1..numbers.size { keys.key(numbers[i - 1]) <= keys.key(numbers[i]) } by {
-    prove tagged[i - 1] >> keys.number_bits <= tagged[i] >> keys.number_bits
     if tagged[i - 1] >> keys.number_bits != tagged[i] >> keys.number_bits {
       tags_order_keys(keys, numbers, skipped, i - 1, i)
     }

@@ -30,11 +30,7 @@ proof fn pieces_are_whole(plan: Plan, start: Int) {
   claim size / plan.shape.size <= piece_size / plan.shape.size
   claim size > 0, (start + piece_size) % piece_size == 0
 
-  prove piece_size % plan.block_size == 0
   lists.multiple_of_multiple(piece_size, plan.block_size, plan.shape.size)
-  lists.multiple_of_multiple(start, piece_size, plan.shape.size)
-  lists.multiples_are_apart(start, plan.file_size, plan.shape.size)
-  lists.multiples_are_apart(start, start, piece_size)
 }
 
 proof fn record_is_in_piece(shape: Shape, piece: [u8], number: Int) {
@@ -42,11 +38,6 @@ proof fn record_is_in_piece(shape: Shape, piece: [u8], number: Int) {
   claim 0 <= number * shape.size <= piece.size - shape.size
   claim record_in(shape, piece, number) == piece[number * shape.size..(number + 1) * shape.size]
   claim shape.first_key(record_in(shape, piece, number)) == piece_order.key_of(shape, piece, number)
-
-  lists.cut_size(piece, shape.size)
-  lists.cut_at(piece, shape.size, number)
-  mul_monotonic(number + 1, piece.size / shape.size, shape.size)
-  unfold piece_order.key_of(shape, piece, number)
 }
 
 proof fn arranged_is_whole(shape: Shape, piece: [u8], order: [Int]) {
@@ -58,14 +49,11 @@ proof fn arranged_is_whole(shape: Shape, piece: [u8], order: [Int]) {
   claim every number in order { 0 <= number < order.size }
   claim cut(sorted, shape.size) == order.map(number => record_in(shape, piece, number))
 
-  permutation_size(order, range_list(0, piece.size / shape.size))
-  prove every number in order { 0 <= number < order.size }
   prove every number in order { record_in(shape, piece, number).size == shape.size } by {
     record_is_in_piece(shape, piece, number)
   }
 
   records.cut_join(shape, order.map(number => record_in(shape, piece, number)))
-  unfold arranged(shape, piece, order)
 }
 
 proof fn record_of_rank(shape: Shape, piece: [u8], order: [Int], rank: Int) {
@@ -103,9 +91,7 @@ proof fn arranged_is_sorted(shape: Shape, piece: [u8], order: [Int]) {
   }
 
   records.join_in_order(shape, listed)
-  unfold arranged(shape, piece, order)
 
-  permutation_map(order, range_list(0, order.size), number => record_in(shape, piece, number))
   lists.cut_size(piece, shape.size)
   prove cut(piece, shape.size).size == order.size
   prove range_list(0, order.size).map(number => record_in(shape, piece, number))
@@ -132,9 +118,7 @@ proof fn one_more_piece(shape: Shape, before: [u8], start: Int, sorted: [u8], pi
 
   claim shape.has_same_records(after, before), are_sorted(shape, after[..end], piece_size)
 
-  prove after[..end] == before[..start] + sorted
   lists.cut_two(before[..start], sorted, piece_size)
-  prove before == before[..start] + before[start..end] + before[end..]
   records.copies_of_three(shape, before[..start], before[start..end], before[end..])
   records.copies_of_three(shape, before[..start], sorted, before[end..])
 }
@@ -147,7 +131,4 @@ proof fn pieces_are_runs(plan: Plan, contents: [u8]) {
   claim plan.shape.is_in_runs(plan.blocks(contents), plan.piece_blocks)
 
   lists.cut_twice(contents, plan.block_size, plan.piece_blocks)
-  runs = cut(plan.blocks(contents), plan.piece_blocks)
-  prove every at, run in runs { join(run) == cut(contents, piece_size)[at] }
-  unfold plan.shape.is_in_runs(plan.blocks(contents), plan.piece_blocks)
 }

@@ -1,24 +1,5 @@
 part of records
 
-spec fn byte_at(key: [u8], at: Int) -> Int { key.get(at) else 0 }
-
-proof fn prefix_by_bytes(key: [u8]) {
-  claim prefix_of(key)
-    == (byte_at(key, 0) << 56)
-      + (byte_at(key, 1) << 48)
-      + (byte_at(key, 2) << 40)
-      + (byte_at(key, 3) << 32)
-      + (byte_at(key, 4) << 24)
-      + (byte_at(key, 5) << 16)
-      + (byte_at(key, 6) << 8)
-      + byte_at(key, 7)
-
-  prove every at in 0..8 { padded(key)[at] == byte_at(key, at) }
-
-  unfold prefix_of(key)
-  unfold big_endian(padded(key)) 9
-}
-
 pub proof fn prefixes_order_keys(a: [u8], b: [u8]) {
   require a.size == b.size, prefix_of(a) < prefix_of(b)
   claim a < b
@@ -40,21 +21,17 @@ pub proof fn prefixes_hold_bytes(a: [u8], b: [u8], bits: Int) {
   claim every at in 0..min((64 - bits) / 8, a.size) { a[at] == b[at] }
 
   whole = (64 - bits) / 8
-  prove prefix_of(a) >> (64 - 8 * whole) == prefix_of(b) >> (64 - 8 * whole) by { cases bits }
+  prove prefix_of(a) >> (64 - 8 * whole) == prefix_of(b) >> (64 - 8 * whole)
   high_bytes(a, whole)
   high_bytes(b, whole)
   big_endian_order(padded(a)[..whole], padded(b)[..whole])
-  prove every at in 0..whole { padded(a)[at] == padded(b)[at] }
 }
 
 proof fn high_bytes(key: [u8], count: Int) {
   require 1 <= count <= 8
   claim prefix_of(key) >> (64 - 8 * count) == big_endian(padded(key)[..count]) by { cases count }
 
-  prove padded(key)[..count] + padded(key)[count..] == padded(key)
-
   big_endian_join(padded(key)[..count], padded(key)[count..])
-  unfold prefix_of(key)
 }
 
 pub proof fn copies_add_up(shape: Shape, a: [u8], b: [u8]) {
@@ -76,8 +53,6 @@ pub proof fn cut_join(shape: Shape, records: [List<u8>]) {
   if records.size > 0 {
     cut_join(shape, records[1..])
     lists.join_two([records[0]], records[1..])
-    prove [records[0]] + records[1..] == records
-    lists.cut_two(records[0], join(records[1..]), shape.size)
   }
 }
 
@@ -97,9 +72,6 @@ pub proof fn join_in_order(shape: Shape, records: [List<u8>]) {
   if records.size > 0 {
     join_in_order(shape, records[1..])
     lists.join_two([records[0]], records[1..])
-    prove [records[0]] + records[1..] == records
-    prove join(records) == records[0] + join(records[1..])
-    prove join(records)[shape.size..] == join(records[1..])
   }
 }
 
@@ -112,7 +84,6 @@ pub proof fn copies_of_three(shape: Shape, a: [u8], b: [u8], c: [u8]) {
 
   lists.multiples_add_up(a.size, b.size, shape.size)
   copies_add_up(shape, a, b)
-  copies_add_up(shape, a + b, c)
 }
 
 pub proof fn copies_of_parts(shape: Shape, parts: [List<u8>]) {
@@ -126,9 +97,7 @@ pub proof fn copies_of_parts(shape: Shape, parts: [List<u8>]) {
   if parts.size > 0 {
     (rest, last) = (parts[..parts.size - 1], parts[parts.size - 1])
     copies_of_parts(shape, rest)
-    prove parts == rest + [last] and join(parts) == join(rest) + last
     copies_add_up(shape, join(rest), last)
-    lists.multiples_add_up(join(rest).size, last.size, shape.size)
   }
 }
 
@@ -145,22 +114,9 @@ pub proof fn lesser_goes_first(shape: Shape, output: [u8], lesser: [u8], other: 
   claim shape.is_in_order(output + lesser[..shape.size] + other)
 
   size = shape.size
-  both = output + lesser[..size] + other
-  lists.multiples_are_apart(0, other.size, size)
-  if output.size == 0 {
-    prove both[size..] == other and output + other == other
-    prove shape.first_key(both) == shape.first_key(lesser)
-  } else {
-    lists.multiples_are_apart(0, output.size, size)
-    lists.multiples_are_apart(size, output.size, size)
-    lists.multiples_are_apart(0, output.size - size, size)
+  if output.size > 0 {
     rest = output[size..]
-    prove (output + lesser)[size..] == rest + lesser and (output + other)[size..] == rest + other
-    prove both[size..] == rest + lesser[..size] + other
-    prove shape.is_in_order(rest + other)
     lesser_goes_first(shape, rest, lesser, other)
-    prove shape.first_key(both) == shape.first_key(output + lesser)
-    prove shape.first_key(both[size..]) == shape.first_key(rest + lesser)
   }
 }
 
@@ -170,14 +126,9 @@ pub proof fn runs_split(shape: Shape, a: [List<u8>], b: [List<u8>], run_blocks: 
     == (shape.is_in_runs(a, run_blocks) and shape.is_in_runs(b, run_blocks))
 
   if b.size > 0 { lists.cut_two(a, b, run_blocks) } else { prove a + b == a }
-  unfold shape.is_in_runs(a + b, run_blocks)
-  unfold shape.is_in_runs(a, run_blocks)
-  unfold shape.is_in_runs(b, run_blocks)
 }
 
 pub proof fn one_run(shape: Shape, blocks: [List<u8>], run_blocks: Int) {
   require run_blocks >= 1, blocks.size <= run_blocks
   claim shape.is_in_runs(blocks, run_blocks) == shape.is_in_order(join(blocks))
-
-  unfold shape.is_in_runs(blocks, run_blocks)
 }

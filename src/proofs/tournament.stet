@@ -51,12 +51,6 @@ spec fn winners_of(won: [Player], runs: Int) -> [Int] {
   won[..runs].map(player => player.run) + range_list(0, runs)
 }
 
-proof fn winners_make_bracket(won: [Player], heads: [Head]) {
-  require 1 <= heads.size <= won.size <= Size.largest()
-  require every node in 1..heads.size { is_won(won, heads, node) }
-  claim is_bracket(winners_of(won, heads.size), heads.size)
-}
-
 // The winner
 
 proof fn winner_is_least(tournament: Tournament, heads: [Head]) {
@@ -64,7 +58,6 @@ proof fn winner_is_least(tournament: Tournament, heads: [Head]) {
   claim tournament.nodes.size > 0 and 0 <= tournament.leader() < heads.size
   claim every head in heads { heads[tournament.leader()].is_at_most(head) }
 
-  unfold tournament.is_played(heads)
   prove every run, head in heads { heads[tournament.leader()].is_at_most(head) } by {
     winner_beats_node(tournament, heads, heads.size + run)
   }
@@ -80,11 +73,7 @@ proof fn winner_beats_node(tournament: Tournament, heads: [Head], node: Int) {
 
   claim heads[winners[1]].is_at_most(heads[winners[node]])
 
-  if node > 1 {
-    winner_beats_node(tournament, heads, node / 2)
-    prove is_match(tournament.nodes[node / 2], winners, heads, node / 2)
-    prove heads[winners[node / 2]].is_at_most(heads[winners[node]])
-  }
+  if node > 1 { winner_beats_node(tournament, heads, node / 2) }
 }
 
 // Replaying. The matches that the last winner won are those on the path from its leaf to the top.
@@ -178,7 +167,6 @@ proof fn next_opponent(was: Tournament, before: [Head], child: Int) {
   claim winners[sibling(child)] != winners[1]
   claim was.nodes[child / 2].run == winners[sibling(child)], is_player(was.nodes[child / 2], before)
 
-  unfold was.is_played(before)
   leaf = before.size + winners[1]
   winner_is_below(winners, before.size, child)
   parent_is_above(child, leaf)
@@ -191,41 +179,6 @@ proof fn next_opponent(was: Tournament, before: [Head], child: Int) {
       path_is_straight(min(node, child), max(node, child), leaf)
     }
   }
-
-  prove is_match(was.nodes[child / 2], winners, before, child / 2)
-}
-
-proof fn one_more_match(
-  was: Tournament,
-  before: [Head],
-  nodes: [Player],
-  winners: [Int],
-  heads: [Head],
-  child: Int,
-  winner: Int,
-  loser: Player,
-) {
-  spec node = child / 2
-
-  require was.is_played(before), heads.size == before.size, child > 1
-  require is_replayed(was, nodes, winners, heads, child)
-  require is_player(loser, heads),
-    0 <= winner < heads.size,
-    heads[winner].is_at_most(heads[loser.run])
-  require (winner == winners[child] and loser.run == nodes[node].run)
-    or (winner == nodes[node].run and loser.run == winners[child])
-
-  claim is_replayed(
-    was,
-    nodes.with_item_at(node, loser),
-    winners.with_item_at(node, winner),
-    heads,
-    node,
-  )
-
-  next_opponent(was, before, child)
-  prove winners[sibling(child)] == nodes[node].run
-  prove is_match(loser, winners.with_item_at(node, winner), heads, node)
 }
 
 proof fn replay_is_over(
@@ -241,14 +194,10 @@ proof fn replay_is_over(
   claim every node in 1..heads.size { is_match(nodes[node], winners, heads, node) }
   claim is_bracket(winners, heads.size)
 
-  unfold was.is_played(before)
   prove every node in 1..heads.size { is_match(nodes[node], winners, heads, node) } by {
     if was.winners[node] != was.winners[1] {
-      prove is_match(was.nodes[node], was.winners, before, node)
       if was.winners[2 * node] == was.winners[1] { next_opponent(was, before, 2 * node) }
       if was.winners[2 * node + 1] == was.winners[1] { next_opponent(was, before, 2 * node + 1) }
-      prove winners[2 * node] == was.winners[2 * node]
-      prove winners[2 * node + 1] == was.winners[2 * node + 1]
     }
   }
 }

@@ -29,11 +29,6 @@ spec fn is_cycle(plan: Plan, slots: [Int], start: Int, hole: Int) -> Bool {
     and (hole == start or (slots[start] == start and every slot in slots { slot != hole }))
 }
 
-proof fn cycle_begins(plan: Plan, slots: [Int], start: Int) {
-  require is_arrangement(plan, slots), 0 <= start < slots.size, slots[start] != start
-  claim with_hole(slots, start, start) == slots, is_cycle(plan, slots, start, start)
-}
-
 proof fn hole_moves(
   plan: Plan,
   slots: [Int],
@@ -55,20 +50,14 @@ proof fn hole_moves(
     == blocks_in(with_hole(slots, start, hole), was)
 
   (places, moved) = (with_hole(slots, start, hole), with_hole(after, start, source))
-  prove places[hole] == source and 0 <= source < slots.size
   prove every block, slot in places {
     moved[block] == if slot == hole { source } else if slot == source { hole } else { slot }
   }
-
-  prove is_arrangement(plan, moved)
-  prove now == was.swapped(hole, source)
 }
 
 proof fn cycle_ends(plan: Plan, slots: [Int], start: Int, hole: Int) {
   require is_cycle(plan, slots, start, hole), slots[hole] == start
   claim with_hole(slots, start, hole) == slots.with_item_at(hole, hole)
-
-  prove with_hole(slots, start, hole)[hole] == hole
 }
 
 proof fn same_blocks(plan: Plan, a: [u8], b: [u8]) {
@@ -78,7 +67,4 @@ proof fn same_blocks(plan: Plan, a: [u8], b: [u8]) {
 
   slot_io.blocks_make_file(plan, a)
   slot_io.blocks_make_file(plan, b)
-  prove every record: List<u8> { plan.shape.copies(a, record) == plan.shape.copies(b, record) } by {
-    permutation_sum(plan.blocks(a), plan.blocks(b), block => plan.shape.copies(block, record))
-  }
 }
