@@ -16,7 +16,7 @@ Sorts a file of fixed-size records within the file itself, for a computer whose 
 |-|-|
 | `-r`, `--record-size BYTES` | The size of each record, with any line ending. Required |
 | `--key-start BYTES`, `--key-size BYTES` | The part of each record to sort by. It runs from the record's start to its end unless you say otherwise |
-| `-m`, `--memory SIZE` | The most to use for the block map and buffers, such as `64M`. The default is half of what's free. The program itself takes about 2 MiB more |
+| `-m`, `--memory SIZE` | The most to use for the block map and buffers, such as `64M`. The default is half of what's free. The program itself takes about 2 MiB more, and huge pages can round each large buffer up by as much again |
 | `-n`, `--preview` | Show the memory and the disk traffic, and change nothing |
 
 Keys are compared as unsigned bytes, smallest first, and records with equal keys keep their order. A sort prints its preview on standard output, and its progress on standard error.
@@ -37,18 +37,26 @@ On a fast disk, 10 GB of 100-byte records took 46 seconds in 256 MiB, on one cor
 ## What's checked
 
 **Proved**
-- The program creates, resizes, renames and removes no file. It only writes over bytes, and that each write ends within the file's starting size is checked on every call.
+- When the sort finishes, is stopped or has a read fail, the file has exactly the records that it had, each as many times. That only leaves out a sort that exits with 5.
+- If it says that the file is sorted, no record's key is greater than the next one's.
+- It only exits with 0, 3 or 4 after a sort once the file has been synced, and it writes nothing after that.
+- From the sort's first read to its last write, no index, sum or other check can fail, even in the progress display, and the stack can't run out. Running out of memory isn't covered, though the buffers and the block map are allocated first.
+- The program creates, resizes, renames and removes no file. Each write ends within the size that the file had when it was opened.
 - A preview or a refusal never writes to the file.
-- A sort starts only with a plan whose stated memory is within the budget. That it really uses no more is only tested.
-- While merging, the block map never loses a slot or gives one to two blocks, and never offers one whose block is unread or is earlier output. That the merge tells the map the truth is only tested.
+- A sort starts only with a plan whose stated memory is within the budget.
+
+The first two assume that a read gives back what was in the file or was last written there, so they say nothing about a disk that returns wrong bytes, or another program that changes the file. They're the claims on `Session.sort` in src/session.stet, and src/records.stet defines their words.
 
 **Only tested**
-- The file ends up in order, with the same records. It's compared with a plain sort on generated files, and with the system's `sort` on real ones.
-- A stop keeps every record. Small files are stopped at every read, and a 128 MB one by real signals in each stage.
+- That the sort comes to an end, that it uses the record size and key that you named, and that records with equal keys keep their order. It's compared with a plain sort on generated files, and with the system's `sort` on real ones.
+- That a signal makes it stop. Small files are stopped at every read, and a 128 MB one by each of the nine real signals, spread over the stages.
+- That it really uses no more memory than it states, to within 32 KiB. What it allocates is measured with the block map, the index, the buffers and the runs' bookkeeping each as the largest part. The built program is measured through whole sorts, without huge pages, on records from 1 byte to 256 KiB, and once with the block map as half its memory.
 - The disk traffic is within the preview, and a refusal names the least memory that works.
-- Failed reads, torn writes, a full disk and two sorts at once, on a simulated disk.
+- Trying a write again, waiting on a full disk, and two sorts at once, on a simulated disk.
 
-Indexes and arithmetic are checked at run time. If a bug made one of those checks fail, the program would end as in a crash.
+**Checked at run time:** indexes and arithmetic before the sort starts, and in the messages after its last write. No records are in memory then.
 
 ## The code
-src/plan.stet sizes the blocks and pieces. src/sort.stet runs the three stages, which are pieces.stet, merge.stet and untangle.stet, and device.stet says how they halt. src/session.stet connects them to the file, the signals and the progress display.
+src/plan.stet sizes the blocks and pieces. src/sort.stet runs the three stages, which are pieces.stet, merge.stet and untangle.stet, and device.stet says how they halt and what proofs know of the file. The merge reads its runs (runs.stet) through the block map (mapped.stet), and tournament.stet picks the next record. src/session.stet connects the sort to the file, the signals and the progress display.
+
+A module's longer proofs are in src/proofs/, and none of that is compiled. To read a file without its claims, run `stet doc src/merge.stet --code`.
