@@ -48,6 +48,10 @@ expect_text err 'ulimit -f'
 cmp original disk/records
 
 ln -s disk/records link
+expect_exit 1 "$PROGRAM" link -r 32 3>> disk/records
+expect_text err 'busy'
+cmp original disk/records
+
 expect_exit 0 "$PROGRAM" link -r 32
 cmp by_record disk/records
 
