@@ -39,21 +39,29 @@ cp original disk/records
 expect_exit 1 "$PROGRAM" disk/records -r 32 -m 10K
 expect_text err 'the block map and buffers need'
 
-# Another program has the file open to write.
-expect_exit 1 "$PROGRAM" disk/records -r 32 3>> disk/records
-expect_text err 'busy'
-
 expect_exit 1 sh -c 'ulimit -f 100; exec "$PROGRAM" disk/records -r 32'
 expect_text err 'ulimit -f'
 cmp original disk/records
 
+# By any name, the file is refused while another program has it open to write, and sorted otherwise.
+ln disk/records hard_link
+ln -s disk folder_link
 ln -s disk/records link
-expect_exit 1 "$PROGRAM" link -r 32 3>> disk/records
-expect_text err 'busy'
-cmp original disk/records
+ln -s ../link disk/link_to_link
+ln -s "$PWD/disk/records" absolute_link
+not_utf8=$(printf 'caf\351')
+ln disk/records "$not_utf8"
+ln -s "$not_utf8" link_to_not_utf8
+for name in disk/records hard_link folder_link/records link disk/link_to_link absolute_link \
+  link_to_not_utf8 /dev/stdin; do
+  cp original disk/records
+  expect_exit 1 "$PROGRAM" $name -r 32 < disk/records 3>> disk/records
+  expect_text err "\"$name\": it's busy"
+  cmp original disk/records
 
-expect_exit 0 "$PROGRAM" link -r 32
-cmp by_record disk/records
+  expect_exit 0 "$PROGRAM" $name -r 32 < disk/records
+  cmp by_record disk/records
+done
 
 # The fake disk doesn't report a file's holes, so they're tested here. These are only previews, so
 # that a mistake can't fill the real disk.
