@@ -14,7 +14,7 @@
 
 ## Other rules that a user would notice
 - A file whose size isn't a whole number of records is refused, and so is anything but a regular file. An empty file counts as sorted.
-- A file is refused as busy if another sort has it, or if the system can tell that another program has it open to write. Linux can't for a symbolic link or another user's file. Nothing else may change the file during a sort.
+- A file is refused as busy if another sort has it, or if the system can tell that another program has it open to write. It can't for another user's file, a network disk or the name /dev/stdin. Nothing else may change the file during a sort.
 - A sparse or compressed file is refused if the disk has no room for its full size. So is a file that's larger than `ulimit -f`.
 - `--memory` is a ceiling: the sort never plans for more than what's free, less 8 MiB. If the system won't say what's free, `--memory` is required.
 - The block size is chosen for a spinning disk, so the sort may make an extra pass to save seeks.

@@ -1,4 +1,5 @@
 // The file that's being sorted. All the program's access to files is here.
+import file_details
 import io
 import system { Disk }
 import unix { FileInfo, Process }
@@ -13,7 +14,9 @@ pub type Unwritable = no_room(needed: Int, free: Int) | over_size_limit(Int)
 // Fails with `busy` if another sort has the file, or any program is seen to have it open to write.
 pub fn RecordFile.open_to_sort(path: Path) -> RecordFile {
   check_is_file(path)
-  if io.is_open_for_writing(path) == true { fail io.error(path, :busy) }
+
+  // The system can't tell for a link itself. This one is the user's own choice, so it's followed.
+  if io.is_open_for_writing(file_details.resolve_link(path)) == true { fail io.error(path, :busy) }
 
   file = io.open_to_write(path, create: false)
   file.lock(wait: 0s)

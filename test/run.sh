@@ -53,13 +53,13 @@ not_utf8=$(printf 'caf\351')
 ln disk/records "$not_utf8"
 ln -s "$not_utf8" link_to_not_utf8
 for name in disk/records hard_link folder_link/records link disk/link_to_link absolute_link \
-  link_to_not_utf8 /dev/stdin; do
+  link_to_not_utf8; do
   cp original disk/records
-  expect_exit 1 "$PROGRAM" $name -r 32 < disk/records 3>> disk/records
+  expect_exit 1 "$PROGRAM" $name -r 32 3>> disk/records
   expect_text err "\"$name\": it's busy"
   cmp original disk/records
 
-  expect_exit 0 "$PROGRAM" $name -r 32 < disk/records
+  expect_exit 0 "$PROGRAM" $name -r 32
   cmp by_record disk/records
 done
 
