@@ -180,3 +180,20 @@ test "whichever call to the disk fails, the exit code tells the truth" with scen
     }
   })
 }
+
+test "a file that's emptied meanwhile isn't refilled and called sorted" with scenarios {
+  with_tool(() => {
+    // The full disk holds the sort at its first write, with every record in memory.
+    main_host().edit_disk(disk => { disk.fullness = :full })
+    process = scenarios.start_command(each("fruit -r 7", sort_fruit))
+    scenarios.wait(1m)
+    main_host().edit_disk(disk => {
+      disk.fullness = :not_full
+      disk.free_bytes = 1000
+    })
+
+    write_file("fruit", "")
+    expect process.wait_for_exit(1m) == 5
+    expect read_file("fruit") == ""
+  })
+}
