@@ -1,4 +1,5 @@
 // These tests run the real main on a simulated machine.
+import sim
 import server/scenarios {
   CommandResult, check_concurrent, main_host, read_file, read_file_bytes, run_command, write_file,
 }
@@ -195,5 +196,55 @@ test "a file that's emptied meanwhile isn't refilled and called sorted" with sce
     write_file("fruit", "")
     expect process.wait_for_exit(1m) == 5
     expect read_file("fruit") == ""
+  })
+}
+
+// With `sort_fruit`, there are four for the pieces, four for the merge and three to move blocks
+// home.
+const fruit_writes = 11
+
+test "a file that's resized before any write is reported, and never made longer" with scenarios {
+  with_tool(() => {
+    // The sort waits for a second after a write fails, and the file is resized meanwhile.
+    write = each(0..=fruit_writes)
+    main_host().edit_disk(disk => { disk.failing_changes = [write] })
+    process = scenarios.start_command(sort_fruit)
+    scenarios.wait(500ms)
+    expect (process.exit_code() is none) == (write < fruit_writes)
+    if write == fruit_writes { return }
+
+    size = each(0, 10, 28, 42, 48, 50, 56)
+    main_host().edit_disk(disk => {
+      disk.free_bytes = 1000  // So only the sort can keep the file from growing.
+      edit contents = disk.files["fruit"]
+      contents.truncate(size)
+      contents.grow_to(size, '\n')
+    })
+
+    expect process.wait_for_exit(1m) == 5
+    expect read_file_bytes("fruit")?.size == size
+  })
+}
+
+test "a record that's added at any moment is kept, and the exit code is true" with scenarios {
+  with_tool(() => {
+    operation = each(1..=60)
+    (result, before) = sim.pause_at_file_operation(
+      operation,
+      1m,
+      () => run_command(sort_fruit),
+      _ => main_host().edit_disk(disk => {
+        had = copy disk.files["fruit"]
+        disk.files["fruit"].extend("apple7\n")
+        had
+      }),
+    )
+
+    if operation == 60 { expect before is none }  // So no operation was left out.
+    if before is none { return }
+
+    after = read_file("fruit") else ""
+    expect after.lines().sorted() == "apple7\n{sorted_fruit}".lines()
+    expect result.exit_code == if after.lines().is_sorted() { 0 } else { 5 }
   })
 }

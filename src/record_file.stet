@@ -65,7 +65,12 @@ pub fn RecordFile.write(self, at: Int, bytes: [u8]) {
   require 0 <= at, at + bytes.size <= @size
   proved require 0 <= at, at + bytes.size <= @size
   claim before io.File.write_at(_, start, written) { start + written.size <= @size }
-  claim never uses files except [io.File.write_at]
+  claim never uses files except [io.File.size, io.File.write_at]
+
+  // Another program may have cut the file short, and a write past its end would make it grow.
+  claim before io.File.write_at(_, start, written) {
+    last io.File.size returned size_now and start + written.size <= size_now
+  }
 
   @file.write_at(at, bytes)
 }

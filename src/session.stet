@@ -57,6 +57,9 @@ fn Session.sort(edit self, plan: Plan) -> Outcome {
   claim result is :write_failed(_) or io.File.sync returned _
   claim before io.File.write_at(_, _, _) { io.File.sync never called }
 
+  // It's also only reported if the file was last seen with the size that was sorted.
+  claim result is :write_failed(_) or (last io.File.size returned size and size == @file.size)
+
   sort.sort(edit self, plan) catch _ { @halt = @halt else :stopped }
   @progress.end(if @halt is none { "done" } else { "stopped" })
   @progress.say("Waiting for the disk to save it all")
