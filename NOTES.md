@@ -23,4 +23,5 @@
 - A stop may change the order of records with equal keys, and the next run keeps the order that it finds.
 - If the disk is too full even to overwrite, as btrfs or ZFS can be, the sort says so and waits for room, however long that takes, and even after a request to stop.
 - A write that fails in another way is tried five times, a second apart. Then the sort writes back the other records in memory, and exits with 5.
+- If another program changes the file's size, the sort writes back the records that still fit, and exits with 5.
 - The file is synced before the command says that it's sorted or stopped.

@@ -30,7 +30,7 @@ Keys are compared as unsigned bytes, smallest first, and records with equal keys
 | 2 | is unchanged: the command line is wrong |
 | 3 | has every record exactly once, but isn't sorted: you asked it to stop |
 | 4 | isn't sorted, since a read failed. The records in memory were written back |
-| 5 | may be damaged, since a write or the final sync failed |
+| 5 | may be damaged, since a write or the final sync failed, or another program resized or removed it |
 
 On a fast disk, 10 GB of 100-byte records took 46 seconds in 256 MiB, on one core.
 

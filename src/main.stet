@@ -34,6 +34,8 @@ table Exit       | code: u8 {
   may_be_damaged | 5
 }
 
+const damage_warning = "THE FILE MAY BE DAMAGED: some records may be missing, and others repeated"
+
 data PartialRecord { file_size: Size, record_size: Size }
 
 fn make_plan(options: Options, file_size: Size) -> Plan {
@@ -69,7 +71,7 @@ fn run(options: Options) -> u8 {
 
 fn report_outcome(outcome: Outcome, chosen: Plan) -> u8 {
   // These are README.md's exit codes.
-  claim (result == 0) == (outcome is :sorted), (result == 5) == (outcome is :write_failed(_))
+  claim (result == 0) == (outcome is :sorted), (result == 5) == (outcome is :damaged(_))
   claim result is 0 | 3 | 4 | 5
 
   match outcome {
@@ -82,9 +84,10 @@ fn report_outcome(outcome: Outcome, chosen: Plan) -> u8 {
       :read_failed,
       "can't read {e}. The sort has stopped, and all the records that it had read are written back",
     )
-    :write_failed(e) => report(
+    :damaged(:write_failed(e)) => report(:may_be_damaged, "can't write {e}. {damage_warning}")
+    :damaged(:resized) => report(
       :may_be_damaged,
-      "can't write {e}. THE FILE MAY BE DAMAGED: some records may be missing, and others repeated",
+      "another program changed the file's size during the sort. {damage_warning}",
     )
   }
 }

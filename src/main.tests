@@ -199,12 +199,14 @@ test "a file that's emptied meanwhile isn't refilled and called sorted" with sce
   })
 }
 
-// With `sort_fruit`, there are four for the pieces, four for the merge and three to move blocks
-// home.
-const fruit_writes = 11
+// This takes four writes for the pieces, four for the merge and two to move blocks home.
+const reversed_fruit = "plum 3\npear 1\nlime 6\nkiwi 4\nfig  2\nfig  0\ndate 5\n"
+const fruit_writes = 10
 
 test "a file that's resized before any write is reported, and never made longer" with scenarios {
   with_tool(() => {
+    write_file("fruit", reversed_fruit)
+
     // The sort waits for a second after a write fails, and the file is resized meanwhile.
     write = each(0..=fruit_writes)
     main_host().edit_disk(disk => { disk.failing_changes = [write] })
@@ -222,6 +224,7 @@ test "a file that's resized before any write is reported, and never made longer"
     })
 
     expect process.wait_for_exit(1m) == 5
+    expect process.stderr().contains("another program changed the file's size during the sort")
     expect read_file_bytes("fruit")?.size == size
   })
 }

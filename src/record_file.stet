@@ -11,6 +11,9 @@ pub type RecordFile { file: io.File, pub readonly size: Size, pub readonly unsto
 // Why writes over the file's own bytes would fail partway through the sort.
 pub type Unwritable = no_room(needed: Int, free: Int) | over_size_limit(Int)
 
+// Another program has changed the file's size since it was opened.
+pub data Resized {}
+
 // Fails with `busy` if another sort has the file, or any program is seen to have it open to write.
 pub fn RecordFile.open_to_sort(path: Path) -> RecordFile {
   check_is_file(path)
@@ -58,9 +61,11 @@ fn check_is_file(path: Path) {
 }
 
 pub fn RecordFile.read(self, at: Int, edit into: [u8]) {
-  if @file.read_at(at, edit into) < into.size { fail @file.error(:changed) }
+  if @file.read_at(at, edit into) < into.size { fail Resized {} }
 }
 
+// If the file has been resized, this fails, but it still writes bytes that the file has room for,
+// since they may be the only copy of their records.
 pub fn RecordFile.write(self, at: Int, bytes: [u8]) {
   require 0 <= at, at + bytes.size <= @size
   proved require 0 <= at, at + bytes.size <= @size
@@ -72,7 +77,12 @@ pub fn RecordFile.write(self, at: Int, bytes: [u8]) {
     last io.File.size returned size_now and start + written.size <= size_now
   }
 
-  @file.write_at(at, bytes)
+  size_now = @file.size()
+  if at + bytes.size <= size_now { @file.write_at(at, bytes) }
+  if size_now != @size { fail Resized {} }
 }
 
-pub fn RecordFile.sync(self) { @file.sync() }
+pub fn RecordFile.sync(self) {
+  @file.sync()
+  if @file.size() != @size { fail Resized {} }
+}

@@ -6,11 +6,14 @@ import unix { SignalKind }
 import ./device { Device, Halted, Stage, overwritten }
 import ./plan { Plan }
 import ./progress { Progress }
-import ./record_file { RecordFile }
+import ./record_file { RecordFile, Resized }
 import ./sort
 
-// After any of these but `write_failed`, the file has every record exactly once, and is synced.
-pub type Outcome = sorted | stopped | read_failed(io.Error) | write_failed(io.Error)
+// After any of these but `damaged`, the file has every record exactly once, and is synced.
+pub type Outcome = sorted | stopped | read_failed(io.Error) | damaged(Damage)
+
+// Why records may have been lost.
+pub type Damage = write_failed(io.Error) | resized
 
 // Each of these would otherwise end the program with records in memory, so it's a request to stop.
 const stop_signals: List<SignalKind> = [:int, :term, :hup, :quit, :xcpu, :pwr, :alrm, :usr1, :usr2]
@@ -49,27 +52,33 @@ fn Session.sort(edit self, plan: Plan) -> Outcome {
 
   // So long as reads gave back what was in the file, each outcome tells the truth about it.
   claim @has_misread
-    or result is :write_failed(_)
+    or result is :damaged(_)
     or plan.shape.has_same_records(@contents, old @contents)
   claim if result is :sorted and not @has_misread { plan.shape.is_in_order(@contents) }
 
-  // Anything but a failed write is only reported once all the writes have been synced.
-  claim result is :write_failed(_) or io.File.sync returned _
+  // Anything but damage is only reported once all the writes have been synced.
+  claim result is :damaged(_) or io.File.sync returned _
   claim before io.File.write_at(_, _, _) { io.File.sync never called }
 
   // It's also only reported if the file was last seen with the size that was sorted.
-  claim result is :write_failed(_) or (last io.File.size returned size and size == @file.size)
+  claim result is :damaged(_) or (last io.File.size returned size and size == @file.size)
 
   sort.sort(edit self, plan) catch _ { @halt = @halt else :stopped }
   @progress.end(if @halt is none { "done" } else { "stopped" })
   @progress.say("Waiting for the disk to save it all")
-  @file.sync() catch e { @note_failed_write(e) }
+  @file.sync() catch failure {
+    match failure {
+      io.Error(e) => @note_damage(:write_failed(e))
+      Resized(_) => @note_damage(:resized)
+    }
+  }
+
   @halt else :sorted
 }
 
 Session is Device {
   spec fn contents(self) -> [u8] { @contents }
-  spec fn is_faithful(self) -> Bool { not @has_misread and @halt is not some(:write_failed(_)) }
+  spec fn is_faithful(self) -> Bool { not @has_misread and @halt is not some(:damaged(_)) }
 
   // The bar counts the bytes that are read, and the bytes that are written.
   fn begin(edit self, stage: Stage, bytes: Size) { @progress.begin(stage, 2 * bytes) }
@@ -87,8 +96,12 @@ Session is Device {
     }
 
     if @halt is not none { fail Halted {} }
-    @file.read(at, edit into) catch e {
-      @halt = :read_failed(e)
+    @file.read(at, edit into) catch failure {
+      @halt = match failure {
+        io.Error(e) => :read_failed(e)
+        Resized(_) => :damaged(:resized)
+      }
+
       fail Halted {}
     }
 
@@ -99,9 +112,15 @@ Session is Device {
   fn write(edit self, at: Int, bytes: [u8]) {
     // `contents` follows the real file: it's given just these bytes, and takes them or is reported.
     claim before io.File.write_at(_, start, written) { start == at and written == bytes }
-    claim @halt is some(:write_failed(_)) or last io.File.write_at returned _
+    claim @halt is some(:damaged(_)) or last io.File.write_at returned _
 
-    @write_patiently(at, bytes) catch e { @note_failed_write(e) }
+    @write_patiently(at, bytes) catch failure {
+      match failure {
+        io.Error(e) => @note_damage(:write_failed(e))
+        Resized(_) => @note_damage(:resized)
+      }
+    }
+
     @contents = proof_only(overwritten(@contents, at, bytes))
     @progress.advance(bytes.size)
   }
@@ -114,10 +133,10 @@ fn Session.write_patiently(edit self, at: Int, bytes: [u8]) {
 
   var tries = 0, has_asked = false
   loop {
-    @file.write(at, bytes) catch e {
+    @file.write(at, bytes) catch io.Error(e) {
       if e.reason is not :full {
         tries += 1
-        if tries == max_tries or @halt is some(:write_failed(_)) { fail e }
+        if tries == max_tries or @halt is some(:damaged(:write_failed(_))) { fail e }
       } else if not replace(edit has_asked, true) {
         @progress.say(
           "The disk is too full to overwrite the file. Free some space, and the sort will go on."
@@ -133,7 +152,7 @@ fn Session.write_patiently(edit self, at: Int, bytes: [u8]) {
   }
 }
 
-// This outranks any other reason to halt, since only this one may have lost records.
-fn Session.note_failed_write(edit self, error: io.Error) {
-  if @halt is not some(:write_failed(_)) { @halt = :write_failed(error) }
+// Damage outranks any other reason to halt, and the first write that failed outranks other damage.
+fn Session.note_damage(edit self, damage: Damage) {
+  if @halt is not some(:damaged(:write_failed(_))) { @halt = :damaged(damage) }
 }

@@ -59,6 +59,13 @@ test "a read that fails, at any point, leaves every record on the disk" {
   expect model.has_same_records(shape, saved, unsorted)
 }
 
+test "a read that finds the file cut short isn't taken for a harmless failure" {
+  file = open_records()
+  Fs.files["records"].truncate(6)
+  expect run(file, small_plan) == :damaged(:resized)
+  expect Fs.files["records"] == unsorted.bytes[..6]
+}
+
 test "a write that's torn, at any point, is made again" {
   file = open_records()
   Fs.failing_changes = [each(0..writes)]
@@ -66,10 +73,17 @@ test "a write that's torn, at any point, is made again" {
   expect saved_records() == model.sort(shape, unsorted)
 }
 
+test "a write is tried again if the file's size can't be found" {
+  file = open_records()
+  Disk.size.answer_next(:failed(:other))
+  expect run(file, small_plan) == :sorted
+  expect saved_records() == model.sort(shape, unsorted)
+}
+
 test "a write that never works is reported, and costs only its own block" {
   file = open_records()
   Fs.failing_changes = [each(0..writes)].list() + List.filled(max_tries - 1, 0)
-  expect run(file, small_plan) is :write_failed(_)
+  expect run(file, small_plan) is :damaged(:write_failed(_))
 
   left = model.split(shape, saved_records())
   expect model.split(shape, unsorted).count(record => not left.has(record)) <= 2
@@ -79,7 +93,7 @@ test "a sync that fails is reported, even after a request to stop" {
   file = open_records()
   if each(false, true) { Signals.scheduled.push(:int) }
   Fs.failing_syncs = 1
-  expect run(file, small_plan) is :write_failed(_)
+  expect run(file, small_plan) is :damaged(:write_failed(_))
 }
 
 test "a file is refused if the process may not write all of it" {
