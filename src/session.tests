@@ -40,7 +40,7 @@ test "a request to stop, at any read, leaves every record on the disk" {
 
 // The list is from NOTES.md, and not from the code, so that a signal can't be dropped unnoticed.
 test "each of the signals asks for a stop" {
-  Signals.scheduled.push(each(:int, :term, :hup, :quit, :xcpu, :pwr, :alrm, :usr1, :usr2))
+  Signals.scheduled.push(each(:int, :term, :hup, :quit, :xcpu, :pwr, :alrm, :usr1, :usr2, :vtalrm))
   expect run(open_records(), small_plan) == :stopped
   expect saved_records() == unsorted.bytes
 }
