@@ -19,7 +19,7 @@
 - `--memory` is a ceiling: the sort never plans for more than what's free, less 8 MiB. If the system won't say what's free, `--memory` is required.
 - The block size is chosen for a spinning disk, so the sort may make an extra pass to save seeks.
 - If the preview can't be printed, the sort is refused. If the progress can't be, the sort goes on.
-- SIGINT, SIGTERM, SIGHUP, SIGQUIT, SIGXCPU, SIGPWR, SIGALRM, SIGUSR1 and SIGUSR2 all ask for a stop, and repeating one doesn't hurry it. One that comes after the last read is ignored, and the sort finishes.
+- Every signal that would end the program asks for a stop, and repeating one doesn't hurry it. The exceptions can't be caught: SIGKILL, and those that report a crash, such as SIGABRT. Under `nohup`, SIGHUP is ignored. A signal that comes after the last read is ignored, and the sort finishes.
 - A stop may change the order of records with equal keys, and the next run keeps the order that it finds.
 - If the disk is too full even to overwrite, as btrfs or ZFS can be, the sort says so and waits for room, however long that takes, and even after a request to stop.
 - A write that fails in another way is tried five times, a second apart. Then the sort writes back the other records in memory, and exits with 5.

@@ -49,7 +49,7 @@ The first two assume that a read gives back what was in the file or was last wri
 
 **Only tested**
 - That the sort comes to an end, that it uses the record size and key that you named, and that records with equal keys keep their order. It's compared with a plain sort on generated files, and with the system's `sort` on real ones.
-- That a signal makes it stop. Small files are stopped at every read, and a 128 MB one by each of the nine real signals, spread over the stages.
+- That a signal makes it stop. Small files are stopped at every read, and by every signal that can be caught. A 128 MB one is stopped in each stage.
 - That it really uses no more memory than it states, to within 32 KiB. What it allocates is measured with the block map, the index, the buffers and the runs' bookkeeping each as the largest part. The built program is measured through whole sorts, without huge pages, on records from 1 byte to 256 KiB, and once with the block map as half its memory.
 - The disk traffic is within the preview, and a refusal names the least memory that works.
 - Trying a write again, waiting on a full disk, and two sorts at once, on a simulated disk.

@@ -15,8 +15,10 @@ pub type Outcome = sorted | stopped | read_failed(io.Error) | damaged(Damage)
 // Why records may have been lost.
 pub type Damage = write_failed(io.Error) | resized
 
-// Each of these would otherwise end the program with records in memory, so it's a request to stop.
-const stop_signals: List<SignalKind> = [:int, :term, :hup, :quit, :xcpu, :pwr, :alrm, :usr1, :usr2]
+// Any signal that would otherwise end the program with records in memory is a request to stop.
+const stop_signals: List<SignalKind> = SignalKind.all.filter(signal => {
+  signal.can_be_received and signal is not :winch | :chld | :cont | :tstp | :urg
+})
 
 // How often a write is tried, a second apart, if it fails for any reason but a full disk.
 const max_tries = 5

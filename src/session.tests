@@ -38,8 +38,9 @@ test "a request to stop, at any read, leaves every record on the disk" {
   expect model.has_same_records(shape, saved_records(), unsorted)
 }
 
-// The list is from NOTES.md, and not from the code, so that a signal can't be dropped unnoticed.
-test "each of the signals asks for a stop" {
+// The list isn't from the code, so that a signal can't be dropped unnoticed. test/signals.py has
+// more.
+test "each of the usual signals asks for a stop" {
   Signals.scheduled.push(each(:int, :term, :hup, :quit, :xcpu, :pwr, :alrm, :usr1, :usr2, :vtalrm))
   expect run(open_records(), small_plan) == :stopped
   expect saved_records() == unsorted.bytes

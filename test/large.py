@@ -71,7 +71,7 @@ assert written <= 4 * SIZE + 4096, written  # Its messages count as writes too.
 
 STAGES = ["Sorting pieces", "Merging, pass 1 of 2", "Merging, pass 2 of 2", "Moving blocks home"]
 
-# Each signal in NOTES.md is sent once, and the stages take turns.
+# Each of the usual signals is sent once, and the stages take turns.
 for turn, name in enumerate("TERM INT QUIT HUP XCPU PWR ALRM USR1 USR2".split()):
     stage = turn % len(STAGES)
     process = paused_in_stage(stage)
