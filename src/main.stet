@@ -55,6 +55,15 @@ fn run(options: Options) -> u8 {
     any memory.budget(_) returned budget { followed.memory() <= budget }
   }
 
+  claim before session.run(_, followed) {
+    if options.memory is some(limit) { followed.memory() <= max(limit.bytes, 0) }
+  }
+
+  // The exit code is the one for the sort's own outcome.
+  claim if succeeds and not options.preview {
+    any session.run(_, _) returned outcome { result == exit_for(outcome) }
+  }
+
   path = options.file.path()
   file = if options.preview {
     RecordFile.open_to_preview(path)
@@ -69,10 +78,18 @@ fn run(options: Options) -> u8 {
   report_outcome(session.run(file, chosen), chosen)
 }
 
+// These are README.md's exit codes.
+spec fn exit_for(outcome: Outcome) -> Int {
+  match outcome {
+    :sorted => 0
+    :stopped => 3
+    :read_failed(_) => 4
+    :damaged(_) => 5
+  }
+}
+
 fn report_outcome(outcome: Outcome, chosen: Plan) -> u8 {
-  // These are README.md's exit codes.
-  claim (result == 0) == (outcome is :sorted), (result == 5) == (outcome is :damaged(_))
-  claim result is 0 | 3 | 4 | 5
+  claim result == exit_for(outcome)
 
   match outcome {
     :sorted => report(:done, "sorted {chosen.record_count().with_noun("record", "records")}")

@@ -9,6 +9,8 @@ const reserve = 8 << 20
 pub data UnknownMemory {}
 
 pub fn budget(asked: Int?) -> Size {
+  claim if succeeds and asked is some(limit) { result <= max(limit, 0) }
+
   if free_memory() is some(free) { return share(asked, free) }
   limit = asked else fail UnknownMemory {}
   min(limit, Size.largest())

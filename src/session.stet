@@ -25,6 +25,7 @@ const max_tries = 5
 
 pub fn run(file: RecordFile, plan: Plan) -> Outcome {
   proved require plan.file_size == file.size
+  claim any Session.sort(_, followed) returned outcome { followed == plan and outcome == result }
 
   // A queue, unlike `until_signal`, has no grace period, and a second Ctrl-C doesn't kill it.
   sockets.receive_signals(stop_signals, signals => {
