@@ -2,7 +2,7 @@
 
 Sorts a file of fixed-size records within the file itself, for a computer whose disk is full. It sorts memory-sized pieces where they lie, merges them into blocks that it has already read, and then moves those blocks home. The file never grows, and no temporary file is made.
 
-**A power cut, a crash or `kill -9` during a sort loses records,** since those in memory have no other copy. Ctrl-C is safe. If you can, copy the file to another disk first.
+**A power cut, a crash or `kill -9` during a sort loses records,** since those in memory have no other copy. Ctrl-C is safe. If you can, copy the file to another disk first. Close any other program that writes to the file, since the sort can't always notice one, and check `--record-size`, since a wrong one scrambles the records.
 
 ## Running it
 
@@ -39,20 +39,21 @@ On a fast disk, 10 GB of 100-byte records took 46 seconds in 256 MiB, on one cor
 **Proved**
 - When the sort finishes, is stopped or has a read fail, the file has exactly the records that it had, each as many times. That only leaves out a sort that exits with 5.
 - If it says that the file is sorted, no record's key is greater than the next one's.
-- It only exits with 0, 3 or 4 after a sort once the file has been synced, and it writes nothing after that.
+- It only exits with 0, 3 or 4 after a sort once the file has been synced and was last seen at its first size, and it writes nothing after the sync.
 - From the sort's first read to its last write, no index, sum or other check can fail, even in the progress display, and the stack can't run out. Running out of memory isn't covered, though the buffers and the block map are allocated first.
-- The program creates, resizes, renames and removes no file. Each write ends within the size that the file had when it was opened.
+- The program creates, resizes, renames and removes no file. Each write ends within the size that the file had when it was opened, and the size that it was seen to have just before.
 - A preview or a refusal never writes to the file.
-- A sort starts only with a plan whose stated memory is within the budget.
+- A sort starts only with a plan whose stated memory is within `--memory`.
 
 The first two assume that a read gives back what was in the file or was last written there, so they say nothing about a disk that returns wrong bytes, or another program that changes the file. They're the claims on `Session.sort` in src/session.stet, and src/records.stet defines their words.
 
 **Only tested**
-- That the sort comes to an end, that it uses the record size and key that you named, and that records with equal keys keep their order. It's compared with a plain sort on generated files, and with the system's `sort` on real ones.
+- That the sort finishes unless something stops it, that it uses the record size and key that you named, and that records with equal keys keep their order. It's compared with a plain sort on generated files, and with the system's `sort` on real ones.
 - That a signal makes it stop. Small files are stopped at every read, and by every signal that can be caught. A 128 MB one is stopped in each stage.
 - That it really uses no more memory than it states, to within 32 KiB. What it allocates is measured with the block map, the index, the buffers and the runs' bookkeeping each as the largest part. The built program is measured through whole sorts, without huge pages, on records from 1 byte to 256 KiB, and once with the block map as half its memory.
-- The disk traffic is within the preview, and a refusal names the least memory that works.
-- Trying a write again, waiting on a full disk, and two sorts at once, on a simulated disk.
+- The plan fits in the memory that's free, the disk traffic is within the preview, and a refusal names the least memory that works.
+- Trying a write again, waiting on a full disk, two sorts at once and a file that's resized during a sort, on a simulated disk.
+- A file that another program has open to write is refused, even through a link.
 
 **Checked at run time:** indexes and arithmetic before the sort starts, and in the messages after its last write. No records are in memory then.
 
