@@ -1,10 +1,7 @@
 # Notes
 
 ## Open questions about the spec
-- **A power cut or a `kill -9` in the middle of a sort loses records.** The spec promises them after a *requested* stop only, and allows no extra disk, so there's nowhere to keep a journal. Records that are in memory at that moment have no other copy. A hard limit on processor time, as from `ulimit -t`, is such a kill.
-- **Another program that writes to the file during a sort can lose records, with no warning.** The sort looks for such a program only as it starts, and after that it only watches the file's size. So it misses a write in place, a backup that's quickly copied over the file, and a cut in the instant before it writes the file's last block. It also misses the file being renamed and another put in its place, and goes on sorting the old one. Should it pay for checksums, in memory and in one more read of the file, to notice more of these?
 - **A wrong `--record-size` that divides the file's size scrambles the real records, for good.** Records may hold any bytes, so the sort can't tell. Should it refuse a file that looks like lines of another length?
-- **The spec doesn't say how records are ordered.** They're compared as unsigned bytes, over the whole record or over one range of it that the user names.
 
 ## Rules that must always hold
 1. When the sort ends, my file has the same records as before, each exactly once, in order.
@@ -16,13 +13,14 @@
 
 ## Other rules that a user would notice
 - A file whose size isn't a whole number of records is refused, and so is anything but a regular file. An empty file counts as sorted.
-- A file is refused as busy if another sort has it, or if the system can tell that another program has it open to write. It can't for another user's file, a network disk or the name /dev/stdin. Nothing else may change the file during a sort.
+- A file is refused as busy if another sort has it, or if the system can tell that another program has it open to write. It can't for another user's file, a network disk or the name /dev/stdin. Keeping other programs away after that is the user's job: the sort only watches the file's size, and keeps no checksums.
+- A file that's renamed during a sort is sorted under its new name.
 - A sparse or compressed file is refused if the disk has no room for its full size. So is a file that's larger than `ulimit -f`.
 - Under a `ulimit -v` of less than about 75 MB, the program can't get started, and exits with 102.
 - `--memory` is a ceiling: the sort never plans for more than what's free, less 8 MiB. If the system won't say what's free, `--memory` is required.
 - The block size is chosen for a spinning disk, so the sort may make an extra pass to save seeks.
 - If the preview can't be printed, the sort is refused. If the progress can't be, the sort goes on.
-- Every signal that would end the program asks for a stop, and repeating one doesn't hurry it. The exceptions can't be caught: SIGKILL, and those that report a crash, such as SIGABRT. Under `nohup`, SIGHUP is ignored. A signal that comes after the last read is ignored, and the sort finishes.
+- Every signal that would end the program asks for a stop, and repeating one doesn't hurry it. The exceptions can't be caught: SIGKILL, and those that report a crash, such as SIGABRT. They lose the records in memory, as a power cut or a hard `ulimit -t` does, and the owner accepts that. Under `nohup`, SIGHUP is ignored. A signal that comes after the last read is ignored, and the sort finishes.
 - A stop may change the order of records with equal keys, and the next run keeps the order that it finds.
 - If the disk is too full even to overwrite, as btrfs or ZFS can be, the sort says so and waits for room, however long that takes, and even after a request to stop.
 - A write that fails in another way is tried five times, a second apart. Then the sort writes back the other records in memory, and exits with 5.

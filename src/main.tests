@@ -251,3 +251,21 @@ test "a record that's added at any moment is kept, and the exit code is true" wi
     expect result.exit_code == if after.lines().is_sorted() { 0 } else { 5 }
   })
 }
+
+test "a file that's renamed meanwhile is sorted under its new name" with scenarios {
+  with_tool(() => {
+    // The full disk holds the sort at its first write.
+    main_host().edit_disk(disk => { disk.fullness = :full })
+    process = scenarios.start_command(sort_fruit)
+    scenarios.wait(1m)
+    main_host().edit_disk(disk => {
+      disk.fullness = :not_full
+      disk.free_bytes = 1000
+    })
+
+    main_host().run_function(() => io.rename("fruit", "basket") catch e { panic("{e}") })
+    write_file("fruit", reversed_fruit)
+    expect process.wait_for_exit(1m) == 0
+    expect read_file("basket") == sorted_fruit and read_file("fruit") == reversed_fruit
+  })
+}
