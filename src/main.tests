@@ -269,3 +269,20 @@ test "a file that's renamed meanwhile is sorted under its new name" with scenari
     expect read_file("basket") == sorted_fruit and read_file("fruit") == reversed_fruit
   })
 }
+
+const advice = "Check --record-size, or give --binary if the file isn't text"
+
+fn cut_lines_refusal(record_size: Int, line_size: Int) -> CommandResult {
+  reason = "the file looks like text, and {record_size}-byte records would cut its lines apart. "
+    + "Its first line is {line_size.with_noun("byte", "bytes")}, with its ending. {advice}"
+  CommandResult { exit_code: 1, stderr: "tightsort: {reason}. Nothing was changed\n" }
+}
+
+test "a record size that leaves out the line feed is refused" with scenarios {
+  with_tool(() => {
+    lines = List.filled_by(10_000, n => "{(10_000 - n).zero_pad(100)}\n").join("")
+    write_file("lines", lines)
+    expect run_command("lines -r 100") == cut_lines_refusal(100, 101)
+    expect read_file("lines") == lines
+  })
+}
