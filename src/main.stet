@@ -4,6 +4,7 @@
 import cli
 import io
 import system
+import ./lines
 import ./memory
 import ./options { Options }
 import ./plan { Plan }
@@ -57,6 +58,15 @@ fn run(options: Options) -> u8 {
 
   claim before session.run(_, followed) {
     if options.memory is some(limit) { followed.memory() <= max(limit.bytes, 0) }
+  }
+
+  // Whatever the file holds, no plan that cuts its first lines apart is shown, or so followed.
+  claim before show_preview(shown, _) {
+    options.binary or every contents: List<u8> {
+      if io.holds(options.file.path().display(), contents) {
+        not lines.are_cut(contents, shown.shape.size)
+      }
+    }
   }
 
   // The exit code is the one for the sort's own outcome.

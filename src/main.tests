@@ -3,7 +3,7 @@ import sim
 import server/scenarios {
   CommandResult, check_concurrent, main_host, read_file, read_file_bytes, run_command, write_file,
 }
-import ./fake_device { Job }
+import ./fake_device { Few, Job }
 import ./model
 
 const fruit = "pear 1\nfig  2\nplum 3\nfig  0\nkiwi 4\ndate 5\nlime 6\n"
@@ -284,5 +284,25 @@ test "a record size that leaves out the line feed is refused" with scenarios {
     write_file("lines", lines)
     expect run_command("lines -r 100") == cut_lines_refusal(100, 101)
     expect read_file("lines") == lines
+  })
+}
+
+type Line { letter: Few, width: Few, has_return: Bool }
+
+fn Line.text(self) -> Text {
+  "{@letter}".repeat(@width - 1) + if @has_return { "\r\n" } else { "\n" }
+}
+
+test "no record size breaks a line of a short text" (first: Line, rest: [Line]) with scenarios {
+  text = first.text() + rest.first_items(5).map(line => line.text()).join("")
+  scenarios.run(main, autostart: false, () => {
+    for size in 1..=text.size {
+      if text.size % size != 0 { continue }
+      write_file("text", text)
+      code = run_command("text -r {size}").exit_code
+      after = read_file("text") else ""
+      expect after.split('\n').list().sorted() == text.split('\n').list().sorted()
+      expect code == 0 or (code == 1 and after == text)
+    }
   })
 }

@@ -11,6 +11,7 @@ pub data Options {
   key_size: PositiveSize?,    // the size of the key, if it isn't the rest of the record
   memory: ByteCount?,         // use at most this much, such as 64M, and not half of what's free
   preview: Bool,              // show the memory and the disk traffic, and change nothing
+  binary: Bool,               // don't check that records end where lines do, if it looks like text
 } where key_start + (key_size else 1) <= record_size, "the key doesn't fit in the record"
 
 pub Options is cli.Cli {
@@ -20,6 +21,7 @@ pub Options is cli.Cli {
   key_size as "--key-size BYTES"
   memory as "-m --memory SIZE"
   preview as "-n --preview"
+  binary as "--binary"
 }
 
 pub fn Options.shape(self) -> Shape {
