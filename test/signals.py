@@ -3,6 +3,7 @@
 # in an empty folder.
 import contextlib
 import os
+import select
 import signal
 import subprocess
 import sys
@@ -57,9 +58,13 @@ def exit_code_after(number):
         time.sleep(0.001)
 
     process.send_signal(number)
-    process.send_signal(signal.SIGCONT)
-    with open(reader, "rb") as messages:
-        messages.read()
+
+    # After SIGTSTP, the runtime suspends the program a moment later, so one SIGCONT can be early.
+    while True:
+        process.send_signal(signal.SIGCONT)
+        if select.select([reader], [], [], 0.1)[0] and not os.read(reader, 1 << 16):
+            break
+    os.close(reader)
     return process.wait()
 
 
