@@ -1,7 +1,7 @@
 # Notes
 
 ## Open questions about the spec
-- **A wrong `--record-size` that divides the file's size scrambles the real records, for good.** Records may hold any bytes, so the sort can't tell. Should it refuse a file that looks like lines of another length?
+None.
 
 ## Rules that must always hold
 1. When the sort ends, my file has the same records as before, each exactly once, in order.
@@ -10,9 +10,11 @@
 4. If the block map and the buffers won't fit in memory, I'm refused before anything has changed.
 5. A preview changes nothing, and the sort never moves more data than the preview said.
 6. If the disk fails, I'm told truthfully whether my records are all there.
+7. A text file whose records would cut its first lines apart is never changed, unless I say `--binary`.
 
 ## Other rules that a user would notice
 - A file whose size isn't a whole number of records is refused, and so is anything but a regular file. An empty file counts as sorted.
+- The look for cut lines comes after that check, and before the one on memory. If a read fails during it, or finds the file cut short, the sort is refused. The preview's figures leave the look out.
 - A file is refused as busy if another sort has it, or if the system can tell that another program has it open to write. It can't for another user's file, a network disk or the name /dev/stdin. Keeping other programs away after that is the user's job: the sort only watches the file's size, and keeps no checksums.
 - A file that's renamed during a sort is sorted under its new name.
 - A sparse or compressed file is refused if the disk has no room for its full size. So is a file that's larger than `ulimit -f`.

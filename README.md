@@ -2,7 +2,7 @@
 
 Sorts a file of fixed-size records within the file itself, for a computer whose disk is full. It sorts memory-sized pieces where they lie, merges them into blocks that it has already read, and then moves those blocks home. The file never grows, and no temporary file is made.
 
-**A power cut, a crash or `kill -9` during a sort loses records,** since those in memory have no other copy. Ctrl-C is safe. If you can, copy the file to another disk first. Close any other program that writes to the file, since the sort can't always notice one, and check `--record-size`, since a wrong one scrambles the records.
+**A power cut, a crash or `kill -9` during a sort loses records,** since those in memory have no other copy. Ctrl-C is safe. If you can, copy the file to another disk first. Close any other program that writes to the file, since the sort can't always notice one, and check `--record-size`, since a wrong one scrambles the records and isn't always noticed.
 
 ## Running it
 
@@ -18,8 +18,11 @@ Sorts a file of fixed-size records within the file itself, for a computer whose 
 | `--key-start BYTES`, `--key-size BYTES` | The part of each record to sort by. It runs from the record's start to its end unless you say otherwise |
 | `-m`, `--memory SIZE` | The most to use for the block map and buffers, such as `64M`. The default is half of what's free. The program itself takes about 2 MiB more, and huge pages can round each large buffer up by as much again |
 | `-n`, `--preview` | Show the memory and the disk traffic, and change nothing |
+| `--binary` | Skip the look for cut lines, for records that only resemble text |
 
 Keys are compared as unsigned bytes, smallest first, and records with equal keys keep their order. A sort prints its preview on standard output, and its progress on standard error.
+
+**A record size that would cut lines of text apart is refused,** even under `--preview`. The sort looks at the file's first 65,536 bytes, or all of a shorter file. They count as text if they hold a line feed, and no byte below 32 other than tab, carriage return and line feed. If they're text, every record that lies wholly within them must end with a line feed, though it may hold several lines. This can't notice a wrong size in a file that isn't text, a bad line further on, or a wrong size of over 65,536 bytes.
 
 **To stop it,** press Ctrl-C or send a plain `kill`, and wait while it writes back the records in memory. With less `--memory` it stops sooner. The next run starts from the beginning.
 
@@ -43,6 +46,7 @@ On a fast disk, 10 GB of 100-byte records took 46 seconds in 256 MiB, on one cor
 - From the sort's first read to its last write, no index, sum or other check can fail, even in the progress display, and the stack can't run out. Running out of memory isn't covered, though the buffers and the block map are allocated first.
 - The program creates, resizes, renames and removes no file. Each write ends within the size that the file had when it was opened, and the size that it was seen to have just before.
 - A preview or a refusal never writes to the file.
+- Without `--binary`, no preview is shown and no sort starts if the records would cut the first lines apart, by the rule above. No other file is refused for that reason. This assumes that the file doesn't change during the look.
 - A sort starts only with a plan whose stated memory is within `--memory`.
 
 The first two assume that a read gives back what was in the file or was last written there, so they say nothing about a disk that returns wrong bytes, or another program that changes the file. They're the claims on `Session.sort` in src/session.stet, and src/records.stet defines their words.
@@ -52,12 +56,13 @@ The first two assume that a read gives back what was in the file or was last wri
 - That a signal makes it stop. Small files are stopped at every read, and by every signal that can be caught. A 128 MB one is stopped in each stage.
 - That it really uses no more memory than it states, to within 32 KiB. What it allocates is measured with the block map, the index, the buffers and the runs' bookkeeping each as the largest part. The built program is measured through whole sorts, without huge pages, on records from 1 byte to 256 KiB, and once with the block map as half its memory.
 - The plan fits in the memory that's free, the disk traffic is within the preview, and a refusal names the least memory that works.
+- That a refusal for cut lines gives the first line's size, and that a read that fails during the look is a refusal.
 - Trying a write again, waiting on a full disk, two sorts at once and a file that's resized during a sort, on a simulated disk.
 - A file that another program has open to write is refused, even through a link.
 
 **Checked at run time:** indexes and arithmetic before the sort starts, and in the messages after its last write. No records are in memory then.
 
 ## The code
-src/plan.stet sizes the blocks and pieces. src/sort.stet runs the three stages, which are pieces.stet, merge.stet and untangle.stet, and device.stet says how they halt and what proofs know of the file. The merge reads its runs (runs.stet) through the block map (mapped.stet), and tournament.stet picks the next record. src/session.stet connects the sort to the file, the signals and the progress display.
+src/lines.stet looks for cut lines, and src/plan.stet sizes the blocks and pieces. src/sort.stet runs the three stages, which are pieces.stet, merge.stet and untangle.stet, and device.stet says how they halt and what proofs know of the file. The merge reads its runs (runs.stet) through the block map (mapped.stet), and tournament.stet picks the next record. src/session.stet connects the sort to the file, the signals and the progress display.
 
 A module's longer proofs are in src/proofs/, and none of that is compiled. To read a file without its claims, run `stet doc src/merge.stet --code`.

@@ -1,5 +1,14 @@
 // Looks at the start of a file, to notice a record size that would cut lines of text apart.
+import ./record_file { RecordFile }
 import ./records { PositiveSize }
+
+const look_size = 64 << 10
+
+// The look isn't part of the plan's memory, so it reads only a little at a time.
+const chunk_size = 4 << 10
+
+// `first_line_size` counts the line's ending.
+pub data CutLines { record_size: Size, first_line_size: Size }
 
 // True if the file begins as text, and a record that's wholly in that part ends in mid-line.
 pub spec fn are_cut(contents: [u8], record_size: PositiveSize) -> Bool {
@@ -7,4 +16,44 @@ pub spec fn are_cut(contents: [u8], record_size: PositiveSize) -> Bool {
   start.has('\n')
     and every byte in start { byte >= 32 or byte is '\t' | '\r' | '\n' }
     and any at, byte in start { (at + 1) % record_size == 0 and byte != '\n' }
+}
+
+pub fn check(file: RecordFile, record_size: PositiveSize) {
+  claim every contents: List<u8> {
+    if file.holds(contents) {
+      if succeeds { not are_cut(contents, record_size) }
+        and if fails CutLines(_) { are_cut(contents, record_size) }
+    }
+  }
+
+  end = min(file.size, look_size)
+  var chunk = [u8(0); chunk_size], first_line_size: Size? = none, is_cut = false
+  for at in 0..end {
+    invariant every contents: List<u8> {
+      if file.holds(contents) {
+        (first_line_size is not none) == contents[..at].has('\n')
+          and every byte in contents[..at] { byte >= 32 or byte is '\t' | '\r' | '\n' }
+          and is_cut == any n in 0..at { (n + 1) % record_size == 0 and contents[n] != '\n' }
+          and if at % chunk_size != 0 {
+            every n in at..min(at - at % chunk_size + chunk_size, end) {
+              chunk[n % chunk_size] == contents[n]
+            }
+          }
+      }
+    }
+
+    if at % chunk_size == 0 { file.read(at, edit chunk[..min(end - at, chunk_size)]) }
+    byte = chunk[at % chunk_size]
+    if byte == '\n' {
+      first_line_size = first_line_size else (at + 1)
+    } else if byte < ' ' and byte is not '\t' | '\r' {
+      return
+    } else if (at + 1) % record_size == 0 {
+      is_cut = true
+    }
+  }
+
+  if is_cut and first_line_size is some(size) {
+    fail CutLines { record_size, first_line_size: size }
+  }
 }

@@ -9,7 +9,7 @@ import ./memory
 import ./options { Options }
 import ./plan { Plan }
 import ./preview
-import ./record_file { RecordFile, Unwritable }
+import ./record_file { RecordFile, Resized, Unwritable }
 import ./session { Outcome }
 
 // The only change that the program makes to any file is to write over bytes that this one has.
@@ -39,10 +39,14 @@ const damage_warning = "THE FILE MAY BE DAMAGED: some records may be missing, an
 
 data PartialRecord { file_size: Size, record_size: Size }
 
-fn make_plan(options: Options, file_size: Size) -> Plan {
+fn make_plan(options: Options, file: RecordFile) -> Plan {
   shape = options.shape()
-  if file_size % shape.size != 0 { fail PartialRecord { file_size, record_size: shape.size } }
-  plan.choose(shape, file_size, memory.budget(options.memory?.bytes))
+  if file.size % shape.size != 0 {
+    fail PartialRecord { file_size: file.size, record_size: shape.size }
+  }
+
+  if not options.binary { lines.check(file, shape.size) }
+  plan.choose(shape, file.size, memory.budget(options.memory?.bytes))
 }
 
 fn show_preview(chosen: Plan, unstored: Int) { io.write_stdout(preview.text(chosen, unstored)) }
@@ -69,6 +73,15 @@ fn run(options: Options) -> u8 {
     }
   }
 
+  // And no other file is refused for that.
+  claim if fails lines.CutLines(_) {
+    not options.binary and every contents: List<u8> {
+      if io.holds(options.file.path().display(), contents) {
+        lines.are_cut(contents, options.record_size)
+      }
+    }
+  }
+
   // The exit code is the one for the sort's own outcome.
   claim if succeeds and not options.preview {
     any session.run(_, _) returned outcome { result == exit_for(outcome) }
@@ -81,7 +94,7 @@ fn run(options: Options) -> u8 {
     RecordFile.open_to_sort(path)
   }
 
-  chosen = make_plan(options, file.size)
+  chosen = make_plan(options, file)
   show_preview(chosen, file.unstored)
   if options.preview { return Exit.done.code }
 
@@ -130,6 +143,11 @@ fn main() -> u8 {
       io.Error(e) => "{e}"
       PartialRecord(e) =>
         "the file's {e.file_size} bytes aren't a whole number of {e.record_size}-byte records"
+      lines.CutLines(e) =>
+        "the file looks like text, and {e.record_size}-byte records would cut its lines apart. "
+          + "Its first line is {e.first_line_size.with_noun("byte", "bytes")}, with its ending. "
+          + "Check --record-size, or give --binary if the file isn't text"
+      Resized(_) => "another program changed the file's size"
       Unwritable(:no_room(needed, free)) =>
         "the file is sparse or compressed, so sorting it may take {needed} more bytes of disk, "
           + "and only {free} are free"

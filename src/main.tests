@@ -109,14 +109,23 @@ test "the key is the rest of the record, unless its size is given" with scenario
   })
 }
 
-test "the command agrees with the model" (job: Job, spare_memory: u8) with scenarios {
+test "the command agrees with the model" (job: Job, spare_memory: u8, is_text: Bool)
+    with scenarios {
   shape = job.any_shape.shape()
+  contents = job.contents().map(byte => if is_text and byte < 32 { u8('\n') } else { byte })
   limit = 16 * Int(job.count) + 3 * shape.size + 144 + 8 * Int(spare_memory)
   key = "--key-start {shape.key_start} --key-size {shape.key_size}"
   scenarios.run(main, autostart: false, () => {
-    write_file("job", job.contents())
-    expect run_command("job -r {shape.size} {key} -m {limit}").exit_code == 0
-    expect read_file_bytes("job") == model.sort(shape, job.contents())
+    write_file("job", contents)
+    var arguments = "job -r {shape.size} {key} -m {limit}"
+    if model.cuts_lines(shape, contents) {
+      expect run_command(arguments).exit_code == 1
+      expect read_file_bytes("job") == contents
+      arguments += " --binary"
+    }
+
+    expect run_command(arguments).exit_code == 0
+    expect read_file_bytes("job") == model.sort(shape, contents)
   })
 }
 
@@ -126,7 +135,10 @@ test "what can't be sorted is refused" with scenarios {
       "fruit -r 7 -m 265",
       "the block map and buffers need 266 bytes of memory, and only 265 can be used",
     )
-    expect_refusal("fruit -r 8", "the file's 49 bytes aren't a whole number of 8-byte records")
+    for arguments in ["fruit -r 8", "fruit -r 8 --binary"] {
+      expect_refusal(arguments, "the file's 49 bytes aren't a whole number of 8-byte records")
+    }
+
     expect_refusal("nothing -r 7", "\"nothing\": no such file or folder")
     expect_refusal(". -r 7", "\".\": it's a folder")
   })
@@ -171,7 +183,8 @@ test "whichever call to the disk fails, the exit code tells the truth" with scen
     call = each(0..40)
     main_host().edit_disk(disk => { disk.failing_calls = [call] })
     result = run_command(sort_fruit)
-    main_host().edit_disk(disk => { disk.failing_calls = [] })
+    unreached = main_host().edit_disk(disk => replace(edit disk.failing_calls, []))
+    if call == 39 { expect not unreached.is_empty() }  // So no call was left out.
     after = read_file("fruit") else ""
     match result.exit_code {
       0 => expect after == sorted_fruit
@@ -284,6 +297,116 @@ test "a record size that leaves out the line feed is refused" with scenarios {
     write_file("lines", lines)
     expect run_command("lines -r 100") == cut_lines_refusal(100, 101)
     expect read_file("lines") == lines
+  })
+}
+
+const four_fruit = "pear 1\nfig  2\nplum 3\nfig  0\n"
+
+const members = ["Okafor", "Diaz", "Nguyen", "Abara", "Silva", "Khan"]
+  .map(name => "{name.pad_end(12)}\r\n")
+  .join("")
+
+test "text that would be cut is refused, even in a preview" with scenarios {
+  (text, record_size, line_size) = each(
+    (four_fruit, 4, 7),
+    (members, 12, 14),
+    ("pear 1\nfig 2\nplum 33\n", 7, 7),
+    ("pear 1\nfig  2\nplum 33", 7, 7),
+    ("\ncafé\t\u{7f}", 4, 1),
+    ("{"x".repeat(9000)}\n".repeat(10), 10, 9001),
+  )
+  with_tool(() => {
+    write_file("text", text)
+    expect run_command("text -r {record_size} {each("", "--preview")}")
+      == cut_lines_refusal(record_size, line_size)
+    expect read_file("text") == text
+  })
+}
+
+test "whole lines, and what isn't text, are sorted with the usual preview" with scenarios {
+  (before, options, after, records, memory) = each(
+    (four_fruit, "-r 7", "fig  0\nfig  2\npear 1\nplum 3\n", "4 records in 1 block", 168),
+    (four_fruit, "-r 14", four_fruit, "2 records in 1 block", 152),
+    (four_fruit, "-r 4 --binary", "\nfig  0\n 1\nf2\nplig  pearum 3", "7 records in 2 blocks", 272),
+    ("b\ncd\u{1}aaa", "-r 4", "\u{1}aaab\ncd", "2 records in 1 block", 112),
+    ("plumpearfig kiwi", "-r 4", "fig kiwipearplum", "4 records in 1 block", 144),
+  )
+  size = "{before.size} B"
+  with_tool(() => {
+    write_file("records", before)
+    result = run_command("records {options}")
+    expect result.exit_code == 0 and result.stderr.contains("sorted")
+    expect read_file("records") == after
+    expect result.stdout == """
+      File    {size}, {records}
+      Memory  {memory} B
+      Disk    no extra space
+
+      Disk traffic                       read     written
+        Sort 1 piece               {size.pad_start(10)}  {size.pad_start(10)}
+
+      """
+  })
+}
+
+test "only the first 65,536 bytes are looked at" with scenarios {
+  // Each line is 16 bytes, and one byte is changed.
+  (at, byte, record_size, exit_code) = each(
+    (65_535, 'x', 16, 1),
+    (65_551, 'x', 16, 0),
+    (65_535, 'x', 48, 0),  // This record begins within them, and ends further on.
+    (65_535, '\u{0}', 8, 0),
+    (65_536, '\u{0}', 8, 1),
+    (0, 'x', 65_544, 0),  // No record is wholly within them.
+  )
+  var contents = "fifteen letters\n".repeat(8193).into_bytes()
+  contents[at] = u8(Int(byte))
+  with_tool(() => {
+    write_file("long", contents)
+    expect run_command("long -r {record_size} --preview").exit_code == exit_code
+  })
+}
+
+test "a read that fails during the look is a refusal" with scenarios {
+  with_tool(() => {
+    // Each call fails in turn, until there's none left to fail and the look gives its verdict.
+    arguments = each("fruit -r 1", "fruit -r 1 --preview")
+    var results = List<CommandResult>()
+    for call in 0..20 {
+      main_host().edit_disk(disk => { disk.failing_calls = [call] })
+      results.push(run_command(arguments))
+      main_host().edit_disk(disk => { disk.failing_calls = [] })
+      expect read_file("fruit") == fruit
+    }
+
+    expect results.all(result => result.exit_code == 1 and result.stdout == "")
+    expect results.last() == cut_lines_refusal(1, 7)
+    expect results.last_where(result => result != cut_lines_refusal(1, 7))?.stderr
+      == "tightsort: \"fruit\": the system reported an error. Nothing was changed\n"
+  })
+}
+
+test "a file that's cut short before the look is refused" with scenarios {
+  with_tool(() => {
+    var refusals = 0
+    for operation in 1..=20 {
+      write_file("fruit", fruit)
+      (result, _) = sim.pause_at_file_operation(
+        operation,
+        1m,
+        () => run_command("fruit -r 7 --preview"),
+        _ => main_host().edit_disk(disk => disk.files["fruit"].truncate(7)),
+      )
+
+      if result.exit_code == 0 { continue }
+      refusals += 1
+      expect result == CommandResult {
+        exit_code: 1,
+        stderr: "tightsort: another program changed the file's size. Nothing was changed\n",
+      }
+    }
+
+    expect refusals > 0
   })
 }
 

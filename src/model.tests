@@ -49,3 +49,11 @@ pub fn sort_runs(shape: Shape, unsorted: [u8], run_size: Int) -> List<u8> {
   for run in unsorted.chunks(run_size) { runs.append(sort(shape, run)) }
   runs
 }
+
+// True if a file of less than 64 KiB is text, and has a record that doesn't end a line.
+pub fn cuts_lines(shape: Shape, short_file: [u8]) -> Bool {
+  controls = short_file.filter(byte => byte < 32)
+  controls.has('\n')
+    and controls.all(byte => "\t\r\n".has(byte))
+    and split(shape, short_file).any(record => not record.ends_with("\n"))
+}

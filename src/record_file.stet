@@ -64,6 +64,11 @@ pub fn RecordFile.read(self, at: Int, edit into: [u8]) {
   if @file.read_at(at, edit into) < into.size { fail Resized {} }
 }
 
+// For proofs, true if all that's been seen of the file so far agrees with `contents`.
+pub spec fn RecordFile.holds(self, contents: [u8]) -> Bool {
+  contents.size == @size and io.holds(@file.name, contents)
+}
+
 // If the file has been resized, this fails, but it still writes bytes that the file has room for,
 // since they may be the only copy of their records.
 pub fn RecordFile.write(self, at: Int, bytes: [u8]) {
