@@ -7,10 +7,11 @@ None.
 1. When the sort ends, my file has the same records as before, each exactly once, in order.
 2. If I ask it to stop, my file still has every record exactly once.
 3. My file never grows, and no other file is made.
-4. If the block map and the buffers won't fit in memory, I'm refused before anything has changed.
+4. If the block map and the buffers won't fit in memory, I get a refusal and no crash, before anything has changed.
 5. A preview changes nothing, and the sort never moves more data than the preview said.
 6. If the disk fails, I'm told truthfully whether my records are all there.
 7. A text file whose records would cut its first lines apart is never changed, unless I say `--binary`.
+8. The sort never plans for more than this process's own memory limit allows.
 
 ## Other rules that a user would notice
 - A file whose size isn't a whole number of records is refused, and so is anything but a regular file. An empty file counts as sorted.
@@ -18,8 +19,8 @@ None.
 - A file is refused as busy if another sort has it, or if the system can tell that another program has it open to write. It can't for another user's file, a network disk or the name /dev/stdin. Keeping other programs away after that is the user's job: the sort only watches the file's size, and keeps no checksums.
 - A file that's renamed during a sort is sorted under its new name.
 - A sparse or compressed file is refused if the disk has no room for its full size. So is a file that's larger than `ulimit -f`.
-- Under a `ulimit -v` of less than about 75 MB, the program can't get started, and exits with 102.
-- `--memory` is a ceiling: the sort never plans for more than what's free, less 8 MiB. If the system won't say what's free, `--memory` is required.
+- Under `ulimit -v` or `-d`, a plan takes at most half of what the limit has beyond 66 MiB, but 1 MiB is always allowed. If no plan is that small, the sort is refused.
+- `--memory` is a ceiling: the sort never plans for more than what's free, or than the process's own limit, less 8 MiB. If the system won't say what's free, `--memory` is required, and the process's limit still applies.
 - The block size is chosen for a spinning disk, so the sort may make an extra pass to save seeks.
 - If the preview can't be printed, the sort is refused. If the progress can't be, the sort goes on.
 - Every signal that would end the program asks for a stop, and repeating one doesn't hurry it. The exceptions can't be caught: SIGKILL, and those that report a crash, such as SIGABRT. They lose the records in memory, as a power cut or a hard `ulimit -t` does, and the owner accepts that. Under `nohup`, SIGHUP is ignored. A signal that comes after the last read is ignored, and the sort finishes.

@@ -1,9 +1,15 @@
 // How much memory the sort may plan for.
 import runtime
-import unix { Machine, Process, Resource }
+import unix { Machine, Process, Resource, unlimited }
 
 // For the program itself, its stack and its messages.
 const reserve = 8 << 20
+
+// `ulimit -v` and `-d` count addresses, and the runtime takes nearly this many as it starts.
+const addresses_at_start = 66 << 20
+
+// Those include a heap for lists of up to this size, so a plan that's no larger needs no more.
+const small_plan = 1 << 20
 
 // The system won't say how much memory is free, and the user hasn't either.
 pub data UnknownMemory {}
@@ -21,8 +27,8 @@ pub fn budget(asked: Int?) -> Size {
   claim if succeeds { fits_under(:memory, result) and fits_under(:heap, result) }
 
   if free_memory() is some(free) { return share(asked, free) }
-  limit = asked else fail UnknownMemory {}
-  min(limit, Size.largest())
+  if asked is none { fail UnknownMemory {} }
+  share(asked, own_limit())
 }
 
 // True if this limit on addresses was asked for, and lets the program start and then allocate this
@@ -30,7 +36,7 @@ pub fn budget(asked: Int?) -> Size {
 spec fn fits_under(resource: Resource, bytes: Int) -> Bool {
   any Process.resource_limit(asked) returned answer {
     asked == resource
-      and if answer is :ok(limit, _) { bytes <= 1 << 20 or (65_596 << 10) + 2 * bytes <= limit }
+      and if answer is :ok(limit, _) { bytes <= 1 << 20 or (65 << 20) + 2 * bytes <= limit }
   }
 }
 
@@ -45,7 +51,20 @@ fn share(asked: Int?, free: Int) -> Size {
 // What the machine has without swapping, or less if this process has a limit of its own.
 fn free_memory() -> Int? {
   :ok(machine) = Machine.memory() else return none
-  min(machine.available, runtime.read(:memory_limit) else machine.available)
+  min(machine.available, own_limit())
+}
+
+// The most that this process may use, with the reserve. The runtime's figure goes by `ulimit -v`
+// and `-d` too, but it's never below 16 MiB, however little they leave.
+fn own_limit() -> Int {
+  room = min(room_under(:memory), room_under(:heap))
+  min(runtime.read(:memory_limit) else unlimited, reserve + room)
+}
+
+// How large a plan this limit on addresses can hold. The runtime may need two for each byte.
+fn room_under(resource: Resource) -> Int {
+  :ok(limit, _) = Process.resource_limit(resource) else return unlimited
+  max((limit - addresses_at_start) / 2, small_plan)
 }
 
 expect share(none, 100 << 20) == 50 << 20
