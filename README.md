@@ -58,6 +58,7 @@ The first two assume that a read gives back what was in the file or was last wri
 - That the sort finishes unless something stops it, that it uses the record size and key that you named, and that records with equal keys keep their order. It's compared with a plain sort on generated files, and with the system's `sort` on real ones.
 - That a signal makes it stop. Small files are stopped at every read, and by every signal that can be caught. A 128 MB one is stopped in each stage.
 - That it really uses no more memory than it states, to within 32 KiB. What it allocates is measured with the block map, the index, the buffers and the runs' bookkeeping each as the largest part. The built program is measured through whole sorts, without huge pages, on records from 1 byte to 256 KiB, and once with the block map as half its memory.
+- The built program sorts 128 MB under a runtime limit of 16 MiB.
 - The plan fits in the memory that's free, the disk traffic is within the preview, and a refusal names the least memory that works.
 - That a refusal for cut lines gives the first line's size, and that a read that fails during the look is a refusal.
 - Trying a write again, waiting on a full disk, two sorts at once and a file that's resized during a sort, on a simulated disk.

@@ -2,6 +2,7 @@
 # Watches the built program, $PROGRAM, sort a file of 15 times its memory, and stops it by real
 # signals in the middle of each stage. It runs in an empty folder.
 import os
+import re
 import signal
 import subprocess
 import sys
@@ -68,6 +69,16 @@ assert process.returncode == 0 and records() == in_order
 assert peak <= MEMORY + (4 << 20), peak  # The program's own code and stack come on top.
 assert "Merge in 2 passes" in preview and preview.endswith(f"{4 * SIZE / (1 << 20):.1f} MiB\n")
 assert written <= 4 * SIZE + 4096, written  # Its messages count as writes too.
+
+# The process's own memory limit caps the plan, whatever is free and whatever --memory says. This is
+# the limit that the runtime gives it under `ulimit -v 102400`, and it takes no real ulimit to set.
+for memory in [[], ["-m", "1G"]]:
+    with open("records", "wb") as file:
+        file.write(shuffled)
+    limited = {**os.environ, "STET_MEMORY": "16M"}
+    result = subprocess.run(COMMAND[:4] + memory, env=limited, capture_output=True, text=True)
+    assert result.returncode == 0 and records() == in_order, result.stderr
+    assert 4 < float(re.search(r"Memory +([\d.]+) MiB", result.stdout)[1]) <= 8, result.stdout
 
 STAGES = ["Sorting pieces", "Merging, pass 1 of 2", "Merging, pass 2 of 2", "Moving blocks home"]
 
