@@ -64,7 +64,7 @@ fn run(options: Options) -> u8 {
     if options.memory is some(limit) { followed.memory() <= max(limit.bytes, 0) }
   }
 
-  // Whatever the file holds, no plan that cuts its first lines apart is shown, or so followed.
+  // Whatever the file holds, a plan that cuts its first lines apart is never shown, or run.
   claim before show_preview(shown, _) {
     options.binary or every contents: List<u8> {
       if io.holds(options.file.path().display(), contents) {
