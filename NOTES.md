@@ -4,7 +4,7 @@
 None.
 
 ## Rules that must always hold
-1. When the sort ends, my file has the same records as before, each exactly once, in order.
+1. When the sort ends, my file has the same records as before, each exactly once, in the order of my keys.
 2. If I ask it to stop, my file still has every record exactly once.
 3. My file never grows, and no other file is made.
 4. If the block map and the buffers won't fit in memory, I get a refusal and no crash, before anything has changed.
@@ -12,6 +12,9 @@ None.
 6. If the disk fails, I'm told truthfully whether my records are all there.
 7. A text file whose records would cut its first lines apart is never changed, unless I say `--binary`.
 8. The sort never plans for more than this process's own memory limit allows.
+9. No key changes a byte of any record, even if I stop the sort.
+10. `--check` says "In order" of just the files that are.
+11. A check never changes my file.
 
 ## Other rules that a user would notice
 - A file whose size isn't a whole number of records is refused, and so is anything but a regular file. An empty file counts as sorted.
@@ -29,3 +32,11 @@ None.
 - A write that fails in another way is tried five times, a second apart. Then the sort writes back the other records in memory, and exits with 5.
 - If another program changes the file's size, the sort writes back the records that still fit, and exits with 5.
 - The file is synced before the command says that it's sorted or stopped.
+- A key's START and SIZE are plain digits, and its words are in lower case.
+- Only the space, byte 32, may surround a number. A key that takes in a tab or the line's ending has no number.
+- The lines about missing numbers come in the order of the keys, and before the line that says the file is sorted. There are none after a stop, a failure, a preview or "Not in order".
+- A check needs memory for two records, or for the whole file if that's less, and is refused if it can't have that.
+- A check makes the same look for cut lines as a sort, so it reads up to 65,536 bytes a second time.
+- A check isn't refused for what only matters to writing: a busy or sparse file, or `ulimit -f`. It takes no lock, so its answer is about the bytes as it read them.
+- A check is refused if it finds the file cut short, or if the file's size has changed by the time it would say "In order". It's also refused if its answer can't be printed.
+- The signals that stop a sort stop a check too, which then prints no answer. One that comes after its last read is ignored.
