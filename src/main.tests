@@ -109,15 +109,37 @@ test "the key is the rest of the record, unless its size is given" with scenario
   })
 }
 
+test "each later key breaks the ties that are left" with scenarios {
+  with_tool(() => {
+    write_file("rows", "b2x\na2y\nb1z\na2w\nb1a\n")
+    expect run_command("rows -r 4 -k 1:1 --key 0:1").exit_code == 0
+    expect read_file("rows") == "b1z\nb1a\na2y\na2w\nb2x\n"
+    expect run_command("rows -r 4 {"-k 0:1 ".repeat(15)}-k 0:4").exit_code == 0
+    expect read_file("rows") == "a2w\na2y\nb1a\nb1z\nb2x\n"
+  })
+}
+
+test "keys change nothing in the preview" with scenarios {
+  with_tool(() => {
+    expect run_command("{sort_fruit} {"-k 0:7 ".repeat(16)}").stdout == fruit_preview
+    expect read_file("fruit") == sorted_fruit
+  })
+}
+
 test "the command agrees with the model" (job: Job, spare_memory: u8, is_text: Bool)
     with scenarios {
   shape = job.any_shape.shape()
   contents = job.contents().map(byte => if is_text and byte < 32 { u8('\n') } else { byte })
   limit = 16 * Int(job.count) + 3 * shape.size + 144 + 8 * Int(spare_memory)
-  key = "--key-start {shape.key_start} --key-size {shape.key_size}"
+  keys = if shape.keys is [only] {
+    "--key-start {only.start} --key-size {only.size}"
+  } else {
+    shape.keys.map(key => "-k {key}").join(" ")
+  }
+
   scenarios.run(main, autostart: false, () => {
     write_file("job", contents)
-    var arguments = "job -r {shape.size} {key} -m {limit}"
+    var arguments = "job -r {shape.size} {keys} -m {limit}"
     if model.cuts_lines(shape, contents) {
       expect run_command(arguments).exit_code == 1
       expect read_file_bytes("job") == contents
@@ -149,6 +171,33 @@ test "a wrong command line exits with 2" with scenarios {
     wrong =
       each("", "-r 0", "-r 7 --key-start 7", "-r 7 --key-start 4 --key-size 4", "-r 7 -m lots")
     expect run_command("fruit {wrong}").exit_code == 2
+    expect read_file("fruit") == fruit
+  })
+}
+
+test "a wrong key exits with 2" with scenarios {
+  wrong = each(
+    "-k 0",
+    "-k 0:",
+    "-k :4",
+    "-k 0:4:",
+    "-k 0,4",
+    "-k +0:4",
+    "-k -1:4",
+    "-k 0:0",
+    "-k 4:4",
+    "-k 7:1",
+    "-k 0:4 -k 0:8",
+    "-k 72057594037927936:72057594037927936",
+    "-k 0:99999999999999999999",
+    "-k 0:4:sideways",
+    "-k 0:1 ".repeat(17),
+    "-k 0:4 --key-start 0",
+    "--key-size 4 -k 0:4",
+  )
+  with_tool(() => {
+    result = run_command("fruit -r 7 {wrong}")
+    expect result.exit_code == 2 and result.stdout == ""
     expect read_file("fruit") == fruit
   })
 }

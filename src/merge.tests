@@ -10,7 +10,7 @@ fn first_pass(edit device: FakeDevice, plan: Plan) -> List<Int> {
 }
 
 test "output goes into the slots that have been read" {
-  shape = Shape { size: 1, key_start: 0, key_size: 1 }
+  shape = model.one_key(1, 0, 1)
   plan = Plan { shape, file_size: 7, block_size: 2, piece_blocks: 2 }
   var device = FakeDevice { contents: "defgabc".bytes }
   expect first_pass(edit device, plan) == [0, 2, 1, 3]

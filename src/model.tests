@@ -1,6 +1,7 @@
 // The slow and obvious sort that the tests compare with, and the data that they give it.
 import random
-import ./records { Shape }
+import ./keys { Key }
+import ./records { PositiveSize, Shape }
 
 pub fn split(shape: Shape, contents: [u8]) -> List<List<u8>> {
   List.filled_by(contents.size / shape.size, n => {
@@ -8,19 +9,36 @@ pub fn split(shape: Shape, contents: [u8]) -> List<List<u8>> {
   })
 }
 
+// Sorts by the last key first. Each sort is stable, so an earlier key's ties keep that order.
 pub fn sort(shape: Shape, contents: [u8]) -> List<u8> {
-  split(shape, contents)
-    .sorted_by(record => copy record[shape.key_start..shape.key_start + shape.key_size])
-    .flatten()
+  var records = split(shape, contents)
+  for key in reverse shape.keys {
+    records.sort_with((a, b) => is_before(key, field(key, a), field(key, b)))
+  }
+
+  records.flatten()
+}
+
+fn field(key: Key, record: [u8]) -> [u8] { record[key.start..key.start + key.size] }
+
+fn is_before(_key: Key, a: [u8], b: [u8]) -> Bool { a < b }
+
+pub fn one_key(record_size: PositiveSize, start: Size, size: PositiveSize) -> Shape {
+  Shape(record_size, [Key { start, size }])
 }
 
 pub type Small = Int where 0 <= it <= 20
 
-pub data AnyShape { before_key: Small, longer_key: Small, after_key: Small }
+pub data AnyKey { start: Small, longer: Small }
+
+fn AnyKey.key(self) -> Key { Key { start: @start, size: 1 + @longer } }
+
+// The keys often overlap.
+pub data AnyShape { first_key: AnyKey, more_keys: List<AnyKey>, after_keys: Small }
 
 pub fn AnyShape.shape(self) -> Shape {
-  key_size = 1 + @longer_key
-  Shape { size: @before_key + key_size + @after_key, key_start: @before_key, key_size }
+  keys = ([@first_key] + @more_keys.first_items(15)).map(any_key => any_key.key())
+  Shape((keys.map(key => key.start + key.size).max() else 0) + @after_keys, keys)
 }
 
 // Apart from `noise`, these make long ties, and keys that are all zeros or all ones.
@@ -29,7 +47,7 @@ pub type Texture = noise | two_values | mostly_zeros | mostly_ones
 pub fn contents(shape: Shape, count: Int, texture: Texture, seed: Int) -> List<u8> {
   var rng = random.new(seed)
   List.filled_by(count * shape.size, at => {
-    is_in_key = shape.key_start <= at % shape.size < shape.key_start + shape.key_size
+    is_in_key = shape.keys.any(key => key.start <= at % shape.size < key.start + key.size)
     u8(match if is_in_key { texture } else { Texture.noise } {
       :noise => rng.below(256)
       :two_values => 127 + rng.below(2)

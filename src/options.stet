@@ -1,22 +1,30 @@
 // The command line.
 import cli
 import settings { SizeBase }
+import ./keys { Key, max_keys }
 import ./records { PositiveSize, Shape }
 
 // Sorts a file of fixed-size records within the file itself, with no temporary file.
 pub data Options {
   file: cli.File,
   record_size: PositiveSize,  // the size of each record, with any line ending
-  key_start: Size = 0,        // how many bytes of each record come before its key
-  key_size: PositiveSize?,    // the size of the key, if it isn't the rest of the record
+  keys: List<Key>,            // sort by these bytes, counted from 0. Each later key breaks ties
+  key_start: Size?,           // for a single key, how many bytes of each record come before it
+  key_size: PositiveSize?,    // the size of that key, if it isn't the rest of the record
   memory: ByteCount?,         // use at most this much, such as 64M, and not half of what's free
   preview: Bool,              // show the memory and the disk traffic, and change nothing
   binary: Bool,               // don't check that records end where lines do, if it looks like text
-} where key_start + (key_size else 1) <= record_size, "the key doesn't fit in the record"
+}
+  where keys.is_empty() or (key_start is none and key_size is none),
+    "--key can't be given with --key-start or --key-size",
+    keys.size <= max_keys, "at most 16 keys can be given",
+    keys.all(key => key.fits(record_size)), "a key doesn't fit in the record",
+    (key_start else 0) + (key_size else 1) <= record_size, "the key doesn't fit in the record"
 
 pub Options is cli.Cli {
   file as "FILE"
   record_size as "-r --record-size BYTES"
+  keys as "-k --key START:SIZE"
   key_start as "--key-start BYTES"
   key_size as "--key-size BYTES"
   memory as "-m --memory SIZE"
@@ -25,8 +33,10 @@ pub Options is cli.Cli {
 }
 
 pub fn Options.shape(self) -> Shape {
-  key_size = @key_size else (@record_size - @key_start)
-  Shape { size: @record_size, key_start: @key_start, key_size }
+  if not @keys.is_empty() { return Shape(@record_size, @keys) }
+
+  start = @key_start else 0
+  Shape(@record_size, [Key { start, size: @key_size else (@record_size - start) }])
 }
 
 pub data ByteCount { bytes: Int }

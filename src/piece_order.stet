@@ -3,7 +3,7 @@
 part proofs/piece_order
 
 import sorted
-import ./records { Shape, prefix, prefix_of }
+import ./records { Shape, prefix_of }
 
 // Keys that still tie after this many rounds are compared whole, which bounds the recursion.
 const max_rounds = 8
@@ -79,14 +79,14 @@ inline fn number_in(entry: u64, number_bits: NumberBits) -> Int {
   Int(entry & ((u64(1) << number_bits) - 1))
 }
 
-// Finds the key that an entry stands for.
-type Keys { shape: Shape, piece: [u8], number_bits: NumberBits }
+// Finds the record that an entry stands for. A key here is a record's whole sort key.
+type Keys { shape: read Shape, piece: [u8], number_bits: NumberBits }
 
-inline fn Keys.of(self, entry: u64, skipped: Int) -> [u8] {
-  proved require @has(@number(entry)), 0 <= skipped <= @shape.key_size
-  claim result == @key(@number(entry))[skipped..]
+inline fn Keys.record(self, entry: u64) -> [u8] {
+  proved require @has(@number(entry))
+  claim result.size == @shape.size, @shape.first_key(result) == @key(@number(entry))
 
-  @shape.key(@piece, number_in(entry, @number_bits) * @shape.size, skipped)
+  @shape.record(@piece, number_in(entry, @number_bits) * @shape.size)
 }
 
 // Sorts entries whose keys are known to agree on their first `known` bytes, and whose numbers
@@ -135,15 +135,15 @@ fn sort_entries(edit entries: [u64], keys: Keys, known: Int, round: Int) {
   proof sorted_ties_ascend(keys, keys.numbers(entries), tagged, skipped)
 }
 
-// How many more bytes all these keys have in common, as dates or padded numbers often do.
+// Counts more bytes that all these keys have in common, as dates or padded numbers often do.
 fn shared_bytes(entries: [u64], keys: Keys, known: Int) -> Int {
   proved require entries.size > 0, keys.agree(keys.numbers(entries), known)
   claim result >= 0 and keys.agree(keys.numbers(entries), known + result)
 
-  first = keys.of(entries[0], known)
-  var shared = first.size
+  first = keys.record(entries[0])
+  var shared = keys.shape.key_size - known
   for at in 1..entries.size {
-    shared = first[..shared].common_prefix(keys.of(entries[at], known)).size
+    shared = keys.shape.shared_bytes(first, keys.record(entries[at]), known, shared)
     if shared == 0 { return 0 }
   }
 
@@ -162,7 +162,8 @@ fn sort_by_next_bytes(edit entries: [u64], keys: Keys, skipped: Int) {
       entries[i] >> bits == keys.tag(keys.number(entries[i]), skipped)
     }
 
-    entries[at] = with_high_bits(entries[at], prefix(keys.of(entries[at], skipped)), bits)
+    prefix = keys.shape.prefix(keys.record(entries[at]), skipped)
+    entries[at] = with_high_bits(entries[at], prefix, bits)
   }
 
   spec before = entries
@@ -203,7 +204,8 @@ fn Keys.precedes(self, a: u64, b: u64, skipped: Int) -> Bool {
   last = max(number_in(a, @number_bits), number_in(b, @number_bits))
   if last >= @piece.size / @shape.size or not 0 <= skipped <= @shape.key_size { return false }
 
-  if a < b { @of(a, skipped) <= @of(b, skipped) } else { @of(a, skipped) < @of(b, skipped) }
+  (x, y) = (@record(a), @record(b))
+  if a < b { not @shape.is_before(y, x, skipped) } else { @shape.is_before(x, y, skipped) }
 }
 
 // std's sort is proved to lose nothing, but not to put things in order. So an insertion sort

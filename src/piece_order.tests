@@ -8,7 +8,7 @@ fn in_index_order(shape: Shape, piece: [u8]) -> List<u8> {
 }
 
 test "records with equal keys keep their order" {
-  shape = Shape { size: 2, key_start: 1, key_size: 1 }
+  shape = model.one_key(2, 1, 1)
   expect in_index_order(shape, "3b2a1b0a") == "2a0a3b1b".bytes
 }
 
@@ -20,7 +20,7 @@ test "the order is the model's" (any_shape: AnyShape, count: u8, texture: Textur
 
 test "long keys that tie for more rounds than are allowed" {
   // Each round can only split off the few keys whose single 1 comes next. Every key is there twice.
-  shape = Shape { size: 201, key_start: 0, key_size: 200 }
+  shape = model.one_key(201, 0, 200)
   var piece = List.filled(400 * shape.size, u8(0))
   for number in 0..400 {
     piece[number * shape.size + number * 7 % 200] = 1

@@ -1,4 +1,6 @@
-fn whole(size: PositiveSize) -> Shape { Shape { size, key_start: 0, key_size: size } }
+import ./model
+
+fn whole(size: PositiveSize) -> Shape { model.one_key(size, 0, size) }
 
 test "a file that fits in memory is read and written once" {
   plan = choose(whole(100), 1_000_000, 64 << 20)

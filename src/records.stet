@@ -1,22 +1,116 @@
 // What a record looks like, and how two records are ordered.
 part proofs/records
 
+import ./keys { Key, Order, max_keys }
 import ./lists { cut, join }
+
+// Where sort keys have to be worked out, a search for shared bytes goes no further than this.
+const window_size = 64
 
 pub type PositiveSize = Int where 1 <= it <= Size.largest(), "must be from 1 to 2^56"
 
-// Records are ordered by their keys, which are compared as unsigned bytes.
-pub data Shape { size: PositiveSize, key_start: Size, key_size: PositiveSize }
-  where key_start + key_size <= size
+// Records are ordered by their sort keys, as unsigned bytes. A record's sort key is the codes of
+// all the `keys`, end to end, and has `key_size` bytes.
+//
+// With a single key, that's just a part of the record, which is read in place from `plain_start`.
+pub type Shape {
+  pub readonly size: PositiveSize,
+  pub readonly keys: List<Key>,
+  pub readonly key_size: SortKeySize,
+  plain_start: Size?,
+}
+  claim are_keys_for(@keys, @size), @key_size == code_size(@keys)
+  claim if @plain_start is some(start) { @keys == [Key { start, size: @key_size }] }
 
-// The key of the record that begins at byte `at`, without its first `skipped` bytes.
-pub inline fn Shape.key(self, records: [u8], at: Int, skipped: Int = 0) -> [u8] {
-  records[at + @key_start + skipped..at + @key_start + @key_size]
+type SortKeySize = Int where 1 <= it <= max_keys * Size.largest()
+
+pub fn Shape.new(size: PositiveSize, take keys: List<Key>) -> Shape {
+  require 1 <= keys.size <= max_keys, keys.all(key => key.fits(size))
+  claim result.size == size, result.keys == keys
+
+  key_size = keys.sum(key => key.code_size())
+  plain_start = if keys is [only] { some(only.start) } else { none }
+  Shape { size, keys, key_size, plain_start }
+}
+
+// The record that begins at byte `at`.
+pub inline fn Shape.record(self, records: [u8], at: Int) -> [u8] { records[at..at + @size] }
+
+// The prefix of the record's sort key, without its first `skipped` bytes.
+pub inline fn Shape.prefix(self, record: [u8], skipped: Int = 0) -> u64 {
+  proved require record.size == @size, 0 <= skipped <= @key_size
+  claim result == prefix_of(@first_key(record)[skipped..])
+
+  if @plain_start is some(start) { return prefix(record[start + skipped..start + @key_size]) }
+
+  var bytes = [u8(0); 8]
+  copy_codes(@keys, record, skipped, edit bytes[..min(@key_size - skipped, 8)])
+  prefix(bytes)
+}
+
+// Counts bytes that two records' sort keys share, from `skipped` on, and at most `limit` of them.
+pub inline fn Shape.shared_bytes(self, a: [u8], b: [u8], skipped: Int, limit: Int) -> Int {
+  proved require a.size == @size, b.size == @size, 0 <= skipped, 0 <= limit <= @key_size - skipped
+  claim 0 <= result <= limit
+  claim every at in skipped..skipped + result { @first_key(a)[at] == @first_key(b)[at] }
+
+  if @plain_start is some(start) {
+    from = start + skipped
+    return a[from..from + limit].common_prefix(b[from..from + limit]).size
+  }
+
+  var x = [u8(0); window_size], y = [u8(0); window_size]
+  size = min(limit, window_size)
+  copy_codes(@keys, a, skipped, edit x[..size])
+  copy_codes(@keys, b, skipped, edit y[..size])
+  x[..size].common_prefix(y[..size]).size
+}
+
+// True if record `a` belongs before `b`. Their sort keys are known to agree on `known` bytes.
+pub inline fn Shape.is_before(self, a: [u8], b: [u8], known: Int = 0) -> Bool {
+  proved require a.size == @size, b.size == @size, 0 <= known <= @key_size
+  claim if @first_key(a)[..known] == @first_key(b)[..known] {
+    result == (@first_key(a) < @first_key(b))
+  }
+
+  start = @plain_start else return compare(@keys, a, b) is :before
+  a[start + known..start + @key_size] < b[start + known..start + @key_size]
+}
+
+// Fills `into` from the keys' codes, leaving out the first `skipped` bytes.
+fn copy_codes(keys: [Key], record: [u8], skipped: Int, edit into: [u8]) {
+  proved require are_keys_for(keys, record.size), 0 <= skipped
+  proved require skipped + into.size <= code_size(keys)
+  claim into == codes(keys, record)[skipped..skipped + into.size]
+
+  var to_skip = skipped, filled = 0
+  for key in keys {
+    if filled == into.size { return }
+    size = min(key.code_size() - to_skip, into.size - filled)
+    if size > 0 {
+      key.copy_code(record, to_skip, edit into[filled..filled + size])
+      filled += size
+    }
+
+    to_skip = max(to_skip - key.code_size(), 0)
+  }
+}
+
+fn compare(keys: [Key], a: [u8], b: [u8]) -> Order {
+  proved require are_keys_for(keys, a.size), b.size == a.size
+  claim (result is :before) == (codes(keys, a) < codes(keys, b))
+
+  for key in keys {
+    order = key.compare(a, b)
+    if order is not :tie { return order }
+  }
+
+  :tie
 }
 
 // The first eight bytes of a key as a number, padded with zeros. Keys of one size are in the order
 // of their prefixes wherever those differ, so most comparisons never look at a record.
-pub inline fn prefix(key: [u8]) -> u64 {
+inline fn prefix(key: [u8]) -> u64 {
   claim result == prefix_of(key)
 
   if key.size >= 8 { key.load_be64(0) } else { key.load_le64_padded().swap_bytes() }
@@ -56,8 +150,30 @@ pub spec fn Shape.has_same_records(self, a: [u8], b: [u8]) -> Bool {
   a.size == b.size and every record: List<u8> { @copies(a, record) == @copies(b, record) }
 }
 
+spec fn are_keys_for(keys: [Key], record_size: Int) -> Bool {
+  opaque
+
+  every key in keys { key.start + key.size <= record_size }
+}
+
+spec fn code_size(keys: [Key]) -> Int {
+  opaque
+
+  keys.sum(key => key.code_size())
+}
+
+spec fn codes(keys: [Key], record: [u8]) -> [u8] {
+  opaque
+
+  require are_keys_for(keys, record.size)
+  claim result.size == code_size(keys)
+
+  if keys.size == 0 { [] } else { keys[0].code(record) + codes(keys[1..], record) }
+}
+
+// The sort key of the first of these records.
 pub spec fn Shape.first_key(self, bytes: [u8]) -> [u8] {
-  if bytes.size < @size { [] } else { bytes[@key_start..@key_start + @key_size] }
+  if bytes.size < @size { [] } else { codes(@keys, bytes[..@size]) }
 }
 
 // True if no record's key is greater than the next one's.
@@ -75,6 +191,10 @@ pub spec fn Shape.is_in_runs(self, blocks: [List<u8>], run_blocks: Int) -> Bool 
   run_blocks >= 1 and every run in cut(blocks, run_blocks) { @is_in_order(join(run)) }
 }
 
-expect Shape { size: 4, key_start: 1, key_size: 2 }.key("abcdefgh", 4) == "fg".bytes
+expect Shape(4, [Key { start: 1, size: 2 }]).prefix("efgh") == prefix("fg")
+
+expect Shape(4, [Key { start: 2, size: 2 }, Key { start: 0, size: 3 }]).prefix("efgh", 1)
+  == prefix("hefg")
+
 expect prefix([1, 2]) == 0x0102_0000_0000_0000
 expect prefix([1, 2, 3, 4, 5, 6, 7, 8, 9]) == 0x0102_0304_0506_0708

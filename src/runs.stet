@@ -4,7 +4,7 @@ import ./device { Device }
 import ./lists
 import ./mapped { View, fits, view }
 import ./plan { Plan }
-import ./records { Shape, prefix, prefix_of }
+import ./records { Shape, prefix_of }
 import ./tournament { Entrants, Head }
 
 // There are too many runs for the processor to follow, so it's told to load this far ahead in each.
@@ -209,7 +209,11 @@ pub Heads is Entrants {
 
   // A run that has ended gets the largest prefix, and loses any tie.
   inline fn prefix(self, run: Int) -> u64 {
-    if @runs.has_ended(run, @buffer) { u64.max_value() } else { prefix(@key(run)) }
+    if @runs.has_ended(run, @buffer) {
+      u64.max_value()
+    } else {
+      @runs.plan.shape.prefix(@record(run))
+    }
   }
 
   // Of two equal keys, the earlier run's comes first, which keeps the sort stable.
@@ -217,14 +221,15 @@ pub Heads is Entrants {
     if @runs.has_ended(a, @buffer) { return false }
     if @runs.has_ended(b, @buffer) { return true }
 
-    if a < b { @key(a) <= @key(b) } else { @key(a) < @key(b) }
+    shape = @runs.plan.shape
+    (x, y) = (@record(a), @record(b))
+    if a < b { not shape.is_before(y, x) } else { shape.is_before(x, y) }
   }
 }
 
-inline fn Heads.key(self, run: Int) -> [u8] {
+inline fn Heads.record(self, run: Int) -> [u8] {
   proved require 0 <= run < @runs.count(), @runs.list(@buffer)[run].held.size > 0
-  claim result == @runs.plan.shape.first_key(@runs.list(@buffer)[run].held)
-  claim result.size == @runs.plan.shape.key_size
+  claim result.size == @runs.plan.shape.size, result.is_prefix_of(@runs.list(@buffer)[run].held)
 
-  @runs.plan.shape.key(@buffer, @runs.cursors[run].at)
+  @runs.plan.shape.record(@buffer, @runs.cursors[run].at)
 }

@@ -3,14 +3,13 @@ import system { FakeDisk, FakeEnv }
 import unix { FakeProcess, FakeStderr, FakeTerminal }
 import ./model
 import ./record_file { Unwritable }
-import ./records { Shape }
 
 with Fs, Disk, FileInfo, FileControl = FakeDisk.new(), Signals = FakeSignals.new()
 with Terminal = FakeTerminal.new(), Stderr = FakeStderr.new(), Env = FakeEnv.new()
 with Process = FakeProcess.new()
 
 // Seven blocks, the last of them short, take two merge passes.
-const shape = Shape { size: 2, key_start: 0, key_size: 2 }
+const shape = model.one_key(2, 0, 2)
 const small_plan = Plan { shape, file_size: 26, block_size: 4, piece_blocks: 2 }
 const unsorted = "mMkKlLaAiIjJcCgGhHeEfFbBdD"
 

@@ -3,7 +3,6 @@ import tasks
 import ./device { Halted }
 import ./fake_device { FakeDevice, Job }
 import ./model
-import ./records { Shape }
 
 test "the file ends up as the model sorts it, within the previewed traffic" (job: Job) {
   plan = job.plan()
@@ -42,7 +41,7 @@ test "a halt keeps every record, and another run finishes the job" (job: Job, ch
 }
 
 test "every small file survives a halt at every read" {
-  shape = Shape { size: 2, key_start: 0, key_size: 1 }
+  shape = model.one_key(2, 0, 1)
   count = each(0..=26)
   plan = Plan { shape, file_size: 2 * count, block_size: each(2, 6), piece_blocks: each(2, 3) }
   before = model.contents(shape, count, :noise, count)
@@ -62,7 +61,7 @@ test "every small file survives a halt at every read" {
 }
 
 test "the stages are announced in order" {
-  shape = Shape { size: 1, key_start: 0, key_size: 1 }
+  shape = model.one_key(1, 0, 1)
   var device = FakeDevice { contents: "telecenter".bytes }
   sort(edit device, Plan { shape, file_size: 10, block_size: 2, piece_blocks: 2 })
   expect device.contents == "ceeeelnrtt".bytes
@@ -89,12 +88,7 @@ test "the sort allocates what its plan says, whichever list is the largest" {
     (1 << 22, 1 << 26, 1 << 22, 3),  // the buffers
     (8, 1 << 21, 8, 1 << 18),        // what's kept for each run
   )
-  plan = Plan {
-    shape: Shape { size, key_start: 0, key_size: size },
-    file_size,
-    block_size,
-    piece_blocks,
-  }
+  plan = Plan { shape: model.one_key(size, 0, size), file_size, block_size, piece_blocks }
 
   expect starts_within(plan, plan.memory() + (32 << 10))
   expect not starts_within(plan, plan.memory() * 3 / 4)

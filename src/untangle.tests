@@ -1,5 +1,5 @@
+import ./model
 import ./fake_device { FakeDevice }
-import ./records { Shape }
 
 // The arrangement of five blocks that has this number, from 0 to 119.
 fn arrangement(number: Int) -> List<Int> {
@@ -21,7 +21,7 @@ fn tangled(slots: [Int], reads_before_halt: Int?) -> FakeDevice {
 }
 
 fn run(edit device: FakeDevice, take slots: List<Int>) {
-  shape = Shape { size: 1, key_start: 0, key_size: 1 }
+  shape = model.one_key(1, 0, 1)
   plan = Plan { shape, file_size: 5, block_size: 1, piece_blocks: 2 }
   var held = [u8(0)], moving = [u8(0)]
   move_home(edit device, plan, edit slots, edit held, edit moving)
