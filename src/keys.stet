@@ -6,19 +6,32 @@ import ./records { PositiveSize }
 
 pub const max_keys = 16
 
-pub data Key { start: Size, size: PositiveSize }
+pub type Kind = bytes | nocase
+
+pub data Key { start: Size, size: PositiveSize, kind: Kind = :bytes, is_descending: Bool = false }
 
 pub Key is Shown, FromText {
-  misfit = "must be START:SIZE, with a size of at least 1"
+  misfit = "must be START:SIZE, with a size of at least 1, and then :desc, :nocase or both"
 
-  fn text(self) -> Text { "{@start}:{@size}" }
+  fn text(self) -> Text {
+    kind = if @kind is :bytes { "" } else { ":{@kind.name}" }
+    "{@start}:{@size}{kind}{if @is_descending { ":desc" } else { "" }}"
+  }
 
   fn read(text: Str) -> Key? {
-    [start, size] = text.split(':').list() else return none
-    Key {
-      start: try Size.of(try start.parse_digits(10)),
-      size: try PositiveSize.of(try size.parse_digits(10)),
+    parts = text.split(':').list()
+    start = try Size.of(try parts[0].parse_digits(10))
+    size = try PositiveSize.of(try parts.get(1)?.parse_digits(10))
+    var kind = Kind.bytes, is_descending = false
+    for word in parts[2..] {
+      match word {
+        "desc" if not is_descending => is_descending = true
+        "nocase" if kind is :bytes => kind = :nocase
+        else => return none
+      }
     }
+
+    Key { start, size, kind, is_descending }
   }
 }
 
@@ -39,7 +52,12 @@ pub spec fn Key.code(self, record: [u8]) -> [u8] {
   require @start + @size <= record.size
   claim result.size == @code_size()
 
-  record[@start..@start + @size]
+  record[@start..@start + @size].map(byte => @code_of_byte(byte))
+}
+
+inline fn Key.code_of_byte(self, byte: u8) -> u8 {
+  folded = if @kind is :nocase { byte.upper_ascii() } else { byte }
+  if @is_descending { 255 - folded } else { folded }
 }
 
 // Fills `into` from the record's code, leaving out the first `skipped` bytes.
@@ -47,7 +65,8 @@ pub inline fn Key.copy_code(self, record: [u8], skipped: Int, edit into: [u8]) {
   proved require @fits(record.size), 0 <= skipped, skipped + into.size <= @code_size()
   claim into == @code(record)[skipped..skipped + into.size]
 
-  into.copy_from(@field(record)[skipped..skipped + into.size])
+  bytes = @field(record)[skipped..skipped + into.size]
+  for at, byte in bytes { into[at] = @code_of_byte(byte) }
 }
 
 // Where one record belongs, beside another.
@@ -59,10 +78,19 @@ pub inline fn Key.compare(self, a: [u8], b: [u8]) -> Order {
   claim (result is :tie) == (@code(a) == @code(b))
 
   (x, y) = (@field(a), @field(b))
-  at = x.common_prefix(y).size
-  if at == @size { :tie } else { order_of(x[at], y[at]) }
+  for at in x.common_prefix(y).size..@size {
+    order = order_of(@code_of_byte(x[at]), @code_of_byte(y[at]))
+    if order is not :tie { return order }
+  }
+
+  :tie
 }
 
 inline fn order_of(a: i128, b: i128) -> Order {
   if a < b { :before } else if a == b { :tie } else { :after }
 }
+
+expect Key.read("10:20:desc:nocase")
+  == Key { start: 10, size: 20, kind: :nocase, is_descending: true }
+
+expect Key.read("10:20:nocase:desc") == Key.read("10:20:desc:nocase")

@@ -119,6 +119,53 @@ test "each later key breaks the ties that are left" with scenarios {
   })
 }
 
+const register = """
+  Zulu    2026-03-01 g
+  de Souza2026-01-09 b
+  OKAFOR  2025-12-30 f
+  okafor  2026-11-02 d
+  _spare  2026-01-01 h
+  Obi     2026-05-05 c
+  Okafor  2026-11-02 e
+  Abara   2026-07-07 a
+
+  """
+
+// The file's lines, in the order of their last letters.
+fn by_last_letter(text: Str) -> Text {
+  text.lines().sorted_by(line => line[line.size - 1]).map(line => "{line}\n").join("")
+}
+
+fn one_piece_preview(bytes: Int, records: Str, memory: Int) -> Text {
+  size = "{bytes} B"
+  """
+    File    {size}, {records}
+    Memory  {memory} B
+    Disk    no extra space
+
+    Disk traffic                       read     written
+      Sort 1 piece               {size.pad_start(10)}  {size.pad_start(10)}
+
+    """
+}
+
+test "a register is sorted by surname in any case, and then by newest visit" with scenarios {
+  with_tool(() => {
+    write_file("members", register)
+    result = run_command("members -r 21 -k 0:8:nocase --key 8:10:desc")
+    expect result.exit_code == 0 and result.stderr.contains("sorted")
+    expect result.stdout == one_piece_preview(168, "8 records in 1 block", 480)
+    expect read_file("members") == by_last_letter(register)
+  })
+}
+
+test "ties keep their order under desc, even through a merge" with scenarios {
+  with_tool(() => {
+    expect run_command("{sort_fruit} -k 0:1:desc").exit_code == 0
+    expect read_file("fruit") == "pear 1\nplum 3\nlime 6\nkiwi 4\nfig  2\nfig  0\ndate 5\n"
+  })
+}
+
 test "keys change nothing in the preview" with scenarios {
   with_tool(() => {
     expect run_command("{sort_fruit} {"-k 0:7 ".repeat(16)}").stdout == fruit_preview
@@ -131,7 +178,7 @@ test "the command agrees with the model" (job: Job, spare_memory: u8, is_text: B
   shape = job.any_shape.shape()
   contents = job.contents().map(byte => if is_text and byte < 32 { u8('\n') } else { byte })
   limit = 16 * Int(job.count) + 3 * shape.size + 144 + 8 * Int(spare_memory)
-  keys = if shape.keys is [only] {
+  keys = if shape.keys is [only] and job.any_shape.more_keys is none {
     "--key-start {only.start} --key-size {only.size}"
   } else {
     shape.keys.map(key => "-k {key}").join(" ")
@@ -191,6 +238,10 @@ test "a wrong key exits with 2" with scenarios {
     "-k 72057594037927936:72057594037927936",
     "-k 0:99999999999999999999",
     "-k 0:4:sideways",
+    "-k 0:4:DESC",
+    "-k 0:4:bytes",
+    "-k 0:4:desc:desc",
+    "-k 0:4:nocase:desc:nocase",
     "-k 0:1 ".repeat(17),
     "-k 0:4 --key-start 0",
     "--key-size 4 -k 0:4",
@@ -380,21 +431,12 @@ test "whole lines, and what isn't text, are sorted with the usual preview" with 
     ("b\ncd\u{1}aaa", "-r 4", "\u{1}aaab\ncd", "2 records in 1 block", 112),
     ("plumpearfig kiwi", "-r 4", "fig kiwipearplum", "4 records in 1 block", 144),
   )
-  size = "{before.size} B"
   with_tool(() => {
     write_file("records", before)
     result = run_command("records {options}")
     expect result.exit_code == 0 and result.stderr.contains("sorted")
     expect read_file("records") == after
-    expect result.stdout == """
-      File    {size}, {records}
-      Memory  {memory} B
-      Disk    no extra space
-
-      Disk traffic                       read     written
-        Sort 1 piece               {size.pad_start(10)}  {size.pad_start(10)}
-
-      """
+    expect result.stdout == one_piece_preview(before.size, records, memory)
   })
 }
 

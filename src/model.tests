@@ -1,6 +1,6 @@
 // The slow and obvious sort that the tests compare with, and the data that they give it.
 import random
-import ./keys { Key }
+import ./keys { Key, Kind }
 import ./records { PositiveSize, Shape }
 
 pub fn split(shape: Shape, contents: [u8]) -> List<List<u8>> {
@@ -21,7 +21,17 @@ pub fn sort(shape: Shape, contents: [u8]) -> List<u8> {
 
 fn field(key: Key, record: [u8]) -> [u8] { record[key.start..key.start + key.size] }
 
-fn is_before(_key: Key, a: [u8], b: [u8]) -> Bool { a < b }
+fn is_before(key: Key, a: [u8], b: [u8]) -> Bool {
+  (x, y) = if key.is_descending { (b, a) } else { (a, b) }
+  match key.kind {
+    :bytes => x < y
+    :nocase => capitals(x) < capitals(y)
+  }
+}
+
+fn capitals(bytes: [u8]) -> List<u8> {
+  bytes.map(byte => if byte is 'a'..='z' { byte - 'a' + 'A' } else { byte })
+}
 
 pub fn one_key(record_size: PositiveSize, start: Size, size: PositiveSize) -> Shape {
   Shape(record_size, [Key { start, size }])
@@ -29,20 +39,29 @@ pub fn one_key(record_size: PositiveSize, start: Size, size: PositiveSize) -> Sh
 
 pub type Small = Int where 0 <= it <= 20
 
-pub data AnyKey { start: Small, longer: Small }
+pub data AnyKey { start: Small, longer: Small, kind: Kind, is_descending: Bool }
 
-fn AnyKey.key(self) -> Key { Key { start: @start, size: 1 + @longer } }
+fn AnyKey.key(self) -> Key {
+  Key { start: @start, size: 1 + @longer, kind: @kind, is_descending: @is_descending }
+}
 
-// The keys often overlap.
-pub data AnyShape { first_key: AnyKey, more_keys: List<AnyKey>, after_keys: Small }
+// Several keys often overlap. Half of these have a single plain key, as a sort without --key does.
+pub data AnyShape { first_key: AnyKey, more_keys: List<AnyKey>?, after_keys: Small }
 
 pub fn AnyShape.shape(self) -> Shape {
-  keys = ([@first_key] + @more_keys.first_items(15)).map(any_key => any_key.key())
+  first = @first_key.key()
+  keys: List<Key> = if @more_keys is some(more) {
+    [first] + more.first_items(15).map(any_key => any_key.key())
+  } else {
+    [Key { start: first.start, size: first.size }]
+  }
+
   Shape((keys.map(key => key.start + key.size).max() else 0) + @after_keys, keys)
 }
 
-// Apart from `noise`, these make long ties, and keys that are all zeros or all ones.
-pub type Texture = noise | two_values | mostly_zeros | mostly_ones
+// Apart from `noise`, these make long ties, and keys that are all zeros or all ones. `letters` has
+// the ends of the alphabet in both cases, and the bytes beside them.
+pub type Texture = noise | two_values | mostly_zeros | mostly_ones | letters
 
 pub fn contents(shape: Shape, count: Int, texture: Texture, seed: Int) -> List<u8> {
   var rng = random.new(seed)
@@ -53,6 +72,7 @@ pub fn contents(shape: Shape, count: Int, texture: Texture, seed: Int) -> List<u
       :two_values => 127 + rng.below(2)
       :mostly_zeros => if rng.below(12) == 0 { 1 } else { 0 }
       :mostly_ones => if rng.below(12) == 0 { 254 } else { 255 }
+      :letters => Int(if rng.below(4) == 0 { "zZ@[`\{é"[rng.below(8)] } else { "aA"[rng.below(2)] })
     })
   })
 }

@@ -12,7 +12,8 @@ pub type PositiveSize = Int where 1 <= it <= Size.largest(), "must be from 1 to 
 // Records are ordered by their sort keys, as unsigned bytes. A record's sort key is the codes of
 // all the `keys`, end to end, and has `key_size` bytes.
 //
-// With a single key, that's just a part of the record, which is read in place from `plain_start`.
+// With a single key that has no words, that's just a part of the record, which is read in place
+// from `plain_start`.
 pub type Shape {
   pub readonly size: PositiveSize,
   pub readonly keys: List<Key>,
@@ -29,7 +30,12 @@ pub fn Shape.new(size: PositiveSize, take keys: List<Key>) -> Shape {
   claim result.size == size, result.keys == keys
 
   key_size = keys.sum(key => key.code_size())
-  plain_start = if keys is [only] { some(only.start) } else { none }
+  plain_start = if keys is [only] and only.kind is :bytes and not only.is_descending {
+    some(only.start)
+  } else {
+    none
+  }
+
   Shape { size, keys, key_size, plain_start }
 }
 
