@@ -2,16 +2,19 @@
 //
 // Each key gives a record a code: bytes of a fixed size, which compare as the key says that the
 // records do. Codes are worked out when they're needed, and never stored.
+import ./numbers
 import ./records { PositiveSize }
 
 pub const max_keys = 16
 
-pub type Kind = bytes | nocase
+pub type Kind = bytes | nocase | number
 
 pub data Key { start: Size, size: PositiveSize, kind: Kind = :bytes, is_descending: Bool = false }
+  where kind is not :number or size <= numbers.max_size
 
 pub Key is Shown, FromText {
-  misfit = "must be START:SIZE, with a size of at least 1, and then :desc, :nocase or both"
+  misfit = "must be START:SIZE, and may go on with :desc and with one of :nocase and :number. "
+    + "The size is at least 1, and for a number at most 32"
 
   fn text(self) -> Text {
     kind = if @kind is :bytes { "" } else { ":{@kind.name}" }
@@ -27,6 +30,7 @@ pub Key is Shown, FromText {
       match word {
         "desc" if not is_descending => is_descending = true
         "nocase" if kind is :bytes => kind = :nocase
+        "number" if kind is :bytes and size <= numbers.max_size => kind = :number
         else => return none
       }
     }
@@ -44,7 +48,11 @@ inline fn Key.field(self, record: [u8]) -> [u8] {
   record[@start..@start + @size]
 }
 
-pub inline fn Key.code_size(self) -> PositiveSize { @size }
+const number_code_size = 15
+
+pub inline fn Key.code_size(self) -> PositiveSize {
+  if @kind is :number { number_code_size } else { @size }
+}
 
 pub spec fn Key.code(self, record: [u8]) -> [u8] {
   opaque
@@ -52,7 +60,20 @@ pub spec fn Key.code(self, record: [u8]) -> [u8] {
   require @start + @size <= record.size
   claim result.size == @code_size()
 
-  record[@start..@start + @size].map(byte => @code_of_byte(byte))
+  field = record[@start..@start + @size]
+  if @kind is :number {
+    return big_endian_bytes(@code_of_number(field), number_code_size)
+  }
+
+  field.map(byte => @code_of_byte(byte))
+}
+
+// What's no number comes last in either direction.
+inline fn Key.code_of_number(self, field: [u8]) -> i128 {
+  proved require field.size <= numbers.max_size
+
+  rank = numbers.rank(field) else return 2 * numbers.rank_limit
+  numbers.rank_limit + if @is_descending { -rank } else { rank }
 }
 
 inline fn Key.code_of_byte(self, byte: u8) -> u8 {
@@ -65,8 +86,25 @@ pub inline fn Key.copy_code(self, record: [u8], skipped: Int, edit into: [u8]) {
   proved require @fits(record.size), 0 <= skipped, skipped + into.size <= @code_size()
   claim into == @code(record)[skipped..skipped + into.size]
 
-  bytes = @field(record)[skipped..skipped + into.size]
-  for at, byte in bytes { into[at] = @code_of_byte(byte) }
+  field = @field(record)
+  if @kind is :number {
+    into.copy_from(bytes_of(@code_of_number(field))[skipped..skipped + into.size])
+  } else {
+    for at, byte in field[skipped..skipped + into.size] { into[at] = @code_of_byte(byte) }
+  }
+}
+
+inline fn bytes_of(code: i128) -> [u8; number_code_size] {
+  proved require code >= 0
+  claim result == big_endian_bytes(code, number_code_size)
+
+  var bytes = [u8(0); number_code_size], rest = code
+  for at in reverse 0..number_code_size {
+    bytes[at] = u8.wrap(rest)
+    rest >>= 8
+  }
+
+  bytes
 }
 
 // Where one record belongs, beside another.
@@ -78,7 +116,11 @@ pub inline fn Key.compare(self, a: [u8], b: [u8]) -> Order {
   claim (result is :tie) == (@code(a) == @code(b))
 
   (x, y) = (@field(a), @field(b))
-  for at in x.common_prefix(y).size..@size {
+  shared = x.common_prefix(y).size
+  if shared == @size { return :tie }
+  if @kind is :number { return order_of(@code_of_number(x), @code_of_number(y)) }
+
+  for at in shared..@size {
     order = order_of(@code_of_byte(x[at]), @code_of_byte(y[at]))
     if order is not :tie { return order }
   }

@@ -159,6 +159,41 @@ test "a register is sorted by surname in any case, and then by newest visit" wit
   })
 }
 
+const owed = [
+  "                 12.50 c",
+  "                -20.00 h",
+  "                       i",
+  " 100000000000000000000 b",
+  "                  +7.0 d",
+  "                 1,250 j",
+  " 100000000000000000001 a",
+  "007                    e",
+  "-3                     g",
+  "                    .5 f",
+]
+  .map(line => "{line}\n")
+  .join("")
+
+test "amounts are sorted by exact value, and what's no number comes last" with scenarios {
+  with_tool(() => {
+    write_file("owed", owed)
+    result = run_command("owed -r 25 -k 0:22:desc:number")
+    expect result.exit_code == 0
+    expect result.stdout == one_piece_preview(250, "10 records in 2 blocks", 888)
+    expect read_file("owed") == by_last_letter(owed)
+  })
+}
+
+test "a number's key can have 32 bytes, and no more" with scenarios {
+  with_tool(() => {
+    (low, high) = ("{"9".repeat(31)}8 \n", "{"9".repeat(32)} \n")
+    write_file("wide", high + low)
+    expect run_command("wide -r 34 -k 0:33:number").exit_code == 2
+    expect run_command("wide -r 34 -k 0:32:number").exit_code == 0
+    expect read_file("wide") == low + high
+  })
+}
+
 test "ties keep their order under desc, even through a merge" with scenarios {
   with_tool(() => {
     expect run_command("{sort_fruit} -k 0:1:desc").exit_code == 0
@@ -241,6 +276,9 @@ test "a wrong key exits with 2" with scenarios {
     "-k 0:4:DESC",
     "-k 0:4:bytes",
     "-k 0:4:desc:desc",
+    "-k 0:4:number:number",
+    "-k 0:4:nocase:number",
+    "-k 0:4:number:nocase",
     "-k 0:4:nocase:desc:nocase",
     "-k 0:1 ".repeat(17),
     "-k 0:4 --key-start 0",

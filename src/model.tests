@@ -1,4 +1,5 @@
 // The slow and obvious sort that the tests compare with, and the data that they give it.
+import big
 import random
 import ./keys { Key, Kind }
 import ./records { PositiveSize, Shape }
@@ -26,7 +27,31 @@ fn is_before(key: Key, a: [u8], b: [u8]) -> Bool {
   match key.kind {
     :bytes => x < y
     :nocase => capitals(x) < capitals(y)
+    :number => match (number(x), number(y)) {
+      (some(low), some(high)) => low.compare(high) < 0
+      else => number(a) is not none and number(b) is none
+    }
   }
+}
+
+// The number's value times 10^32.
+pub fn number(text: [u8]) -> big.Integer? {
+  [word] = text.split(' ').filter(word => not word.is_empty()) else return none
+  var digits = "", places = 0, has_point = false
+  for at, byte in word {
+    match byte {
+      '0'..='9' => {
+        digits.push_char(Char(byte))
+        if has_point { places += 1 }
+      }
+      '.' if not has_point => has_point = true
+      '-' | '+' if at == 0 => {}
+      else => return none
+    }
+  }
+
+  if digits.is_empty() { return none }
+  big.Integer.read("{if word[0] == '-' { "-" } else { "" }}{digits}{"0".repeat(32 - places)}")
 }
 
 fn capitals(bytes: [u8]) -> List<u8> {
@@ -60,21 +85,45 @@ pub fn AnyShape.shape(self) -> Shape {
 }
 
 // Apart from `noise`, these make long ties, and keys that are all zeros or all ones. `letters` has
-// the ends of the alphabet in both cases, and the bytes beside them.
-pub type Texture = noise | two_values | mostly_zeros | mostly_ones | letters
+// the ends of the alphabet in both cases, and the bytes beside them. `numerals` fills each
+// number's key with what's usually a number.
+pub type Texture = noise | two_values | mostly_zeros | mostly_ones | letters | numerals
 
 pub fn contents(shape: Shape, count: Int, texture: Texture, seed: Int) -> List<u8> {
   var rng = random.new(seed)
-  List.filled_by(count * shape.size, at => {
+  var bytes = List.filled_by(count * shape.size, at => {
     is_in_key = shape.keys.any(key => key.start <= at % shape.size < key.start + key.size)
     u8(match if is_in_key { texture } else { Texture.noise } {
       :noise => rng.below(256)
+      :numerals => '0' + rng.below(2)
       :two_values => 127 + rng.below(2)
       :mostly_zeros => if rng.below(12) == 0 { 1 } else { 0 }
       :mostly_ones => if rng.below(12) == 0 { 254 } else { 255 }
       :letters => Int(if rng.below(4) == 0 { "zZ@[`\{é"[rng.below(8)] } else { "aA"[rng.below(2)] })
     })
   })
+
+  if texture is not :numerals { return bytes }
+
+  for at in 0..bytes.size by shape.size {
+    for key in reverse shape.keys {
+      if key.kind is not :number { continue }
+      bytes[at + key.start..at + key.start + key.size].copy_from(numeral(edit rng, key.size))
+    }
+  }
+
+  bytes
+}
+
+fn numeral(edit rng: random.Rng, size: Int) -> Text {
+  var text = ["", "", "-", "+"][rng.below(4)].text()
+  (point, digit_count) = (rng.below(size + 1), rng.below(size + 1) >> rng.below(3))
+  for at in 0..digit_count {
+    if at == point { text.push('.') }
+    text.add(["0", "0", "1", "9"][rng.below(4)])
+  }
+
+  text.pad_start(rng.below(size + 1)).pad_end(size).first_bytes(size)
 }
 
 pub fn has_same_records(shape: Shape, a: [u8], b: [u8]) -> Bool {

@@ -8,12 +8,13 @@ import ./records { PositiveSize, Shape }
 pub data Options {
   file: cli.File,
   record_size: PositiveSize,  // the size of each record, with any line ending
-  keys: List<Key>,  // sort by these bytes, from 0, with :desc or :nocase. Later keys break ties
-  key_start: Size?,  // for a single key, how many bytes of each record come before it
+  // sort by these bytes, from 0, with :desc, :nocase or :number. Later keys break ties
+  keys: List<Key>,
+  key_start: Size?,         // for a single key, how many bytes of each record come before it
   key_size: PositiveSize?,  // the size of that key, if it isn't the rest of the record
-  memory: ByteCount?,  // use at most this much, such as 64M, and not half of what's free
-  preview: Bool,  // show the memory and the disk traffic, and change nothing
-  binary: Bool,  // don't check that records end where lines do, if it looks like text
+  memory: ByteCount?,       // use at most this much, such as 64M, and not half of what's free
+  preview: Bool,            // show the memory and the disk traffic, and change nothing
+  binary: Bool,             // don't check that records end where lines do, if it looks like text
 }
   where keys.is_empty() or (key_start is none and key_size is none),
     "--key can't be given with --key-start or --key-size",
