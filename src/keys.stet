@@ -48,6 +48,12 @@ inline fn Key.field(self, record: [u8]) -> [u8] {
   record[@start..@start + @size]
 }
 
+pub inline fn Key.has_number(self, record: [u8]) -> Bool {
+  proved require @fits(record.size), @kind is :number
+
+  numbers.rank(@field(record)) is not none
+}
+
 const number_code_size = 15
 
 pub inline fn Key.code_size(self) -> PositiveSize {

@@ -6,6 +6,7 @@ import io
 import system
 import ./lines
 import ./memory
+import ./missing { Missing }
 import ./options { Options }
 import ./plan { Plan }
 import ./preview
@@ -104,7 +105,7 @@ fn run(options: Options) -> u8 {
 // These are README.md's exit codes.
 spec fn exit_for(outcome: Outcome) -> Int {
   match outcome {
-    :sorted => 0
+    :sorted(_) => 0
     :stopped => 3
     :read_failed(_) => 4
     :damaged(_) => 5
@@ -115,7 +116,10 @@ fn report_outcome(outcome: Outcome, chosen: Plan) -> u8 {
   claim result == exit_for(outcome)
 
   match outcome {
-    :sorted => report(:done, "sorted {chosen.record_count().with_noun("record", "records")}")
+    :sorted(missing) => {
+      report_missing(missing)
+      report(:done, "sorted {chosen.record_count().with_noun("record", "records")}")
+    }
     :stopped => report(
       :stopped,
       "stopped as asked. The file isn't sorted yet, but it has every record exactly once",
@@ -130,6 +134,10 @@ fn report_outcome(outcome: Outcome, chosen: Plan) -> u8 {
       "another program changed the file's size during the sort. {damage_warning}",
     )
   }
+}
+
+fn report_missing(missing: Missing) {
+  for line in missing.lines() { io.print_error(line) }
 }
 
 fn report(exit: Exit, message: Str) -> u8 {

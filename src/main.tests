@@ -179,8 +179,27 @@ test "amounts are sorted by exact value, and what's no number comes last" with s
     write_file("owed", owed)
     result = run_command("owed -r 25 -k 0:22:desc:number")
     expect result.exit_code == 0
+    expect result.stderr.ends_with(
+      "\n2 records have no number in key 1\ntightsort: sorted 10 records\n"
+    )
     expect result.stdout == one_piece_preview(250, "10 records in 2 blocks", 888)
     expect read_file("owed") == by_last_letter(owed)
+  })
+}
+
+test "missing numbers are counted once, and only reported by a finished sort" with scenarios {
+  with_tool(() => {
+    arguments = "{sort_fruit} -k 5:1:number -k 0:4:number"
+    expect run_command("{arguments} --preview").stderr == ""
+    expect run_command(arguments).stderr.lines().filter(line => line.contains("number"))
+      == ["7 records have no number in key 2"]
+
+    main_host().edit_disk(disk => { disk.fullness = :full })
+    process = scenarios.start_command(arguments)
+    scenarios.wait(1m)
+    process.signal(:int)
+    main_host().edit_disk(disk => { disk.fullness = :not_full })
+    expect process.wait_for_exit(1m) == 3 and not process.stderr().contains("number")
   })
 }
 

@@ -2,6 +2,7 @@
 import big
 import random
 import ./keys { Key, Kind }
+import ./missing { Missing }
 import ./records { PositiveSize, Shape }
 
 pub fn split(shape: Shape, contents: [u8]) -> List<List<u8>> {
@@ -56,6 +57,16 @@ pub fn number(text: [u8]) -> big.Integer? {
 
 fn capitals(bytes: [u8]) -> List<u8> {
   bytes.map(byte => if byte is 'a'..='z' { byte - 'a' + 'A' } else { byte })
+}
+
+pub fn missing(shape: Shape, contents: [u8]) -> Missing {
+  var found = Missing {}
+  for position, key in shape.keys {
+    found.counts[position] = split(shape, contents)
+      .count(record => key.kind is :number and number(field(key, record)) is none)
+  }
+
+  found
 }
 
 pub fn one_key(record_size: PositiveSize, start: Size, size: PositiveSize) -> Shape {

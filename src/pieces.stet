@@ -3,6 +3,7 @@ part proofs/pieces
 
 import ./device { Device, keeps_records, overwritten }
 import ./lists { cut, join }
+import ./missing { Missing }
 import ./piece_order { Index }
 import ./plan { Plan }
 import ./records { Shape }
@@ -10,13 +11,14 @@ import ./records { Shape }
 // Records are gathered from all over the piece, so each is asked for this many records early.
 const prefetch_distance = 16
 
+// This stage reads each record exactly once, so it's the one that counts missing numbers.
 pub fn sort_pieces<D: Device>(
   edit device: D,
   plan: Plan,
   edit buffer: [u8],
   edit output: [u8],
   edit index: Index,
-) {
+) -> Missing {
   require buffer.size == plan.piece_size(), output.size == plan.block_size
   proved require device.contents().size == plan.file_size
   proved require index.capacity() == buffer.size / plan.shape.size
@@ -26,11 +28,11 @@ pub fn sort_pieces<D: Device>(
   }
 
   device.begin(:sorting_pieces, plan.file_size)
-  var start = 0
+  var start = 0, missing = Missing {}
   while start < plan.file_size {
     invariant device.contents().size == plan.file_size, index.capacity() == (old index).capacity()
     invariant 0 <= start <= plan.file_size, start == plan.file_size or start % buffer.size == 0
-    invariant keeps_records(plan.shape, old device, device)
+    invariant keeps_records(plan.shape, old device, device), missing.is_at_most(start)
     invariant if device.is_faithful() {
       are_sorted(plan.shape, device.contents()[..start], buffer.size)
     }
@@ -42,6 +44,7 @@ pub fn sort_pieces<D: Device>(
     // A piece is read whole before any of it is written, so a halt leaves nothing to write back.
     read_piece(edit device, plan, start, edit buffer[..size])
     spec piece = buffer[..size]
+    missing.add(plan.shape, buffer[..size], proof_only(start))
     index.sort(plan.shape, buffer[..size])
     write_piece(edit device, plan, start, buffer[..size], index, edit output)
 
@@ -56,6 +59,7 @@ pub fn sort_pieces<D: Device>(
   }
 
   proof if device.is_faithful() { pieces_are_runs(plan, device.contents()) }
+  missing
 }
 
 fn read_piece<D: Device>(edit device: D, plan: Plan, start: Size, edit piece: [u8]) {

@@ -4,13 +4,14 @@ import sockets { SignalQueue }
 import tasks
 import unix { SignalKind }
 import ./device { Device, Halted, Stage, overwritten }
+import ./missing { Missing }
 import ./plan { Plan }
 import ./progress { Progress }
 import ./record_file { RecordFile, Resized }
 import ./sort
 
 // After any of these but `damaged`, the file has every record exactly once, and is synced.
-pub type Outcome = sorted | stopped | read_failed(io.Error) | damaged(Damage)
+pub type Outcome = sorted(Missing) | stopped | read_failed(io.Error) | damaged(Damage)
 
 // Why records may have been lost.
 pub type Damage = write_failed(io.Error) | resized
@@ -48,7 +49,7 @@ type Session {
   has_misread: ProofOnly<Bool> = proof_only(false),
 }
   claim @contents.size == @file.size
-  claim @halt is not some(:sorted)
+  claim @halt is not some(:sorted(_))
 
 fn Session.sort(edit self, plan: Plan) -> Outcome {
   proved require plan.file_size == @file.size
@@ -57,7 +58,7 @@ fn Session.sort(edit self, plan: Plan) -> Outcome {
   claim @has_misread
     or result is :damaged(_)
     or plan.shape.has_same_records(@contents, old @contents)
-  claim if result is :sorted and not @has_misread { plan.shape.is_in_order(@contents) }
+  claim if result is :sorted(_) and not @has_misread { plan.shape.is_in_order(@contents) }
 
   // Anything but damage is only reported once all the writes have been synced.
   claim result is :damaged(_) or io.File.sync returned _
@@ -66,7 +67,11 @@ fn Session.sort(edit self, plan: Plan) -> Outcome {
   // It's also only reported if the file was last seen with the size that was sorted.
   claim result is :damaged(_) or (last io.File.size returned size and size == @file.size)
 
-  sort.sort(edit self, plan) catch _ { @halt = @halt else :stopped }
+  missing = sort.sort(edit self, plan) catch _ {
+    @halt = @halt else :stopped
+    Missing {}
+  }
+
   @progress.end(if @halt is none { "done" } else { "stopped" })
   @progress.say("Waiting for the disk to save it all")
   @file.sync() catch failure {
@@ -76,7 +81,7 @@ fn Session.sort(edit self, plan: Plan) -> Outcome {
     }
   }
 
-  @halt else :sorted
+  @halt else :sorted(missing)
 }
 
 Session is Device {

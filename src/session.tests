@@ -33,7 +33,8 @@ test "a request to stop, at any read, leaves every record on the disk" {
   for _ in 0..quiet_reads { Signals.received.answer_next(:quiet) }
   if quiet_reads < reads { Signals.received.answer_next(:ok(:int)) }
 
-  expect run(open_records(), small_plan) == if quiet_reads < reads { :stopped } else { :sorted }
+  expect run(open_records(), small_plan)
+    == if quiet_reads < reads { :stopped } else { :sorted(Missing {}) }
   expect model.has_same_records(shape, saved_records(), unsorted)
 }
 
@@ -55,7 +56,8 @@ test "a read that fails, at any point, leaves every record on the disk" {
   saved = saved_records()
 
   // If the call was a write, it was tried again.
-  expect outcome is :read_failed(_) or (outcome == :sorted and saved == model.sort(shape, unsorted))
+  expect outcome is :read_failed(_)
+    or (outcome == :sorted(Missing {}) and saved == model.sort(shape, unsorted))
   expect model.has_same_records(shape, saved, unsorted)
 }
 
@@ -69,14 +71,14 @@ test "a read that finds the file cut short isn't taken for a harmless failure" {
 test "a write that's torn, at any point, is made again" {
   file = open_records()
   Fs.failing_changes = [each(0..writes)]
-  expect run(file, small_plan) == :sorted
+  expect run(file, small_plan) == :sorted(Missing {})
   expect saved_records() == model.sort(shape, unsorted)
 }
 
 test "a write is tried again if the file's size can't be found" {
   file = open_records()
   Disk.size.answer_next(:failed(:other))
-  expect run(file, small_plan) == :sorted
+  expect run(file, small_plan) == :sorted(Missing {})
   expect saved_records() == model.sort(shape, unsorted)
 }
 

@@ -8,6 +8,7 @@ import ./block_map { BlockMap }
 import ./device { Device, keeps_records }
 import ./mapped { blocks_in, is_at_rest, view }
 import ./merge { Merger }
+import ./missing { Missing }
 import ./piece_order { Index }
 import ./pieces
 import ./plan { Plan }
@@ -16,7 +17,7 @@ import ./slots as slot_io
 import ./untangle
 
 // If this fails, it was halted, and has written back every record that it had read.
-pub fn sort<D: Device>(edit device: D, plan: Plan) {
+pub fn sort<D: Device>(edit device: D, plan: Plan) -> Missing {
   proved require device.contents().size == plan.file_size
 
   // Whether it finishes or is halted, the file has the records that it had, each as many times.
@@ -25,7 +26,7 @@ pub fn sort<D: Device>(edit device: D, plan: Plan) {
   // If it finishes, they're in order.
   claim if succeeds and device.is_faithful() { plan.shape.is_in_order(device.contents()) }
 
-  if plan.file_size == 0 { return }
+  if plan.file_size == 0 { return Missing {} }
 
   // All that `Plan.memory` counts is allocated and touched here. So if the system turns out not to
   // have it, the program ends before the file has changed.
@@ -36,13 +37,13 @@ pub fn sort<D: Device>(edit device: D, plan: Plan) {
   var merger = Merger(plan)
   passes = plan.passes()
 
-  pieces.sort_pieces(edit device, plan, edit buffer, edit output, edit index)
+  missing = pieces.sort_pieces(edit device, plan, edit buffer, edit output, edit index)
   if passes.is_empty() {
     proof if device.is_faithful() {
       one_run_is_sorted(plan, device.contents(), plan.piece_blocks)
     }
 
-    return
+    return missing
   }
 
   proof map_begins_at_home(plan, map, device.contents())
@@ -65,6 +66,8 @@ pub fn sort<D: Device>(edit device: D, plan: Plan) {
   proof if device.is_faithful() {
     one_run_is_sorted(plan, device.contents(), plan.run_blocks_after(passes, passes.size))
   }
+
+  missing
 }
 
 proof fn map_begins_at_home(plan: Plan, map: BlockMap, contents: [u8]) {

@@ -7,7 +7,7 @@ import ./model
 test "the file ends up as the model sorts it, within the previewed traffic" (job: Job) {
   plan = job.plan()
   var device = FakeDevice { contents: job.contents() }
-  sort(edit device, plan)
+  expect sort(edit device, plan) == model.missing(plan.shape, job.contents())
   expect device.contents == model.sort(plan.shape, job.contents())
 
   traffic = plan.traffic()
@@ -19,7 +19,7 @@ test "the file ends up as the model sorts it, within the previewed traffic" (job
 test "no block is moved home in a file that was already in order" (job: Job) {
   plan = job.plan()
   var device = FakeDevice { contents: model.sort(plan.shape, job.contents()) }
-  sort(edit device, plan)
+  _ = sort(edit device, plan)
   expect device.bytes_written == plan.traffic().pieces + plan.traffic().merging
 }
 
@@ -27,7 +27,7 @@ test "a halt keeps every record, and another run finishes the job" (job: Job, ch
   plan = job.plan()
   before = job.contents()
   var whole_run = FakeDevice { contents: before }
-  sort(edit whole_run, plan)
+  _ = sort(edit whole_run, plan)
   reads = whole_run.bytes_read / plan.block_size
   if reads == 0 { return }
 
@@ -36,7 +36,7 @@ test "a halt keeps every record, and another run finishes the job" (job: Job, ch
   expect model.has_same_records(plan.shape, device.contents, before)
 
   var again = FakeDevice { contents: device.contents }
-  sort(edit again, plan)
+  _ = sort(edit again, plan)
   expect again.contents == model.sort(plan.shape, device.contents)
 }
 
@@ -49,7 +49,7 @@ test "every small file survives a halt at every read" {
   var reads = 0
   loop {
     var device = FakeDevice { contents: before, reads_before_halt: reads }
-    sort(edit device, plan) catch _ {
+    _ = sort(edit device, plan) catch _ {
       expect model.has_same_records(shape, device.contents, before)
       reads += 1
       continue
@@ -63,7 +63,7 @@ test "every small file survives a halt at every read" {
 test "the stages are announced in order" {
   shape = model.one_key(1, 0, 1)
   var device = FakeDevice { contents: "telecenter".bytes }
-  sort(edit device, Plan { shape, file_size: 10, block_size: 2, piece_blocks: 2 })
+  _ = sort(edit device, Plan { shape, file_size: 10, block_size: 2, piece_blocks: 2 })
   expect device.contents == "ceeeelnrtt".bytes
   expect device.stages == [:sorting_pieces, :merging(1, 2), :merging(2, 2), :moving_home]
 }
@@ -72,7 +72,7 @@ test "the stages are announced in order" {
 fn starts_within(plan: Plan, memory: Int) -> Bool {
   tasks.isolated(limits: tasks.Limits { memory }, () => {
     var device = FakeDevice { contents: [], reads_before_halt: 0 }
-    sort(edit device, plan) catch _ {}
+    _ = sort(edit device, plan) catch _ {}
   }) catch _ {
     return false
   }
