@@ -1,8 +1,8 @@
 // The file, as the stages of the sort see it.
 import ./records { Shape }
 
-// The stages tell the device where they've got to, for the progress display.
-pub type Stage = sorting_pieces | merging(pass: Int, passes: Int) | moving_home
+// The stages tell the device where they've got to, for the progress display. A check has just one.
+pub type Stage = sorting_pieces | merging(pass: Int, passes: Int) | moving_home | checking
 
 // The sort has to stop. The device knows why.
 pub data Halted {}

@@ -1,9 +1,11 @@
 // tightsort FILE --record-size BYTES
 //
-// Sorts a file of fixed-size records within the file itself.
+// Sorts a file of fixed-size records within the file itself, or checks its order.
 import cli
 import io
+import sockets
 import system
+import ./check { Verdict }
 import ./lines
 import ./memory
 import ./missing { Missing }
@@ -34,26 +36,39 @@ table Exit       | code: u8 {
   stopped        | 3
   read_failed    | 4
   may_be_damaged | 5
+  not_in_order   | 6
 }
 
 const damage_warning = "THE FILE MAY BE DAMAGED: some records may be missing, and others repeated"
 
 data PartialRecord { file_size: Size, record_size: Size }
 
-fn make_plan(options: Options, file: RecordFile) -> Plan {
-  shape = options.shape()
-  if file.size % shape.size != 0 {
-    fail PartialRecord { file_size: file.size, record_size: shape.size }
+// A sort and a check both refuse a record size that can't be right.
+fn check_record_size(options: Options, file: RecordFile) {
+  if file.size % options.record_size != 0 {
+    fail PartialRecord { file_size: file.size, record_size: options.record_size }
   }
 
-  if not options.binary { lines.check(file, shape.size) }
-  plan.choose(shape, file.size, memory.budget(options.memory?.bytes))
+  if not options.binary { lines.check(file, options.record_size) }
+}
+
+fn make_plan(options: Options, file: RecordFile) -> Plan {
+  check_record_size(options, file)
+  plan.choose(options.shape(), file.size, memory.budget(options.memory?.bytes))
 }
 
 fn show_preview(chosen: Plan, unstored: Int) { io.write_stdout(preview.text(chosen, unstored)) }
 
 // A failure is a refusal, and comes before anything has changed.
 fn run(options: Options) -> u8 {
+  claim if options.check {
+    RecordFile.write never called and io.open_to_write never called
+  }
+
+  if options.check { run_check(options) } else { run_sort(options) }
+}
+
+fn run_sort(options: Options) -> u8 {
   claim if fails { RecordFile.write never called }
   claim if options.preview { RecordFile.write never called }
   claim before session.run(_, followed) { show_preview(chosen: followed) returned _ }
@@ -136,6 +151,35 @@ fn report_outcome(outcome: Outcome, chosen: Plan) -> u8 {
   }
 }
 
+fn run_check(options: Options) -> u8 {
+  claim never uses files except [files.read]
+
+  path = options.file.path()
+  verdict = sockets.receive_signals(session.stop_signals, signals => {
+    file = RecordFile.open_to_read(path)
+    check_record_size(options, file)
+    check.run(file, options.shape(), memory.budget(options.memory?.bytes), signals)
+  })
+
+  report_verdict(verdict)
+}
+
+fn report_verdict(verdict: Verdict) -> u8 {
+  match verdict {
+    :in_order(records, missing) => {
+      io.write_stdout("In order: {records.with_noun("record", "records")}\n")
+      report_missing(missing)
+      Exit.done.code
+    }
+    :misplaced(record) => {
+      (later, earlier) = (record.with_commas(), (record - 1).with_commas())
+      io.write_stdout("Not in order: record {later} belongs before record {earlier}\n")
+      Exit.not_in_order.code
+    }
+    :stopped => report(:stopped, "stopped as asked, before the check was done. Nothing was changed")
+  }
+}
+
 fn report_missing(missing: Missing) {
   for line in missing.lines() { io.print_error(line) }
 }
@@ -164,6 +208,8 @@ fn main() -> u8 {
       memory.UnknownMemory(_) => "can't tell how much memory is free, so give --memory"
       plan.TooLittleMemory(e) =>
         "the block map and buffers need {e.needed} bytes of memory, and only {e.budget} can be used"
+      check.TooLittleMemory(e) =>
+        "the check needs {e.needed} bytes of memory, and only {e.budget} can be used"
     }
 
     report(:refused, "{reason}. Nothing was changed")

@@ -227,20 +227,23 @@ test "keys change nothing in the preview" with scenarios {
   })
 }
 
+fn key_options(job: Job) -> Text {
+  keys = job.any_shape.shape().keys
+  if job.any_shape.more_keys is none {
+    return "--key-start {keys[0].start} --key-size {keys[0].size}"
+  }
+
+  keys.map(key => "-k {key}").join(" ")
+}
+
 test "the command agrees with the model" (job: Job, spare_memory: u8, is_text: Bool)
     with scenarios {
   shape = job.any_shape.shape()
   contents = job.contents().map(byte => if is_text and byte < 32 { u8('\n') } else { byte })
   limit = 16 * Int(job.count) + 3 * shape.size + 144 + 8 * Int(spare_memory)
-  keys = if shape.keys is [only] and job.any_shape.more_keys is none {
-    "--key-start {only.start} --key-size {only.size}"
-  } else {
-    shape.keys.map(key => "-k {key}").join(" ")
-  }
-
   scenarios.run(main, autostart: false, () => {
     write_file("job", contents)
-    var arguments = "job -r {shape.size} {keys} -m {limit}"
+    var arguments = "job -r {shape.size} {key_options(job)} -m {limit}"
     if model.cuts_lines(shape, contents) {
       expect run_command(arguments).exit_code == 1
       expect read_file_bytes("job") == contents
@@ -574,6 +577,99 @@ test "no record size breaks a line of a short text" (first: Line, rest: [Line]) 
       after = read_file("text") else ""
       expect after.split('\n').list().sorted() == text.split('\n').list().sorted()
       expect code == 0 or (code == 1 and after == text)
+    }
+  })
+}
+
+// Checks a file, and expects it to be left as it was.
+fn checked(contents: [u8], options: Str) -> CommandResult {
+  write_file("checked", contents)
+  result = run_command("checked --check {options}")
+  expect read_file_bytes("checked") == copy contents
+  result
+}
+
+fn answer(exit_code: u8, line: Str, missing: Str = "") -> CommandResult {
+  CommandResult { exit_code, stdout: "{line}\n", stderr: "Checking the order: done\n{missing}" }
+}
+
+test "a check counts the records that are in order" with scenarios {
+  (text, options, records) = each(
+    (by_last_letter(register), "-r 21 --key-start 19 --key-size 1", "8 records"),
+    (by_last_letter(register), "-r 21 -k 0:8:nocase -k 8:10:desc", "8 records"),
+    (by_last_letter(owed), "-r 25 -k 23:1", "10 records"),
+    (sorted_fruit, "-r 7 -m 14", "7 records"),
+    ("a\n".repeat(1234), "-r 2", "1,234 records"),
+    ("a\n", "-r 2 -m 2", "1 record"),
+    ("", "-r 2", "0 records"),
+  )
+  with_tool(() => {
+    expect checked(text, options) == answer(0, "In order: {records}")
+  })
+}
+
+test "a check that passes reports missing numbers" with scenarios {
+  with_tool(() => {
+    expect checked("ann 30\nANN  4\nAnn   \nbob100\n", "-r 7 -k 0:3:nocase -k 3:3:number:desc")
+      == answer(0, "In order: 4 records", "1 record has no number in key 2\n")
+  })
+}
+
+test "a check names the first record that's out of order" with scenarios {
+  (text, options, later, earlier) = each(
+    (" -10\n  -9\n   0\n -.0\n  2.\n  10\n - 5\n  11\n   3\n", "-r 5 -k 0:4:number", "8", "7"),
+    (fruit, "-r 7", "2", "1"),
+    ("b\n".repeat(1000) + "a\n", "-r 2 -m 100", "1,001", "1,000"),
+  )
+  with_tool(() => {
+    expect checked(text, options)
+      == answer(6, "Not in order: record {later} belongs before record {earlier}")
+  })
+}
+
+test "a check agrees with the model" (job: Job, moved: u8?, spare_memory: u8) with scenarios {
+  // The file is in order, but for a copy of one record, which may have been put before its last.
+  shape = job.any_shape.shape()
+  var records = model.split(shape, model.sort(shape, job.contents()))
+  if moved is some(from) and from < records.size { records.insert(records.size - 1, records[from]) }
+  contents = records.flatten()
+  options = "-r {shape.size} --binary {key_options(job)} -m {2 * shape.size + spare_memory}"
+  expected = if model.first_misplaced(shape, contents) is some(number) {
+    answer(6, "Not in order: record {number} belongs before record {number - 1}")
+  } else {
+    missing = model.missing(shape, contents).lines().map(line => "{line}\n").join("")
+    answer(0, "In order: {records.size.with_noun("record", "records")}", missing)
+  }
+
+  with_tool(() => { expect checked(contents, options) == expected })
+}
+
+test "a check finds a misplaced record wherever its reads begin and end" with scenarios {
+  (at, memory) = (each(1..8), each(2..=9))
+  var letters = copy "bcdefghi".bytes
+  letters[at] = 'a'
+  with_tool(() => {
+    expect checked(letters, "-r 1 -m {memory}")
+      == answer(6, "Not in order: record {at + 1} belongs before record {at}")
+  })
+}
+
+test "a check refuses what it can't read as records" with scenarios {
+  with_tool(() => {
+    expect checked(four_fruit, "-r 4 -k 0:2") == cut_lines_refusal(4, 7)
+    expect checked(four_fruit, "-r 4 -k 0:2 --binary").exit_code == 6
+    expect_refusal(
+      "fruit -r 8 --check",
+      "the file's 49 bytes aren't a whole number of 8-byte records",
+    )
+    expect_refusal("nothing -r 7 --check", "\"nothing\": no such file or folder")
+    expect_refusal(
+      "fruit -r 7 --check -m 13",
+      "the check needs 14 bytes of memory, and only 13 can be used",
+    )
+    for wrong in ["--preview", "-k 0:4 --key-start 0", "-k 0:8"] {
+      result = checked(four_fruit, "-r 7 {wrong}")
+      expect result.exit_code == 2 and result.stdout == ""
     }
   })
 }

@@ -21,6 +21,16 @@ pub fn sort(shape: Shape, contents: [u8]) -> List<u8> {
   records.flatten()
 }
 
+// The number, from 1, of the first record that a sort would put before the previous one.
+pub fn first_misplaced(shape: Shape, contents: [u8]) -> Int? {
+  for number in 2..=contents.size / shape.size {
+    pair = contents[(number - 2) * shape.size..number * shape.size]
+    if sort(shape, pair) != pair { return number }
+  }
+
+  none
+}
+
 fn field(key: Key, record: [u8]) -> [u8] { record[key.start..key.start + key.size] }
 
 fn is_before(key: Key, a: [u8], b: [u8]) -> Bool {

@@ -14,13 +14,15 @@ pub data Options {
   key_size: PositiveSize?,  // the size of that key, if it isn't the rest of the record
   memory: ByteCount?,       // use at most this much, such as 64M, and not half of what's free
   preview: Bool,            // show the memory and the disk traffic, and change nothing
+  check: Bool,              // say whether the file is in order, and change nothing
   binary: Bool,             // don't check that records end where lines do, if it looks like text
 }
   where keys.is_empty() or (key_start is none and key_size is none),
     "--key can't be given with --key-start or --key-size",
     keys.size <= max_keys, "at most 16 keys can be given",
     keys.all(key => key.fits(record_size)), "a key doesn't fit in the record",
-    (key_start else 0) + (key_size else 1) <= record_size, "the key doesn't fit in the record"
+    (key_start else 0) + (key_size else 1) <= record_size, "the key doesn't fit in the record",
+    not (check and preview), "--check can't be given with --preview"
 
 pub Options is cli.Cli {
   file as "FILE"
@@ -30,6 +32,7 @@ pub Options is cli.Cli {
   key_size as "--key-size BYTES"
   memory as "-m --memory SIZE"
   preview as "-n --preview"
+  check as "--check"
   binary as "--binary"
 }
 

@@ -20,6 +20,7 @@ fn label_of(stage: Stage) -> Text {
     :sorting_pieces => "Sorting pieces"
     :merging(pass, passes) => "Merging, pass {pass} of {passes}"
     :moving_home => "Moving blocks home"
+    :checking => "Checking the order"
   }
 }
 

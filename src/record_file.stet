@@ -1,4 +1,4 @@
-// The file that's being sorted. All the program's access to files is here.
+// The file that's being sorted or checked. All the program's access to files is here.
 import file_details
 import io
 import system { Disk }
@@ -23,11 +23,15 @@ pub fn RecordFile.open_to_sort(path: Path) -> RecordFile {
 
   file = io.open_to_write(path, create: false)
   file.lock(wait: 0s)
-  measure(file)
+  writable(measure(file))
 }
 
-// A preview needs no right to write the file.
+// A preview needs no right to write the file, but it's refused where a sort couldn't finish.
 pub fn RecordFile.open_to_preview(path: Path) -> RecordFile {
+  writable(RecordFile.open_to_read(path))
+}
+
+pub fn RecordFile.open_to_read(path: Path) -> RecordFile {
   check_is_file(path)
   measure(io.open(path))
 }
@@ -41,16 +45,20 @@ fn measure(take file: io.File) -> RecordFile {
     :failed(reason) => fail file.error(reason)
   }
 
+  RecordFile { file, size, unstored }
+}
+
+fn writable(take opened: RecordFile) -> RecordFile {
   // Some file systems don't say what's free. If one fills up, the sort waits for room.
-  if Disk.free_space(file.handle) is :ok(free) and unstored > free {
-    fail Unwritable.no_room(unstored, free)
+  if Disk.free_space(opened.file.handle) is :ok(free) and opened.unstored > free {
+    fail Unwritable.no_room(opened.unstored, free)
   }
 
-  if Process.resource_limit(:file_size) is :ok(limit, _) and size > limit {
+  if Process.resource_limit(:file_size) is :ok(limit, _) and opened.size > limit {
     fail Unwritable.over_size_limit(limit)
   }
 
-  RecordFile { file, size, unstored }
+  opened
 }
 
 // This comes before opening it, which would wait forever on a named pipe.
@@ -89,5 +97,9 @@ pub fn RecordFile.write(self, at: Int, bytes: [u8]) {
 
 pub fn RecordFile.sync(self) {
   @file.sync()
+  @check_size()
+}
+
+pub fn RecordFile.check_size(self) {
   if @file.size() != @size { fail Resized {} }
 }

@@ -17,7 +17,7 @@ pub type Outcome = sorted(Missing) | stopped | read_failed(io.Error) | damaged(D
 pub type Damage = write_failed(io.Error) | resized
 
 // Any signal that would otherwise end the program with records in memory is a request to stop.
-const stop_signals: List<SignalKind> = SignalKind.all.filter(signal => {
+pub const stop_signals: List<SignalKind> = SignalKind.all.filter(signal => {
   signal.can_be_received and signal is not :winch | :chld | :cont | :tstp | :urg
 })
 
