@@ -673,3 +673,101 @@ test "a check refuses what it can't read as records" with scenarios {
     }
   })
 }
+
+// With room for two records, this makes six reads after the look.
+const check_fruit = "fruit -r 7 --check -m 14"
+
+test "whichever call to the disk fails, a check is refused" with scenarios {
+  with_tool(() => {
+    write_file("fruit", sorted_fruit)
+    call = each(0..20)
+    main_host().edit_disk(disk => { disk.failing_calls = [call] })
+    result = run_command(check_fruit)
+    unreached = main_host().edit_disk(disk => replace(edit disk.failing_calls, []))
+    if call == 19 { expect not unreached.is_empty() }  // So no call was left out.
+    if unreached.is_empty() {
+      expect result.exit_code == 1 and result.stdout == ""
+    } else {
+      expect result == answer(0, "In order: 7 records")
+    }
+
+    expect read_file("fruit") == sorted_fruit
+  })
+}
+
+test "a check whose answer can't be shown is refused" with scenarios {
+  with_tool(() => {
+    write_file("fruit", each(fruit, sorted_fruit))
+    process = scenarios.start_command(check_fruit)
+    process.close_output()
+    expect process.wait_for_exit(1m) == 1
+  })
+}
+
+test "a check shows a bar on a terminal" with scenarios {
+  with_tool(() => {
+    process = scenarios.start_command(check_fruit, has_terminal: true)
+    expect process.wait_for_exit(1m) == 6
+    expect process.terminal_output().contains("0%")
+  })
+}
+
+test "a file that's resized during a check isn't said to be in order" with scenarios {
+  with_tool(() => {
+    write_file("fruit", sorted_fruit)
+    (operation, size) = (each(1..=30), each(42, 56))
+    (result, was_resized) = sim.pause_at_file_operation(
+      operation,
+      1m,
+      () => run_command(check_fruit),
+      _ => main_host().edit_disk(disk => {
+        disk.files["fruit"] = copy "plum 3\n{sorted_fruit}".bytes[..size]
+        true
+      }),
+    )
+
+    if operation == 30 { expect was_resized is none }  // So no operation was left out.
+    expect (result.exit_code == 0) == (was_resized is none)
+    expect result.stdout.starts_with("In order") == (was_resized is none)
+  })
+}
+
+// Four find and measure the file, one is the look, and then come the reads.
+const operations_to_last_read = 4 + 1 + 6
+
+test "a request to stop, up to a check's last read, exits with 3" with scenarios {
+  with_tool(() => {
+    write_file("fruit", sorted_fruit)
+    operation = each(1..=operations_to_last_read + 1)
+    process = scenarios.start_command(check_fruit)
+    (code, _) = sim.pause_at_file_operation(
+      operation,
+      1m,
+      () => process.wait_for_exit(1h),
+      _ => process.signal(:int),
+    )
+
+    if operation <= operations_to_last_read {
+      expect code == 3 and process.stdout() == ""
+    } else {
+      expect code == 0 and process.stdout() == "In order: 7 records\n"
+    }
+
+    expect read_file("fruit") == sorted_fruit
+  })
+}
+
+test "a check doesn't get in the way of a sort" with scenarios {
+  with_tool(() => {
+    operation = each(1..=20)
+    write_file("fruit", sorted_fruit)
+    (result, sort_code) = sim.pause_at_file_operation(
+      operation,
+      1m,
+      () => run_command(check_fruit),
+      _ => run_command(sort_fruit).exit_code,
+    )
+
+    expect result == answer(0, "In order: 7 records") and (sort_code else 0) == 0
+  })
+}

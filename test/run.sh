@@ -43,6 +43,14 @@ expect_exit 1 sh -c 'ulimit -f 100; exec "$PROGRAM" disk/records -r 32'
 expect_text err 'ulimit -f'
 cmp original disk/records
 
+# A check isn't refused for what only matters to writing.
+cp by_key read_only
+chmod a-w read_only
+expect_exit 0 sh -c 'ulimit -f 100; exec "$PROGRAM" read_only -r 32 --check --key-size 4'
+expect_text out 'In order: 200,003 records'
+expect_exit 6 "$PROGRAM" disk/records -r 32 --check 3>> disk/records
+cmp original disk/records
+
 # By any name, the file is refused while another program has it open to write, and sorted otherwise.
 ln disk/records hard_link
 ln -s disk folder_link
@@ -63,18 +71,21 @@ for name in disk/records hard_link folder_link/records link disk/link_to_link ab
   cmp by_record disk/records
 done
 
-# The fake disk doesn't report a file's holes, so they're tested here. These are only previews, so
-# that a mistake can't fill the real disk.
+# The fake disk doesn't report a file's holes, so they're tested here. These only read, so that a
+# mistake can't fill the real disk.
 truncate -s 1M sparse
 expect_exit 0 "$PROGRAM" sparse -r 1024 --preview
 expect_text out 'up to 1.0 MiB more'
 truncate -s "$(df -Pk . | awk 'NR == 2 { printf "%.0fK", $2 + 1024 }')" sparse
 expect_exit 1 "$PROGRAM" sparse -r 1024 --preview
 expect_text err 'the file is sparse or compressed'
+printf z | dd of=sparse conv=notrunc 2> /dev/null
+expect_exit 6 "$PROGRAM" sparse -r 1024 --check
 rm sparse
 
 mkfifo pipe
 expect_exit 1 "$PROGRAM" pipe -r 32
+expect_exit 1 "$PROGRAM" pipe -r 32 --check
 
 expect_exit 0 "$PROGRAM" --help
 expect_text out usage
