@@ -2,7 +2,7 @@
 //
 // Each key gives a record a code: bytes of a fixed size, which compare as the key says that the
 // records do. Codes are worked out when they're needed, and never stored.
-import ./numbers
+import ./numbers { Code }
 import ./records { PositiveSize }
 
 pub const max_keys = 16
@@ -51,13 +51,11 @@ inline fn Key.field(self, record: [u8]) -> [u8] {
 pub inline fn Key.has_number(self, record: [u8]) -> Bool {
   proved require @fits(record.size), @kind is :number
 
-  numbers.rank(@field(record)) is not none
+  numbers.is_number(@field(record))
 }
 
-const number_code_size = 15
-
 pub inline fn Key.code_size(self) -> PositiveSize {
-  if @kind is :number { number_code_size } else { @size }
+  if @kind is :number { @size + 1 } else { @size }
 }
 
 pub spec fn Key.code(self, record: [u8]) -> [u8] {
@@ -67,19 +65,9 @@ pub spec fn Key.code(self, record: [u8]) -> [u8] {
   claim result.size == @code_size()
 
   field = record[@start..@start + @size]
-  if @kind is :number {
-    return big_endian_bytes(@code_of_number(field), number_code_size)
-  }
+  if @kind is :number { return field + [0] }
 
   field.map(byte => @code_of_byte(byte))
-}
-
-// What's no number comes last in either direction.
-inline fn Key.code_of_number(self, field: [u8]) -> i128 {
-  proved require field.size <= numbers.max_size
-
-  rank = numbers.rank(field) else return 2 * numbers.rank_limit
-  numbers.rank_limit + if @is_descending { -rank } else { rank }
 }
 
 inline fn Key.code_of_byte(self, byte: u8) -> u8 {
@@ -94,23 +82,11 @@ pub inline fn Key.copy_code(self, record: [u8], skipped: Int, edit into: [u8]) {
 
   field = @field(record)
   if @kind is :number {
-    into.copy_from(bytes_of(@code_of_number(field))[skipped..skipped + into.size])
+    code = Code.of(field, @is_descending)
+    for at in 0..into.size { into[at] = code.byte(skipped + at) }
   } else {
     for at, byte in field[skipped..skipped + into.size] { into[at] = @code_of_byte(byte) }
   }
-}
-
-inline fn bytes_of(code: i128) -> [u8; number_code_size] {
-  proved require code >= 0
-  claim result == big_endian_bytes(code, number_code_size)
-
-  var bytes = [u8(0); number_code_size], rest = code
-  for at in reverse 0..number_code_size {
-    bytes[at] = u8.wrap(rest)
-    rest >>= 8
-  }
-
-  bytes
 }
 
 // Where one record belongs, beside another.
@@ -124,18 +100,23 @@ pub inline fn Key.compare(self, a: [u8], b: [u8]) -> Order {
   (x, y) = (@field(a), @field(b))
   shared = x.common_prefix(y).size
   if shared == @size { return :tie }
-  if @kind is :number { return order_of(@code_of_number(x), @code_of_number(y)) }
+  if @kind is :number {
+    (of_x, of_y) = (Code.of(x, @is_descending), Code.of(y, @is_descending))
+    return compare_bytes(0, @size + 1, at => of_x.byte(at), at => of_y.byte(at))
+  }
 
-  for at in shared..@size {
-    order = order_of(@code_of_byte(x[at]), @code_of_byte(y[at]))
-    if order is not :tie { return order }
+  compare_bytes(shared, @size, at => @code_of_byte(x[at]), at => @code_of_byte(y[at]))
+}
+
+inline fn compare_bytes(from: Size, to: Size, a: fn(Size) -> u8, b: fn(Size) -> u8) -> Order {
+  for at in from..to {
+    (x, y) = (a(at), b(at))
+    if x != y {
+      return if x < y { :before } else { :after }
+    }
   }
 
   :tie
-}
-
-inline fn order_of(a: i128, b: i128) -> Order {
-  if a < b { :before } else if a == b { :tie } else { :after }
 }
 
 expect Key.read("10:20:desc:nocase")

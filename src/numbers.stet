@@ -3,49 +3,58 @@
 // The most bytes that a number's key can have.
 pub const max_size = 32
 
-const powers_of_ten: List<i128> = List.filled_by(max_size + 1, n => power_of_ten(n))
+const digits = ascii_set("0123456789")
 
-fn power_of_ten(n: Int) -> i128 {
-  var power: i128 = 1
-  for _ in 0..n { power *= 10 }
-  power
+// The digits on each side of the point. `whole` has no leading zero, and zero isn't negative.
+type Number { is_negative: Bool, whole: [u8], fraction: [u8] }
+
+inline fn parse(field: [u8]) -> Number? {
+  sign = field.skip(0, " ")
+  has_minus = field.get(sign) == '-'
+  start = if has_minus or field.get(sign) == '+' { sign + 1 } else { sign }
+  point = field.skip(start, digits)
+  after_point = if field.get(point) == '.' { point + 1 } else { point }
+  end = field.skip(after_point, digits)
+  if (start == point and after_point == end) or field.skip(end, " ") < field.size { return none }
+
+  whole = field[field.skip(start, "0")..point]
+  fraction = field[after_point..end]
+  is_negative = has_minus and not (whole.is_empty() and fraction.all(digit => digit == '0'))
+  Number { is_negative, whole, fraction }
 }
 
-pub const rank_limit: i128 = 1 << 112
+pub fn is_number(field: [u8]) -> Bool { parse(field) is not none }
 
-// An integer that orders numbers as their values do, or none if the field has no number.
-//
-// One scale for all values would take 63 digits, so this is like a float with nothing rounded. It
-// has the count of whole digits without leading zeros, and then all the digits from there, with
-// zeros after them to make 32.
-pub fn rank(field: [u8]) -> i128? {
+// A number's code has one byte more than its field. The first counts its whole digits, and then
+// come all its digits, and zeros. Every byte is flipped if the number is negative, and again to
+// descend.
+pub type Code { first: u8, whole: [u8], fraction: [u8], is_flipped: Bool }
+
+// This is the middle of a byte's range, so that flipping puts negative numbers before the others.
+const no_whole_digits: u8 = 128
+
+// What's no number comes last in either direction.
+const no_number: u8 = 255
+
+pub fn Code.of(field: [u8], is_descending: Bool) -> Code {
   proved require field.size <= max_size
-  claim if result is some(found) { -rank_limit < found < rank_limit }
 
-  text = field.trim_chars(" ")
-  is_negative = text.first() == '-'
-  unsigned = if is_negative or text.first() == '+' { text[1..] } else { text }
-  (whole, after_point) = unsigned.cut('.')
-  fraction = after_point else []
-  if whole.is_empty() and fraction.is_empty() { return none }
-
-  significant = whole[whole.skip(0, "0")..]
-  places = max_size - significant.size
-  magnitude = significant.size * powers_of_ten[max_size]
-    + (try integer(significant)) * powers_of_ten[places]
-    + (try integer(fraction)) * powers_of_ten[places - fraction.size]
-  if is_negative { -magnitude } else { magnitude }
+  number = parse(field)
+    else return Code { first: no_number, whole: [], fraction: [], is_flipped: false }
+  Code {
+    first: no_whole_digits + u8(number.whole.size),
+    whole: number.whole,
+    fraction: number.fraction,
+    is_flipped: number.is_negative != is_descending,
+  }
 }
 
-// This is none unless every byte is a digit.
-inline fn integer(digits: [u8]) -> i128? {
-  proved require digits.size <= max_size
-
-  var value: i128 = 0
-  for digit in digits {
-    if digit is not '0'..='9' { return none }
-    value = 10 * value + (digit - '0')
+pub inline fn Code.byte(self, at: Size) -> u8 {
+  byte = if at == 0 {
+    @first
+  } else {
+    @whole.get(at - 1) else @fraction.get(at - 1 - @whole.size) else '0'
   }
 
-  value
+  if @is_flipped { 255 - byte } else { byte }
 }

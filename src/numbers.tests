@@ -1,6 +1,11 @@
 import ./model
 
-fn rank_of(text: Str) -> i128 { rank(text) else panic("no number in {text}") }
+// The code that the text has in the widest key, which it fills with spaces.
+fn code_of(text: [u8], is_descending: Bool = false) -> List<u8> {
+  field = concat([text, " ".repeat(max_size - text.size)])
+  code = Code.of(field, is_descending)
+  List.filled_by(max_size + 1, at => code.byte(at))
+}
 
 test "each way to write a number ties with the others, and the numbers ascend" {
   ascending: List<List<Text>> = [
@@ -27,8 +32,12 @@ test "each way to write a number ties with the others, and the numbers ascend" {
     ["9".repeat(32)],
   ]
   for at, same in ascending {
-    expect same.all(text => rank_of(text) == rank_of(same[0]))
-    expect at == 0 or rank_of(ascending[at - 1][0]) < rank_of(same[0])
+    expect same.all(text => is_number(text) and code_of(text) == code_of(same[0]))
+    expect code_of(same[0]) < code_of("") and code_of(same[0], true) < code_of("", true)
+    if at == 0 { continue }
+
+    lower = ascending[at - 1][0]
+    expect code_of(lower) < code_of(same[0]) and code_of(lower, true) > code_of(same[0], true)
   }
 }
 
@@ -60,7 +69,7 @@ test "anything else is no number" {
     "0-1",
     "−1",
   )
-  expect rank(text) is none
+  expect not is_number(text) and code_of(text, each(false, true)) == code_of("")
 }
 
 test "every short text is read as the model reads it" {
@@ -70,12 +79,12 @@ test "every short text is read as the model reads it" {
     for n in 0..alphabet.size.pow(count) {
       text = List.filled_by(count, at => alphabet[n / alphabet.size.pow(at) % alphabet.size])
       value = model.number(text)
-      expect (rank(text) is none) == (value is none)
+      expect is_number(text) == (value is not none)
       if value is not some(number) { continue }
       for other in others {
-        expect (rank(text) == rank_of(other)) == (number == model.number(other))
-        expect (rank(text) is some(ranked) and ranked < rank_of(other))
-          == (model.number(other) is some(theirs) and number.compare(theirs) < 0)
+        order = number.compare(model.number(other) else panic("{other} is a number"))
+        expect (code_of(text) == code_of(other)) == (order == 0)
+        expect (code_of(text) < code_of(other)) == (order < 0)
       }
     }
   }
