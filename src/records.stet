@@ -1,6 +1,7 @@
 // What a record looks like, and how two records are ordered.
 part proofs/records
 
+import hint
 import ./keys { Key, Order, max_keys }
 import ./lists { cut, join }
 
@@ -19,7 +20,7 @@ pub type Shape {
   pub readonly keys: List<Key>,
   pub readonly key_size: SortKeySize,
   plain_start: Size?,
-}
+} where plain_start is none or (plain_start else 0) + key_size <= size
   claim are_keys_for(@keys, @size), @key_size == code_size(@keys)
   claim if @plain_start is some(start) { @keys == [Key { start, size: @key_size }] }
 
@@ -47,8 +48,15 @@ pub inline fn Shape.prefix(self, record: [u8], skipped: Int = 0) -> u64 {
   proved require record.size == @size, 0 <= skipped <= @key_size
   claim result == prefix_of(@first_key(record)[skipped..])
 
-  if @plain_start is some(start) { return prefix(record[start + skipped..start + @key_size]) }
+  start = @plain_start else return @coded_prefix(record, skipped)
+  prefix(record[start + skipped..start + @key_size])
+}
 
+fn Shape.coded_prefix(self, record: [u8], skipped: Int) -> u64 {
+  proved require record.size == @size, 0 <= skipped <= @key_size
+  claim result == prefix_of(@first_key(record)[skipped..])
+
+  hint.no_inline()  // It would slow down the loops that read plain keys.
   var bytes = [u8(0); 8]
   copy_codes(@keys, record, skipped, edit bytes[..min(@key_size - skipped, 8)])
   prefix(bytes)
@@ -60,11 +68,17 @@ pub inline fn Shape.shared_bytes(self, a: [u8], b: [u8], skipped: Int, limit: In
   claim 0 <= result <= limit
   claim every at in skipped..skipped + result { @first_key(a)[at] == @first_key(b)[at] }
 
-  if @plain_start is some(start) {
-    from = start + skipped
-    return a[from..from + limit].common_prefix(b[from..from + limit]).size
-  }
+  start = @plain_start else return @coded_shared_bytes(a, b, skipped, limit)
+  from = start + skipped
+  a[from..from + limit].common_prefix(b[from..from + limit]).size
+}
 
+fn Shape.coded_shared_bytes(self, a: [u8], b: [u8], skipped: Int, limit: Int) -> Int {
+  proved require a.size == @size, b.size == @size, 0 <= skipped, 0 <= limit <= @key_size - skipped
+  claim 0 <= result <= limit
+  claim every at in skipped..skipped + result { @first_key(a)[at] == @first_key(b)[at] }
+
+  hint.no_inline()
   var x = [u8(0); window_size], y = [u8(0); window_size]
   size = min(limit, window_size)
   copy_codes(@keys, a, skipped, edit x[..size])
@@ -106,6 +120,7 @@ fn compare(keys: [Key], a: [u8], b: [u8]) -> Order {
   proved require are_keys_for(keys, a.size), b.size == a.size
   claim (result is :before) == (codes(keys, a) < codes(keys, b))
 
+  hint.no_inline()
   for key in keys {
     order = key.compare(a, b)
     if order is not :tie { return order }
