@@ -26,10 +26,11 @@ def records():
         return file.readlines()
 
 
-def start():
+def start(contents, *options):
     with open("records", "wb") as file:
-        file.write(shuffled)
-    return subprocess.Popen(COMMAND, stdout=subprocess.PIPE, stderr=subprocess.PIPE, text=True)
+        file.writelines(contents)
+    command = [*COMMAND, *options]
+    return subprocess.Popen(command, stdout=subprocess.PIPE, stderr=subprocess.PIPE, text=True)
 
 
 def counter(process, file, name):
@@ -47,10 +48,10 @@ def step(process):
     return state.si_code == os.CLD_STOPPED
 
 
-def paused_in_stage(stage):
+def paused_in_stage(stage, *options):
     """Each stage writes about the file's size. On a busy machine, a step can run right past one."""
     for _ in range(20):
-        process = start()
+        process = start([shuffled], *options)
         while step(process):
             done = counter(process, "io", "wchar") / SIZE - stage
             if 0.2 < done < 0.8:
@@ -59,7 +60,7 @@ def paused_in_stage(stage):
     sys.exit(f"never caught it in stage {stage}")
 
 
-process = start()
+process = start([shuffled])
 peak = written = 0
 while step(process):
     peak = counter(process, "status", "VmHWM") * 1024
@@ -69,6 +70,15 @@ assert process.returncode == 0 and records() == in_order
 assert peak <= MEMORY + (4 << 20), peak  # The program's own code and stack come on top.
 assert "Merge in 2 passes" in preview and preview.endswith(f"{4 * SIZE / (1 << 20):.1f} MiB\n")
 assert written <= 4 * SIZE + 4096, written  # Its messages count as writes too.
+
+# A check reads the file once, and 64 KiB for the look. Loading the program counts as reading too.
+process = start(in_order, "--check")
+peak = read = 0
+while step(process):
+    peak = counter(process, "status", "VmHWM") * 1024
+    read = counter(process, "io", "rchar")
+assert process.communicate()[0] == "In order: 2,000,003 records\n" and process.returncode == 0
+assert peak <= MEMORY and read <= SIZE + (1 << 20), (peak, read)
 
 # The process's own memory limit caps the plan, whatever is free and whatever --memory says. This is
 # the limit that the runtime gives it under `ulimit -v 102400`, and it takes no real ulimit to set.
@@ -91,6 +101,21 @@ for turn, name in enumerate("TERM INT QUIT HUP XCPU PWR ALRM USR1 USR2".split())
     messages = process.communicate()[1]
     assert process.returncode == 3 and f"{STAGES[stage]}: stopped" in messages, (name, messages)
     assert sorted(records()) == in_order, name
+
+# Keys that are worked out leave no trace in the records of a sort that's stopped.
+process = paused_in_stage(1, "-k", "43:20:number:desc", "-k", "0:12:nocase")
+process.send_signal(signal.SIGINT)
+process.send_signal(signal.SIGCONT)
+process.communicate()
+assert process.returncode == 3 and sorted(records()) == in_order
+
+# A check that reads one record at a time is slow enough to be caught on its way.
+process = start(in_order, "--check", "-m", str(2 * RECORD_SIZE))
+while step(process) and counter(process, "io", "rchar") < 1 << 20:
+    pass
+process.send_signal(signal.SIGINT)
+process.send_signal(signal.SIGCONT)
+assert process.communicate()[0] == "" and process.returncode == 3 and records() == in_order
 
 # It goes on if whatever was showing its progress has gone.
 process = paused_in_stage(1)

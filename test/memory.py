@@ -49,13 +49,13 @@ def samples(process):
         time.sleep(0.001)
 
 
-def extra_memory(record_size, count, memory=None):
+def extra_memory(record_size, count, memory=None, keys=()):
     """Sorts a file, and returns how much more it held than its preview said, and that preview."""
     size = record_size * count
     for _ in range(20):
         with open("records", "wb") as file:
             file.write(os.urandom(size))
-        arguments = command(record_size, memory or least_memory(record_size))
+        arguments = command(record_size, memory or least_memory(record_size)) + list(keys)
         process = subprocess.Popen(arguments, stdout=subprocess.PIPE, stderr=subprocess.DEVNULL)
         taken = list(samples(process))
         preview = process.communicate()[0].decode()
@@ -83,3 +83,28 @@ for record_size, count, memory in [
     assert abs(extra - own) <= SLACK, (record_size, extra - own, preview)
 
 assert "6,250 blocks" in preview and "Memory  193.9 KiB" in preview, preview
+
+# A key that's worked out takes no memory for each record.
+for key in ["0:32:number", "0:100:nocase:desc"]:
+    extra, preview = extra_memory(100, 100_003, 1 << 20, ["-k", key])
+    assert abs(extra - own) <= SLACK, (key, extra - own, preview)
+
+# A long command line takes some pages to read, but the sizes of its keys make no difference.
+short, _ = extra_memory(100, 100_003, 1 << 20, ["-k", "0:1:nocase"] * 16)
+long, _ = extra_memory(100, 100_003, 1 << 20, ["-k", "0:100:nocase"] * 16)
+assert abs(long - short) <= SLACK, (short, long)
+
+# A check keeps within --memory, beside what the program needs for itself.
+with open("records", "wb") as file:
+    file.truncate(200 << 20)
+for record_size, memory in [(8, 1 << 16), (1 << 18, 1 << 19)]:
+    for _ in range(20):
+        arguments = command(record_size, memory) + ["--check"]
+        process = subprocess.Popen(arguments, stdout=subprocess.DEVNULL, stderr=subprocess.DEVNULL)
+        taken = [held for _, held in samples(process)]
+        assert process.wait() == 0
+        if len(taken) >= 5:
+            break
+    else:
+        sys.exit("never caught it checking")
+    assert max(taken) <= own + memory + SLACK, (record_size, max(taken) - own)
