@@ -1,6 +1,10 @@
 // Reads the file through once, to tell whether it's in order.
+part proofs/check
+
 import sockets { SignalQueue }
+import ./lists
 import ./missing { Missing }
+import ./plan { Plan }
 import ./progress { Progress }
 import ./record_file { RecordFile }
 import ./records { PositiveSize, Shape }
@@ -11,10 +15,32 @@ const ample_buffer = 1 << 20
 // Records are counted from 1. A misplaced one belongs before the one that it follows.
 pub type Verdict = in_order(records: Size, Missing) | misplaced(record: Size) | stopped
 
+// For proofs, true if a file with these contents deserves the verdict.
+pub spec fn Verdict.is_true_of(self, shape: Shape, contents: [u8]) -> Bool {
+  match self {
+    :in_order(count, _) => shape.is_in_order(contents) and count * shape.size == contents.size
+    :misplaced(record) =>
+      not shape.is_in_order(contents) and order_ends_at(shape, contents, (record - 1) * shape.size)
+    :stopped => true
+  }
+}
+
+// True if the records before byte `at` are in order, and the one that begins there spoils it.
+spec fn order_ends_at(shape: Shape, bytes: [u8], at: Int) -> Bool {
+  0 < at <= bytes.size - shape.size
+    and shape.is_in_order(bytes[..at])
+    and not shape.is_in_order(bytes[..at + shape.size])
+}
+
 pub data TooLittleMemory { needed: Int, budget: Size }
 
 pub fn run(file: RecordFile, shape: Shape, budget: Size, signals: SignalQueue) -> Verdict {
   require file.size % shape.size == 0
+  claim every contents: List<u8> {
+    if succeeds and file.holds(contents) { result.is_true_of(shape, contents) }
+  }
+
+  claim before scan(_, _, given, _, _) { given.size <= budget }
 
   var buffer = List.filled(buffer_size(shape.size, file.size, budget), u8(0)), progress = Progress()
   progress.begin(:checking, file.size)
@@ -30,10 +56,19 @@ pub fn run(file: RecordFile, shape: Shape, budget: Size, signals: SignalQueue) -
 // The buffer is all that a check allocates. It holds the whole file, or at least two records.
 fn buffer_size(record_size: PositiveSize, file_size: Size, budget: Size) -> Size {
   require file_size % record_size == 0
+  claim fails == (budget < min(2 * record_size, file_size))
+  claim if succeeds {
+    min(2 * record_size, file_size) <= result <= budget and result % record_size == 0
+  }
 
   needed = min(2 * record_size, file_size)
   if needed > budget { fail TooLittleMemory { needed, budget } }
   max(min(min(budget, ample_buffer), file_size) / record_size * record_size, needed)
+}
+
+// So a budget that has room for any sort has room for a check.
+pub proof fn needs_no_more_than_a_sort(plan: Plan) {
+  claim plan.memory() >= min(2 * plan.shape.size, plan.file_size)
 }
 
 fn scan(
@@ -43,16 +78,53 @@ fn scan(
   signals: SignalQueue,
   edit progress: Progress,
 ) -> Verdict {
+  proved require file.size % shape.size == 0, shape.is_whole(buffer)
+  proved require buffer.size >= min(2 * shape.size, file.size)
+  claim every contents: List<u8> {
+    if succeeds and file.holds(contents) { result.is_true_of(shape, contents) }
+  }
+
   var done: Size = 0, missing = Missing {}
   while done < file.size {
+    invariant done <= file.size, done % shape.size == 0, missing.is_at_most(done)
+    invariant every contents: List<u8> {
+      if file.holds(contents) {
+        shape.is_in_order(contents[..done])
+          and (done == 0
+            or (shape.size <= done and buffer[..shape.size] == contents[done - shape.size..done]))
+      }
+    }
+
+    decreases file.size - done
+
     // After the first read, the buffer begins with the last record of the one before.
     kept = min(done, shape.size)
     start = done - kept
     end = min(buffer.size, file.size - start)
+    proof reads_are_whole(shape.size, file.size, buffer.size, done)
     file.read(done, edit buffer[kept..end])
+    prove every contents: List<u8> {
+      if file.holds(contents) { buffer[..end] == contents[start..start + end] }
+    }
+
     if signals.next(wait: 0s) is not none { return :stopped }
     if first_misplaced(shape, buffer[..end]) is some(at) {
+      prove every contents: List<u8> {
+        if file.holds(contents) {
+          not shape.is_in_order(contents) and order_ends_at(shape, contents, start + at)
+        }
+      } by {
+        order_ends(shape, contents, start, at)
+      }
+
+      proof lists.multiples_add_up(start, at, shape.size)
       return :misplaced((start + at) / shape.size + 1)
+    }
+
+    prove every contents: List<u8> {
+      if file.holds(contents) { shape.is_in_order(contents[..start + end]) }
+    } by {
+      records.order_splits(shape, contents[..start + end], start)
     }
 
     missing.add(shape, buffer[kept..end], proof_only(done))
@@ -67,11 +139,19 @@ fn scan(
 }
 
 // Where the first record begins that belongs before the previous one.
-fn first_misplaced(shape: Shape, records: [u8]) -> Int? {
-  for at in shape.size..records.size by shape.size {
-    if shape.is_before(shape.record(records, at), shape.record(records, at - shape.size)) {
-      return at
-    }
+fn first_misplaced(shape: Shape, bytes: [u8]) -> Int? {
+  proved require shape.is_whole(bytes)
+  claim match result {
+    some(at) => at % shape.size == 0 and order_ends_at(shape, bytes, at)
+    none => shape.is_in_order(bytes)
+  }
+
+  for at in shape.size..bytes.size by shape.size {
+    invariant at % shape.size == 0, shape.is_in_order(bytes[..min(at, bytes.size)])
+
+    proof lists.multiples_are_apart(at, bytes.size, shape.size)
+    proof one_more_record(shape, bytes, at)
+    if shape.is_before(shape.record(bytes, at), shape.record(bytes, at - shape.size)) { return at }
   }
 
   none

@@ -2,6 +2,7 @@
 //
 // Each key gives a record a code: bytes of a fixed size, which compare as the key says that the
 // records do. Codes are worked out when they're needed, and never stored.
+import ./lists { flipped_if }
 import ./numbers { Code }
 import ./records { PositiveSize }
 
@@ -58,16 +59,48 @@ pub inline fn Key.code_size(self) -> PositiveSize {
   if @kind is :number { @size + 1 } else { @size }
 }
 
+// For proofs, README.md's rule. True if this key alone puts record `a` before `b`.
+pub spec fn Key.puts_before(self, a: [u8], b: [u8]) -> Bool {
+  (x, y) = (@field_in(a), @field_in(b))
+  match @kind {
+    :bytes => if @is_descending { x > y } else { x < y }
+    :nocase => if @is_descending { capitals(x) > capitals(y) } else { capitals(x) < capitals(y) }
+    :number => numbers.is_before(x, y, @is_descending)
+  }
+}
+
+spec fn Key.field_in(self, record: [u8]) -> [u8] {
+  claim result.size == @size
+
+  record.slice(@start, @start + @size) else repeated_byte(0, @size)
+}
+
+spec fn capitals(bytes: [u8]) -> [u8] {
+  bytes.map(byte => if 'a' <= byte <= 'z' { u8(byte - 32) } else { byte })
+}
+
 pub spec fn Key.code(self, record: [u8]) -> [u8] {
   opaque
 
-  require @start + @size <= record.size
   claim result.size == @code_size()
 
-  field = record[@start..@start + @size]
-  if @kind is :number { return field + [0] }
+  field = @field_in(record)
+  match @kind {
+    :bytes => flipped_if(@is_descending, field)
+    :nocase => flipped_if(@is_descending, capitals(field))
+    :number => numbers.code_in(field, @is_descending)
+  }
+}
 
-  field.map(byte => @code_of_byte(byte))
+pub proof fn codes_order_records(key: Key, a: [u8], b: [u8]) {
+  claim (key.code(a) < key.code(b)) == key.puts_before(a, b)
+
+  (x, y) = (key.field_in(a), key.field_in(b))
+  match key.kind {
+    :bytes => lists.flipping_reverses_order(x, y)
+    :nocase => lists.flipping_reverses_order(capitals(x), capitals(y))
+    :number => numbers.codes_order_values(x, y, key.is_descending)
+  }
 }
 
 inline fn Key.code_of_byte(self, byte: u8) -> u8 {
@@ -83,9 +116,17 @@ pub inline fn Key.copy_code(self, record: [u8], skipped: Int, edit into: [u8]) {
   field = @field(record)
   if @kind is :number {
     code = Code.of(field, @is_descending)
-    for at in 0..into.size { into[at] = code.byte(skipped + at) }
+    for at in 0..into.size {
+      invariant every done in 0..at { into[done] == @code(record)[skipped + done] }
+
+      into[at] = code.byte(skipped + at)
+    }
   } else {
-    for at, byte in field[skipped..skipped + into.size] { into[at] = @code_of_byte(byte) }
+    for at, byte in field[skipped..skipped + into.size] {
+      invariant every done in 0..at { into[done] == @code(record)[skipped + done] }
+
+      into[at] = @code_of_byte(byte)
+    }
   }
 }
 
@@ -102,17 +143,24 @@ pub inline fn Key.compare(self, a: [u8], b: [u8]) -> Order {
   if shared == @size { return :tie }
   if @kind is :number {
     (of_x, of_y) = (Code.of(x, @is_descending), Code.of(y, @is_descending))
-    return compare_bytes(0, @size + 1, at => of_x.byte(at), at => of_y.byte(at))
-  }
+    for at in 0..@size + 1 {
+      invariant @code(a)[..at] == @code(b)[..at]
 
-  compare_bytes(shared, @size, at => @code_of_byte(x[at]), at => @code_of_byte(y[at]))
-}
+      proof less_past(@code(a), @code(b), at)
+      (p, q) = (of_x.byte(at), of_y.byte(at))
+      if p != q {
+        return if p < q { :before } else { :after }
+      }
+    }
+  } else {
+    for at in shared..@size {
+      invariant @code(a)[..at] == @code(b)[..at]
 
-inline fn compare_bytes(from: Size, to: Size, a: fn(Size) -> u8, b: fn(Size) -> u8) -> Order {
-  for at in from..to {
-    (x, y) = (a(at), b(at))
-    if x != y {
-      return if x < y { :before } else { :after }
+      proof less_past(@code(a), @code(b), at)
+      (p, q) = (@code_of_byte(x[at]), @code_of_byte(y[at]))
+      if p != q {
+        return if p < q { :before } else { :after }
+      }
     }
   }
 

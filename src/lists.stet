@@ -1,4 +1,5 @@
-// Words that claims use for cutting a list into parts and joining them again. None of this runs.
+// Words that claims use for cutting a list into parts, joining them again and flipping bytes. None
+// of this runs.
 
 // Parts of `size` items each, of which only the last can be short.
 pub spec fn cut<T: Exact>(items: [T], size: Int) -> [List<T>] {
@@ -75,5 +76,26 @@ pub proof fn cut_twice(bytes: [u8], size: Int, count: Int) {
     prove cut(bytes[..whole], size).size == count
     join_cut(bytes[..whole], size)
     cut_twice(bytes[whole..], size, count)
+  }
+}
+
+pub spec fn flipped_if(is_flipped: Bool, bytes: [u8]) -> [u8] {
+  if is_flipped { bytes.map(byte => u8(255 - byte)) } else { bytes }
+}
+
+pub proof fn flipping_reverses_order(a: [u8], b: [u8]) {
+  require a.size == b.size
+  decreases a.size
+  claim (flipped_if(true, a) < flipped_if(true, b)) == (b < a)
+
+  if a.size > 0 and a[0] == b[0] {
+    flipping_reverses_order(a[1..], b[1..])
+    less_past(b, a, 1)
+    less_past(flipped_if(true, a), flipped_if(true, b), 1)
+    prove flipped_if(true, a)[1..] == flipped_if(true, a[1..])
+    prove flipped_if(true, b)[1..] == flipped_if(true, b[1..])
+  } else {
+    less_past(b, a, 0)
+    less_past(flipped_if(true, a), flipped_if(true, b), 0)
   }
 }

@@ -154,6 +154,19 @@ fn report_outcome(outcome: Outcome, chosen: Plan) -> u8 {
 fn run_check(options: Options) -> u8 {
   claim never uses files except [files.read]
 
+  // Whatever the file holds, the verdict that's reported is the true one.
+  claim before report_verdict(reported) {
+    every contents: List<u8> {
+      if io.holds(options.file.path().display(), contents) {
+        reported.is_true_of(options.shape(), contents)
+      }
+    }
+  }
+
+  claim if succeeds {
+    any report_verdict(_) returned code { result == code }
+  }
+
   path = options.file.path()
   verdict = sockets.receive_signals(session.stop_signals, signals => {
     file = RecordFile.open_to_read(path)
@@ -165,6 +178,14 @@ fn run_check(options: Options) -> u8 {
 }
 
 fn report_verdict(verdict: Verdict) -> u8 {
+  claim if succeeds {
+    result == match verdict {
+      :in_order(_, _) => 0
+      :stopped => 3
+      :misplaced(_) => 6
+    }
+  }
+
   match verdict {
     :in_order(records, missing) => {
       io.write_stdout("In order: {records.with_noun("record", "records")}\n")

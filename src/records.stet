@@ -49,6 +49,7 @@ pub inline fn Shape.prefix(self, record: [u8], skipped: Int = 0) -> u64 {
   claim result == prefix_of(@first_key(record)[skipped..])
 
   start = @plain_start else return @coded_prefix(record, skipped)
+  proof plain_key_is_in_place(self, record)
   prefix(record[start + skipped..start + @key_size])
 }
 
@@ -59,6 +60,7 @@ fn Shape.coded_prefix(self, record: [u8], skipped: Int) -> u64 {
   hint.no_inline()  // It would slow down the loops that read plain keys.
   var bytes = [u8(0); 8]
   copy_codes(@keys, record, skipped, edit bytes[..min(@key_size - skipped, 8)])
+  prove padded(bytes) == padded(@first_key(record)[skipped..])
   prefix(bytes)
 }
 
@@ -69,6 +71,8 @@ pub inline fn Shape.shared_bytes(self, a: [u8], b: [u8], skipped: Int, limit: In
   claim every at in skipped..skipped + result { @first_key(a)[at] == @first_key(b)[at] }
 
   start = @plain_start else return @coded_shared_bytes(a, b, skipped, limit)
+  proof plain_key_is_in_place(self, a)
+  proof plain_key_is_in_place(self, b)
   from = start + skipped
   a[from..from + limit].common_prefix(b[from..from + limit]).size
 }
@@ -83,6 +87,10 @@ fn Shape.coded_shared_bytes(self, a: [u8], b: [u8], skipped: Int, limit: Int) ->
   size = min(limit, window_size)
   copy_codes(@keys, a, skipped, edit x[..size])
   copy_codes(@keys, b, skipped, edit y[..size])
+  prove every at in skipped..skipped + size {
+    x[at - skipped] == @first_key(a)[at] and y[at - skipped] == @first_key(b)[at]
+  }
+
   x[..size].common_prefix(y[..size]).size
 }
 
@@ -94,6 +102,14 @@ pub inline fn Shape.is_before(self, a: [u8], b: [u8], known: Int = 0) -> Bool {
   }
 
   start = @plain_start else return compare(@keys, a, b) is :before
+  proof plain_key_is_in_place(self, a)
+  proof plain_key_is_in_place(self, b)
+  proof if @first_key(a)[..known] == @first_key(b)[..known] {
+    less_past(@first_key(a), @first_key(b), known)
+  }
+
+  prove @first_key(a)[known..] == a[start + known..start + @key_size]
+  prove @first_key(b)[known..] == b[start + known..start + @key_size]
   a[start + known..start + @key_size] < b[start + known..start + @key_size]
 }
 
@@ -104,7 +120,14 @@ fn copy_codes(keys: [Key], record: [u8], skipped: Int, edit into: [u8]) {
   claim into == codes(keys, record)[skipped..skipped + into.size]
 
   var to_skip = skipped, filled = 0
-  for key in keys {
+  for position, key in keys {
+    spec passed = code_size(keys[..position])
+
+    invariant to_skip == max(skipped - passed, 0)
+    invariant filled == min(max(passed - skipped, 0), into.size)
+    invariant into[..filled] == codes(keys, record)[skipped..skipped + filled]
+
+    proof one_more_code(keys, position, record)
     if filled == into.size { return }
     size = min(key.code_size() - to_skip, into.size - filled)
     if size > 0 {
@@ -121,7 +144,11 @@ fn compare(keys: [Key], a: [u8], b: [u8]) -> Order {
   claim (result is :before) == (codes(keys, a) < codes(keys, b))
 
   hint.no_inline()
-  for key in keys {
+  for position, key in keys {
+    invariant (codes(keys, a) < codes(keys, b))
+      == (codes(keys[position..], a) < codes(keys[position..], b))
+
+    proof first_code_decides(keys[position..], a, b)
     order = key.compare(a, b)
     if order is not :tie { return order }
   }
@@ -174,7 +201,7 @@ pub spec fn Shape.has_same_records(self, a: [u8], b: [u8]) -> Bool {
 spec fn are_keys_for(keys: [Key], record_size: Int) -> Bool {
   opaque
 
-  every key in keys { key.start + key.size <= record_size }
+  keys.size <= max_keys and every key in keys { key.start + key.size <= record_size }
 }
 
 spec fn code_size(keys: [Key]) -> Int {
@@ -186,23 +213,33 @@ spec fn code_size(keys: [Key]) -> Int {
 spec fn codes(keys: [Key], record: [u8]) -> [u8] {
   opaque
 
-  require are_keys_for(keys, record.size)
-  claim result.size == code_size(keys)
+  claim result.size == code_size(keys) by { codes_add_up(keys, record) }
 
-  if keys.size == 0 { [] } else { keys[0].code(record) + codes(keys[1..], record) }
+  keys.flat_map(key => key.code(record))
 }
 
 // The sort key of the first of these records.
 pub spec fn Shape.first_key(self, bytes: [u8]) -> [u8] {
+  claim result.size == if bytes.size < @size { 0 } else { @key_size }
+
   if bytes.size < @size { [] } else { codes(@keys, bytes[..@size]) }
 }
 
-// True if no record's key is greater than the next one's.
+// The first key decides, and each later one breaks the ties that are left.
+pub spec fn belongs_before(keys: [Key], a: [u8], b: [u8]) -> Bool {
+  opaque
+
+  key = keys.first() else return false
+  key.puts_before(a, b) or (not key.puts_before(b, a) and belongs_before(keys[1..], a, b))
+}
+
+// True if no record belongs before the previous one.
 pub spec fn Shape.is_in_order(self, bytes: [u8]) -> Bool {
   decreases bytes.size
 
   if bytes.size < 2 * @size { return true }
-  @first_key(bytes) <= @first_key(bytes[@size..]) and @is_in_order(bytes[@size..])
+  not belongs_before(@keys, bytes[@size..2 * @size], bytes[..@size])
+    and @is_in_order(bytes[@size..])
 }
 
 // True if each stretch of this many blocks is in order by itself.

@@ -1,5 +1,91 @@
 part of records
 
+// Comparing sort keys is the same as following the keys one by one.
+pub proof fn sort_keys_order_records(list: [Key], a: [u8], b: [u8]) {
+  decreases list.size
+  claim (codes(list, a) < codes(list, b)) == belongs_before(list, a, b)
+
+  if list.size > 0 {
+    first_code_decides(list, a, b)
+    keys.codes_order_records(list[0], a, b)
+    keys.codes_order_records(list[0], b, a)
+    sort_keys_order_records(list[1..], a, b)
+  }
+}
+
+proof fn first_code_decides(list: [Key], a: [u8], b: [u8]) {
+  require list.size > 0
+
+  spec x = list[0].code(a)
+  spec y = list[0].code(b)
+  claim (codes(list, a) < codes(list, b))
+    == if x == y { codes(list[1..], a) < codes(list[1..], b) } else { x < y }
+
+  prove codes(list, a) == x + codes(list[1..], a) and codes(list, b) == y + codes(list[1..], b)
+  if x == y {
+    less_past(codes(list, a), codes(list, b), x.size)
+  } else {
+    less_before(codes(list, a), codes(list, b), x.size)
+  }
+}
+
+proof fn codes_add_up(list: [Key], record: [u8]) {
+  decreases list.size
+  claim list.flat_map(key => key.code(record)).size == code_size(list)
+
+  if list.size > 0 { codes_add_up(list[..list.size - 1], record) }
+}
+
+proof fn one_more_code(list: [Key], position: Int, record: [u8]) {
+  require 0 <= position < list.size
+
+  spec passed = code_size(list[..position])
+  claim code_size(list[..position + 1]) == passed + list[position].code_size()
+  claim appears_at(codes(list, record), list[position].code(record), passed)
+
+  prove list == list[..position] + [list[position]] + list[position + 1..]
+  prove codes(list, record)
+    == codes(list[..position], record)
+      + list[position].code(record)
+      + codes(list[position + 1..], record)
+}
+
+proof fn plain_key_is_in_place(shape: Shape, record: [u8]) {
+  require record.size == shape.size
+  claim if shape.plain_start is some(start) {
+    shape.first_key(record) == record[start..start + shape.key_size]
+  }
+
+  prove if shape.plain_start is not none { shape.first_key(record) == shape.keys[0].code(record) }
+}
+
+// What `is_in_order` asks of the first two records, in terms of their sort keys.
+pub proof fn order_by_sort_keys(shape: Shape, bytes: [u8]) {
+  spec rest = bytes[min(shape.size, bytes.size)..]
+
+  claim shape.is_in_order(bytes)
+    == (rest.size < shape.size
+      or (shape.first_key(bytes) <= shape.first_key(rest) and shape.is_in_order(rest)))
+
+  if rest.size >= shape.size {
+    sort_keys_order_records(shape.keys, rest[..shape.size], bytes[..shape.size])
+  }
+}
+
+// Records are in order if those up to the one at byte `at` are, and so are those from it on.
+pub proof fn order_splits(shape: Shape, bytes: [u8], at: Int) {
+  require 0 <= at, at % shape.size == 0, at + shape.size <= bytes.size
+  decreases at
+  claim shape.is_in_order(bytes)
+    == (shape.is_in_order(bytes[..at + shape.size]) and shape.is_in_order(bytes[at..]))
+
+  if at > 0 {
+    lists.multiples_are_apart(0, at, shape.size)
+    lists.multiples_are_apart(shape.size, at, shape.size)
+    order_splits(shape, bytes[shape.size..], at - shape.size)
+  }
+}
+
 pub proof fn prefixes_order_keys(a: [u8], b: [u8]) {
   require a.size == b.size, prefix_of(a) < prefix_of(b)
   claim a < b
@@ -71,6 +157,7 @@ pub proof fn join_in_order(shape: Shape, records: [List<u8>]) {
 
   if records.size > 0 {
     join_in_order(shape, records[1..])
+    order_by_sort_keys(shape, join(records))
     lists.join_two([records[0]], records[1..])
   }
 }
@@ -114,7 +201,9 @@ pub proof fn lesser_goes_first(shape: Shape, output: [u8], lesser: [u8], other: 
   claim shape.is_in_order(output + lesser[..shape.size] + other)
 
   size = shape.size
+  order_by_sort_keys(shape, output + lesser[..size] + other)
   if output.size > 0 {
+    order_by_sort_keys(shape, output + lesser)
     rest = output[size..]
     lesser_goes_first(shape, rest, lesser, other)
   }
