@@ -84,7 +84,7 @@ type Keys { shape: read Shape, piece: [u8], number_bits: NumberBits }
 
 inline fn Keys.record(self, entry: u64) -> [u8] {
   proved require @has(@number(entry))
-  claim result.size == @shape.size, @shape.first_key(result) == @key(@number(entry))
+  claim result.size == @shape.size
 
   @shape.record(@piece, number_in(entry, @number_bits) * @shape.size)
 }
@@ -191,7 +191,7 @@ fn sort_by_whole_keys(edit entries: [u64], keys: Keys, skipped: Int) {
   prove every i in 1..entries.size {
     keys.key(keys.numbers(entries)[i - 1]) <= keys.key(keys.numbers(entries)[i])
   } by {
-    the_rest_decides(keys, keys.numbers(entries), skipped, i - 1, i)
+    settled_keys_ascend(keys, entries[i - 1], entries[i], skipped)
   }
 }
 

@@ -70,6 +70,21 @@ proof fn the_rest_decides(keys: Keys, numbers: [Int], known: Int, i: Int, j: Int
   prove a[..known] == b[..known]
 }
 
+proof fn settled_keys_ascend(keys: Keys, a: u64, b: u64, skipped: Int) {
+  spec first = keys.key(keys.number(a))
+  spec second = keys.key(keys.number(b))
+
+  require keys.has(keys.number(a)), keys.has(keys.number(b)), 0 <= skipped <= keys.shape.key_size
+  require every byte in 0..skipped { first[byte] == second[byte] }
+  require keys.precedes(a, b, skipped) or not keys.precedes(b, a, skipped)
+
+  claim first <= second
+
+  prove keys.shape.first_key(keys.record(a)) == first
+  prove keys.shape.first_key(keys.record(b)) == second
+  prove first[..skipped] == second[..skipped]
+}
+
 proof fn tags_order_keys(keys: Keys, numbers: [Int], skipped: Int, i: Int, j: Int) {
   require keys.agree(numbers, skipped), 0 <= i < numbers.size, 0 <= j < numbers.size
   require keys.tag(numbers[i], skipped) < keys.tag(numbers[j], skipped)
