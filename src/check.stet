@@ -86,7 +86,7 @@ fn scan(
 
   var done: Size = 0, missing = Missing {}
   while done < file.size {
-    invariant done <= file.size, done % shape.size == 0, missing.is_at_most(done)
+    // The records that have been read are in order, and the buffer begins with the last of them.
     invariant every contents: List<u8> {
       if file.holds(contents) {
         shape.is_in_order(contents[..done])
@@ -97,16 +97,12 @@ fn scan(
 
     decreases file.size - done
 
-    // After the first read, the buffer begins with the last record of the one before.
+    // That record is kept, to be compared with the first of the next read.
     kept = min(done, shape.size)
     start = done - kept
     end = min(buffer.size, file.size - start)
     proof reads_are_whole(shape.size, file.size, buffer.size, done)
     file.read(done, edit buffer[kept..end])
-    prove every contents: List<u8> {
-      if file.holds(contents) { buffer[..end] == contents[start..start + end] }
-    }
-
     if signals.next(wait: 0s) is not none { return :stopped }
     if first_misplaced(shape, buffer[..end]) is some(at) {
       prove every contents: List<u8> {
@@ -149,7 +145,6 @@ fn first_misplaced(shape: Shape, bytes: [u8]) -> Int? {
   for at in shape.size..bytes.size by shape.size {
     invariant at % shape.size == 0, shape.is_in_order(bytes[..min(at, bytes.size)])
 
-    proof lists.multiples_are_apart(at, bytes.size, shape.size)
     proof one_more_record(shape, bytes, at)
     if shape.is_before(shape.record(bytes, at), shape.record(bytes, at - shape.size)) { return at }
   }

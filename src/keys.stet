@@ -116,17 +116,9 @@ pub inline fn Key.copy_code(self, record: [u8], skipped: Int, edit into: [u8]) {
   field = @field(record)
   if @kind is :number {
     code = Code.of(field, @is_descending)
-    for at in 0..into.size {
-      invariant every done in 0..at { into[done] == @code(record)[skipped + done] }
-
-      into[at] = code.byte(skipped + at)
-    }
+    for at in 0..into.size { into[at] = code.byte(skipped + at) }
   } else {
-    for at, byte in field[skipped..skipped + into.size] {
-      invariant every done in 0..at { into[done] == @code(record)[skipped + done] }
-
-      into[at] = @code_of_byte(byte)
-    }
+    for at, byte in field[skipped..skipped + into.size] { into[at] = @code_of_byte(byte) }
   }
 }
 

@@ -88,14 +88,5 @@ pub proof fn flipping_reverses_order(a: [u8], b: [u8]) {
   decreases a.size
   claim (flipped_if(true, a) < flipped_if(true, b)) == (b < a)
 
-  if a.size > 0 and a[0] == b[0] {
-    flipping_reverses_order(a[1..], b[1..])
-    less_past(b, a, 1)
-    less_past(flipped_if(true, a), flipped_if(true, b), 1)
-    prove flipped_if(true, a)[1..] == flipped_if(true, a[1..])
-    prove flipped_if(true, b)[1..] == flipped_if(true, b[1..])
-  } else {
-    less_past(b, a, 0)
-    less_past(flipped_if(true, a), flipped_if(true, b), 0)
-  }
+  if a.size > 0 and a[0] == b[0] { flipping_reverses_order(a[1..], b[1..]) }
 }

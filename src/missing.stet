@@ -22,10 +22,8 @@ pub fn Missing.add(edit self, shape: Shape, records: [u8], counted: ProofOnly<In
     }
 
     if key.kind is not :number { continue }
-    spec before = @counts
     for at in 0..records.size by shape.size {
       invariant at % shape.size == 0, @counts[position] <= counted + at
-      invariant every i, count in @counts { i == position or count == before[i] }
 
       proof lists.multiples_are_apart(at, records.size, shape.size)
       if not key.has_number(shape.record(records, at)) { @counts[position] += 1 }

@@ -66,7 +66,6 @@ inline fn parse(field: [u8]) -> Number? {
   whole = field[field.skip(start, "0")..point]
   fraction = field[after_point..end]
   is_negative = has_minus and not (whole.is_empty() and fraction.all(digit => digit == '0'))
-  prove field[start..point].skip(0, "0") == point - start - whole.size
   Number { is_negative, whole, fraction }
 }
 

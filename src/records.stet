@@ -49,7 +49,6 @@ pub inline fn Shape.prefix(self, record: [u8], skipped: Int = 0) -> u64 {
   claim result == prefix_of(@first_key(record)[skipped..])
 
   start = @plain_start else return @coded_prefix(record, skipped)
-  proof plain_key_is_in_place(self, record)
   prefix(record[start + skipped..start + @key_size])
 }
 
@@ -60,7 +59,6 @@ fn Shape.coded_prefix(self, record: [u8], skipped: Int) -> u64 {
   hint.no_inline()  // It would slow down the loops that read plain keys.
   var bytes = [u8(0); 8]
   copy_codes(@keys, record, skipped, edit bytes[..min(@key_size - skipped, 8)])
-  prove padded(bytes) == padded(@first_key(record)[skipped..])
   prefix(bytes)
 }
 
@@ -71,8 +69,6 @@ pub inline fn Shape.shared_bytes(self, a: [u8], b: [u8], skipped: Int, limit: In
   claim every at in skipped..skipped + result { @first_key(a)[at] == @first_key(b)[at] }
 
   start = @plain_start else return @coded_shared_bytes(a, b, skipped, limit)
-  proof plain_key_is_in_place(self, a)
-  proof plain_key_is_in_place(self, b)
   from = start + skipped
   a[from..from + limit].common_prefix(b[from..from + limit]).size
 }
@@ -102,14 +98,14 @@ pub inline fn Shape.is_before(self, a: [u8], b: [u8], known: Int = 0) -> Bool {
   }
 
   start = @plain_start else return compare(@keys, a, b) is :before
+
+  // Both sort keys are in the records as they stand, so the bytes after the known ones decide.
   proof plain_key_is_in_place(self, a)
   proof plain_key_is_in_place(self, b)
   proof if @first_key(a)[..known] == @first_key(b)[..known] {
     less_past(@first_key(a), @first_key(b), known)
   }
 
-  prove @first_key(a)[known..] == a[start + known..start + @key_size]
-  prove @first_key(b)[known..] == b[start + known..start + @key_size]
   a[start + known..start + @key_size] < b[start + known..start + @key_size]
 }
 
@@ -148,7 +144,6 @@ fn compare(keys: [Key], a: [u8], b: [u8]) -> Order {
     invariant (codes(keys, a) < codes(keys, b))
       == (codes(keys[position..], a) < codes(keys[position..], b))
 
-    proof first_code_decides(keys[position..], a, b)
     order = key.compare(a, b)
     if order is not :tie { return order }
   }

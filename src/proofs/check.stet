@@ -11,12 +11,7 @@ proof fn reads_are_whole(size: Int, file_size: Int, buffer_size: Int, done: Int)
   claim done == 0 or kept == size, kept + size <= end
   claim start % size == 0, end % size == 0, (end - kept) % size == 0, (start + end) % size == 0
 
-  lists.multiples_are_apart(0, done, size)
   lists.multiples_are_apart(done, file_size, size)
-  lists.multiples_are_apart(kept, done, size)
-  lists.multiples_are_apart(start, file_size, size)
-  lists.multiples_are_apart(kept, end, size)
-  lists.multiples_add_up(start, end, size)
 }
 
 proof fn one_more_record(shape: Shape, bytes: [u8], at: Int) {
@@ -27,7 +22,6 @@ proof fn one_more_record(shape: Shape, bytes: [u8], at: Int) {
   claim shape.is_in_order(bytes[..end])
     == (shape.first_key(bytes[at - shape.size..at]) <= shape.first_key(bytes[at..end]))
 
-  lists.multiples_are_apart(shape.size, at, shape.size)
   records.order_splits(shape, bytes[..end], at - shape.size)
   records.order_by_sort_keys(shape, bytes[at - shape.size..end])
 }
@@ -39,8 +33,6 @@ proof fn order_ends(shape: Shape, contents: [u8], start: Int, at: Int) {
   require shape.is_in_order(contents[..start + shape.size])
   claim not shape.is_in_order(contents), order_ends_at(shape, contents, start + at)
 
-  lists.multiples_are_apart(0, at, shape.size)
-  lists.multiples_add_up(start, at, shape.size)
   records.order_splits(shape, contents[..start + at], start)
   records.order_splits(shape, contents[..start + at + shape.size], start)
   records.order_splits(shape, contents, start + at)

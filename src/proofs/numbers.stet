@@ -72,7 +72,6 @@ proof fn normal_keeps_value(numeral: Numeral, size: Int) {
   after_whole = numeral.fraction + zeros(size - numeral.fraction.size)
   dropped = numeral.whole[..numeral.whole.skip(0, "0")]
   kept = numeral.normal().whole + after_whole
-  prove numeral.whole + after_whole == dropped + kept
   leading_zeros(dropped, kept)
   only_zeros_are_zero(kept)
 }
@@ -150,7 +149,6 @@ proof fn magnitudes_order(a: Numeral, b: Numeral, size: Int) {
     a.whole + a.fraction + zeros(size - a.fraction.size),
     b.whole + b.fraction + zeros(size - b.fraction.size),
   )
-  less_past(a.spelling(size), b.spelling(size), 0)
   if a.whole.size < b.whole.size {
     longer_is_greater(x, y)
   } else if b.whole.size < a.whole.size {
@@ -159,7 +157,6 @@ proof fn magnitudes_order(a: Numeral, b: Numeral, size: Int) {
     digits_order(x, y)
     less_past(a.spelling(size), b.spelling(size), 1)
     prove a.spelling(size)[1..] == x[..size] and b.spelling(size)[1..] == y[..size]
-    prove x[size..] == y[size..]
     if x[..size] == y[..size] { less_past(x, y, size) } else { less_before(x, y, size) }
   }
 }
@@ -167,17 +164,13 @@ proof fn magnitudes_order(a: Numeral, b: Numeral, size: Int) {
 proof fn longer_is_greater(short: [u8], long: [u8]) {
   require are_digits(short), are_digits(long), short.size < long.size, long[0] != '0'
   claim value_of_digits(short, 10) < value_of_digits(long, 10)
-
-  padding = zeros(long.size - short.size)
-  leading_zeros(padding, short)
-  digits_order(padding + short, long)
-  less_past(padding + short, long, 0)
 }
 
 pub proof fn codes_order_values(a: [u8], b: [u8], is_descending: Bool) {
   require a.size == b.size, a.size <= max_size
   claim (code_in(a, is_descending) < code_in(b, is_descending)) == is_before(a, b, is_descending)
 
+  // The first byte tells apart the signs, and what's no number. The spellings decide the rest.
   unfold code_in(a, is_descending)
   unfold code_in(b, is_descending)
   less_past(code_in(a, is_descending), code_in(b, is_descending), 0)

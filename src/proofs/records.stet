@@ -7,6 +7,8 @@ pub proof fn sort_keys_order_records(list: [Key], a: [u8], b: [u8]) {
 
   if list.size > 0 {
     first_code_decides(list, a, b)
+
+    // Two codes are equal just when the key puts neither record before the other.
     keys.codes_order_records(list[0], a, b)
     keys.codes_order_records(list[0], b, a)
     sort_keys_order_records(list[1..], a, b)
@@ -55,8 +57,6 @@ proof fn plain_key_is_in_place(shape: Shape, record: [u8]) {
   claim if shape.plain_start is some(start) {
     shape.first_key(record) == record[start..start + shape.key_size]
   }
-
-  prove if shape.plain_start is not none { shape.first_key(record) == shape.keys[0].code(record) }
 }
 
 // What `is_in_order` asks of the first two records, in terms of their sort keys.
@@ -79,11 +79,7 @@ pub proof fn order_splits(shape: Shape, bytes: [u8], at: Int) {
   claim shape.is_in_order(bytes)
     == (shape.is_in_order(bytes[..at + shape.size]) and shape.is_in_order(bytes[at..]))
 
-  if at > 0 {
-    lists.multiples_are_apart(0, at, shape.size)
-    lists.multiples_are_apart(shape.size, at, shape.size)
-    order_splits(shape, bytes[shape.size..], at - shape.size)
-  }
+  if at > 0 { order_splits(shape, bytes[shape.size..], at - shape.size) }
 }
 
 pub proof fn prefixes_order_keys(a: [u8], b: [u8]) {
@@ -203,7 +199,6 @@ pub proof fn lesser_goes_first(shape: Shape, output: [u8], lesser: [u8], other: 
   size = shape.size
   order_by_sort_keys(shape, output + lesser[..size] + other)
   if output.size > 0 {
-    order_by_sort_keys(shape, output + lesser)
     rest = output[size..]
     lesser_goes_first(shape, rest, lesser, other)
   }
