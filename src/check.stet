@@ -53,7 +53,7 @@ pub fn run(file: RecordFile, shape: Shape, budget: Size, signals: SignalQueue) -
   verdict
 }
 
-// The buffer is all that a check allocates. It holds the whole file, or at least two records.
+// The buffer is a check's only large list. It holds the whole file, or at least two records.
 fn buffer_size(record_size: PositiveSize, file_size: Size, budget: Size) -> Size {
   require file_size % record_size == 0
   claim fails == (budget < min(2 * record_size, file_size))

@@ -153,6 +153,9 @@ fn report_outcome(outcome: Outcome, chosen: Plan) -> u8 {
 
 fn run_check(options: Options) -> u8 {
   claim never uses files except [files.read]
+  claim before check.run(_, _, budget, _) {
+    if options.memory is some(limit) { budget <= max(limit.bytes, 0) }
+  }
 
   // Whatever the file holds, the verdict that's reported is the true one.
   claim before report_verdict(reported) {
