@@ -9,8 +9,8 @@ import ./progress { Progress }
 import ./record_file { RecordFile }
 import ./records { PositiveSize, Shape }
 
-// Reading more at once would be no faster.
-const ample_buffer = 1 << 20
+// Reading more at once would be no faster, and might not fit under the least `ulimit -v`.
+const ample_buffer = 256 << 10
 
 // Records are counted from 1. A misplaced one belongs before the one that it follows.
 pub type Verdict = in_order(records: Size, Missing) | misplaced(record: Size) | stopped
@@ -152,7 +152,7 @@ fn first_misplaced(shape: Shape, bytes: [u8]) -> Int? {
   none
 }
 
-expect buffer_size(100, 10_000_000, 1 << 30) == 1_048_500
+expect buffer_size(100, 10_000_000, 1 << 30) == 262_100
 expect buffer_size(100, 10_000_000, 299) == 200
 expect buffer_size(1 << 22, 1 << 30, 1 << 30) == 1 << 23
 expect buffer_size(100, 100, 100) == 100
