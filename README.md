@@ -10,65 +10,87 @@ Sorts a file of fixed-size records within the file itself, for a computer whose 
     printf 'pear 1\nfig  2\nplum 3\nfig  0\n' > tmp/fruit
     tmp/tightsort tmp/fruit --record-size 7 --preview
     tmp/tightsort tmp/fruit --record-size 7 --key-size 4 --memory 64M
+    tmp/tightsort tmp/fruit --record-size 7 -k 0:4:nocase -k 5:1:number:desc --check
     cat tmp/fruit
 
 | Option | Meaning |
 |-|-|
 | `-r`, `--record-size BYTES` | The size of each record, with any line ending. Required |
-| `--key-start BYTES`, `--key-size BYTES` | The part of each record to sort by. It runs from the record's start to its end unless you say otherwise |
+| `-k`, `--key START:SIZE` | A part of each record to sort by, with START counted from 0. Words may follow, as below. Give it up to 16 times |
+| `--key-start BYTES`, `--key-size BYTES` | Another way to name a single key, which can't be mixed with `--key`. It runs from the record's start to its end unless you say otherwise |
 | `-m`, `--memory SIZE` | The most to use for the block map and buffers, such as `64M`. The default is half of what's free. The program itself takes about 2 MiB more, and huge pages can round each large buffer up by as much again |
 | `-n`, `--preview` | Show the memory and the disk traffic, and change nothing |
+| `--check` | Say whether the file is in order, and change nothing. Not with `--preview` |
 | `--binary` | Skip the look for cut lines, for records that only resemble text |
 
-Keys are compared as unsigned bytes, smallest first, and records with equal keys keep their order. A sort prints its preview on standard output, and its progress on standard error.
+A sort prints its preview on standard output, and its progress on standard error.
 
-**A record size that would cut lines of text apart is refused,** even under `--preview`. The sort looks at the file's first 65,536 bytes, or all of a shorter file. They count as text if they hold a line feed, and no byte below 32 other than tab, carriage return and line feed. If they're text, every record that lies wholly within them must end with a line feed, though it may hold several lines. This can't notice a wrong size in a file that isn't text, a bad line further on, or a wrong size of over 65,536 bytes.
+**Keys.** The first key decides, and each later one breaks the ties that are left. They may overlap. Records that tie on every key keep their order, even with `desc`. A key compares as unsigned bytes, smallest first, unless words follow it, in any order, as in `-k 10:20:nocase -k 50:8:number:desc`. Keys make no difference to the preview, the memory or the disk traffic.
+
+| Word | Meaning |
+|-|-|
+| `desc` | Largest first, for this key alone |
+| `nocase` | a to z count as A to Z, and every other byte as itself. **Accents aren't handled,** so é and É differ, and both come after Z |
+| `number` | By exact value. The key has at most 32 bytes, and can't be `nocase` too |
+
+A number is an optional `-` or `+`, then one or more digits, with at most one `.` before, among or after them. Spaces may surround it, but not tabs or the line's ending. So `7`, `007` and `+7.0` tie, as do `0` and `-.0`. Anything else, such as a blank, `1,250` or `- 5`, is no number. Those tie with each other, and come after all numbers, even with `desc`. A finished sort counts them on standard error, as in "2 records have no number in key 1".
+
+**`--check`** reads the file through once, by the same keys as a sort, and needs no right to write it. It prints "In order: 4 records" and the lines about missing numbers, or stops at the first record that belongs before the previous one, and prints "Not in order: record 3 belongs before record 2". It needs memory for two records, and refuses a partial record or cut lines as a sort does.
+
+**A record size that would cut lines of text apart is refused,** even under `--preview` or `--check`. The sort looks at the file's first 65,536 bytes, or all of a shorter file. They count as text if they hold a line feed, and no byte below 32 other than tab, carriage return and line feed. If they're text, every record that lies wholly within them must end with a line feed, though it may hold several lines. This can't notice a wrong size in a file that isn't text, a bad line further on, or a wrong size of over 65,536 bytes.
 
 **To stop it,** press Ctrl-C or send a plain `kill`, and wait while it writes back the records in memory. With less `--memory` it stops sooner. The next run starts from the beginning.
 
-**Under `ulimit -v` or `-d`,** it makes a plan that fits, or refuses before the preview. But below about `ulimit -v 65700` (64.2 MiB) or `ulimit -d 61400` (60 MiB), the program can't start at all: it exits with 102, and nothing is changed. Those limits were measured on x86-64 Linux.
+**Under `ulimit -v` or `-d`,** it makes a plan that fits, or refuses before the preview. But below about `ulimit -v 65700` (64.2 MiB) or `ulimit -d 61400` (60 MiB), the program can't start at all: it exits with 102, and nothing is changed. Up to about 1.1 MiB above those limits, it does the same if it needs a single buffer of between 896 KiB and 1 MiB. These figures were measured on x86-64 Linux.
 
 | Exit code | The file |
 |-|-|
-| 0 | is sorted, or was only previewed |
-| 1 | is unchanged: the sort was refused, and the message says why |
+| 0 | is sorted, was found to be in order, or was only previewed |
+| 1 | is unchanged: the sort or the check was refused, and the message says why |
 | 2 | is unchanged: the command line is wrong |
-| 3 | has every record exactly once, but isn't sorted: you asked it to stop |
+| 3 | has every record exactly once, but isn't sorted: you asked it to stop. After a check, it's unchanged |
 | 4 | isn't sorted, since a read failed. The records in memory were written back |
 | 5 | may be damaged, since a write or the final sync failed, or another program resized or removed it |
+| 6 | is unchanged: the check found that it isn't in order |
 
-On a fast disk, 10 GB of 100-byte records took 46 seconds in 256 MiB, on one core.
+On a fast disk, 10 GB of 100-byte records took 46 seconds in 256 MiB, on one core. Keys with words take longer: 3 GB took 28 seconds by a name, a date and an amount, and 3 seconds to check.
 
 ## What's checked
 
 **Proved**
-- When the sort finishes, is stopped or has a read fail, the file has exactly the records that it had, each as many times. That only leaves out a sort that exits with 5.
-- If it says that the file is sorted, no record's key is greater than the next one's.
+- When the sort finishes, is stopped or has a read fail, the file has exactly the records that it had, each as many times and byte for byte, whatever the keys. That only leaves out a sort that exits with 5.
+- If it says that the file is sorted, no record belongs before the previous one, by the rules above for several keys, `desc`, `nocase` and `number`.
+- If a check exits with 0, the file is in order by those same rules. If it exits with 6, it isn't, and the record that it found is the first that's out of place. This assumes that the file doesn't change during the check.
+- A check never writes to the file, or opens it to write. Its buffer is within `--memory`, and the least that it can do with is no more than any sort of that file would plan for.
 - It only exits with 0, 3 or 4 after a sort once the file has been synced and was last seen at its first size, and it writes nothing after the sync.
 - From the sort's first read to its last write, no index, sum or other check can fail, even in the progress display, and the stack can't run out. Running out of memory isn't covered, though the buffers and the block map are allocated first.
 - The program creates, resizes, renames and removes no file. Each write ends within the size that the file had when it was opened, and the size that it was seen to have just before.
 - A preview or a refusal never writes to the file.
-- Without `--binary`, no preview is shown and no sort starts if the records would cut the first lines apart, by the rule above. No other file is refused for that reason. This assumes that the file doesn't change during the look.
+- Without `--binary`, no preview is shown and no sort starts if the records would cut the first lines apart, by the rule above. No other sort is refused for that reason. This assumes that the file doesn't change during the look.
 - A sort starts only with a plan whose stated memory is within `--memory`, and leaves 8 MiB of the memory limit that the runtime reports for the process.
 - Under `ulimit -v` or `-d`, that memory is at most 1 MiB, or else at most half of what the limit has beyond 65 MiB. That such a plan then really fits is only measured, by hand.
 
-The first two assume that a read gives back what was in the file or was last written there, so they say nothing about a disk that returns wrong bytes, or another program that changes the file. They're the claims on `Session.sort` in src/session.stet, and src/records.stet defines their words.
+The first two assume that a read gives back what was in the file or was last written there, so they say nothing about a disk that returns wrong bytes, or another program that changes the file. They're the claims on `Session.sort` in src/session.stet, and src/records.stet defines their words. The rules for one key are `Key.puts_before` in src/keys.stet, and the top of src/numbers.stet.
 
 **Only tested**
-- That the sort finishes unless something stops it, that it uses the record size and key that you named, and that records with equal keys keep their order. It's compared with a plain sort on generated files, and with the system's `sort` on real ones.
+- That the sort finishes unless something stops it, that the record size and keys are read from the command line as you meant them, and that records that tie keep their order. It's compared with a plain sort on generated files, and with the system's `sort` and Python's on real ones.
+- The counts of missing numbers.
+- That a check gives an answer unless something stops it, and the line that it prints. Also its refusals, that a signal stops it, that it reads the file once, and the memory that it really uses.
 - That a signal makes it stop. Small files are stopped at every read, and by every signal that can be caught. A 128 MB one is stopped in each stage.
-- That it really uses no more memory than it states, to within 32 KiB. What it allocates is measured with the block map, the index, the buffers and the runs' bookkeeping each as the largest part. The built program is measured through whole sorts, without huge pages, on records from 1 byte to 256 KiB, and once with the block map as half its memory.
+- That it really uses no more memory than it states, to within 32 KiB. What it allocates is measured with the block map, the index, the buffers and the runs' bookkeeping each as the largest part. The built program is measured through whole sorts, without huge pages, on records from 1 byte to 256 KiB, once with the block map as half its memory, and with keys that have words. A long command line adds to the program's own memory, by about 70 KiB for 16 keys.
 - The built program sorts 128 MB under a runtime limit of 16 MiB.
 - The plan fits in the memory that's free, the disk traffic is within the preview, and a refusal names the least memory that works.
 - That a refusal for cut lines gives the first line's size, and that a read that fails during the look is a refusal.
 - Trying a write again, waiting on a full disk, two sorts at once and a file that's resized during a sort, on a simulated disk.
 - A file that another program has open to write is refused, even through a link.
 
-**Measured by hand:** that the built program doesn't run out of memory after its preview, under `ulimit -v` and `-d` from the least at which it starts. No test sets those, since the addresses that the runtime reserves can depend on the machine. So on another processor, or with a new version of Stet, measure the figures in src/memory.stet again.
+**Measured by hand:** that the built program doesn't run out of memory after its preview, under `ulimit -v` and `-d` from the least at which it starts, apart from the case above. No test sets those, since the addresses that the runtime reserves can depend on the machine. So on another processor, or with a new version of Stet, measure the figures in src/memory.stet again.
 
-**Checked at run time:** indexes and arithmetic before the sort starts, and in the messages after its last write. No records are in memory then.
+**Checked at run time:** indexes and arithmetic before the sort starts, and in the messages after its last write, and during a check. No record is only in memory then.
 
 ## The code
+src/keys.stet and numbers.stet give each key a code, which compares as plain bytes, and records.stet joins those into a record's sort key. None of that is stored. src/check.stet is `--check`, and missing.stet counts missing numbers.
+
 src/lines.stet looks for cut lines, and src/plan.stet sizes the blocks and pieces. src/sort.stet runs the three stages, which are pieces.stet, merge.stet and untangle.stet, and device.stet says how they halt and what proofs know of the file. The merge reads its runs (runs.stet) through the block map (mapped.stet), and tournament.stet picks the next record. src/session.stet connects the sort to the file, the signals and the progress display.
 
 A module's longer proofs are in src/proofs/, and none of that is compiled. To read a file without its claims, run `stet doc src/merge.stet --code`.
