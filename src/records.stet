@@ -1,7 +1,6 @@
 // What a record looks like, and how two records are ordered.
 part proofs/records
 
-import hint
 import ./keys { Key, Order, max_keys }
 import ./lists { cut, join }
 
@@ -56,7 +55,6 @@ fn Shape.coded_prefix(self, record: [u8], skipped: Int) -> u64 {
   proved require record.size == @size, 0 <= skipped <= @key_size
   claim result == prefix_of(@first_key(record)[skipped..])
 
-  hint.no_inline()  // It would slow down the loops that read plain keys.
   var bytes = [u8(0); 8]
   copy_codes(@keys, record, skipped, edit bytes[..min(@key_size - skipped, 8)])
   prefix(bytes)
@@ -78,7 +76,6 @@ fn Shape.coded_shared_bytes(self, a: [u8], b: [u8], skipped: Int, limit: Int) ->
   claim 0 <= result <= limit
   claim every at in skipped..skipped + result { @first_key(a)[at] == @first_key(b)[at] }
 
-  hint.no_inline()
   var x = [u8(0); window_size], y = [u8(0); window_size]
   size = min(limit, window_size)
   copy_codes(@keys, a, skipped, edit x[..size])
@@ -139,7 +136,6 @@ fn compare(keys: [Key], a: [u8], b: [u8]) -> Order {
   proved require are_keys_for(keys, a.size), b.size == a.size
   claim (result is :before) == (codes(keys, a) < codes(keys, b))
 
-  hint.no_inline()
   for position, key in keys {
     invariant (codes(keys, a) < codes(keys, b))
       == (codes(keys[position..], a) < codes(keys[position..], b))

@@ -221,9 +221,13 @@ pub Heads is Entrants {
     if @runs.has_ended(a, @buffer) { return false }
     if @runs.has_ended(b, @buffer) { return true }
 
+    // The prefixes are equal, so a key that fits in one has no more to say.
     shape = @runs.plan.shape
     (x, y) = (@record(a), @record(b))
-    if a < b { not shape.is_before(y, x) } else { shape.is_before(x, y) }
+    proof records.prefixes_hold_bytes(shape.first_key(x), shape.first_key(y), 0)
+    if shape.key_size <= 8 { return a < b }
+
+    if a < b { not shape.is_before(y, x, 8) } else { shape.is_before(x, y, 8) }
   }
 }
 
