@@ -1,7 +1,7 @@
 # Notes
 
 ## Open questions about the spec
-None.
+- Should the 1 MiB that's always allowed under `ulimit -v` or `-d` be 896 KiB? Just above the least limit at which the program starts, a single buffer between those sizes ends it with 102 and not a refusal, against rule 4, though before anything has changed. Lowering the figure would change today's previews and refusals there, so it's left as it was.
 
 ## Rules that must always hold
 1. When the sort ends, my file has the same records as before, each exactly once, in the order of my keys.
