@@ -1,7 +1,7 @@
 # Notes
 
 ## Open questions about the spec
-- Should the 1 MiB that's always allowed under `ulimit -v` or `-d` be 896 KiB? Just above the least limit at which the program starts, a single buffer between those sizes ends it with 102 and not a refusal, against rule 4, though before anything has changed. Lowering the figure would change today's previews and refusals there, so it's left as it was.
+None.
 
 ## Rules that must always hold
 1. When the sort ends, my file has the same records as before, each exactly once, in the order of my keys.
@@ -15,14 +15,16 @@
 9. No key changes a byte of any record, even if I stop the sort.
 10. `--check` says "In order" of just the files that are.
 11. A check never changes my file.
+12. A sort never writes to a file that's already in order, even if I stop it.
+13. A sort says "already sorted" of just the files that were in order when it began.
 
 ## Other rules that a user would notice
-- A file whose size isn't a whole number of records is refused, and so is anything but a regular file. An empty file counts as sorted.
+- A file whose size isn't a whole number of records is refused, and so is anything but a regular file.
 - The look for cut lines comes after that check, and before the one on memory. If a read fails during it, or finds the file cut short, the sort is refused. The preview's figures leave the look out.
 - A file is refused as busy if another sort has it, or if the system can tell that another program has it open to write. It can't for another user's file, a network disk or the name /dev/stdin. Keeping other programs away after that is the user's job: the sort only watches the file's size, and keeps no checksums.
 - A file that's renamed during a sort is sorted under its new name.
 - A sparse or compressed file is refused if the disk has no room for its full size. So is a file that's larger than `ulimit -f`.
-- Under `ulimit -v` or `-d`, a plan takes at most half of what the limit has beyond 66 MiB, but 1 MiB is always allowed. If no plan is that small, the sort is refused.
+- Under `ulimit -v` or `-d`, a plan takes at most half of what the limit has beyond 66 MiB, but 896 KiB is always allowed. If no plan is that small, the sort is refused.
 - `--memory` is a ceiling: the sort never plans for more than what's free, or than the process's own limit, less 8 MiB. If the system won't say what's free, `--memory` is required, and the process's limit still applies.
 - The block size is chosen for a spinning disk, so the sort may make an extra pass to save seeks.
 - If the preview can't be printed, the sort is refused. If the progress can't be, the sort goes on.
@@ -31,10 +33,12 @@
 - If the disk is too full even to overwrite, as btrfs or ZFS can be, the sort says so and waits for room, however long that takes, and even after a request to stop.
 - A write that fails in another way is tried five times, a second apart. Then the sort writes back the other records in memory, and exits with 5.
 - If another program changes the file's size, the sort writes back the records that still fit, and exits with 5.
-- The file is synced before the command says that it's sorted or stopped.
+- The file is synced before the command says that it's sorted, already sorted or stopped.
+- A sort finds out whether the file is in order as it reads the pieces, under "Sorting pieces", so it reads no more than the preview said. That stage writes nothing before the first piece that has a record out of place.
+- A sort of a file that's in order can still be stopped, or meet a failed read, a failed sync or a change of size. It then gives the same message and exit code as for any other file, though it has written nothing.
 - A key's START and SIZE are plain digits, and its words are in lower case.
 - Only the space, byte 32, may surround a number. A key that takes in a tab or the line's ending has no number.
-- The lines about missing numbers come in the order of the keys, and before the line that says the file is sorted. There are none after a stop, a failure, a preview or "Not in order".
+- The lines about missing numbers come in the order of the keys, and before the line that says the file is sorted, or already sorted. There are none after a stop, a failure, a preview or "Not in order".
 - A check needs memory for two records, or for the whole file if that's less, and is refused if it can't have that.
 - A check makes the same look for cut lines as a sort, so it reads up to 65,536 bytes a second time.
 - A check isn't refused for what only matters to writing: a busy or sparse file, or `ulimit -f`. It takes no lock, so its answer is about the bytes as it read them.
