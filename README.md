@@ -41,7 +41,7 @@ A number is an optional `-` or `+`, then one or more digits, with at most one `.
 
 **To stop it,** press Ctrl-C or send a plain `kill`, and wait while it writes back the records in memory. With less `--memory` it stops sooner. The next run starts from the beginning.
 
-**Under `ulimit -v` or `-d`,** it makes a plan that fits, or refuses before the preview. But below about `ulimit -v 65700` (64.2 MiB) or `ulimit -d 61400` (60 MiB), the program can't start at all: it exits with 102, and nothing is changed. Up to about 1.1 MiB above those limits, it does the same if it needs a single buffer of between 896 KiB and 1 MiB. These figures were measured on x86-64 Linux.
+**Under `ulimit -v` or `-d`,** it makes a plan that fits, or refuses before the preview. But below about `ulimit -v 65700` (64.2 MiB) or `ulimit -d 61400` (60 MiB), the program can't start at all: it exits with 102, and nothing is changed. These figures were measured on x86-64 Linux.
 
 | Exit code | The file |
 |-|-|
@@ -68,7 +68,7 @@ On a fast disk, 10 GB of 100-byte records took 46 seconds in 256 MiB, on one cor
 - A preview or a refusal never writes to the file.
 - Without `--binary`, no preview is shown and no sort starts if the records would cut the first lines apart, by the rule above. No other sort is refused for that reason. This assumes that the file doesn't change during the look.
 - A sort starts only with a plan whose stated memory is within `--memory`, and leaves 8 MiB of the memory limit that the runtime reports for the process.
-- Under `ulimit -v` or `-d`, that memory is at most 1 MiB, or else at most half of what the limit has beyond 65 MiB. That such a plan then really fits is only measured, by hand.
+- Under `ulimit -v` or `-d`, that memory is at most 896 KiB, or else at most half of what the limit has beyond 65 MiB. That such a plan then really fits is only measured, by hand.
 
 The first two assume that a read gives back what was in the file or was last written there, so they say nothing about a disk that returns wrong bytes, or another program that changes the file. They're the claims on `Session.sort` in src/session.stet, and src/records.stet defines their words. The rules for one key are `Key.puts_before` in src/keys.stet, and the top of src/numbers.stet.
 
@@ -84,7 +84,7 @@ The first two assume that a read gives back what was in the file or was last wri
 - Trying a write again, waiting on a full disk, two sorts at once and a file that's resized during a sort, on a simulated disk.
 - A file that another program has open to write is refused, even through a link.
 
-**Measured by hand:** that the built program doesn't run out of memory after its preview, under `ulimit -v` and `-d` from the least at which it starts, apart from the case above. No test sets those, since the addresses that the runtime reserves can depend on the machine. So on another processor, or with a new version of Stet, measure the figures in src/memory.stet again.
+**Measured by hand:** that the built program doesn't run out of memory after its preview, under `ulimit -v` and `-d` from the least at which it starts. No test sets those, since the addresses that the runtime reserves can depend on the machine. So on another processor, or with a new version of Stet, measure the figures in src/memory.stet again.
 
 **Checked at run time:** indexes and arithmetic before the sort starts, and in the messages after its last write, and during a check. No record is only in memory then.
 

@@ -9,7 +9,7 @@ const reserve = 8 << 20
 const addresses_at_start = 66 << 20
 
 // Those include a heap for lists of up to this size, so a plan that's no larger needs no more.
-const small_plan = 1 << 20
+const small_plan = 896 << 10
 
 // The system won't say how much memory is free, and the user hasn't either.
 pub data UnknownMemory {}
@@ -36,7 +36,7 @@ pub fn budget(asked: Int?) -> Size {
 spec fn fits_under(resource: Resource, bytes: Int) -> Bool {
   any Process.resource_limit(asked) returned answer {
     asked == resource
-      and if answer is :ok(limit, _) { bytes <= 1 << 20 or (65 << 20) + 2 * bytes <= limit }
+      and if answer is :ok(limit, _) { bytes <= 896 << 10 or (65 << 20) + 2 * bytes <= limit }
   }
 }
 

@@ -26,7 +26,9 @@ test "under ulimit -v 69632, the budget is within what's left once the program h
 
 test "a limit on addresses lowers the budget, even if the system won't say what's free" {
   (limit_kib, expected) = each(
-    (66_048, 1 << 20),  // --memory 1M sorts wherever the program can start.
+    (66_048, 896 << 10),  // --memory 896K sorts wherever the program can start.
+    (69_376, 896 << 10),
+    (69_378, 897 << 10),
     (69_632, 1 << 20),
     (72_704, 2560 << 10),
     (102_400, 17 << 20),
