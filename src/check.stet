@@ -4,6 +4,7 @@ part proofs/check
 import sockets { SignalQueue }
 import ./lists
 import ./missing { Missing }
+import ./order { first_misplaced, order_ends_at }
 import ./plan { Plan }
 import ./progress { Progress }
 import ./record_file { RecordFile }
@@ -23,13 +24,6 @@ pub spec fn Verdict.is_true_of(self, shape: Shape, contents: [u8]) -> Bool {
       not shape.is_in_order(contents) and order_ends_at(shape, contents, (record - 1) * shape.size)
     :stopped => true
   }
-}
-
-// True if the records before byte `at` are in order, and the one that begins there spoils it.
-spec fn order_ends_at(shape: Shape, bytes: [u8], at: Int) -> Bool {
-  0 < at <= bytes.size - shape.size
-    and shape.is_in_order(bytes[..at])
-    and not shape.is_in_order(bytes[..at + shape.size])
 }
 
 pub data TooLittleMemory { needed: Int, budget: Size }
@@ -132,24 +126,6 @@ fn scan(
   // Records that have been added meanwhile may not be in order.
   file.check_size()
   :in_order(file.size / shape.size, missing)
-}
-
-// Where the first record begins that belongs before the previous one.
-fn first_misplaced(shape: Shape, bytes: [u8]) -> Int? {
-  proved require shape.is_whole(bytes)
-  claim match result {
-    some(at) => at % shape.size == 0 and order_ends_at(shape, bytes, at)
-    none => shape.is_in_order(bytes)
-  }
-
-  for at in shape.size..bytes.size by shape.size {
-    invariant at % shape.size == 0, shape.is_in_order(bytes[..min(at, bytes.size)])
-
-    proof one_more_record(shape, bytes, at)
-    if shape.is_before(shape.record(bytes, at), shape.record(bytes, at - shape.size)) { return at }
-  }
-
-  none
 }
 
 expect buffer_size(100, 10_000_000, 1 << 30) == 262_100

@@ -14,18 +14,6 @@ proof fn reads_are_whole(size: Int, file_size: Int, buffer_size: Int, done: Int)
   lists.multiples_are_apart(done, file_size, size)
 }
 
-proof fn one_more_record(shape: Shape, bytes: [u8], at: Int) {
-  spec end = at + shape.size
-
-  require shape.size <= at, end <= bytes.size, at % shape.size == 0, shape.is_in_order(bytes[..at])
-
-  claim shape.is_in_order(bytes[..end])
-    == (shape.first_key(bytes[at - shape.size..at]) <= shape.first_key(bytes[at..end]))
-
-  records.order_splits(shape, bytes[..end], at - shape.size)
-  records.order_by_sort_keys(shape, bytes[at - shape.size..end])
-}
-
 // The first record that's misplaced in the buffer, which begins at `start`, is the file's first.
 proof fn order_ends(shape: Shape, contents: [u8], start: Int, at: Int) {
   require 0 <= start <= contents.size, start % shape.size == 0, at % shape.size == 0
