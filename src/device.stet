@@ -19,7 +19,7 @@ pub trait Device {
   // True until a write is lost, or a read returns something other than those bytes.
   spec is_faithful(self) -> Bool
 
-  // Begins a stage that will write this many bytes.
+  // Begins a stage that will write or leave this many bytes.
   begin(edit self, stage: Stage, bytes: Size)
     claim @contents() == (old self).contents()
     claim if @is_faithful() { (old self).is_faithful() }
@@ -33,6 +33,11 @@ pub trait Device {
   write(edit self, at: Int, bytes: [u8])
     proved require 0 <= at, at + bytes.size <= @contents().size
     claim @contents() == overwritten((old self).contents(), at, bytes)
+    claim if @is_faithful() { (old self).is_faithful() }
+
+  // Stands in for a write of bytes that were just read, and are already where they belong.
+  leave(edit self, at: Int, size: Size)
+    claim @contents() == (old self).contents()
     claim if @is_faithful() { (old self).is_faithful() }
 }
 

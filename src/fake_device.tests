@@ -3,13 +3,14 @@ import ./device { Device, Halted, Stage }
 import ./model { AnyShape, Texture }
 import ./plan { Plan }
 
-// `consumed` has the blocks that have been read and not yet written, as each one's start and size.
+// `consumed` has the blocks that have been read and not yet written or left, by start and size.
 pub data FakeDevice {
   contents: List<u8>,
   reads_before_halt: Int? = none,
   consumed: Map<Int, Int> = Map(),
   bytes_read: Int = 0,
   bytes_written: Int = 0,
+  bytes_left: Int = 0,
   bytes_announced: Int = 0,
   stages: List<Stage> = [],
 }
@@ -19,7 +20,7 @@ pub FakeDevice is Device {
   spec fn is_faithful(self) -> Bool { true }
 
   fn begin(edit self, stage: Stage, bytes: Size) {
-    if @bytes_written != @bytes_announced { panic("a stage didn't write what it announced") }
+    if @bytes_done() != @bytes_announced { panic("a stage didn't do what it announced") }
     @stages.push(stage)
     @bytes_announced += bytes
   }
@@ -42,7 +43,18 @@ pub FakeDevice is Device {
     @contents[at..at + bytes.size].copy_from(bytes)
     @bytes_written += bytes.size
   }
+
+  fn leave(edit self, at: Int, size: Size) {
+    var next = at
+    while next < at + size {
+      next += @consumed.swap_remove(next) else panic("a block was left without being read")
+    }
+
+    @bytes_left += size
+  }
 }
+
+pub fn FakeDevice.bytes_done(self) -> Int { @bytes_written + @bytes_left }
 
 pub type Few = Int where 1 <= it <= 6
 

@@ -194,6 +194,8 @@ test "missing numbers are counted once, and only reported by a finished sort" wi
     expect run_command(arguments).stderr.lines().filter(line => line.contains("number"))
       == ["7 records have no number in key 2"]
 
+    // The full disk holds the sort at its first write.
+    write_file("fruit", fruit)
     main_host().edit_disk(disk => { disk.fullness = :full })
     process = scenarios.start_command(arguments)
     scenarios.wait(1m)

@@ -26,6 +26,16 @@ pub fn first_misplaced(shape: Shape, bytes: [u8]) -> Int? {
   none
 }
 
+// True if these records are in order, and can follow `previous`, which is one record or empty.
+pub fn continues(shape: Shape, previous: [u8], bytes: [u8]) -> Bool {
+  proved require previous.size == 0 or previous.size == shape.size
+  proved require shape.is_whole(bytes), bytes.size >= shape.size
+  claim result == shape.is_in_order(previous + bytes)
+
+  if not previous.is_empty() and shape.is_before(shape.record(bytes, 0), previous) { return false }
+  first_misplaced(shape, bytes) is none
+}
+
 proof fn one_more_record(shape: Shape, bytes: [u8], at: Int) {
   spec end = at + shape.size
 

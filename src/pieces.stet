@@ -4,6 +4,7 @@ part proofs/pieces
 import ./device { Device, keeps_records, overwritten }
 import ./lists { cut, join }
 import ./missing { Missing }
+import ./order
 import ./piece_order { Index }
 import ./plan { Plan }
 import ./records { Shape }
@@ -11,14 +12,18 @@ import ./records { Shape }
 // Records are gathered from all over the piece, so each is asked for this many records early.
 const prefetch_distance = 16
 
-// This stage reads each record exactly once, so it's the one that counts missing numbers.
+// What the file was like when the sort began.
+pub data Findings { was_in_order: Bool, missing: Missing }
+
+// This stage reads each record exactly once, so it's the one that counts missing numbers, and that
+// tells whether the file is in order. To look first would read more than the preview said.
 pub fn sort_pieces<D: Device>(
   edit device: D,
   plan: Plan,
   edit buffer: [u8],
   edit output: [u8],
   edit index: Index,
-) -> Missing {
+) -> Findings {
   require buffer.size == plan.piece_size(), output.size == plan.block_size
   proved require device.contents().size == plan.file_size
   proved require index.capacity() == buffer.size / plan.shape.size
@@ -28,7 +33,7 @@ pub fn sort_pieces<D: Device>(
   }
 
   device.begin(:sorting_pieces, plan.file_size)
-  var start = 0, missing = Missing {}
+  var start = 0, was_in_order = true, missing = Missing {}
   while start < plan.file_size {
     invariant device.contents().size == plan.file_size, index.capacity() == (old index).capacity()
     invariant 0 <= start <= plan.file_size, start == plan.file_size or start % buffer.size == 0
@@ -45,6 +50,18 @@ pub fn sort_pieces<D: Device>(
     read_piece(edit device, plan, start, edit buffer[..size])
     spec piece = buffer[..size]
     missing.add(plan.shape, buffer[..size], proof_only(start))
+
+    // Until the first write, `output` is free to keep the last record of the piece before.
+    edit last = output[..plan.shape.size]
+    previous = last[..min(start, last.size)]
+    was_in_order = was_in_order and order.continues(plan.shape, previous, buffer[..size])
+    if was_in_order {
+      last.copy_from(buffer[size - last.size..size])
+      device.leave(start, size)
+      start += size
+      continue
+    }
+
     index.sort(plan.shape, buffer[..size])
     write_piece(edit device, plan, start, buffer[..size], index, edit output)
 
@@ -59,7 +76,7 @@ pub fn sort_pieces<D: Device>(
   }
 
   proof if device.is_faithful() { pieces_are_runs(plan, device.contents()) }
-  missing
+  Findings { was_in_order, missing }
 }
 
 fn read_piece<D: Device>(edit device: D, plan: Plan, start: Size, edit piece: [u8]) {

@@ -67,7 +67,7 @@ fn Session.sort(edit self, plan: Plan) -> Outcome {
   // It's also only reported if the file was last seen with the size that was sorted.
   claim result is :damaged(_) or (last io.File.size returned size and size == @file.size)
 
-  missing = sort.sort(edit self, plan) catch _ {
+  missing = sort.sort(edit self, plan).missing catch _ {
     @halt = @halt else :stopped
     Missing {}
   }
@@ -88,7 +88,7 @@ Session is Device {
   spec fn contents(self) -> [u8] { @contents }
   spec fn is_faithful(self) -> Bool { not @has_misread and @halt is not some(:damaged(_)) }
 
-  // The bar counts the bytes that are read, and the bytes that are written.
+  // The bar counts the bytes that are read, and the bytes that are written or left.
   fn begin(edit self, stage: Stage, bytes: Size) { @progress.begin(stage, 2 * bytes) }
 
   fn read(edit self, at: Int, edit into: [u8]) {
@@ -132,6 +132,8 @@ Session is Device {
     @contents = proof_only(overwritten(@contents, at, bytes))
     @progress.advance(bytes.size)
   }
+
+  fn leave(edit self, _at: Int, size: Size) { @progress.advance(size) }
 }
 
 // These bytes may be the only copy of their records. A disk that copies on write can be too full

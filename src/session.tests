@@ -16,8 +16,8 @@ const unsorted = "mMkKlLaAiIjJcCgGhHeEfFbBdD"
 // One for each block in the first stage, and in each pass, and one for each that's moved home.
 const reads = 7 + 7 + 7 + 5
 
-fn open_records() -> RecordFile {
-  Fs.files["records"] = unsorted.bytes
+fn open_records(contents: [u8] = unsorted) -> RecordFile {
+  Fs.files["records"] = contents
   Fs.free_bytes = 0
   RecordFile.open_to_sort("records")
 }
@@ -73,6 +73,7 @@ test "a write that's torn, at any point, is made again" {
   Fs.failing_changes = [each(0..writes)]
   expect run(file, small_plan) == :sorted(Missing {})
   expect saved_records() == model.sort(shape, unsorted)
+  expect Disk.write_at.calls.size == writes + 1
 }
 
 test "a write is tried again if the file's size can't be found" {
@@ -96,6 +97,24 @@ test "a sync that fails is reported, even after a request to stop" {
   if each(false, true) { Signals.scheduled.push(:int) }
   Fs.failing_syncs = 1
   expect run(file, small_plan) is :damaged(:write_failed(_))
+}
+
+const in_order = "aAbBcCdDeEfFgGhHiIjJkKlLmM"
+
+test "a request to stop, at any read, writes nothing to a file that's in order" {
+  quiet_reads = each(0..small_plan.block_count())
+  for _ in 0..quiet_reads { Signals.received.answer_next(:quiet) }
+  Signals.received.answer_next(:ok(:int))
+
+  expect run(open_records(in_order), small_plan) == :stopped
+  expect Disk.write_at never called
+}
+
+test "a read that fails, at any point, writes nothing to a file that's in order" {
+  file = open_records(in_order)
+  Fs.failing_calls = [each(0..small_plan.block_count())]
+  expect run(file, small_plan) is :read_failed(_)
+  expect Disk.write_at never called
 }
 
 test "a file is refused if the process may not write all of it" {

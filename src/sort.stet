@@ -10,14 +10,14 @@ import ./mapped { blocks_in, is_at_rest, view }
 import ./merge { Merger }
 import ./missing { Missing }
 import ./piece_order { Index }
-import ./pieces
+import ./pieces { Findings }
 import ./plan { Plan }
 import ./records
 import ./slots as slot_io
 import ./untangle
 
 // If this fails, it was halted, and has written back every record that it had read.
-pub fn sort<D: Device>(edit device: D, plan: Plan) -> Missing {
+pub fn sort<D: Device>(edit device: D, plan: Plan) -> Findings {
   proved require device.contents().size == plan.file_size
 
   // Whether it finishes or is halted, the file has the records that it had, each as many times.
@@ -26,7 +26,7 @@ pub fn sort<D: Device>(edit device: D, plan: Plan) -> Missing {
   // If it finishes, they're in order.
   claim if succeeds and device.is_faithful() { plan.shape.is_in_order(device.contents()) }
 
-  if plan.file_size == 0 { return Missing {} }
+  if plan.file_size == 0 { return Findings { was_in_order: true, missing: Missing {} } }
 
   // All that `Plan.memory` counts is allocated and touched here. So if the system turns out not to
   // have it, the program ends before the file has changed.
@@ -37,13 +37,14 @@ pub fn sort<D: Device>(edit device: D, plan: Plan) -> Missing {
   var merger = Merger(plan)
   passes = plan.passes()
 
-  missing = pieces.sort_pieces(edit device, plan, edit buffer, edit output, edit index)
+  findings = pieces.sort_pieces(edit device, plan, edit buffer, edit output, edit index)
+  if findings.was_in_order { return findings }
   if passes.is_empty() {
     proof if device.is_faithful() {
       one_run_is_sorted(plan, device.contents(), plan.piece_blocks)
     }
 
-    return missing
+    return findings
   }
 
   proof map_begins_at_home(plan, map, device.contents())
@@ -67,7 +68,7 @@ pub fn sort<D: Device>(edit device: D, plan: Plan) -> Missing {
     one_run_is_sorted(plan, device.contents(), plan.run_blocks_after(passes, passes.size))
   }
 
-  missing
+  findings
 }
 
 proof fn map_begins_at_home(plan: Plan, map: BlockMap, contents: [u8]) {

@@ -4,23 +4,66 @@ import ./device { Halted }
 import ./fake_device { FakeDevice, Job }
 import ./model
 
-test "the file ends up as the model sorts it, within the previewed traffic" (job: Job) {
-  plan = job.plan()
-  var device = FakeDevice { contents: job.contents() }
-  expect sort(edit device, plan) == model.missing(plan.shape, job.contents())
-  expect device.contents == model.sort(plan.shape, job.contents())
+fn expect_as_modeled(plan: Plan, before: [u8]) {
+  misplaced = model.first_misplaced(plan.shape, before)
+  var device = FakeDevice { contents: before }
+  expect sort(edit device, plan)
+    == Findings { was_in_order: misplaced is none, missing: model.missing(plan.shape, before) }
+  expect device.contents == model.sort(plan.shape, before)
+  expect device.bytes_read == device.bytes_done() and device.bytes_announced == device.bytes_done()
 
-  traffic = plan.traffic()
-  expect traffic.pieces + traffic.merging <= device.bytes_written <= traffic.total()
-  expect device.bytes_read == device.bytes_written
-  expect device.bytes_announced == device.bytes_written
+  if misplaced is some(number) {
+    traffic = plan.traffic()
+    expect traffic.pieces + traffic.merging <= device.bytes_done() <= traffic.total()
+
+    // Just the pieces before that record's are left as they were.
+    at = (number - 1) * plan.shape.size
+    expect device.bytes_left == at - at % plan.piece_size()
+  } else {
+    expect device.bytes_read == plan.file_size and device.bytes_written == 0
+  }
 }
 
-test "no block is moved home in a file that was already in order" (job: Job) {
+test "the file ends up as the model sorts it, within the previewed traffic" (job: Job) {
+  expect_as_modeled(job.plan(), job.contents())
+}
+
+test "a file that's in order is read once, and never written" (job: Job) {
   plan = job.plan()
-  var device = FakeDevice { contents: model.sort(plan.shape, job.contents()) }
-  _ = sort(edit device, plan)
-  expect device.bytes_written == plan.traffic().pieces + plan.traffic().merging
+  expect_as_modeled(plan, model.sort(plan.shape, job.contents()))
+}
+
+test "a file that's in order isn't written, even if the sort is halted" (job: Job, choice: u8) {
+  plan = job.plan()
+  if plan.file_size == 0 { return }
+
+  var device = FakeDevice {
+    contents: model.sort(plan.shape, job.contents()),
+    reads_before_halt: Int(choice) % plan.block_count(),
+  }
+
+  expect sort(edit device, plan) fails Halted {}
+  expect device.bytes_written == 0
+}
+
+test "a file that's in order but for one record is sorted" (job: Job, from: u8, to: u8) {
+  plan = job.plan()
+  var records = model.split(plan.shape, model.sort(plan.shape, job.contents()))
+  if records.is_empty() { return }
+
+  moved = records.remove(Int(from) % records.size)
+  records.insert(Int(to) % (records.size + 1), moved)
+  expect_as_modeled(plan, records.flatten())
+}
+
+test "a misplaced record is found wherever the blocks and pieces begin and end" {
+  shape = model.one_key(2, 0, 1)
+  plan = Plan { shape, file_size: 26, block_size: each(2, 4, 6), piece_blocks: each(2, 3, 13) }
+
+  // The record ties with the one two places back, so it only belongs before the previous one.
+  var contents = copy "bBcCdDeEfFgGhHiIjJkKlLmMnN".bytes
+  contents[2 * each(1..13)] -= 2
+  expect_as_modeled(plan, contents)
 }
 
 test "a halt keeps every record, and another run finishes the job" (job: Job, choice: u16) {
