@@ -120,7 +120,7 @@ fn run_sort(options: Options) -> u8 {
 // These are README.md's exit codes.
 spec fn exit_for(outcome: Outcome) -> Int {
   match outcome {
-    :sorted(_) => 0
+    :sorted(_) | :already_sorted(_) => 0
     :stopped => 3
     :read_failed(_) => 4
     :damaged(_) => 5
@@ -130,10 +130,15 @@ spec fn exit_for(outcome: Outcome) -> Int {
 fn report_outcome(outcome: Outcome, chosen: Plan) -> u8 {
   claim result == exit_for(outcome)
 
+  records = chosen.record_count().with_noun("record", "records")
   match outcome {
     :sorted(missing) => {
       report_missing(missing)
-      report(:done, "sorted {chosen.record_count().with_noun("record", "records")}")
+      report(:done, "sorted {records}")
+    }
+    :already_sorted(missing) => {
+      report_missing(missing)
+      report(:done, "already sorted, {records}. Nothing was changed")
     }
     :stopped => report(
       :stopped,

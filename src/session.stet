@@ -5,13 +5,19 @@ import tasks
 import unix { SignalKind }
 import ./device { Device, Halted, Stage, overwritten }
 import ./missing { Missing }
+import ./pieces { Findings }
 import ./plan { Plan }
 import ./progress { Progress }
 import ./record_file { RecordFile, Resized }
 import ./sort
 
 // After any of these but `damaged`, the file has every record exactly once, and is synced.
-pub type Outcome = sorted(Missing) | stopped | read_failed(io.Error) | damaged(Damage)
+pub type Outcome =
+  | sorted(Missing)
+  | already_sorted(Missing)
+  | stopped
+  | read_failed(io.Error)
+  | damaged(Damage)
 
 // Why records may have been lost.
 pub type Damage = write_failed(io.Error) | resized
@@ -49,7 +55,7 @@ type Session {
   has_misread: ProofOnly<Bool> = proof_only(false),
 }
   claim @contents.size == @file.size
-  claim @halt is not some(:sorted(_))
+  claim @halt is not some(:sorted(_) | :already_sorted(_))
 
 fn Session.sort(edit self, plan: Plan) -> Outcome {
   proved require plan.file_size == @file.size
@@ -67,9 +73,9 @@ fn Session.sort(edit self, plan: Plan) -> Outcome {
   // It's also only reported if the file was last seen with the size that was sorted.
   claim result is :damaged(_) or (last io.File.size returned size and size == @file.size)
 
-  missing = sort.sort(edit self, plan).missing catch _ {
+  findings = sort.sort(edit self, plan) catch _ {
     @halt = @halt else :stopped
-    Missing {}
+    Findings { was_in_order: false, missing: Missing {} }
   }
 
   @progress.end(if @halt is none { "done" } else { "stopped" })
@@ -81,7 +87,8 @@ fn Session.sort(edit self, plan: Plan) -> Outcome {
     }
   }
 
-  @halt else :sorted(missing)
+  if @halt is some(halt) { return halt }
+  if findings.was_in_order { :already_sorted(findings.missing) } else { :sorted(findings.missing) }
 }
 
 Session is Device {
