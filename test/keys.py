@@ -78,3 +78,9 @@ for keys in [
 
         result = run(*options, "--check", "-m", memory)
         assert result == (0, f"In order: {COUNT:,} records\n", missing, expected), (keys, memory)
+
+        # A second sort leaves the file alone, and still counts the missing numbers.
+        os.utime("records", (0, 0))
+        code, _, lines, records = run(*options, "-m", memory)
+        assert (code, lines, os.path.getmtime("records")) == (0, missing, 0), (keys, memory)
+        assert records == expected, (keys, memory)

@@ -10,6 +10,7 @@ import time
 
 COUNT, RECORD_SIZE, MEMORY = 2_000_003, 64, 8 << 20
 SIZE = COUNT * RECORD_SIZE
+LONG_AGO = 1_000_000_000
 COMMAND = [os.environ["PROGRAM"], "records", "-r", str(RECORD_SIZE), "-m", str(MEMORY)]
 
 if not os.path.exists("/proc/self/io"):
@@ -29,6 +30,7 @@ def records():
 def start(contents, *options):
     with open("records", "wb") as file:
         file.writelines(contents)
+    os.utime("records", (LONG_AGO, LONG_AGO))
     command = [*COMMAND, *options]
     return subprocess.Popen(command, stdout=subprocess.PIPE, stderr=subprocess.PIPE, text=True)
 
@@ -79,6 +81,35 @@ while step(process):
     read = counter(process, "io", "rchar")
 assert process.communicate()[0] == "In order: 2,000,003 records\n" and process.returncode == 0
 assert peak <= MEMORY and read <= SIZE + (1 << 20), (peak, read)
+
+# A sort reads a file that's in order just once, and its modification time stays as it was.
+process = start(in_order)
+while step(process):
+    read = counter(process, "io", "rchar")
+messages = process.communicate()[1]
+assert messages.endswith("tightsort: already sorted, 2,000,003 records. Nothing was changed\n")
+assert process.returncode == 0 and read <= SIZE + (1 << 20), read
+assert os.path.getmtime("records") == LONG_AGO and records() == in_order
+
+# That time also stays if the sort is stopped. On a busy machine, it may finish before the signal.
+for _ in range(20):
+    process = start(in_order)
+    while step(process) and counter(process, "io", "rchar") < 2 * MEMORY:
+        pass
+    process.send_signal(signal.SIGINT)
+    process.send_signal(signal.SIGCONT)
+    messages = process.communicate()[1]
+    assert os.path.getmtime("records") == LONG_AGO
+    if process.returncode != 0:
+        break
+assert process.returncode == 3 and "already sorted" not in messages, messages
+
+# If only the last record is out of place, finding that out adds nothing to the previewed reads.
+process = start(in_order[1:] + in_order[:1])
+while step(process):
+    read = counter(process, "io", "rchar")
+assert process.communicate()[1].endswith("tightsort: sorted 2,000,003 records\n")
+assert process.returncode == 0 and read <= 4 * SIZE + (1 << 20) and records() == in_order, read
 
 # The process's own memory limit caps the plan, whatever is free and whatever --memory says. This is
 # the limit that the runtime gives it under `ulimit -v 102400`, and it takes no real ulimit to set.

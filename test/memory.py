@@ -55,6 +55,10 @@ def extra_memory(record_size, count, memory=None, keys=()):
     for _ in range(20):
         with open("records", "wb") as file:
             file.write(os.urandom(size))
+
+            # Noise has no numbers, so by a number's key it would all tie, and be left alone.
+            file.seek(record_size)
+            file.write(b"0" * record_size)
         arguments = command(record_size, memory or least_memory(record_size)) + list(keys)
         process = subprocess.Popen(arguments, stdout=subprocess.PIPE, stderr=subprocess.DEVNULL)
         taken = list(samples(process))

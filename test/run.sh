@@ -51,6 +51,12 @@ expect_text out 'In order: 200,003 records'
 expect_exit 6 "$PROGRAM" disk/records -r 32 --check 3>> disk/records
 cmp original disk/records
 
+# A sort still is, even if the file is in order.
+expect_exit 1 sh -c 'ulimit -f 100; exec "$PROGRAM" by_record -r 32'
+expect_text err 'ulimit -f'
+expect_exit 1 "$PROGRAM" by_record -r 32 3>> by_record
+expect_text err "it's busy"
+
 # By any name, the file is refused while another program has it open to write, and sorted otherwise.
 ln disk/records hard_link
 ln -s disk folder_link
