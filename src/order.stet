@@ -33,7 +33,12 @@ pub fn continues(shape: Shape, previous: [u8], bytes: [u8]) -> Bool {
   claim result == shape.is_in_order(previous + bytes)
 
   if not previous.is_empty() and shape.is_before(shape.record(bytes, 0), previous) { return false }
-  first_misplaced(shape, bytes) is none
+
+  // New records are usually added at the end, so the last thirty-second is looked at first.
+  count = bytes.size / shape.size
+  tail = (count - 1 - count / 32) * shape.size
+  first_misplaced(shape, bytes[tail..]) is none
+    and first_misplaced(shape, bytes[..tail + shape.size]) is none
 }
 
 proof fn one_more_record(shape: Shape, bytes: [u8], at: Int) {
