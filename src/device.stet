@@ -16,28 +16,32 @@ pub trait Device {
   // For proofs, the bytes that the file should hold, given all the writes so far.
   spec contents(self) -> [u8]
 
+  // For proofs, true from the first write on.
+  spec has_written(self) -> Bool
+
   // True until a write is lost, or a read returns something other than those bytes.
   spec is_faithful(self) -> Bool
 
   // Begins a stage that will write or leave this many bytes.
   begin(edit self, stage: Stage, bytes: Size)
-    claim @contents() == (old self).contents()
+    claim @contents() == (old self).contents(), @has_written() == (old self).has_written()
     claim if @is_faithful() { (old self).is_faithful() }
 
   read(edit self, at: Int, edit into: [u8]) fails Halted
     proved require 0 <= at, at + into.size <= @contents().size
-    claim @contents() == (old self).contents()
+    claim @contents() == (old self).contents(), @has_written() == (old self).has_written()
     claim if @is_faithful() { (old self).is_faithful() }
     claim if succeeds and @is_faithful() { appears_at(@contents(), into, at) }
 
   write(edit self, at: Int, bytes: [u8])
     proved require 0 <= at, at + bytes.size <= @contents().size
     claim @contents() == overwritten((old self).contents(), at, bytes)
+    claim @has_written()
     claim if @is_faithful() { (old self).is_faithful() }
 
   // Stands in for a write of bytes that were just read, and are already where they belong.
   leave(edit self, at: Int, size: Size)
-    claim @contents() == (old self).contents()
+    claim @contents() == (old self).contents(), @has_written() == (old self).has_written()
     claim if @is_faithful() { (old self).is_faithful() }
 }
 

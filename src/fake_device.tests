@@ -17,6 +17,7 @@ pub data FakeDevice {
 
 pub FakeDevice is Device {
   spec fn contents(self) -> [u8] { @contents }
+  spec fn has_written(self) -> Bool { @bytes_written > 0 }
   spec fn is_faithful(self) -> Bool { true }
 
   fn begin(edit self, stage: Stage, bytes: Size) {

@@ -11,6 +11,7 @@ pub spec fn order_ends_at(shape: Shape, bytes: [u8], at: Int) -> Bool {
 // Where the first record begins that belongs before the previous one.
 pub fn first_misplaced(shape: Shape, bytes: [u8]) -> Int? {
   proved require shape.is_whole(bytes)
+  claim (result is none) == shape.is_in_order(bytes)
   claim match result {
     some(at) => at % shape.size == 0 and order_ends_at(shape, bytes, at)
     none => shape.is_in_order(bytes)
@@ -20,7 +21,10 @@ pub fn first_misplaced(shape: Shape, bytes: [u8]) -> Int? {
     invariant at % shape.size == 0, shape.is_in_order(bytes[..min(at, bytes.size)])
 
     proof one_more_record(shape, bytes, at)
-    if shape.is_before(shape.record(bytes, at), shape.record(bytes, at - shape.size)) { return at }
+    if shape.is_before(shape.record(bytes, at), shape.record(bytes, at - shape.size)) {
+      proof records.order_splits(shape, bytes, at)
+      return at
+    }
   }
 
   none
@@ -32,11 +36,17 @@ pub fn continues(shape: Shape, previous: [u8], bytes: [u8]) -> Bool {
   proved require shape.is_whole(bytes), bytes.size >= shape.size
   claim result == shape.is_in_order(previous + bytes)
 
+  proof if previous.size > 0 {
+    one_more_record(shape, previous + bytes, shape.size)
+    records.order_splits(shape, previous + bytes, shape.size)
+  }
+
   if not previous.is_empty() and shape.is_before(shape.record(bytes, 0), previous) { return false }
 
   // New records are usually added at the end, so the last thirty-second is looked at first.
   count = bytes.size / shape.size
   tail = (count - 1 - count / 32) * shape.size
+  proof records.order_splits(shape, bytes, tail)
   first_misplaced(shape, bytes[tail..]) is none
     and first_misplaced(shape, bytes[..tail + shape.size]) is none
 }

@@ -32,6 +32,16 @@ pub fn sort_pieces<D: Device>(
     plan.shape.is_in_runs(plan.blocks(device.contents()), plan.piece_blocks)
   }
 
+  claim if succeeds and device.is_faithful() {
+    result.was_in_order == plan.shape.is_in_order((old device).contents())
+  }
+
+  claim if succeeds and result.was_in_order { device.contents() == (old device).contents() }
+  claim if device.is_faithful() and plan.shape.is_in_order((old device).contents()) {
+    device.has_written() == (old device).has_written()
+  }
+
+  spec original = device.contents()
   device.begin(:sorting_pieces, plan.file_size)
   var start = 0, was_in_order = true, missing = Missing {}
   while start < plan.file_size {
@@ -40,6 +50,21 @@ pub fn sort_pieces<D: Device>(
     invariant keeps_records(plan.shape, old device, device), missing.is_at_most(start)
     invariant if device.is_faithful() {
       are_sorted(plan.shape, device.contents()[..start], buffer.size)
+    }
+
+    invariant if was_in_order {
+      device.contents() == original and device.has_written() == (old device).has_written()
+    }
+
+    invariant if device.is_faithful() {
+      if was_in_order {
+        plan.shape.is_in_order(original[..start])
+          and (start == 0
+            or (plan.shape.size <= start
+              and output[..plan.shape.size] == original[start - plan.shape.size..start]))
+      } else {
+        not plan.shape.is_in_order(original)
+      }
     }
 
     spec before = device.contents()
@@ -54,10 +79,18 @@ pub fn sort_pieces<D: Device>(
     // Until the first write, `output` is free to keep the last record of the piece before.
     edit last = output[..plan.shape.size]
     previous = last[..min(start, last.size)]
+    proof if was_in_order and device.is_faithful() {
+      order_goes_on(plan.shape, original, start, start + size)
+    }
+
     was_in_order = was_in_order and order.continues(plan.shape, previous, buffer[..size])
     if was_in_order {
       last.copy_from(buffer[size - last.size..size])
       device.leave(start, size)
+      proof if device.is_faithful() {
+        one_more_piece(plan.shape, before, start, piece, buffer.size)
+      }
+
       start += size
       continue
     }
@@ -81,7 +114,8 @@ pub fn sort_pieces<D: Device>(
 
 fn read_piece<D: Device>(edit device: D, plan: Plan, start: Size, edit piece: [u8]) {
   proved require start + piece.size <= device.contents().size
-  claim device.contents() == (old device).contents()
+  claim device.contents() == (old device).contents(),
+    device.has_written() == (old device).has_written()
   claim if device.is_faithful() { (old device).is_faithful() }
   claim if succeeds and device.is_faithful() {
     piece == device.contents()[start..start + piece.size]

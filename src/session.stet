@@ -52,6 +52,7 @@ type Session {
   progress: Progress,
   halt: Outcome? = none,
   contents: ProofOnly<List<u8>>,
+  has_written: ProofOnly<Bool> = proof_only(false),
   has_misread: ProofOnly<Bool> = proof_only(false),
 }
   claim @contents.size == @file.size
@@ -64,7 +65,19 @@ fn Session.sort(edit self, plan: Plan) -> Outcome {
   claim @has_misread
     or result is :damaged(_)
     or plan.shape.has_same_records(@contents, old @contents)
-  claim if result is :sorted(_) and not @has_misread { plan.shape.is_in_order(@contents) }
+  claim if result is :sorted(_) | :already_sorted(_) and not @has_misread {
+    plan.shape.is_in_order(@contents)
+  }
+
+  // Which of those two it says depends on how the file began.
+  claim if result is :sorted(_) | :already_sorted(_) and not @has_misread {
+    (result is :already_sorted(_)) == plan.shape.is_in_order(old @contents)
+  }
+
+  // A file that was in order is never written, even if the sort is stopped or a read fails.
+  claim if plan.shape.is_in_order(old @contents) and not @has_misread {
+    result is :damaged(_) or @has_written == old @has_written
+  }
 
   // Anything but damage is only reported once all the writes have been synced.
   claim result is :damaged(_) or io.File.sync returned _
@@ -93,6 +106,7 @@ fn Session.sort(edit self, plan: Plan) -> Outcome {
 
 Session is Device {
   spec fn contents(self) -> [u8] { @contents }
+  spec fn has_written(self) -> Bool { @has_written }
   spec fn is_faithful(self) -> Bool { not @has_misread and @halt is not some(:damaged(_)) }
 
   // The bar counts the bytes that are read, and the bytes that are written or left.
@@ -137,6 +151,7 @@ Session is Device {
     }
 
     @contents = proof_only(overwritten(@contents, at, bytes))
+    @has_written = proof_only(true)
     @progress.advance(bytes.size)
   }
 

@@ -117,6 +117,15 @@ test "a read that fails, at any point, writes nothing to a file that's in order"
   expect Disk.write_at never called
 }
 
+test "a failed sync or a change of size is reported, and writes nothing to a file that's in order" {
+  file = open_records(in_order)
+  size = each(6, 26, 28)
+  if size == in_order.size { Fs.failing_syncs = 1 }
+  Fs.files["records"] = "{in_order}nN".bytes[..size]
+  expect run(file, small_plan) is :damaged(_)
+  expect Disk.write_at never called
+}
+
 test "a file is refused if the process may not write all of it" {
   Process.limits[:file_size] = (25, 25)
   expect open_records() fails Unwritable.over_size_limit(25)

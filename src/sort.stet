@@ -26,6 +26,17 @@ pub fn sort<D: Device>(edit device: D, plan: Plan) -> Findings {
   // If it finishes, they're in order.
   claim if succeeds and device.is_faithful() { plan.shape.is_in_order(device.contents()) }
 
+  // It finds out whether they were already, and if so it writes nothing, even if it's halted.
+  claim if succeeds and device.is_faithful() {
+    result.was_in_order == plan.shape.is_in_order((old device).contents())
+  }
+
+  claim if device.is_faithful() and plan.shape.is_in_order((old device).contents()) {
+    device.has_written() == (old device).has_written()
+  }
+
+  claim if succeeds and result.was_in_order { device.contents() == (old device).contents() }
+
   if plan.file_size == 0 { return Findings { was_in_order: true, missing: Missing {} } }
 
   // All that `Plan.memory` counts is allocated and touched here. So if the system turns out not to

@@ -123,6 +123,29 @@ proof fn one_more_piece(shape: Shape, before: [u8], start: Int, sorted: [u8], pi
   records.copies_of_three(shape, before[..start], sorted, before[end..])
 }
 
+// After records that are in order, a piece and the record before it decide whether that goes on.
+proof fn order_goes_on(shape: Shape, contents: [u8], start: Int, end: Int) {
+  spec previous = contents[start - min(start, shape.size)..start]
+  spec piece = contents[start..end]
+
+  require 0 <= start, start + shape.size <= end <= contents.size
+  require start % shape.size == 0, shape.is_whole(piece), shape.is_in_order(contents[..start])
+
+  claim if shape.is_in_order(previous + piece) {
+    shape.is_in_order(contents[..end]) and shape.is_in_order(piece)
+  } else {
+    not shape.is_in_order(contents)
+  }
+
+  lists.multiples_add_up(start, piece.size, shape.size)
+  records.order_splits(shape, contents, end - shape.size)
+  records.order_splits(shape, contents[..end], start)
+  prove previous + piece == contents[start - previous.size..end]
+  if start > 0 {
+    records.order_splits(shape, contents[..end], start - shape.size)
+  }
+}
+
 proof fn pieces_are_runs(plan: Plan, contents: [u8]) {
   spec piece_size = plan.piece_blocks * plan.block_size
 
