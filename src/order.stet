@@ -36,10 +36,7 @@ pub fn continues(shape: Shape, previous: [u8], bytes: [u8]) -> Bool {
   proved require shape.is_whole(bytes), bytes.size >= shape.size
   claim result == shape.is_in_order(previous + bytes)
 
-  proof if previous.size > 0 {
-    one_more_record(shape, previous + bytes, shape.size)
-    records.order_splits(shape, previous + bytes, shape.size)
-  }
+  proof if previous.size > 0 { one_more_record(shape, previous + bytes, shape.size) }
 
   if not previous.is_empty() and shape.is_before(shape.record(bytes, 0), previous) { return false }
 

@@ -137,10 +137,7 @@ proof fn order_goes_on(shape: Shape, contents: [u8], start: Int, end: Int) {
     not shape.is_in_order(contents)
   }
 
-  lists.multiples_add_up(start, piece.size, shape.size)
   records.order_splits(shape, contents, end - shape.size)
-  records.order_splits(shape, contents[..end], start)
-  prove previous + piece == contents[start - previous.size..end]
   if start > 0 {
     records.order_splits(shape, contents[..end], start - shape.size)
   }
