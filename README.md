@@ -25,6 +25,8 @@ Sorts a file of fixed-size records within the file itself, for a computer whose 
 
 A sort prints its preview on standard output, and its progress on standard error.
 
+**A file that's already in order is left alone.** The sort reads it once and writes nothing, so its modification time stays as it was. It ends with "already sorted, 4 records. Nothing was changed". "In order" means what it does for `--check`, so records that tie are in order. The preview and the refusals are the same as for any other file.
+
 **Keys.** The first key decides, and each later one breaks the ties that are left. They may overlap. Records that tie on every key keep their order, even with `desc`. A key compares as unsigned bytes, smallest first, unless words follow it, in any order, as in `-k 10:20:nocase -k 50:8:number:desc`. Keys make no difference to the preview, the memory or the disk traffic.
 
 | Word | Meaning |
@@ -48,18 +50,20 @@ A number is an optional `-` or `+`, then one or more digits, with at most one `.
 | 0 | is sorted, was found to be in order, or was only previewed |
 | 1 | is unchanged: the sort or the check was refused, and the message says why |
 | 2 | is unchanged: the command line is wrong |
-| 3 | has every record exactly once, but isn't sorted: you asked it to stop. After a check, it's unchanged |
-| 4 | isn't sorted, since a read failed. The records in memory were written back |
+| 3 | has every record exactly once, but may not be sorted: you asked it to stop. After a check, or if it was in order, it's unchanged |
+| 4 | may not be sorted, since a read failed. The records in memory were written back |
 | 5 | may be damaged, since a write or the final sync failed, or another program resized or removed it |
 | 6 | is unchanged: the check found that it isn't in order |
 
-On a fast disk, 10 GB of 100-byte records took 46 seconds in 256 MiB, on one core. Keys with words take longer: 3 GB took 28 seconds by a name, a date and an amount, and 3 seconds to check.
+On a fast disk, 10 GB of 100-byte records took 46 seconds in 256 MiB, on one core, and 5 seconds if it was already in order. Keys with words take longer: 3 GB took 28 seconds by a name, a date and an amount, and 3 seconds to check.
 
 ## What's checked
 
 **Proved**
 - When the sort finishes, is stopped or has a read fail, the file has exactly the records that it had, each as many times and byte for byte, whatever the keys. That only leaves out a sort that exits with 5.
 - If it says that the file is sorted, no record belongs before the previous one, by the rules above for several keys, `desc`, `nocase` and `number`.
+- A sort that finishes finds the file already sorted if it was in order by those rules when the sort began, and not otherwise.
+- A sort never writes to a file that's in order, even if it's stopped or has a read fail. That only leaves out a sort that exits with 5.
 - If a check exits with 0, the file is in order by those same rules. If it exits with 6, it isn't, and the record that it found is the first that's out of place. This assumes that the file doesn't change during the check.
 - A check never writes to the file, or opens it to write. Its buffer is within `--memory`, and the least that it can do with is no more than any sort of that file would plan for.
 - It only exits with 0, 3 or 4 after a sort once the file has been synced and was last seen at its first size, and it writes nothing after the sync.
@@ -70,11 +74,12 @@ On a fast disk, 10 GB of 100-byte records took 46 seconds in 256 MiB, on one cor
 - A sort starts only with a plan whose stated memory is within `--memory`, and leaves 8 MiB of the memory limit that the runtime reports for the process.
 - Under `ulimit -v` or `-d`, that memory is at most 896 KiB, or else at most half of what the limit has beyond 65 MiB. That such a plan then really fits is only measured, by hand.
 
-The first two assume that a read gives back what was in the file or was last written there, so they say nothing about a disk that returns wrong bytes, or another program that changes the file. They're the claims on `Session.sort` in src/session.stet, and src/records.stet defines their words. The rules for one key are `Key.puts_before` in src/keys.stet, and the top of src/numbers.stet.
+The first four assume that a read gives back what was in the file or was last written there, so they say nothing about a disk that returns wrong bytes, or another program that changes the file. They're the claims on `Session.sort` in src/session.stet, and src/records.stet defines their words. The rules for one key are `Key.puts_before` in src/keys.stet, and the top of src/numbers.stet.
 
 **Only tested**
 - That the sort finishes unless something stops it, that the record size and keys are read from the command line as you meant them, and that records that tie keep their order. It's compared with a plain sort on generated files, and with the system's `sort` and Python's on real ones.
 - The counts of missing numbers.
+- The last line that a sort prints. Also that a file that's in order keeps its modification time, is read just once, and isn't written by a sort that exits with 5.
 - That a check gives an answer unless something stops it, and the line that it prints. Also its refusals, that a signal stops it, that it reads the file once, and the memory that it really uses.
 - That a signal makes it stop. Small files are stopped at every read, and by every signal that can be caught. A 128 MB one is stopped in each stage.
 - That it really uses no more memory than it states, to within 32 KiB. What it allocates is measured with the block map, the index, the buffers and the runs' bookkeeping each as the largest part. The built program is measured through whole sorts, without huge pages, on records from 1 byte to 256 KiB, once with the block map as half its memory, and with keys that have words. A long command line adds to the program's own memory, by about 70 KiB for 16 keys.
@@ -89,7 +94,7 @@ The first two assume that a read gives back what was in the file or was last wri
 **Checked at run time:** indexes and arithmetic before the sort starts, and in the messages after its last write, and during a check. No record is only in memory then.
 
 ## The code
-src/keys.stet and numbers.stet give each key a code, which compares as plain bytes, and records.stet joins those into a record's sort key. None of that is stored. src/check.stet is `--check`, and missing.stet counts missing numbers.
+src/keys.stet and numbers.stet give each key a code, which compares as plain bytes, and records.stet joins those into a record's sort key. None of that is stored. src/check.stet is `--check`, order.stet tells it and the sort's first stage whether records are in order, and missing.stet counts missing numbers.
 
 src/lines.stet looks for cut lines, and src/plan.stet sizes the blocks and pieces. src/sort.stet runs the three stages, which are pieces.stet, merge.stet and untangle.stet, and device.stet says how they halt and what proofs know of the file. The merge reads its runs (runs.stet) through the block map (mapped.stet), and tournament.stet picks the next record. src/session.stet connects the sort to the file, the signals and the progress display.
 
