@@ -59,28 +59,34 @@ On a fast disk, 10 GB of 100-byte records took 46 seconds in 256 MiB, on one cor
 
 ## What's checked
 
-**Proved**
-- When the sort finishes, is stopped or has a read fail, the file has exactly the records that it had, each as many times and byte for byte, whatever the keys. That only leaves out a sort that exits with 5.
-- If it says that the file is sorted, no record belongs before the previous one, by the rules above for several keys, `desc`, `nocase` and `number`.
-- A sort that finishes finds the file already sorted if it was in order by those rules when the sort began, and not otherwise.
-- A sort never writes to a file that's in order, even if it's stopped or has a read fail. That only leaves out a sort that exits with 5.
-- If a check exits with 0, the file is in order by those same rules. If it exits with 6, it isn't, and the record that it found is the first that's out of place. This assumes that the file doesn't change during the check.
-- A check never writes to the file, or opens it to write. Its buffer is within `--memory`, and the least that it can do with is no more than any sort of that file would plan for.
-- It only exits with 0, 3 or 4 after a sort once the file has been synced and was last seen at its first size, and it writes nothing after the sync.
-- From the sort's first read to its last write, no index, sum or other check can fail, even in the progress display, and the stack can't run out. Running out of memory isn't covered, though the buffers and the block map are allocated first.
-- The program creates, resizes, renames and removes no file. Each write ends within the size that the file had when it was opened, and the size that it was seen to have just before.
-- A preview or a refusal never writes to the file.
-- Without `--binary`, no preview is shown and no sort starts if the records would cut the first lines apart, by the rule above. No other sort is refused for that reason. This assumes that the file doesn't change during the look.
-- A sort starts only with a plan whose stated memory is within `--memory`, and leaves 8 MiB of the memory limit that the runtime reports for the process.
-- Under `ulimit -v` or `-d`, that memory is at most 896 KiB, or else at most half of what the limit has beyond 65 MiB. That such a plan then really fits is only measured, by hand.
+**Proved, of a sort that finishes, is stopped or has a read fail**
+- The file has exactly the records that it had, each as many times and byte for byte, whatever the keys.
+- If the sort finishes, the file is in order, by the rules above for several keys, `desc`, `nocase` and `number`.
+- If it finishes, it finds the file "already sorted" just when the file was in order at the start.
+- It writes nothing to a file that was in order.
+- Before it ends, it syncs the file and sees that its size hasn't changed. It writes nothing after the sync.
 
-The first four assume that a read gives back what was in the file or was last written there, so they say nothing about a disk that returns wrong bytes, or another program that changes the file. They're the claims on `Session.sort` in src/session.stet, and src/records.stet defines their words. The rules for one key are `Key.puts_before` in src/keys.stet, and the top of src/numbers.stet.
+Those say nothing of a sort that exits with 5, or that's cut off by a power cut, a crash or `kill -9`.
+
+**Also proved**
+- If a check finds the file in order, it is, by those same rules. If it finds a record out of place, that's the first such record.
+- A check never writes to the file, or opens it to write. Its buffer is within `--memory`, and it never insists on more memory than a sort of that file would.
+- A preview or a refusal never writes to the file.
+- The program creates, resizes, renames and removes no file. It never writes past the file's end, going by its size when it was opened, and again just before each write.
+- Without `--binary`, no preview is shown and no sort starts if the records would cut the first lines apart, by the rule above. No other sort is refused for that reason.
+- From its first read to its last write, the sort can't crash on a bad index, an overflow or a full stack. Running out of memory isn't covered, though the buffers and the block map are allocated first.
+- The memory that a sort plans for is within `--memory`, and at least 8 MiB below the process's own limit, as Stet's runtime reports it.
+- Under `ulimit -v` or `-d`, it plans for at most 896 KiB, or else at most half of what the limit has beyond 65 MiB. That such a plan then really fits is only measured, by hand.
+
+Both lists have two gaps. What they say of the file's contents assumes that the disk gives back the right bytes, and that no other program changes the file meanwhile. And they're about what the program finds and does: that its last line and its exit code then tell you so is only tested.
+
+The first list is the claims on `Session.sort` in src/session.stet, and src/records.stet defines their words. The rules for one key are `Key.puts_before` in src/keys.stet, and the top of src/numbers.stet.
 
 **Only tested**
 - That the sort finishes unless something stops it, that the record size and keys are read from the command line as you meant them, and that records that tie keep their order. It's compared with a plain sort on generated files, and with the system's `sort` and Python's on real ones.
-- The counts of missing numbers.
-- The last line that a sort prints. Also that a file that's in order keeps its modification time, is read just once, and isn't written by a sort that exits with 5.
-- That a check gives an answer unless something stops it, and the line that it prints. Also its refusals, that a signal stops it, that it reads the file once, and the memory that it really uses.
+- The messages and the exit codes, and the counts of missing numbers.
+- That a file that's in order keeps its modification time, is read just once, and isn't written by a sort that exits with 5.
+- That a check gives an answer unless something stops it. Also its refusals, that a signal stops it, that it reads the file once, and the memory that it really uses.
 - That a signal makes it stop. Small files are stopped at every read, and by every signal that can be caught. A 128 MB one is stopped in each stage.
 - That it really uses no more memory than it states, to within 32 KiB. What it allocates is measured with the block map, the index, the buffers and the runs' bookkeeping each as the largest part. The built program is measured through whole sorts, without huge pages, on records from 1 byte to 256 KiB, once with the block map as half its memory, and with keys that have words. A long command line adds to the program's own memory, by about 70 KiB for 16 keys.
 - The built program sorts 128 MB under a runtime limit of 16 MiB.
