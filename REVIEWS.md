@@ -22,3 +22,23 @@ README.md or NOTES.md names each of these gaps, and I saw each one. Those that y
 - A file that's renamed, removed, replaced, cut, extended or rewritten during a sort or a check. Four sorts at once, links, odd names, sparse files, closed or full output, and output sent to the file itself.
 - Failed reads, failed and short writes, a full disk and failed syncs, injected into the built program. After a removal or a failed sync, a line of the runtime's about `Disk.close` follows the damage warning, which is only confusing.
 - Odd sizes and keys on the command line, `ulimit -v` and `-d` from 60 to 137 MiB, and other limits. Files of 128 MiB, with records from 1 byte to 32 MiB and long ties, took at most 25 seconds.
+
+## 2027-01-07, a second review of the same code (7ae5869)
+
+**I found no new bug.** The one above is still open, and there's another way into it. With `stty tostop`, press Ctrl-Z during the merge and type `bg`. The sort is suspended when it next prints its progress, and stays so after `kill %1`. Closing the terminal lets it write its records back.
+
+### For the owner to decide
+README.md or NOTES.md names each of these gaps, and I saw each one. They're in addition to the five above.
+
+6. **A bad line after the first 65,536 bytes scrambles good lines, with no warning.** I sorted 10,000 lines of 32 bytes with `-r 32`. With line 3,001 a byte short and line 8,001 a byte long, it said "sorted 10,000 records", exited with 0, and about half of the lines were cut apart. With a two-byte `é` in place of a letter in 32 of the later lines, it said "sorted 10,001 records", and left 2,694 lines whole. This needs the errors to add up to whole records, or else the file's size gives it away. Should a file that begins as text have all its line endings looked at before it's written?
+7. **Ctrl-C is ignored once a file that fits in memory has been read.** I sorted 48,000,000 records of 64 bytes with `-k 40:12:number -k 0:30:nocase` and the default memory. The progress stood still for 32 seconds. I pressed Ctrl-C near the start of that, when nothing had been written. It never said "Stopping", rewrote the file, and exited with 0, 38 seconds later. No record was lost. But someone who has just noticed a wrong key or record size can't call it off, and it looks hung, which invites a `kill -9`. Should a stop that comes before a piece's first write leave that piece alone?
+8. **Some ordinary text isn't looked at for cut lines.** This is like gap 1, but needs no stray byte. With 10,000 lines of 32 characters in UTF-16, which Windows calls "Unicode", `-r 32` in place of 64 said "sorted 20,000 records", exited with 0, and left no line whole. A wrong size did the same to lines that end in a carriage return alone. Should those count as text?
+
+### What I tried, and found right
+- On a terminal: sizes from 0 by 0 to 65,535 by 65,535, `TERM=dumb`, and closing it in mid-merge. Ctrl-Z followed by `fg`, `bg`, `kill %1`, `exit` or closing it. A flood of SIGINT until it had exited.
+- 2,000 generated files with keys, from the least memory up, each stopped or given a failed read at a random read of the built program, and then sorted again. Every record was kept, and the exit codes were right. The bytes really read and written were within the preview, and the memory that a refusal names was just enough.
+- A 5 GB file in 16 MiB, and records of 2.5 GB. A 3 GB register with many ties took 52 seconds in 64 MiB, by three keys.
+- 3,000 starts under `ulimit -v` or `-d` from 64 MiB to 2.5 GiB, with records of up to 48 MiB, and 17 whole sorts of 1.2 GB under such limits. About 360 sorts and stops on a terminal under the tightest limits. None ran out of memory after its preview.
+- A read, a write or a sync that takes from 150 to 400 seconds, with and without signals. Twenty signals during a two-minute wait on a full disk. A full quota, other error codes, and a kernel without the newer system calls.
+- A name with `..` after a link, a removed file reached by /dev/fd, repeated options, and `ulimit -n` from 4 to 12. With 5, the program can't start, and exits with 102.
+- Only confusing: the bar counts both reads and writes, and in MB, so a file that the preview calls 91.6 MiB shows "0 B of 192.0 MB".
