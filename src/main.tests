@@ -355,6 +355,19 @@ test "a disk that's too full to overwrite is waited for, even after Ctrl-C" with
   })
 }
 
+test "five failed writes in a row lose nothing, and it says that it's trying again" with scenarios {
+  with_tool(() => {
+    main_host().edit_disk(disk => { disk.failing_changes = [4, 0, 0, 0, 0] })
+    process = scenarios.start_command(sort_fruit)
+    scenarios.wait(500ms)
+    said = process.stderr()
+    expect process.wait_for_exit(1m) == 0 and read_file("fruit") == sorted_fruit
+
+    expect said.contains("trying again") and said.contains("killing it would lose records")
+    expect process.stderr().count("trying again") == 1
+  })
+}
+
 test "whichever call to the disk fails, the exit code tells the truth" with scenarios {
   with_tool(() => {
     call = each(0..40)
