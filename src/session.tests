@@ -83,13 +83,48 @@ test "a write is tried again if the file's size can't be found" {
   expect saved_records() == model.sort(shape, unsorted)
 }
 
+// A write is tried at once, and then after each second of two minutes.
+const tries_in_two_minutes = 1 + 120
+
+test "no outage of up to two minutes loses a record, even after a request to stop" {
+  file = open_records()
+  (write, failures) = (each(0..writes), each(2, 5, 6, 60, tries_in_two_minutes - 1))
+  Fs.failing_changes = [write].list() + List.filled(failures - 1, 0)
+  is_stopped = each(false, true)
+  if is_stopped { Signals.after(500ms, :int) }
+
+  started = Clock.monotonic()
+  outcome = run(file, small_plan)
+  expect (Clock.monotonic() - started).seconds() == failures
+  saved = saved_records()
+  expect model.has_same_records(shape, saved, unsorted)
+  expect (is_stopped and outcome == :stopped)
+    or (outcome == :sorted(Missing {}) and saved == model.sort(shape, unsorted))
+}
+
+test "each write has its own two minutes" {
+  file = open_records()
+  outage = [1].list() + List.filled(100, 0)
+  Fs.failing_changes = outage + outage + outage
+  expect run(file, small_plan) == :sorted(Missing {})
+  expect saved_records() == model.sort(shape, unsorted)
+}
+
 test "a write that never works is reported, and costs only its own block" {
   file = open_records()
-  Fs.failing_changes = [each(0..writes)].list() + List.filled(max_tries - 1, 0)
+  Fs.failing_changes = [each(0..writes)].list() + List.filled(tries_in_two_minutes - 1, 0)
   expect run(file, small_plan) is :damaged(:write_failed(_))
 
   left = model.split(shape, saved_records())
   expect model.split(shape, unsorted).count(record => not left.has(record)) <= 2
+}
+
+test "a disk that never works again is given up after two minutes in all" {
+  file = open_records()
+  Fs.failing_changes = [each(0..writes)].list() + List.filled(1000, 0)
+  started = Clock.monotonic()
+  expect run(file, small_plan) is :damaged(:write_failed(_))
+  expect (Clock.monotonic() - started).seconds() == 120
 }
 
 test "a sync that fails is reported, even after a request to stop" {
