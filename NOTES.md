@@ -31,7 +31,7 @@ None.
 - Every signal that would end the program asks for a stop, and repeating one doesn't hurry it. The exceptions can't be caught: SIGKILL, and those that report a crash, such as SIGABRT. They lose the records in memory, as a power cut or a hard `ulimit -t` does, and the owner accepts that. Under `nohup`, SIGHUP is ignored. A signal that comes after the last read is ignored, and the sort finishes.
 - A stop may change the order of records with equal keys, and the next run keeps the order that it finds.
 - If the disk is too full even to overwrite, as btrfs or ZFS can be, the sort says so and waits for room, however long that takes, and even after a request to stop.
-- A write that fails in another way is tried five times, a second apart. Then the sort writes back the other records in memory, and exits with 5.
+- A write that fails in another way is tried every second for two minutes, even after a request to stop, and the sort says so once. A wait for room doesn't count toward them. If it never works, the sort tries once to write back each other block in memory, and exits with 5.
 - If another program changes the file's size, the sort writes back the records that still fit, and exits with 5.
 - The file is synced before the command says that it's sorted, already sorted or stopped.
 - A sort finds out whether the file is in order as it reads the pieces, under "Sorting pieces", so it reads no more than the preview said. That stage writes nothing before the first piece that has a record out of place.

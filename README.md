@@ -43,6 +43,8 @@ A number is an optional `-` or `+`, then one or more digits, with at most one `.
 
 **To stop it,** press Ctrl-C or send a plain `kill`, and wait while it writes back the records in memory. With less `--memory` it stops sooner. The next run starts from the beginning.
 
+**If a write fails,** it says so and tries again every second for two minutes, even if you've asked it to stop. Leave it running, since killing it then would lose records.
+
 **Under `ulimit -v` or `-d`,** it makes a plan that fits, or refuses before the preview. But below about `ulimit -v 65700` (64.2 MiB) or `ulimit -d 61400` (60 MiB), the program can't start at all: it exits with 102, and nothing is changed. These figures were measured on x86-64 Linux.
 
 | Exit code | The file |

@@ -720,6 +720,67 @@ test "a file that gains a misplaced record isn't said to be already sorted" with
   })
 }
 
+// What can befall a sort while it's paused.
+type Mishap = stop | append | cut | removal | failed_call | failed_sync
+
+fn befall(process: scenarios.HostProcess, mishap: Mishap) {
+  match mishap {
+    :stop => process.signal(:int)
+    :append => main_host().edit_disk(disk => disk.files["fruit"].extend("apple7\n"))
+    :cut => main_host().edit_disk(disk => disk.files["fruit"].truncate(7))
+    :removal => main_host().edit_disk(disk => { _ = disk.files.swap_remove("fruit") })
+    :failed_call => main_host().edit_disk(disk => { disk.failing_calls = [0] })
+    :failed_sync => main_host().edit_disk(disk => { disk.failing_syncs = 1 })
+  }
+}
+
+// Runs a sort, and calls `meanwhile` just before this file operation, if there are that many.
+fn paused_sort(
+  arguments: Str,
+  operation: Int,
+  meanwhile: concurrent fn(scenarios.HostProcess),
+) -> CommandResult {
+  process = scenarios.start_command(arguments)
+  (code, _) = sim.pause_at_file_operation(
+    operation,
+    1m,
+    () => process.wait_for_exit(1h),
+    _ => meanwhile(process),
+  )
+  exit_code = code else panic("the sort didn't end")
+  CommandResult { exit_code, stdout: process.stdout(), stderr: process.stderr() }
+}
+
+fn last_line(result: CommandResult) -> Text { copy result.stderr.lines().last() else "" }
+
+// The first file operation that comes after the preview.
+fn first_read(arguments: Str) -> Int {
+  contents = read_file_bytes("fruit") else []
+  var operation = 1
+  while paused_sort(arguments, operation, process => process.signal(:kill)).stdout == "" {
+    operation += 1
+  }
+
+  expect read_file_bytes("fruit") == contents
+  operation
+}
+
+test "a sort that ends early, and never wrote, says that nothing was changed" with scenarios {
+  (mishap, exit_code, reason) = each(
+    (Mishap.stop, 3, "stopped as asked"),
+    (Mishap.append, 1, "another program changed the file's size during the sort"),
+    (Mishap.removal, 1, "can't write \"fruit\": no such file or folder"),
+    (Mishap.failed_call, 4, "can't read \"fruit\": the system reported an error"),
+    (Mishap.failed_sync, 1, "can't write \"fruit\": the system reported an error"),
+  )
+  with_tool(() => {
+    write_file("fruit", sorted_fruit)
+    result = paused_sort(sort_fruit, first_read(sort_fruit), process => befall(process, mishap))
+    expect last_line(result) == "tightsort: {reason}. Nothing was changed"
+    expect result.exit_code == exit_code
+  })
+}
+
 // Checks a file, and expects it to be left as it was.
 fn checked(contents: [u8], options: Str) -> CommandResult {
   write_file("checked", contents)

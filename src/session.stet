@@ -27,8 +27,8 @@ pub const stop_signals: List<SignalKind> = SignalKind.all.filter(signal => {
   signal.can_be_received and signal is not :winch | :chld | :cont | :tstp | :urg
 })
 
-// How often a write is tried, a second apart, if it fails for any reason but a full disk.
-const max_tries = 5
+// How long a write is tried, every second, if it fails for any reason but a full disk.
+const patience = 2m
 
 pub fn run(file: RecordFile, plan: Plan) -> Outcome {
   proved require plan.file_size == file.size
@@ -163,12 +163,21 @@ Session is Device {
 fn Session.write_patiently(edit self, at: Int, bytes: [u8]) {
   proved require 0 <= at, at + bytes.size <= @file.size
 
-  var tries = 0, has_asked = false
+  // Only failed tries and the second after each use up the patience, so a wait for room doesn't.
+  var spent = 0s, has_asked = false
   loop {
+    began = Clock.monotonic()
     @file.write(at, bytes) catch io.Error(e) {
       if e.reason is not :full {
-        tries += 1
-        if tries == max_tries or @halt is some(:damaged(:write_failed(_))) { fail e }
+        if spent >= patience or @halt is some(:damaged(:write_failed(_))) { fail e }
+        if spent == 0s {
+          @progress.say(
+            "A write failed. The sort is trying again for two minutes, and killing it would lose"
+              + " records"
+          )
+        }
+
+        spent += Clock.monotonic() - began + 1s
       } else if not replace(edit has_asked, true) {
         @progress.say(
           "The disk is too full to overwrite the file. Free some space, and the sort will go on."

@@ -1,0 +1,60 @@
+#!/usr/bin/env python3
+# The runtime prints lines of its own when a sync or a close goes wrong, and only a real disk shows
+# them. This has strace put faults into the built program, $PROGRAM. It runs in an empty folder.
+import os
+import subprocess
+import sys
+import time
+
+if subprocess.run("strace -o /dev/null true", shell=True, capture_output=True).returncode != 0:
+    with open(os.environ["SKIP_FILE"], "w") as skip:
+        skip.write("needs strace")
+    sys.exit(0)
+
+in_order = [b"%07d\n" % n for n in range(1000)]
+UNCHANGED = "Nothing was changed"
+DAMAGED = "THE FILE MAY BE DAMAGED: some records may be missing, and others repeated"
+
+
+def run(contents, fault, meanwhile=None):
+    """Returns the exit code, and the lines after the progress. `meanwhile` runs during the sync."""
+    with open("records", "wb") as file:
+        file.writelines(contents)
+    with open("trace", "w+") as trace:
+        command = ["strace", "-o", "trace", "-e", f"inject={fault}", os.environ["PROGRAM"]]
+        process = subprocess.Popen(
+            [*command, "records", "-r", "8"], stdout=subprocess.PIPE, stderr=subprocess.PIPE, text=True
+        )
+        if meanwhile:
+            seen = ""
+            while "fsync(" not in seen:
+                assert process.poll() is None
+                time.sleep(0.001)
+                seen += trace.read()
+            meanwhile()
+        lines = process.communicate()[1].splitlines()
+    assert lines[:2] == ["Sorting pieces: done", "Waiting for the disk to save it all"], lines
+    return process.returncode, lines[2:]
+
+
+def remove():
+    os.remove("records")
+
+
+def replace():
+    open("other", "w").close()
+    os.rename("other", "records")
+
+
+for contents, code, ending in [(in_order, 1, UNCHANGED), (in_order[::-1], 5, DAMAGED)]:
+    failure = 'tightsort: can\'t write "records": {}. ' + ending
+    result = run(contents, "fsync:error=EIO")
+    assert result == (code, [failure.format("the system reported an error")]), result
+
+    for meanwhile in [remove, replace]:
+        result = run(contents, "fsync:delay_enter=2s", meanwhile)
+        assert result == (code, [failure.format("no such file or folder")]), result
+
+# Once the file is synced, a close that fails loses nothing.
+result = run(in_order[::-1], "close:error=EIO")
+assert result == (0, ["tightsort: sorted 1,000 records"]), result
