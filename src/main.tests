@@ -734,21 +734,23 @@ fn befall(process: scenarios.HostProcess, mishap: Mishap) {
   }
 }
 
-// Runs a sort, and calls `meanwhile` just before this file operation, if there are that many.
+// Runs a sort, and calls `meanwhile` just before this file operation. Also returns whether there
+// were that many.
 fn paused_sort(
   arguments: Str,
   operation: Int,
   meanwhile: concurrent fn(scenarios.HostProcess),
-) -> CommandResult {
+) -> (CommandResult, Bool) {
   process = scenarios.start_command(arguments)
-  (code, _) = sim.pause_at_file_operation(
+  (code, paused) = sim.pause_at_file_operation(
     operation,
     1m,
     () => process.wait_for_exit(1h),
     _ => meanwhile(process),
   )
   exit_code = code else panic("the sort didn't end")
-  CommandResult { exit_code, stdout: process.stdout(), stderr: process.stderr() }
+  result = CommandResult { exit_code, stdout: process.stdout(), stderr: process.stderr() }
+  (result, paused is not none)
 }
 
 fn last_line(result: CommandResult) -> Text { copy result.stderr.lines().last() else "" }
@@ -757,7 +759,7 @@ fn last_line(result: CommandResult) -> Text { copy result.stderr.lines().last() 
 fn first_read(arguments: Str) -> Int {
   contents = read_file_bytes("fruit") else []
   var operation = 1
-  while paused_sort(arguments, operation, process => process.signal(:kill)).stdout == "" {
+  while paused_sort(arguments, operation, process => process.signal(:kill)).0.stdout == "" {
     operation += 1
   }
 
@@ -775,9 +777,43 @@ test "a sort that ends early, and never wrote, says that nothing was changed" wi
   )
   with_tool(() => {
     write_file("fruit", sorted_fruit)
-    result = paused_sort(sort_fruit, first_read(sort_fruit), process => befall(process, mishap))
+    (result, _) =
+      paused_sort(sort_fruit, first_read(sort_fruit), process => befall(process, mishap))
     expect last_line(result) == "tightsort: {reason}. Nothing was changed"
     expect result.exit_code == exit_code
+  })
+}
+
+test "whatever befalls a sort, its last line says truly whether it wrote" with scenarios {
+  (before, arguments) = (each(sorted_fruit, reversed_fruit), each("fruit -r 7", sort_fruit))
+  mishap = each(Mishap.stop, :append, :cut, :failed_call, :failed_sync)
+  unwritten = match mishap {
+    :append => "{before}apple7\n"
+    :cut => "{before[..7]}"
+    else => before.text()
+  }
+
+  with_tool(() => {
+    write_file("fruit", before)
+    var operation = first_read(arguments), was_reached = true
+    while was_reached {
+      main_host().edit_disk(disk => {
+        (disk.failing_calls, disk.failing_syncs) = ([], 0)
+        disk.files["fruit"] = copy before.bytes
+      })
+
+      var result = CommandResult {}
+      (result, was_reached) = paused_sort(arguments, operation, process => befall(process, mishap))
+      line = last_line(result)
+      is_unwritten = read_file("fruit") == if was_reached { unwritten } else { before }
+      expect line.ends_with(". Nothing was changed") == is_unwritten
+      expect line.contains("DAMAGED") == (result.exit_code == 5)
+      if is_unwritten {
+        expect result.exit_code != 5 and not line.contains("isn't sorted")
+      }
+
+      operation += 1
+    }
   })
 }
 

@@ -79,6 +79,9 @@ fn Session.sort(edit self, plan: Plan) -> Outcome {
     result is :damaged(_) or @has_written == old @has_written
   }
 
+  // Damage is only reported of a file that it tried to write.
+  claim if result is :damaged(_) { @has_written }
+
   // Anything but damage is only reported once all the writes have been synced.
   claim result is :damaged(_) or io.File.sync returned _
   claim before io.File.write_at(_, _, _) { io.File.sync never called }
