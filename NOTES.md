@@ -17,6 +17,7 @@ None.
 11. A check never changes my file.
 12. A sort never writes to a file that's already in order, even if I stop it.
 13. A sort says "already sorted" of just the files that were in order when it began.
+14. It says "Nothing was changed" only if that's true, and warns of damage only if it tried to write.
 
 ## Other rules that a user would notice
 - A file whose size isn't a whole number of records is refused, and so is anything but a regular file.
@@ -32,10 +33,10 @@ None.
 - A stop may change the order of records with equal keys, and the next run keeps the order that it finds.
 - If the disk is too full even to overwrite, as btrfs or ZFS can be, the sort says so and waits for room, however long that takes, and even after a request to stop.
 - A write that fails in another way is tried every second for two minutes, even after a request to stop, and the sort says so once. A wait for room doesn't count toward them. If it never works, the sort tries once to write back each other block in memory, and exits with 5.
-- If another program changes the file's size, the sort writes back the records that still fit, and exits with 5.
+- If another program changes the file's size, the sort writes back the records that still fit, and exits with 5. If it hadn't tried a write yet, it makes none, and exits with 1.
 - The file is synced before the command says that it's sorted, already sorted or stopped.
 - A sort finds out whether the file is in order as it reads the pieces, under "Sorting pieces", so it reads no more than the preview said. That stage writes nothing before the first piece that has a record out of place.
-- A sort of a file that's in order can still be stopped, or meet a failed read, a failed sync or a change of size. It then gives the same message and exit code as for any other file, though it has written nothing.
+- A sort of a file that's in order still syncs it, and so can meet a failed sync, a removal or a change of size. It then exits with 1.
 - A key's START and SIZE are plain digits, and its words are in lower case.
 - Only the space, byte 32, may surround a number. A key that takes in a tab or the line's ending has no number.
 - The lines about missing numbers come in the order of the keys, and before the line that says the file is sorted, or already sorted. There are none after a stop, a failure, a preview or "Not in order".

@@ -50,12 +50,14 @@ A number is an optional `-` or `+`, then one or more digits, with at most one `.
 | Exit code | The file |
 |-|-|
 | 0 | is sorted, was found to be in order, or was only previewed |
-| 1 | is unchanged: the sort or the check was refused, and the message says why |
+| 1 | is unchanged: the sort or the check was refused, or met one of 5's faults before it had tried a write. The message says why |
 | 2 | is unchanged: the command line is wrong |
 | 3 | has every record exactly once, but may not be sorted: you asked it to stop. After a check, or if it was in order, it's unchanged |
 | 4 | may not be sorted, since a read failed. The records in memory were written back |
-| 5 | may be damaged, since a write or the final sync failed, or another program resized or removed it |
+| 5 | may be damaged: the sort had tried to write, and a write or the final sync failed, or another program resized or removed it |
 | 6 | is unchanged: the check found that it isn't in order |
+
+If a sort ends early without having tried a write, its last line gives the reason and ends with "Nothing was changed", whatever its exit code.
 
 On a fast disk, 10 GB of 100-byte records took 46 seconds in 256 MiB, on one core, and 5 seconds if it was already in order. Keys with words take longer: 3 GB took 28 seconds by a name, a date and an amount, and 3 seconds to check.
 

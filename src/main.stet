@@ -13,7 +13,7 @@ import ./options { Options }
 import ./plan { Plan }
 import ./preview
 import ./record_file { RecordFile, Resized, Unwritable }
-import ./session { Outcome }
+import ./session { Halt, Outcome }
 
 // The only change that the program makes to any file is to write over bytes that this one has.
 claim never uses files except [
@@ -38,8 +38,6 @@ table Exit       | code: u8 {
   may_be_damaged | 5
   not_in_order   | 6
 }
-
-const damage_warning = "THE FILE MAY BE DAMAGED: some records may be missing, and others repeated"
 
 data PartialRecord { file_size: Size, record_size: Size }
 
@@ -121,9 +119,10 @@ fn run_sort(options: Options) -> u8 {
 spec fn exit_for(outcome: Outcome) -> Int {
   match outcome {
     :sorted(_) | :already_sorted(_) => 0
-    :stopped => 3
-    :read_failed(_) => 4
-    :damaged(_) => 5
+    :unchanged(:fault(_)) => 1
+    :unchanged(:stopped) | :halted(:stopped) => 3
+    :unchanged(:read_failed(_)) | :halted(:read_failed(_)) => 4
+    :halted(:fault(_)) => 5
   }
 }
 
@@ -140,19 +139,35 @@ fn report_outcome(outcome: Outcome, chosen: Plan) -> u8 {
       report_missing(missing)
       report(:done, "already sorted, {records}. Nothing was changed")
     }
-    :stopped => report(
-      :stopped,
-      "stopped as asked. The file isn't sorted yet, but it has every record exactly once",
+    :unchanged(halt) => report(
+      if halt is :fault(_) { :refused } else { exit_after(halt) },
+      "{reason_for(halt)}. Nothing was changed",
     )
-    :read_failed(e) => report(
-      :read_failed,
-      "can't read {e}. The sort has stopped, and all the records that it had read are written back",
-    )
-    :damaged(:write_failed(e)) => report(:may_be_damaged, "can't write {e}. {damage_warning}")
-    :damaged(:resized) => report(
-      :may_be_damaged,
-      "another program changed the file's size during the sort. {damage_warning}",
-    )
+    :halted(halt) => report(exit_after(halt), "{reason_for(halt)}. {state_after(halt)}")
+  }
+}
+
+fn reason_for(halt: Halt) -> Text {
+  match halt {
+    :stopped => "stopped as asked"
+    :read_failed(e) => "can't read {e}"
+    :fault(:write_failed(e)) => "can't write {e}"
+    :fault(:resized) => "another program changed the file's size during the sort"
+  }
+}
+
+table exit_after(halt: Halt) -> Exit {
+  :stopped        => :stopped
+  :read_failed(_) => :read_failed
+  :fault(_)       => :may_be_damaged
+}
+
+// What has become of a file that the sort has written.
+fn state_after(halt: Halt) -> Text {
+  match halt {
+    :stopped => "The file isn't sorted yet, but it has every record exactly once"
+    :read_failed(_) => "The sort has stopped, and all the records that it had read are written back"
+    :fault(_) => "THE FILE MAY BE DAMAGED: some records may be missing, and others repeated"
   }
 }
 

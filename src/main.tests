@@ -451,7 +451,9 @@ test "a record that's added at any moment is kept, and the exit code is true" wi
 
     after = read_file("fruit") else ""
     expect after.lines().sorted() == "apple7\n{sorted_fruit}".lines()
-    expect result.exit_code == if after.lines().is_sorted() { 0 } else { 5 }
+    is_unwritten = after == "{fruit}apple7\n"
+    expect result.exit_code
+      == if after.lines().is_sorted() { 0 } else if is_unwritten { 1 } else { 5 }
   })
 }
 
@@ -716,7 +718,7 @@ test "a file that gains a misplaced record isn't said to be already sorted" with
 
     if operation == 30 { expect was_added is none }  // So no operation was left out.
     expect result.stderr.contains("already sorted") == (was_added is none)
-    expect result.exit_code == if (read_file("fruit") else "").lines().is_sorted() { 0 } else { 5 }
+    expect result.exit_code == if (read_file("fruit") else "").lines().is_sorted() { 0 } else { 1 }
   })
 }
 

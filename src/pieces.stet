@@ -36,7 +36,11 @@ pub fn sort_pieces<D: Device>(
     result.was_in_order == plan.shape.is_in_order((old device).contents())
   }
 
-  claim if succeeds and result.was_in_order { device.contents() == (old device).contents() }
+  claim if succeeds and result.was_in_order {
+    device.contents() == (old device).contents()
+      and device.has_written() == (old device).has_written()
+  }
+
   claim if device.is_faithful() and plan.shape.is_in_order((old device).contents()) {
     device.has_written() == (old device).has_written()
   }

@@ -77,13 +77,14 @@ pub spec fn RecordFile.holds(self, contents: [u8]) -> Bool {
   contents.size == @size and io.holds(@file.name, contents)
 }
 
-// If the file has been resized, this fails, but it still writes bytes that the file has room for,
-// since they may be the only copy of their records.
-pub fn RecordFile.write(self, at: Int, bytes: [u8]) {
+// If the file has been resized, this fails. But once a write has been tried, it still writes bytes
+// that the file has room for, since they may be the only copy of their records.
+pub fn RecordFile.write(self, at: Int, bytes: [u8], edit has_tried: Bool) {
   require 0 <= at, at + bytes.size <= @size
   proved require 0 <= at, at + bytes.size <= @size
   claim before io.File.write_at(_, start, written) { start + written.size <= @size }
   claim never uses files except [io.File.size, io.File.write_at]
+  claim has_tried == (old has_tried or io.File.write_at called)
 
   // Another program may have cut the file short, and a write past its end would make it grow.
   claim before io.File.write_at(_, start, written) {
@@ -91,7 +92,11 @@ pub fn RecordFile.write(self, at: Int, bytes: [u8]) {
   }
 
   size_now = @file.size()
-  if at + bytes.size <= size_now { @file.write_at(at, bytes) }
+  if size_now == @size or (has_tried and at + bytes.size <= size_now) {
+    has_tried = true
+    @file.write_at(at, bytes)
+  }
+
   if size_now != @size { fail Resized {} }
 }
 

@@ -11,16 +11,14 @@ import ./progress { Progress }
 import ./record_file { RecordFile, Resized }
 import ./sort
 
-// After any of these but `damaged`, the file has every record exactly once, and is synced.
-pub type Outcome =
-  | sorted(Missing)
-  | already_sorted(Missing)
-  | stopped
-  | read_failed(io.Error)
-  | damaged(Damage)
+// A sort that didn't finish is `unchanged` if it never tried a write, and `halted` if it did.
+pub type Outcome = sorted(Missing) | already_sorted(Missing) | unchanged(Halt) | halted(Halt)
 
-// Why records may have been lost.
-pub type Damage = write_failed(io.Error) | resized
+// Why a sort didn't finish.
+pub type Halt = stopped | read_failed(io.Error) | fault(Fault)
+
+// After any other halt, the file has every record exactly once, and is synced.
+pub type Fault = write_failed(io.Error) | resized
 
 // Any signal that would otherwise end the program with records in memory is a request to stop.
 pub const stop_signals: List<SignalKind> = SignalKind.all.filter(signal => {
@@ -45,26 +43,30 @@ pub fn run(file: RecordFile, plan: Plan) -> Outcome {
 // which are given here makes no difference to what runs.
 fn placeholder(size: Size) -> ProofOnly<List<u8>> { proof_only(repeated_byte(0, size)) }
 
-// Once `halt` is set, nothing more is read.
+// Once `halt` is set, nothing more is read. If no write has been tried by then, the rest are
+// skipped, though `contents` and `has_written` still count them.
 type Session {
   file: read RecordFile,
   signals: read SignalQueue,
   progress: Progress,
-  halt: Outcome? = none,
+  halt: Halt? = none,
+  has_tried_write: Bool = false,
   contents: ProofOnly<List<u8>>,
   has_written: ProofOnly<Bool> = proof_only(false),
+  has_skipped: ProofOnly<Bool> = proof_only(false),
   has_misread: ProofOnly<Bool> = proof_only(false),
 }
   claim @contents.size == @file.size
-  claim @halt is not some(:sorted(_) | :already_sorted(_))
+  claim if @has_tried_write { @has_written }
+  claim if @has_skipped { @halt is not none and not @has_tried_write }
+
+spec fn Outcome.is_fault(self) -> Bool { self is :unchanged(:fault(_)) | :halted(:fault(_)) }
 
 fn Session.sort(edit self, plan: Plan) -> Outcome {
-  proved require plan.file_size == @file.size
+  proved require plan.file_size == @file.size, not @has_written
 
   // So long as reads gave back what was in the file, each outcome tells the truth about it.
-  claim @has_misread
-    or result is :damaged(_)
-    or plan.shape.has_same_records(@contents, old @contents)
+  claim @has_misread or result.is_fault() or plan.shape.has_same_records(@contents, old @contents)
   claim if result is :sorted(_) | :already_sorted(_) and not @has_misread {
     plan.shape.is_in_order(@contents)
   }
@@ -76,18 +78,19 @@ fn Session.sort(edit self, plan: Plan) -> Outcome {
 
   // A file that was in order is never written, even if the sort is stopped or a read fails.
   claim if plan.shape.is_in_order(old @contents) and not @has_misread {
-    result is :damaged(_) or @has_written == old @has_written
+    result.is_fault() or not @has_written
   }
 
-  // Damage is only reported of a file that it tried to write.
-  claim if result is :damaged(_) { @has_written }
+  // Only a file that no write was tried on is called unchanged, and only another can be damaged.
+  claim if result is :already_sorted(_) | :unchanged(_) { not @has_tried_write }
+  claim if result is :halted(_) { @has_tried_write }
 
-  // Anything but damage is only reported once all the writes have been synced.
-  claim result is :damaged(_) or io.File.sync returned _
+  // Anything but a fault is only reported once all the writes have been synced.
+  claim result.is_fault() or io.File.sync returned _
   claim before io.File.write_at(_, _, _) { io.File.sync never called }
 
   // It's also only reported if the file was last seen with the size that was sorted.
-  claim result is :damaged(_) or (last io.File.size returned size and size == @file.size)
+  claim result.is_fault() or (last io.File.size returned size and size == @file.size)
 
   findings = sort.sort(edit self, plan) catch _ {
     @halt = @halt else :stopped
@@ -95,22 +98,31 @@ fn Session.sort(edit self, plan: Plan) -> Outcome {
   }
 
   @progress.end(if @halt is none { "done" } else { "stopped" })
+  @sync()
+  if @halt is some(halt) {
+    return if @has_tried_write { :halted(halt) } else { :unchanged(halt) }
+  }
+
+  if findings.was_in_order { :already_sorted(findings.missing) } else { :sorted(findings.missing) }
+}
+
+fn Session.sync(edit self) {
+  claim @halt is some(:fault(_))
+    or (io.File.sync returned _ and last io.File.size returned size and size == @file.size)
+
   @progress.say("Waiting for the disk to save it all")
   @file.sync() catch failure {
     match failure {
-      io.Error(e) => @note_damage(:write_failed(e))
-      Resized(_) => @note_damage(:resized)
+      io.Error(e) => @note_fault(:write_failed(e))
+      Resized(_) => @note_fault(:resized)
     }
   }
-
-  if @halt is some(halt) { return halt }
-  if findings.was_in_order { :already_sorted(findings.missing) } else { :sorted(findings.missing) }
 }
 
 Session is Device {
   spec fn contents(self) -> [u8] { @contents }
   spec fn has_written(self) -> Bool { @has_written }
-  spec fn is_faithful(self) -> Bool { not @has_misread and @halt is not some(:damaged(_)) }
+  spec fn is_faithful(self) -> Bool { not @has_misread and @halt is not some(:fault(_)) }
 
   // The bar counts the bytes that are read, and the bytes that are written or left.
   fn begin(edit self, stage: Stage, bytes: Size) { @progress.begin(stage, 2 * bytes) }
@@ -124,14 +136,16 @@ Session is Device {
 
     if @halt is none and @signals.next(wait: 0s) is not none {
       @halt = :stopped
-      @progress.say("Stopping. Leave this running while the records in memory are written back")
+      if @has_tried_write {
+        @progress.say("Stopping. Leave this running while the records in memory are written back")
+      }
     }
 
     if @halt is not none { fail Halted {} }
     @file.read(at, edit into) catch failure {
       @halt = match failure {
         io.Error(e) => :read_failed(e)
-        Resized(_) => :damaged(:resized)
+        Resized(_) => :fault(:resized)
       }
 
       fail Halted {}
@@ -144,17 +158,18 @@ Session is Device {
   fn write(edit self, at: Int, bytes: [u8]) {
     // `contents` follows the real file: it's given just these bytes, and takes them or is reported.
     claim before io.File.write_at(_, start, written) { start == at and written == bytes }
-    claim @halt is some(:damaged(_)) or last io.File.write_at returned _
-
-    @write_patiently(at, bytes) catch failure {
-      match failure {
-        io.Error(e) => @note_damage(:write_failed(e))
-        Resized(_) => @note_damage(:resized)
-      }
-    }
+    claim @halt is some(:fault(_)) or @has_skipped or last io.File.write_at returned _
+    claim @has_tried_write == (old @has_tried_write or io.File.write_at called)
 
     @contents = proof_only(overwritten(@contents, at, bytes))
     @has_written = proof_only(true)
+    @write_patiently(at, bytes) catch failure {
+      match failure {
+        io.Error(e) => @note_fault(:write_failed(e))
+        Resized(_) => @note_fault(:resized)
+      }
+    }
+
     @progress.advance(bytes.size)
   }
 
@@ -164,15 +179,21 @@ Session is Device {
 // These bytes may be the only copy of their records. A disk that copies on write can be too full
 // even to overwrite, and someone can mend that, so this waits for as long as it takes.
 fn Session.write_patiently(edit self, at: Int, bytes: [u8]) {
-  proved require 0 <= at, at + bytes.size <= @file.size
+  proved require 0 <= at, at + bytes.size <= @file.size, @has_written
 
   // Only failed tries and the second after each use up the patience, so a wait for room doesn't.
   var spent = 0s, has_asked = false
   loop {
+    // Until the first write, the file has every record, so a halt leaves nothing to write back.
+    if not @has_tried_write and @halt is not none {
+      @has_skipped = proof_only(true)
+      return
+    }
+
     began = Clock.monotonic()
-    @file.write(at, bytes) catch io.Error(e) {
+    @file.write(at, bytes, edit @has_tried_write) catch io.Error(e) {
       if e.reason is not :full {
-        if spent >= patience or @halt is some(:damaged(:write_failed(_))) { fail e }
+        if spent >= patience or @halt is some(:fault(:write_failed(_))) { fail e }
         if spent == 0s {
           @progress.say(
             "A write failed. The sort is trying again for two minutes, and killing it would lose"
@@ -196,7 +217,7 @@ fn Session.write_patiently(edit self, at: Int, bytes: [u8]) {
   }
 }
 
-// Damage outranks any other reason to halt, and the first write that failed outranks other damage.
-fn Session.note_damage(edit self, damage: Damage) {
-  if @halt is not some(:damaged(:write_failed(_))) { @halt = :damaged(damage) }
+// A fault outranks any other reason to halt, and the first write that failed outranks other faults.
+fn Session.note_fault(edit self, fault: Fault) {
+  if @halt is not some(:fault(:write_failed(_))) { @halt = :fault(fault) }
 }

@@ -33,8 +33,10 @@ test "a request to stop, at any read, leaves every record on the disk" {
   for _ in 0..quiet_reads { Signals.received.answer_next(:quiet) }
   if quiet_reads < reads { Signals.received.answer_next(:ok(:int)) }
 
+  // The first write comes after the two reads of the first piece.
+  stopped: Outcome = if quiet_reads < 2 { :unchanged(:stopped) } else { :halted(:stopped) }
   expect run(open_records(), small_plan)
-    == if quiet_reads < reads { :stopped } else { :sorted(Missing {}) }
+    == if quiet_reads < reads { stopped } else { :sorted(Missing {}) }
   expect model.has_same_records(shape, saved_records(), unsorted)
 }
 
@@ -42,7 +44,7 @@ test "a request to stop, at any read, leaves every record on the disk" {
 // more.
 test "each of the usual signals asks for a stop" {
   Signals.scheduled.push(each(:int, :term, :hup, :quit, :xcpu, :pwr, :alrm, :usr1, :usr2, :vtalrm))
-  expect run(open_records(), small_plan) == :stopped
+  expect run(open_records(), small_plan) == :unchanged(:stopped)
   expect saved_records() == unsorted.bytes
 }
 
@@ -56,7 +58,7 @@ test "a read that fails, at any point, leaves every record on the disk" {
   saved = saved_records()
 
   // If the call was a write, it was tried again.
-  expect outcome is :read_failed(_)
+  expect outcome is :unchanged(:read_failed(_)) | :halted(:read_failed(_))
     or (outcome == :sorted(Missing {}) and saved == model.sort(shape, unsorted))
   expect model.has_same_records(shape, saved, unsorted)
 }
@@ -64,7 +66,7 @@ test "a read that fails, at any point, leaves every record on the disk" {
 test "a read that finds the file cut short isn't taken for a harmless failure" {
   file = open_records()
   Fs.files["records"].truncate(6)
-  expect run(file, small_plan) == :damaged(:resized)
+  expect run(file, small_plan) == :unchanged(:fault(:resized))
   expect Fs.files["records"] == unsorted.bytes[..6]
 }
 
@@ -98,7 +100,7 @@ test "no outage of up to two minutes loses a record, even after a request to sto
   expect (Clock.monotonic() - started).seconds() == failures
   saved = saved_records()
   expect model.has_same_records(shape, saved, unsorted)
-  expect (is_stopped and outcome == :stopped)
+  expect (is_stopped and outcome == :halted(:stopped))
     or (outcome == :sorted(Missing {}) and saved == model.sort(shape, unsorted))
 }
 
@@ -113,7 +115,7 @@ test "each write has its own two minutes" {
 test "a write that never works is reported, and costs only its own block" {
   file = open_records()
   Fs.failing_changes = [each(0..writes)].list() + List.filled(tries_in_two_minutes - 1, 0)
-  expect run(file, small_plan) is :damaged(:write_failed(_))
+  expect run(file, small_plan) is :halted(:fault(:write_failed(_)))
 
   left = model.split(shape, saved_records())
   expect model.split(shape, unsorted).count(record => not left.has(record)) <= 2
@@ -123,15 +125,25 @@ test "a disk that never works again is given up after two minutes in all" {
   file = open_records()
   Fs.failing_changes = [each(0..writes)].list() + List.filled(1000, 0)
   started = Clock.monotonic()
-  expect run(file, small_plan) is :damaged(:write_failed(_))
+  expect run(file, small_plan) is :halted(:fault(:write_failed(_)))
   expect (Clock.monotonic() - started).seconds() == 120
 }
 
 test "a sync that fails is reported, even after a request to stop" {
   file = open_records()
-  if each(false, true) { Signals.scheduled.push(:int) }
+  stop_at: Int? = each(none, some(0), some(5))
+  if stop_at is some(quiet_reads) {
+    for _ in 0..quiet_reads { Signals.received.answer_next(:quiet) }
+    Signals.received.answer_next(:ok(:int))
+  }
+
   Fs.failing_syncs = 1
-  expect run(file, small_plan) is :damaged(:write_failed(_))
+  outcome = run(file, small_plan)
+  if stop_at == 0 {
+    expect outcome is :unchanged(:fault(:write_failed(_)))
+  } else {
+    expect outcome is :halted(:fault(:write_failed(_)))
+  }
 }
 
 const in_order = "aAbBcCdDeEfFgGhHiIjJkKlLmM"
@@ -141,14 +153,14 @@ test "a request to stop, at any read, writes nothing to a file that's in order" 
   for _ in 0..quiet_reads { Signals.received.answer_next(:quiet) }
   Signals.received.answer_next(:ok(:int))
 
-  expect run(open_records(in_order), small_plan) == :stopped
+  expect run(open_records(in_order), small_plan) == :unchanged(:stopped)
   expect Disk.write_at never called
 }
 
 test "a read that fails, at any point, writes nothing to a file that's in order" {
   file = open_records(in_order)
   Fs.failing_calls = [each(0..small_plan.block_count())]
-  expect run(file, small_plan) is :read_failed(_)
+  expect run(file, small_plan) is :unchanged(:read_failed(_))
   expect Disk.write_at never called
 }
 
@@ -157,7 +169,7 @@ test "a failed sync or a change of size is reported, and writes nothing to a fil
   size = each(6, 26, 28)
   if size == in_order.size { Fs.failing_syncs = 1 }
   Fs.files["records"] = "{in_order}nN".bytes[..size]
-  expect run(file, small_plan) is :damaged(_)
+  expect run(file, small_plan) is :unchanged(:fault(_))
   expect Disk.write_at never called
 }
 

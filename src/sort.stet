@@ -35,7 +35,10 @@ pub fn sort<D: Device>(edit device: D, plan: Plan) -> Findings {
     device.has_written() == (old device).has_written()
   }
 
-  claim if succeeds and result.was_in_order { device.contents() == (old device).contents() }
+  claim if succeeds and result.was_in_order {
+    device.contents() == (old device).contents()
+      and device.has_written() == (old device).has_written()
+  }
 
   if plan.file_size == 0 { return Findings { was_in_order: true, missing: Missing {} } }
 
