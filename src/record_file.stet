@@ -2,11 +2,20 @@
 import file_details
 import io
 import system { Disk }
-import unix { FileInfo, Process }
+import unix { FileInfo, Metadata, Process }
 
 // `size` is the file's size when it was opened. `unstored` is how many of its bytes take no room on
 // the disk, because it's sparse or compressed. They may once they've been written.
-pub type RecordFile { file: io.File, pub readonly size: Size, pub readonly unstored: Int }
+//
+// A sync through a handle that can write makes the runtime print a line of its own if the file has
+// been removed. So a sort syncs through `read_only`, and looks for a removal itself.
+pub type RecordFile {
+  file: io.File,
+  read_only: io.File? = none,
+  counts_links: Bool,  // Some file systems always say that a file has none.
+  pub readonly size: Size,
+  pub readonly unstored: Int,
+}
 
 // Why writes over the file's own bytes would fail partway through the sort.
 pub type Unwritable = no_room(needed: Int, free: Int) | over_size_limit(Int)
@@ -23,7 +32,12 @@ pub fn RecordFile.open_to_sort(path: Path) -> RecordFile {
 
   file = io.open_to_write(path, create: false)
   file.lock(wait: 0s)
-  writable(measure(file))
+  read_only = io.open(path)
+  if not metadata_of(read_only).is_same_file(metadata_of(file)) { fail io.error(path, :changed) }
+
+  var opened = measure(file)
+  opened.read_only = read_only
+  writable(opened)
 }
 
 // A preview needs no right to write the file, but it's refused where a sort couldn't finish.
@@ -40,12 +54,16 @@ fn measure(take file: io.File) -> RecordFile {
   claim if succeeds { io.File.size returned result.size }
 
   size = file.size()
-  unstored = match FileInfo.stat_of(file.handle) {
-    :ok(metadata) => max(size - metadata.blocks * 512, 0)
+  metadata = metadata_of(file)
+  unstored = max(size - metadata.blocks * 512, 0)
+  RecordFile { file, counts_links: metadata.links > 0, size, unstored }
+}
+
+fn metadata_of(file: io.File) -> Metadata {
+  match FileInfo.stat_of(file.handle) {
+    :ok(metadata) => metadata
     :failed(reason) => fail file.error(reason)
   }
-
-  RecordFile { file, size, unstored }
 }
 
 fn writable(take opened: RecordFile) -> RecordFile {
@@ -100,8 +118,17 @@ pub fn RecordFile.write(self, at: Int, bytes: [u8], edit has_tried: Bool) {
   if size_now != @size { fail Resized {} }
 }
 
+// If the sync itself fails, the file is closed.
 pub fn RecordFile.sync(self) {
-  @file.sync()
+  syncer = @read_only else @file
+  syncer.sync() catch e {
+    // If they were only dropped, the runtime would report the failure again, in a line of its own.
+    _ = Disk.close(syncer.handle)
+    _ = Disk.close(@file.handle)
+    fail e
+  }
+
+  if @counts_links and metadata_of(@file).links == 0 { fail @file.error(:missing) }
   @check_size()
 }
 

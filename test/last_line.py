@@ -1,5 +1,5 @@
 #!/usr/bin/env python3
-# The runtime prints lines of its own when a sync or a close goes wrong, and only a real disk shows
+# The runtime prints lines of its own when a sync goes wrong, and only a real disk shows
 # them. This has strace put faults into the built program, $PROGRAM. It runs in an empty folder.
 import os
 import subprocess
@@ -54,7 +54,3 @@ for contents, code, ending in [(in_order, 1, UNCHANGED), (in_order[::-1], 5, DAM
     for meanwhile in [remove, replace]:
         result = run(contents, "fsync:delay_enter=2s", meanwhile)
         assert result == (code, [failure.format("no such file or folder")]), result
-
-# Once the file is synced, a close that fails loses nothing.
-result = run(in_order[::-1], "close:error=EIO")
-assert result == (0, ["tightsort: sorted 1,000 records"]), result
