@@ -819,6 +819,18 @@ test "whatever befalls a sort, its last line says truly whether it wrote" with s
   })
 }
 
+const called_off = "tightsort: stopped as asked. Nothing was changed"
+
+test "Ctrl-C during the last read of a file that fits in memory calls the sort off" with scenarios {
+  with_tool(() => {
+    write_file("fruit", four_fruit)
+    arguments = "fruit -r 7"  // The file is one block.
+    (result, _) = paused_sort(arguments, first_read(arguments), process => process.signal(:int))
+    expect result.exit_code == 3 and last_line(result) == called_off
+    expect read_file("fruit") == four_fruit
+  })
+}
+
 // Checks a file, and expects it to be left as it was.
 fn checked(contents: [u8], options: Str) -> CommandResult {
   write_file("checked", contents)
