@@ -3,6 +3,7 @@ import sim
 import server/scenarios {
   CommandResult, check_concurrent, main_host, read_file, read_file_bytes, run_command, write_file,
 }
+import unix { SignalKind }
 import ./fake_device { Few, Job }
 import ./model
 
@@ -828,6 +829,26 @@ test "Ctrl-C during the last read of a file that fits in memory calls the sort o
     (result, _) = paused_sort(arguments, first_read(arguments), process => process.signal(:int))
     expect result.exit_code == 3 and last_line(result) == called_off
     expect read_file("fruit") == four_fruit
+  })
+}
+
+test "a stop at any moment before the first write leaves the file unchanged" with scenarios {
+  before = each(reversed_fruit, sorted_fruit, "{sorted_fruit}apple7\n", "")
+  (arguments, signal) = (each("fruit -r 7", "fruit -r 7 -m 300"), each(SignalKind.int, :usr1))
+  with_tool(() => {
+    for operation in 1..100 {
+      // The first write takes two operations, one to see the file's size and one to write.
+      write_file("fruit", before)
+      _ = paused_sort(arguments, operation + 2, process => process.signal(:kill))
+      if read_file("fruit") != before { return }
+
+      (result, was_reached) = paused_sort(arguments, operation, process => process.signal(signal))
+      if not was_reached { return }
+      expect result.exit_code == 3 and last_line(result) == called_off
+      expect read_file("fruit") == before
+    }
+
+    panic("the sort neither wrote nor ended")
   })
 }
 

@@ -161,6 +161,11 @@ Session is Device {
     claim @halt is some(:fault(_)) or @has_skipped or last io.File.write_at returned _
     claim @has_tried_write == (old @has_tried_write or io.File.write_at called)
 
+    // The first write is only tried once it has seen that nobody has asked for a stop.
+    claim before RecordFile.write(_, _, _, has_tried) {
+      has_tried or last SignalQueue.next returned none
+    }
+
     @contents = proof_only(overwritten(@contents, at, bytes))
     @has_written = proof_only(true)
     @write_patiently(at, bytes) catch failure {
