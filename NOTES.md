@@ -29,7 +29,7 @@ None.
 - `--memory` is a ceiling: the sort never plans for more than what's free, or than the process's own limit, less 8 MiB. If the system won't say what's free, `--memory` is required, and the process's limit still applies.
 - The block size is chosen for a spinning disk, so the sort may make an extra pass to save seeks.
 - If the preview can't be printed, the sort is refused. If the progress can't be, the sort goes on.
-- Every signal that would end the program asks for a stop, and repeating one doesn't hurry it. The exceptions can't be caught: SIGKILL, and those that report a crash, such as SIGABRT. They lose the records in memory, as a power cut or a hard `ulimit -t` does, and the owner accepts that. Under `nohup`, SIGHUP is ignored. A signal that comes after the last read is ignored, and the sort finishes.
+- Every signal that would end the program asks for a stop, and repeating one doesn't hurry it. The exceptions can't be caught: SIGKILL, and those that report a crash, such as SIGABRT. They lose the records in memory, as a power cut or a hard `ulimit -t` does, and the owner accepts that. Under `nohup`, SIGHUP is ignored. Once it has tried a write, a signal that comes after the last read is ignored, and the sort finishes. A sort of a file that's in order obeys one until it has synced.
 - A stop may change the order of records with equal keys, and the next run keeps the order that it finds.
 - If the disk is too full even to overwrite, as btrfs or ZFS can be, the sort says so and waits for room, however long that takes, and even after a request to stop.
 - A write that fails in another way is tried every second for two minutes, even after a request to stop, and the sort says so once. A wait for room doesn't count toward them. If it never works, the sort tries once to write back each other block in memory, and exits with 5.

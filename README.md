@@ -41,7 +41,7 @@ A number is an optional `-` or `+`, then one or more digits, with at most one `.
 
 **A record size that would cut lines of text apart is refused,** even under `--preview` or `--check`. The sort looks at the file's first 65,536 bytes, or all of a shorter file. They count as text if they hold a line feed, and no byte below 32 other than tab, carriage return and line feed. If they're text, every record that lies wholly within them must end with a line feed, though it may hold several lines. This can't notice a wrong size in a file that isn't text, a bad line further on, or a wrong size of over 65,536 bytes.
 
-**To stop it,** press Ctrl-C or send a plain `kill`, and wait while it writes back the records in memory. With less `--memory` it stops sooner. The next run starts from the beginning.
+**To stop it,** press Ctrl-C or send a plain `kill`, and wait while it writes back the records in memory. If it hasn't written yet, it leaves the file unchanged. It may first finish ordering the piece that's in memory, and shows no progress meanwhile, which can take half a minute for a few gigabytes. With less `--memory` it stops sooner. The next run starts from the beginning.
 
 **If a write fails,** it says so and tries again every second for two minutes, even if you've asked it to stop. Leave it running, since killing it then would lose records.
 
@@ -52,7 +52,7 @@ A number is an optional `-` or `+`, then one or more digits, with at most one `.
 | 0 | is sorted, was found to be in order, or was only previewed |
 | 1 | is unchanged: the sort or the check was refused, or met one of 5's faults before it had tried a write. The message says why |
 | 2 | is unchanged: the command line is wrong |
-| 3 | has every record exactly once, but may not be sorted: you asked it to stop. After a check, or if it was in order, it's unchanged |
+| 3 | has every record exactly once, but may not be sorted: you asked it to stop. After a check, or a stop before the first write, it's unchanged |
 | 4 | may not be sorted, since a read failed. The records in memory were written back |
 | 5 | may be damaged: the sort had tried to write, and a write or the final sync failed, or another program resized or removed it |
 | 6 | is unchanged: the check found that it isn't in order |

@@ -3,8 +3,9 @@
 // Sorts a file of fixed-size records within the file itself, or checks its order.
 import cli
 import io
-import sockets
+import sockets { SignalQueue }
 import system
+import tasks
 import ./check { Verdict }
 import ./lines
 import ./memory
@@ -57,6 +58,23 @@ fn make_plan(options: Options, file: RecordFile) -> Plan {
 
 fn show_preview(chosen: Plan, unstored: Int) { io.write_stdout(preview.text(chosen, unstored)) }
 
+// A sort was asked to stop before it had begun.
+data CalledOff {}
+
+// The preview waits for its reader, but a request to stop doesn't.
+fn show_preview_unless_stopped(chosen: Plan, unstored: Int, signals: SignalQueue) {
+  var is_stopped = false
+  tasks.cancel_when_with(
+    edit is_stopped,
+    () => show_preview(chosen, unstored),
+    stopped => { stopped = signals.next() is not none },
+  ) catch e {
+    if not is_stopped { fail e }
+  }
+
+  if is_stopped { fail CalledOff {} }
+}
+
 // A failure is a refusal, and comes before anything has changed.
 fn run(options: Options) -> u8 {
   claim if options.check {
@@ -69,12 +87,12 @@ fn run(options: Options) -> u8 {
 fn run_sort(options: Options) -> u8 {
   claim if fails { RecordFile.write never called }
   claim if options.preview { RecordFile.write never called }
-  claim before session.run(_, followed) { show_preview(chosen: followed) returned _ }
-  claim before session.run(_, followed) {
+  claim before session.run(_, followed, _) { show_preview(chosen: followed) returned _ }
+  claim before session.run(_, followed, _) {
     any memory.budget(_) returned budget { followed.memory() <= budget }
   }
 
-  claim before session.run(_, followed) {
+  claim before session.run(_, followed, _) {
     if options.memory is some(limit) { followed.memory() <= max(limit.bytes, 0) }
   }
 
@@ -98,21 +116,25 @@ fn run_sort(options: Options) -> u8 {
 
   // The exit code is the one for the sort's own outcome.
   claim if succeeds and not options.preview {
-    any session.run(_, _) returned outcome { result == exit_for(outcome) }
+    any session.run(_, _, _) returned outcome { result == exit_for(outcome) }
   }
 
   path = options.file.path()
-  file = if options.preview {
-    RecordFile.open_to_preview(path)
-  } else {
-    RecordFile.open_to_sort(path)
+  if options.preview {
+    file = RecordFile.open_to_preview(path)
+    show_preview(make_plan(options, file), file.unstored)
+    return Exit.done.code
   }
 
-  chosen = make_plan(options, file)
-  show_preview(chosen, file.unstored)
-  if options.preview { return Exit.done.code }
+  // A queue, unlike `until_signal`, has no grace period, and a second Ctrl-C doesn't kill it.
+  (outcome, chosen) = sockets.receive_signals(session.stop_signals, signals => {
+    file = RecordFile.open_to_sort(path)
+    chosen = make_plan(options, file)
+    show_preview_unless_stopped(chosen, file.unstored, signals)
+    (session.run(file, chosen, signals), chosen)
+  })
 
-  report_outcome(session.run(file, chosen), chosen)
+  report_outcome(outcome, chosen)
 }
 
 // These are README.md's exit codes.
@@ -236,6 +258,7 @@ fn main() -> u8 {
   options = cli.read<Options>("tightsort") catch e { return cli.report(e) }
   run(options) catch refusal {
     reason = match refusal {
+      CalledOff(_) => return report(:stopped, "{reason_for(:stopped)}. Nothing was changed")
       io.Error(e) => "{e}"
       PartialRecord(e) =>
         "the file's {e.file_size} bytes aren't a whole number of {e.record_size}-byte records"

@@ -28,15 +28,13 @@ pub const stop_signals: List<SignalKind> = SignalKind.all.filter(signal => {
 // How long a write is tried, every second, if it fails for any reason but a full disk.
 const patience = 2m
 
-pub fn run(file: RecordFile, plan: Plan) -> Outcome {
+// `signals` has to be a queue of the `stop_signals`.
+pub fn run(file: RecordFile, plan: Plan, signals: SignalQueue) -> Outcome {
   proved require plan.file_size == file.size
   claim any Session.sort(_, followed) returned outcome { followed == plan and outcome == result }
 
-  // A queue, unlike `until_signal`, has no grace period, and a second Ctrl-C doesn't kill it.
-  sockets.receive_signals(stop_signals, signals => {
-    var session = Session { file, signals, progress: Progress(), contents: placeholder(file.size) }
-    session.sort(plan)
-  })
+  var session = Session { file, signals, progress: Progress(), contents: placeholder(file.size) }
+  session.sort(plan)
 }
 
 // No proof can know what a file holds at first. So `Session.sort` is proved for any contents, and
@@ -99,6 +97,7 @@ fn Session.sort(edit self, plan: Plan) -> Outcome {
 
   @progress.end(if @halt is none { "done" } else { "stopped" })
   @sync()
+  if not @has_tried_write { @look_for_stop() }
   if @halt is some(halt) {
     return if @has_tried_write { :halted(halt) } else { :unchanged(halt) }
   }
@@ -134,13 +133,7 @@ Session is Device {
       }
     }
 
-    if @halt is none and @signals.next(wait: 0s) is not none {
-      @halt = :stopped
-      if @has_tried_write {
-        @progress.say("Stopping. Leave this running while the records in memory are written back")
-      }
-    }
-
+    @look_for_stop()
     if @halt is not none { fail Halted {} }
     @file.read(at, edit into) catch failure {
       @halt = match failure {
@@ -181,6 +174,15 @@ Session is Device {
   fn leave(edit self, _at: Int, size: Size) { @progress.advance(size) }
 }
 
+fn Session.look_for_stop(edit self) {
+  if @halt is not none or @signals.next(wait: 0s) is none { return }
+
+  @halt = :stopped
+  if @has_tried_write {
+    @progress.say("Stopping. Leave this running while the records in memory are written back")
+  }
+}
+
 // These bytes may be the only copy of their records. A disk that copies on write can be too full
 // even to overwrite, and someone can mend that, so this waits for as long as it takes.
 fn Session.write_patiently(edit self, at: Int, bytes: [u8]) {
@@ -190,9 +192,12 @@ fn Session.write_patiently(edit self, at: Int, bytes: [u8]) {
   var spent = 0s, has_asked = false
   loop {
     // Until the first write, the file has every record, so a halt leaves nothing to write back.
-    if not @has_tried_write and @halt is not none {
-      @has_skipped = proof_only(true)
-      return
+    if not @has_tried_write {
+      @look_for_stop()
+      if @halt is not none {
+        @has_skipped = proof_only(true)
+        return
+      }
     }
 
     began = Clock.monotonic()

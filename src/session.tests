@@ -22,21 +22,27 @@ fn open_records(contents: [u8] = unsorted) -> RecordFile {
   RecordFile.open_to_sort("records")
 }
 
+fn sort_file(file: RecordFile) -> Outcome {
+  sockets.receive_signals(stop_signals, signals => run(file, small_plan, signals))
+}
+
 // What's on the disk after a power cut, which loses anything that wasn't synced.
 fn saved_records() -> List<u8> {
   Disk.restart(0)
   copy Fs.files["records"]
 }
 
-test "a request to stop, at any read, leaves every record on the disk" {
-  quiet_reads = each(0..=reads)
-  for _ in 0..quiet_reads { Signals.received.answer_next(:quiet) }
-  if quiet_reads < reads { Signals.received.answer_next(:ok(:int)) }
+// It looks for a stop before each read, and before the first write, which follows two reads.
+const looks = reads + 1
 
-  // The first write comes after the two reads of the first piece.
-  stopped: Outcome = if quiet_reads < 2 { :unchanged(:stopped) } else { :halted(:stopped) }
-  expect run(open_records(), small_plan)
-    == if quiet_reads < reads { stopped } else { :sorted(Missing {}) }
+test "a request to stop, at any look, leaves every record on the disk" {
+  quiet_looks = each(0..=looks)
+  for _ in 0..quiet_looks { Signals.received.answer_next(:quiet) }
+  if quiet_looks < looks { Signals.received.answer_next(:ok(:int)) }
+
+  stopped: Outcome = if quiet_looks <= 2 { :unchanged(:stopped) } else { :halted(:stopped) }
+  expect sort_file(open_records())
+    == if quiet_looks < looks { stopped } else { :sorted(Missing {}) }
   expect model.has_same_records(shape, saved_records(), unsorted)
 }
 
@@ -44,7 +50,7 @@ test "a request to stop, at any read, leaves every record on the disk" {
 // more.
 test "each of the usual signals asks for a stop" {
   Signals.scheduled.push(each(:int, :term, :hup, :quit, :xcpu, :pwr, :alrm, :usr1, :usr2, :vtalrm))
-  expect run(open_records(), small_plan) == :unchanged(:stopped)
+  expect sort_file(open_records()) == :unchanged(:stopped)
   expect saved_records() == unsorted.bytes
 }
 
@@ -54,7 +60,7 @@ const writes = reads
 test "a read that fails, at any point, leaves every record on the disk" {
   file = open_records()
   Fs.failing_calls = [each(0..reads + writes)]
-  outcome = run(file, small_plan)
+  outcome = sort_file(file)
   saved = saved_records()
 
   // If the call was a write, it was tried again.
@@ -66,14 +72,14 @@ test "a read that fails, at any point, leaves every record on the disk" {
 test "a read that finds the file cut short isn't taken for a harmless failure" {
   file = open_records()
   Fs.files["records"].truncate(6)
-  expect run(file, small_plan) == :unchanged(:fault(:resized))
+  expect sort_file(file) == :unchanged(:fault(:resized))
   expect Fs.files["records"] == unsorted.bytes[..6]
 }
 
 test "a write that's torn, at any point, is made again" {
   file = open_records()
   Fs.failing_changes = [each(0..writes)]
-  expect run(file, small_plan) == :sorted(Missing {})
+  expect sort_file(file) == :sorted(Missing {})
   expect saved_records() == model.sort(shape, unsorted)
   expect Disk.write_at.calls.size == writes + 1
 }
@@ -81,7 +87,7 @@ test "a write that's torn, at any point, is made again" {
 test "a write is tried again if the file's size can't be found" {
   file = open_records()
   Disk.size.answer_next(:failed(:other))
-  expect run(file, small_plan) == :sorted(Missing {})
+  expect sort_file(file) == :sorted(Missing {})
   expect saved_records() == model.sort(shape, unsorted)
 }
 
@@ -96,7 +102,7 @@ test "no outage of up to two minutes loses a record, even after a request to sto
   if is_stopped { Signals.after(500ms, :int) }
 
   started = Clock.monotonic()
-  outcome = run(file, small_plan)
+  outcome = sort_file(file)
   expect (Clock.monotonic() - started).seconds() == failures
   saved = saved_records()
   expect model.has_same_records(shape, saved, unsorted)
@@ -108,14 +114,14 @@ test "each write has its own two minutes" {
   file = open_records()
   outage = [1].list() + List.filled(100, 0)
   Fs.failing_changes = outage + outage + outage
-  expect run(file, small_plan) == :sorted(Missing {})
+  expect sort_file(file) == :sorted(Missing {})
   expect saved_records() == model.sort(shape, unsorted)
 }
 
 test "a write that never works is reported, and costs only its own block" {
   file = open_records()
   Fs.failing_changes = [each(0..writes)].list() + List.filled(tries_in_two_minutes - 1, 0)
-  expect run(file, small_plan) is :halted(:fault(:write_failed(_)))
+  expect sort_file(file) is :halted(:fault(:write_failed(_)))
 
   left = model.split(shape, saved_records())
   expect model.split(shape, unsorted).count(record => not left.has(record)) <= 2
@@ -125,7 +131,7 @@ test "a disk that never works again is given up after two minutes in all" {
   file = open_records()
   Fs.failing_changes = [each(0..writes)].list() + List.filled(1000, 0)
   started = Clock.monotonic()
-  expect run(file, small_plan) is :halted(:fault(:write_failed(_)))
+  expect sort_file(file) is :halted(:fault(:write_failed(_)))
   expect (Clock.monotonic() - started).seconds() == 120
 }
 
@@ -138,7 +144,7 @@ test "a sync that fails is reported, even after a request to stop" {
   }
 
   Fs.failing_syncs = 1
-  outcome = run(file, small_plan)
+  outcome = sort_file(file)
   if stop_at == 0 {
     expect outcome is :unchanged(:fault(:write_failed(_)))
   } else {
@@ -149,18 +155,18 @@ test "a sync that fails is reported, even after a request to stop" {
 const in_order = "aAbBcCdDeEfFgGhHiIjJkKlLmM"
 
 test "a request to stop, at any read, writes nothing to a file that's in order" {
-  quiet_reads = each(0..small_plan.block_count())
+  quiet_reads = each(0..=small_plan.block_count())
   for _ in 0..quiet_reads { Signals.received.answer_next(:quiet) }
   Signals.received.answer_next(:ok(:int))
 
-  expect run(open_records(in_order), small_plan) == :unchanged(:stopped)
+  expect sort_file(open_records(in_order)) == :unchanged(:stopped)
   expect Disk.write_at never called
 }
 
 test "a read that fails, at any point, writes nothing to a file that's in order" {
   file = open_records(in_order)
   Fs.failing_calls = [each(0..small_plan.block_count())]
-  expect run(file, small_plan) is :unchanged(:read_failed(_))
+  expect sort_file(file) is :unchanged(:read_failed(_))
   expect Disk.write_at never called
 }
 
@@ -169,7 +175,7 @@ test "a failed sync or a change of size is reported, and writes nothing to a fil
   size = each(6, 26, 28)
   if size == in_order.size { Fs.failing_syncs = 1 }
   Fs.files["records"] = "{in_order}nN".bytes[..size]
-  expect run(file, small_plan) is :unchanged(:fault(_))
+  expect sort_file(file) is :unchanged(:fault(_))
   expect Disk.write_at never called
 }
 
