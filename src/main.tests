@@ -1042,3 +1042,83 @@ test "a check doesn't get in the way of a sort" with scenarios {
     expect result == answer(0, "In order: 7 records") and (sort_code else 0) == 0
   })
 }
+
+// Numbered lines of 32 bytes, but for one that's a byte short, and a later one that's a byte long.
+fn register_with_bad_lines(count: Int, short: Int, long: Int) -> Text {
+  var text = ""
+  for n in 1..=count {
+    width = if n == short { 30 } else if n == long { 32 } else { 31 }
+    text.add("{"{n.zero_pad(4)} member".pad_end(width)}\n")
+  }
+
+  text
+}
+
+fn unended_line(record: Str, state: Str) -> Text {
+  "tightsort: record {record} doesn't end with a line feed. Mend it, or give --binary if the file "
+    + "isn't text. {state}"
+}
+
+const unchanged = "Nothing was changed"
+const reordered = "Earlier records may have been reordered, but it and all after it are untouched"
+
+test "a sort ends at a bad line that's past the look, and leaves it as it is" with scenarios {
+  (count, short, long, options, record, state) = each(
+    (10_000, 3001, 8001, "", "3,001", unchanged),
+    (2100, 2060, 2090, "-k 0:4 -m 8K", "2,060", unchanged),
+    (2100, 2060, 2090, "-k 0:4:desc -m 8K", "2,060", reordered),
+    (2100, 2060, 2090, "-k 0:4:desc", "2,060", unchanged),
+    (2100, 2060, 2090, "-k 4:8:number", "2,060", unchanged),
+  )
+  before = register_with_bad_lines(count, short, long)
+  with_tool(() => {
+    write_file("register", before)
+    preview = run_command("register -r 32 {options} --preview")
+    result = run_command("register -r 32 {options}")
+    expect result.exit_code == 7 and last_line(result) == unended_line(record, state)
+    expect preview.exit_code == 0 and result.stdout == preview.stdout
+    expect not result.stderr.contains("number")
+
+    after = read_file("register") else ""
+    expect (after == before) == (state == unchanged)
+    expect after[32 * (short - 1)..] == before[32 * (short - 1)..]
+    expect after.lines().sorted() == before.lines().sorted()
+  })
+}
+
+test "a last line with no line feed ends a sort" with scenarios {
+  lines = List.filled_by(2049, n => "{(2049 - n).zero_pad(4)} paid".pad_end(31))
+  ledger = "{lines.join("\n")} "
+  with_tool(() => {
+    write_file("ledger", ledger)
+    result = run_command("ledger -r 32")
+    expect result.exit_code == 7 and last_line(result) == unended_line("2,049", unchanged)
+    expect read_file("ledger") == ledger
+  })
+}
+
+test "a bad line is sorted under --binary, or if the file doesn't begin as text" with scenarios {
+  (first_byte, options) = each((u8('0'), "--binary"), (u8(0), ""))
+  var before = register_with_bad_lines(2100, 2060, 2090).into_bytes()
+  before[0] = first_byte
+  with_tool(() => {
+    write_file("register", before)
+    result = run_command("register -r 32 {options}")
+    expect result.exit_code == 0 and last_line(result) == "tightsort: sorted 2,100 records"
+    expect read_file_bytes("register") == model.sort(model.one_key(32, 0, 32), before)
+    expect run_command("register -r 32 --check {options}") == answer(0, "In order: 2,100 records")
+  })
+}
+
+test "a check ends at a bad line, unless an earlier record is out of order" with scenarios {
+  text = register_with_bad_lines(2100, 2060, 2090)
+  with_tool(() => {
+    expect checked(text, "-r 32 {each("-k 0:4", "-k 0:4 -k 4:8:number")}") == CommandResult {
+      exit_code: 7,
+      stderr: "Checking the order: stopped\n{unended_line("2,060", unchanged)}\n",
+    }
+
+    expect checked(text, "-r 32 -k 0:4:desc")
+      == answer(6, "Not in order: record 2 belongs before record 1")
+  })
+}
