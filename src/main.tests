@@ -1122,3 +1122,55 @@ test "a check ends at a bad line, unless an earlier record is out of order" with
       == answer(6, "Not in order: record 2 belongs before record 1")
   })
 }
+
+// Records of this size end a little before or after the look does, or are longer than it.
+table LongText | record_size: Int | count: Int {
+  even         | 1024             | 80
+  straddling   | 1000             | 80
+  few          | 30_000           | 6
+  past_look    | 66_000           | 4
+}
+
+test "no bad line, anywhere in a long text, gets any line cut apart" (
+  long: LongText,
+  bad: List<u8>,
+  misplaced: u8?,
+  memory: Few,
+) with scenarios {
+  // Each record has two lines. They're in order but for one, and a bad one runs on into the next.
+  (size, shape) = (long.record_size, model.one_key(long.record_size, 0, 2))
+  var records = List.filled_by(long.count, n => {
+    "{(n + 10).zero_pad(2)}\n{"{n}".pad_end(size - 4)}\n".into_bytes()
+  })
+
+  if misplaced is some(n) { records[Int(n) % long.count][0] = '0' }
+  for n in bad.first_items(3) {
+    records[long.count - 1 - Int(n) % min(long.count, 20)][size - 1] = '+'
+  }
+
+  before = records.flatten()
+  first_bad = records.find_where(record => not record.ends_with("\n"))
+  good = before[..(first_bad else long.count) * size]
+  is_refused = first_bad is some(n) and (n + 1) * size <= 65_536
+  arguments = "text -r {size} -k 0:2 -m {(2 + memory) * size + 2000}"
+
+  scenarios.run(main, autostart: false, () => {
+    write_file("text", before)
+    checked_code = run_command("{arguments} --check").exit_code
+    result = run_command(arguments)
+    after = read_file_bytes("text") else []
+    expect after.split('\n').list().sorted() == before.split('\n').list().sorted()
+    expect after[good.size..] == before[good.size..]
+
+    code: u8 = if is_refused { 1 } else if first_bad is none { 0 } else { 7 }
+    expect result.exit_code == code
+    expect checked_code
+      == if is_refused or model.first_misplaced(shape, good) is none { code } else { 6 }
+    if code == 0 { expect after == model.sort(shape, before) }
+    if code == 7 {
+      expect last_line(result).contains("record {good.size / size + 1} doesn't")
+    }
+
+    expect last_line(result).ends_with(unchanged) == (after == before)
+  })
+}
