@@ -10,7 +10,7 @@ None.
 4. If the block map and the buffers won't fit in memory, I get a refusal and no crash, before anything has changed.
 5. A preview changes nothing, and the sort never moves more data than the preview said.
 6. If the disk fails, I'm told truthfully whether my records are all there.
-7. A text file whose records would cut its first lines apart is never changed, unless I say `--binary`.
+7. Without `--binary`, a sort never cuts apart a line of a file that begins as text. If the records would cut its first lines apart, it's never changed.
 8. The sort never plans for more than this process's own memory limit allows.
 9. No key changes a byte of any record, even if I stop the sort.
 10. `--check` says "In order" of just the files that are.
@@ -22,6 +22,7 @@ None.
 ## Other rules that a user would notice
 - A file whose size isn't a whole number of records is refused, and so is anything but a regular file.
 - The look for cut lines comes after that check, and before the one on memory. If a read fails during it, or finds the file cut short, the sort is refused. The preview's figures leave the look out.
+- A sort finds a later bad line as it reads the pieces, and writes nothing of that line's piece. A check that meets a record that's both out of order and without its line feed exits with 7.
 - A file is refused as busy if another sort has it, or if the system can tell that another program has it open to write. It can't for another user's file, a network disk or the name /dev/stdin. Keeping other programs away after that is the user's job: the sort only watches the file's size, and keeps no checksums.
 - A file that's renamed during a sort is sorted under its new name.
 - A sparse or compressed file is refused if the disk has no room for its full size. So is a file that's larger than `ulimit -f`.
@@ -39,7 +40,7 @@ None.
 - A sort of a file that's in order still syncs it, and so can meet a failed sync, a removal or a change of size. It then exits with 1.
 - A key's START and SIZE are plain digits, and its words are in lower case.
 - Only the space, byte 32, may surround a number. A key that takes in a tab or the line's ending has no number.
-- The lines about missing numbers come in the order of the keys, and before the line that says the file is sorted, or already sorted. There are none after a stop, a failure, a preview or "Not in order".
+- The lines about missing numbers come in the order of the keys, and before the line that says the file is sorted, or already sorted. There are none after a stop, a failure, a bad line, a preview or "Not in order".
 - A check needs memory for two records, or for the whole file if that's less, and is refused if it can't have that.
 - A check makes the same look for cut lines as a sort, so it reads up to 65,536 bytes a second time.
 - A check isn't refused for what only matters to writing: a busy or sparse file, or `ulimit -f`. It takes no lock, so its answer is about the bytes as it read them.

@@ -21,7 +21,7 @@ Sorts a file of fixed-size records within the file itself, for a computer whose 
 | `-m`, `--memory SIZE` | The most to use for the block map and buffers, such as `64M`. The default is half of what's free. The program itself takes about 2 MiB more, and huge pages can round each large buffer up by as much again |
 | `-n`, `--preview` | Show the memory and the disk traffic, and change nothing |
 | `--check` | Say whether the file is in order, and change nothing. Not with `--preview` |
-| `--binary` | Skip the look for cut lines, for records that only resemble text |
+| `--binary` | Let records end without a line feed, for a file that only resembles text |
 
 A sort prints its preview on standard output, and its progress on standard error.
 
@@ -37,9 +37,11 @@ A sort prints its preview on standard output, and its progress on standard error
 
 A number is an optional `-` or `+`, then one or more digits, with at most one `.` before, among or after them. Spaces may surround it, but not tabs or the line's ending. So `7`, `007` and `+7.0` tie, as do `0` and `-.0`. Anything else, such as a blank, `1,250` or `- 5`, is no number. Those tie with each other, and come after all numbers, even with `desc`. A finished sort counts them on standard error, as in "2 records have no number in key 1".
 
-**`--check`** reads the file through once, by the same keys as a sort, and needs no right to write it. It prints "In order: 4 records" and the lines about missing numbers, or stops at the first record that belongs before the previous one, and prints "Not in order: record 3 belongs before record 2". It needs memory for two records, and refuses a partial record or cut lines as a sort does.
+**`--check`** reads the file through once, by the same keys as a sort, and needs no right to write it. It prints "In order: 4 records" and the lines about missing numbers, or stops at the first record that belongs before the previous one, and prints "Not in order: record 3 belongs before record 2". It needs memory for two records, and treats a partial record or cut lines as a sort does.
 
-**A record size that would cut lines of text apart is refused,** even under `--preview` or `--check`. The sort looks at the file's first 65,536 bytes, or all of a shorter file. They count as text if they hold a line feed, and no byte below 32 other than tab, carriage return and line feed. If they're text, every record that lies wholly within them must end with a line feed, though it may hold several lines. This can't notice a wrong size in a file that isn't text, a bad line further on, or a wrong size of over 65,536 bytes.
+**A record size that would cut lines of text apart is refused,** even under `--preview` or `--check`. The sort looks at the file's first 65,536 bytes, or all of a shorter file. They count as text if they hold a line feed, and no byte below 32 other than tab, carriage return and line feed. If they're text, every record that lies wholly within them must end with a line feed, though it may hold several lines. This can't notice a wrong size in a file that isn't text.
+
+**If the file begins as text, every later record must end with a line feed too.** A sort or a check ends at the first that doesn't, says "record 3,001 doesn't end with a line feed", and exits with 7. A sort may have reordered earlier records, but that one and all after it are untouched, so you can mend it and sort again. A check still exits with 6 if an earlier record is out of order. A preview doesn't read that far.
 
 **To stop it,** press Ctrl-C or send a plain `kill`, and wait while it writes back the records in memory. If it hasn't written yet, it leaves the file unchanged. It may first finish ordering the piece that's in memory, and shows no progress meanwhile, which can take half a minute for a few gigabytes. With less `--memory` it stops sooner. The next run starts from the beginning.
 
@@ -56,6 +58,7 @@ A number is an optional `-` or `+`, then one or more digits, with at most one `.
 | 4 | may not be sorted, since a read failed. The records in memory were written back |
 | 5 | may be damaged: the sort had tried to write, and a write or the final sync failed, or another program resized or removed it |
 | 6 | is unchanged: the check found that it isn't in order |
+| 7 | has every record exactly once, and is untouched from the record that has no line feed. After a check, it's unchanged |
 
 If a sort ends early without having tried a write, its last line gives the reason and ends with "Nothing was changed", whatever its exit code.
 

@@ -2,6 +2,7 @@
 part proofs/check
 
 import sockets { SignalQueue }
+import ./lines { Unended }
 import ./lists
 import ./missing { Missing }
 import ./order { first_misplaced, order_ends_at }
@@ -14,7 +15,11 @@ import ./records { PositiveSize, Shape }
 const ample_buffer = 256 << 10
 
 // Records are counted from 1. A misplaced one belongs before the one that it follows.
-pub type Verdict = in_order(records: Size, Missing) | misplaced(record: Size) | stopped
+pub type Verdict =
+  | in_order(records: Size, Missing)
+  | misplaced(record: Size)
+  | unended(Unended)
+  | stopped
 
 // For proofs, true if a file with these contents deserves the verdict.
 pub spec fn Verdict.is_true_of(self, shape: Shape, contents: [u8]) -> Bool {
@@ -22,28 +27,34 @@ pub spec fn Verdict.is_true_of(self, shape: Shape, contents: [u8]) -> Bool {
     :in_order(count, _) => shape.is_in_order(contents) and count * shape.size == contents.size
     :misplaced(record) =>
       not shape.is_in_order(contents) and order_ends_at(shape, contents, (record - 1) * shape.size)
-    :stopped => true
+    :unended(_) | :stopped => true
   }
 }
 
 pub data TooLittleMemory { needed: Int, budget: Size }
 
-pub fn run(file: RecordFile, shape: Shape, budget: Size, signals: SignalQueue) -> Verdict {
+pub fn run(
+  file: RecordFile,
+  shape: Shape,
+  is_text: Bool,
+  budget: Size,
+  signals: SignalQueue,
+) -> Verdict {
   require file.size % shape.size == 0
   claim every contents: List<u8> {
     if succeeds and file.holds(contents) { result.is_true_of(shape, contents) }
   }
 
-  claim before scan(_, _, given, _, _) { given.size <= budget }
+  claim before scan(_, _, _, given, _, _) { given.size <= budget }
 
   var buffer = List.filled(buffer_size(shape.size, file.size, budget), u8(0)), progress = Progress()
   progress.begin(:checking, file.size)
-  verdict = scan(file, shape, edit buffer, signals, edit progress) catch failure {
+  verdict = scan(file, shape, is_text, edit buffer, signals, edit progress) catch failure {
     progress.end("stopped")
     fail failure
   }
 
-  progress.end(if verdict is :stopped { "stopped" } else { "done" })
+  progress.end(if verdict is :stopped | :unended(_) { "stopped" } else { "done" })
   verdict
 }
 
@@ -68,6 +79,7 @@ pub proof fn needs_no_more_than_a_sort(plan: Plan) {
 fn scan(
   file: RecordFile,
   shape: Shape,
+  is_text: Bool,
   edit buffer: [u8],
   signals: SignalQueue,
   edit progress: Progress,
@@ -98,7 +110,10 @@ fn scan(
     proof reads_are_whole(shape.size, file.size, buffer.size, done)
     file.read(done, edit buffer[kept..end])
     if signals.next(wait: 0s) is not none { return :stopped }
-    if first_misplaced(shape, buffer[..end]) is some(at) {
+
+    // The records from a bad line on aren't the user's, so their order says nothing.
+    unended = if is_text { lines.first_unended(buffer[..end], shape.size) } else { none }
+    if first_misplaced(shape, buffer[..unended else end]) is some(at) {
       prove every contents: List<u8> {
         if file.holds(contents) {
           not shape.is_in_order(contents) and order_ends_at(shape, contents, start + at)
@@ -109,6 +124,10 @@ fn scan(
 
       proof lists.multiples_add_up(start, at, shape.size)
       return :misplaced((start + at) / shape.size + 1)
+    }
+
+    if unended is some(at) {
+      return :unended(Unended { record: (start + at) / shape.size + 1 })
     }
 
     prove every contents: List<u8> {

@@ -38,21 +38,22 @@ table Exit       | code: u8 {
   read_failed    | 4
   may_be_damaged | 5
   not_in_order   | 6
+  bad_line       | 7
 }
 
 data PartialRecord { file_size: Size, record_size: Size }
 
-// A sort and a check both refuse a record size that can't be right.
-fn check_record_size(options: Options, file: RecordFile) {
+// A sort and a check both refuse a record size that can't be right. Returns true if the file is to
+// be treated as text.
+fn check_record_size(options: Options, file: RecordFile) -> Bool {
   if file.size % options.record_size != 0 {
     fail PartialRecord { file_size: file.size, record_size: options.record_size }
   }
 
-  if not options.binary { lines.check(file, options.record_size) }
+  not options.binary and lines.check(file, options.record_size)
 }
 
 fn make_plan(options: Options, file: RecordFile) -> Plan {
-  check_record_size(options, file)
   plan.choose(options.shape(), file.size, memory.budget(options.memory?.bytes))
 }
 
@@ -87,12 +88,12 @@ fn run(options: Options) -> u8 {
 fn run_sort(options: Options) -> u8 {
   claim if fails { RecordFile.write never called }
   claim if options.preview { RecordFile.write never called }
-  claim before session.run(_, followed, _) { show_preview(chosen: followed) returned _ }
-  claim before session.run(_, followed, _) {
+  claim before session.run(_, followed, _, _) { show_preview(chosen: followed) returned _ }
+  claim before session.run(_, followed, _, _) {
     any memory.budget(_) returned budget { followed.memory() <= budget }
   }
 
-  claim before session.run(_, followed, _) {
+  claim before session.run(_, followed, _, _) {
     if options.memory is some(limit) { followed.memory() <= max(limit.bytes, 0) }
   }
 
@@ -116,12 +117,13 @@ fn run_sort(options: Options) -> u8 {
 
   // The exit code is the one for the sort's own outcome.
   claim if succeeds and not options.preview {
-    any session.run(_, _, _) returned outcome { result == exit_for(outcome) }
+    any session.run(_, _, _, _) returned outcome { result == exit_for(outcome) }
   }
 
   path = options.file.path()
   if options.preview {
     file = RecordFile.open_to_preview(path)
+    _ = check_record_size(options, file)
     show_preview(make_plan(options, file), file.unstored)
     return Exit.done.code
   }
@@ -129,9 +131,10 @@ fn run_sort(options: Options) -> u8 {
   // A queue, unlike `until_signal`, has no grace period, and a second Ctrl-C doesn't kill it.
   (outcome, chosen) = sockets.receive_signals(session.stop_signals, signals => {
     file = RecordFile.open_to_sort(path)
+    is_text = check_record_size(options, file)
     chosen = make_plan(options, file)
     show_preview_unless_stopped(chosen, file.unstored, signals)
-    (session.run(file, chosen, signals), chosen)
+    (session.run(file, chosen, is_text, signals), chosen)
   })
 
   report_outcome(outcome, chosen)
@@ -145,6 +148,7 @@ spec fn exit_for(outcome: Outcome) -> Int {
     :unchanged(:stopped) | :halted(:stopped) => 3
     :unchanged(:read_failed(_)) | :halted(:read_failed(_)) => 4
     :halted(:fault(_)) => 5
+    :unchanged(:unended(_)) | :halted(:unended(_)) => 7
   }
 }
 
@@ -161,17 +165,23 @@ fn report_outcome(outcome: Outcome, chosen: Plan) -> u8 {
       report_missing(missing)
       report(:done, "already sorted, {records}. Nothing was changed")
     }
-    :unchanged(halt) => report(
-      if halt is :fault(_) { :refused } else { exit_after(halt) },
-      "{reason_for(halt)}. Nothing was changed",
-    )
+    :unchanged(halt) => report_unchanged(halt)
     :halted(halt) => report(exit_after(halt), "{reason_for(halt)}. {state_after(halt)}")
   }
+}
+
+fn report_unchanged(halt: Halt) -> u8 {
+  claim result == exit_for(:unchanged(halt))
+
+  exit = if halt is :fault(_) { Exit.refused } else { exit_after(halt) }
+  report(exit, "{reason_for(halt)}. Nothing was changed")
 }
 
 fn reason_for(halt: Halt) -> Text {
   match halt {
     :stopped => "stopped as asked"
+    :unended(line) => "record {line.record.with_commas()} doesn't end with a line feed. "
+      + "Mend it, or give --binary if the file isn't text"
     :read_failed(e) => "can't read {e}"
     :fault(:write_failed(e)) => "can't write {e}"
     :fault(:resized) => "another program changed the file's size during the sort"
@@ -180,6 +190,7 @@ fn reason_for(halt: Halt) -> Text {
 
 table exit_after(halt: Halt) -> Exit {
   :stopped        => :stopped
+  :unended(_)     => :bad_line
   :read_failed(_) => :read_failed
   :fault(_)       => :may_be_damaged
 }
@@ -188,6 +199,7 @@ table exit_after(halt: Halt) -> Exit {
 fn state_after(halt: Halt) -> Text {
   match halt {
     :stopped => "The file isn't sorted yet, but it has every record exactly once"
+    :unended(_) => "Earlier records may have been reordered, but it and all after it are untouched"
     :read_failed(_) => "The sort has stopped, and all the records that it had read are written back"
     :fault(_) => "THE FILE MAY BE DAMAGED: some records may be missing, and others repeated"
   }
@@ -195,7 +207,7 @@ fn state_after(halt: Halt) -> Text {
 
 fn run_check(options: Options) -> u8 {
   claim never uses files except [files.read]
-  claim before check.run(_, _, budget, _) {
+  claim before check.run(_, _, _, budget, _) {
     if options.memory is some(limit) { budget <= max(limit.bytes, 0) }
   }
 
@@ -215,8 +227,8 @@ fn run_check(options: Options) -> u8 {
   path = options.file.path()
   verdict = sockets.receive_signals(session.stop_signals, signals => {
     file = RecordFile.open_to_read(path)
-    check_record_size(options, file)
-    check.run(file, options.shape(), memory.budget(options.memory?.bytes), signals)
+    is_text = check_record_size(options, file)
+    check.run(file, options.shape(), is_text, memory.budget(options.memory?.bytes), signals)
   })
 
   report_verdict(verdict)
@@ -228,6 +240,7 @@ fn report_verdict(verdict: Verdict) -> u8 {
       :in_order(_, _) => 0
       :stopped => 3
       :misplaced(_) => 6
+      :unended(_) => 7
     }
   }
 
@@ -242,6 +255,7 @@ fn report_verdict(verdict: Verdict) -> u8 {
       io.write_stdout("Not in order: record {later} belongs before record {earlier}\n")
       Exit.not_in_order.code
     }
+    :unended(line) => report_unchanged(:unended(line))
     :stopped => report(:stopped, "stopped as asked, before the check was done. Nothing was changed")
   }
 }
@@ -258,7 +272,7 @@ fn main() -> u8 {
   options = cli.read<Options>("tightsort") catch e { return cli.report(e) }
   run(options) catch refusal {
     reason = match refusal {
-      CalledOff(_) => return report(:stopped, "{reason_for(:stopped)}. Nothing was changed")
+      CalledOff(_) => return report_unchanged(:stopped)
       io.Error(e) => "{e}"
       PartialRecord(e) =>
         "the file's {e.file_size} bytes aren't a whole number of {e.record_size}-byte records"

@@ -1171,6 +1171,10 @@ test "no bad line, anywhere in a long text, gets any line cut apart" (
       expect last_line(result).contains("record {good.size / size + 1} doesn't")
     }
 
-    expect last_line(result).ends_with(unchanged) == (after == before)
+    if last_line(result).ends_with(unchanged) {
+      expect after == before
+    } else {
+      expect model.first_misplaced(shape, good) is not none
+    }
   })
 }

@@ -2,6 +2,7 @@
 part proofs/pieces
 
 import ./device { Device, keeps_records, overwritten }
+import ./lines { Unended }
 import ./lists { cut, join }
 import ./missing { Missing }
 import ./order
@@ -16,10 +17,12 @@ const prefetch_distance = 16
 pub data Findings { was_in_order: Bool, missing: Missing }
 
 // This stage reads each record exactly once, so it's the one that counts missing numbers, and that
-// tells whether the file is in order. To look first would read more than the preview said.
+// tells whether the file is in order. To look first would read more than the preview said. For the
+// same reason, it's the one that fails with `Unended` if the file is text and has a bad line.
 pub fn sort_pieces<D: Device>(
   edit device: D,
   plan: Plan,
+  is_text: Bool,
   edit buffer: [u8],
   edit output: [u8],
   edit index: Index,
@@ -76,7 +79,7 @@ pub fn sort_pieces<D: Device>(
     proof pieces_are_whole(plan, start)
 
     // A piece is read whole before any of it is written, so a halt leaves nothing to write back.
-    read_piece(edit device, plan, start, edit buffer[..size])
+    read_piece(edit device, plan, is_text, start, edit buffer[..size])
     spec piece = buffer[..size]
     missing.add(plan.shape, buffer[..size], proof_only(start))
 
@@ -116,7 +119,7 @@ pub fn sort_pieces<D: Device>(
   Findings { was_in_order, missing }
 }
 
-fn read_piece<D: Device>(edit device: D, plan: Plan, start: Size, edit piece: [u8]) {
+fn read_piece<D: Device>(edit device: D, plan: Plan, is_text: Bool, start: Size, edit piece: [u8]) {
   proved require start + piece.size <= device.contents().size
   claim device.contents() == (old device).contents(),
     device.has_written() == (old device).has_written()
@@ -133,6 +136,10 @@ fn read_piece<D: Device>(edit device: D, plan: Plan, start: Size, edit piece: [u
 
     end = min(at + plan.block_size, piece.size)
     device.read(start + at, edit piece[at..end])
+    if is_text and lines.first_unended(piece[at..end], plan.shape.size) is some(within) {
+      fail Unended { record: (start + at + within) / plan.shape.size + 1 }
+    }
+
     at = end
   }
 }

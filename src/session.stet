@@ -4,6 +4,7 @@ import sockets { SignalQueue }
 import tasks
 import unix { SignalKind }
 import ./device { Device, Halted, Stage, overwritten }
+import ./lines { Unended }
 import ./missing { Missing }
 import ./pieces { Findings }
 import ./plan { Plan }
@@ -15,7 +16,7 @@ import ./sort
 pub type Outcome = sorted(Missing) | already_sorted(Missing) | unchanged(Halt) | halted(Halt)
 
 // Why a sort didn't finish.
-pub type Halt = stopped | read_failed(io.Error) | fault(Fault)
+pub type Halt = stopped | unended(Unended) | read_failed(io.Error) | fault(Fault)
 
 // After any other halt, the file has every record exactly once, and is synced.
 pub type Fault = write_failed(io.Error) | resized
@@ -29,12 +30,14 @@ pub const stop_signals: List<SignalKind> = SignalKind.all.filter(signal => {
 const patience = 2m
 
 // `signals` has to be a queue of the `stop_signals`.
-pub fn run(file: RecordFile, plan: Plan, signals: SignalQueue) -> Outcome {
+pub fn run(file: RecordFile, plan: Plan, is_text: Bool, signals: SignalQueue) -> Outcome {
   proved require plan.file_size == file.size
-  claim any Session.sort(_, followed) returned outcome { followed == plan and outcome == result }
+  claim any Session.sort(_, followed, as_text) returned outcome {
+    followed == plan and as_text == is_text and outcome == result
+  }
 
   var session = Session { file, signals, progress: Progress(), contents: placeholder(file.size) }
-  session.sort(plan)
+  session.sort(plan, is_text)
 }
 
 // No proof can know what a file holds at first. So `Session.sort` is proved for any contents, and
@@ -60,7 +63,7 @@ type Session {
 
 spec fn Outcome.is_fault(self) -> Bool { self is :unchanged(:fault(_)) | :halted(:fault(_)) }
 
-fn Session.sort(edit self, plan: Plan) -> Outcome {
+fn Session.sort(edit self, plan: Plan, is_text: Bool) -> Outcome {
   proved require plan.file_size == @file.size, not @has_written
 
   // So long as reads gave back what was in the file, each outcome tells the truth about it.
@@ -90,8 +93,12 @@ fn Session.sort(edit self, plan: Plan) -> Outcome {
   // It's also only reported if the file was last seen with the size that was sorted.
   claim result.is_fault() or (last io.File.size returned size and size == @file.size)
 
-  findings = sort.sort(edit self, plan) catch _ {
-    @halt = @halt else :stopped
+  findings = sort.sort(edit self, plan, is_text) catch failure {
+    @halt = @halt else match failure {
+      Halted(_) => :stopped
+      Unended(line) => :unended(line)
+    }
+
     Findings { was_in_order: false, missing: Missing {} }
   }
 

@@ -23,7 +23,7 @@ fn open_records(contents: [u8] = unsorted) -> RecordFile {
 }
 
 fn sort_file(file: RecordFile) -> Outcome {
-  sockets.receive_signals(stop_signals, signals => run(file, small_plan, signals))
+  sockets.receive_signals(stop_signals, signals => run(file, small_plan, false, signals))
 }
 
 // What's on the disk after a power cut, which loses anything that wasn't synced.

@@ -16,8 +16,9 @@ import ./records
 import ./slots as slot_io
 import ./untangle
 
-// If this fails, it was halted, and has written back every record that it had read.
-pub fn sort<D: Device>(edit device: D, plan: Plan) -> Findings {
+// If this fails, it was halted or found a bad line, and has written back every record that it had
+// read. With `is_text`, each record has to end with a line feed.
+pub fn sort<D: Device>(edit device: D, plan: Plan, is_text: Bool = false) -> Findings {
   proved require device.contents().size == plan.file_size
 
   // Whether it finishes or is halted, the file has the records that it had, each as many times.
@@ -51,7 +52,7 @@ pub fn sort<D: Device>(edit device: D, plan: Plan) -> Findings {
   var merger = Merger(plan)
   passes = plan.passes()
 
-  findings = pieces.sort_pieces(edit device, plan, edit buffer, edit output, edit index)
+  findings = pieces.sort_pieces(edit device, plan, is_text, edit buffer, edit output, edit index)
   if findings.was_in_order { return findings }
   if passes.is_empty() {
     proof if device.is_faithful() {
