@@ -1,7 +1,9 @@
 // Reads the file through once, to tell whether it's in order.
 part proofs/check
 
+import net { Net }
 import sockets { SignalQueue }
+import system { Stdout }
 import ./lines { Unended }
 import ./lists
 import ./missing { Missing }
@@ -46,6 +48,11 @@ pub fn run(
   }
 
   claim before scan(_, _, _, given, _, _) { given.size <= budget }
+
+  // Nothing here prints in a way that waits for a reader. `Log` covers `Stderr` too.
+  claim never uses Log
+  claim never uses Stdout
+  claim never uses Net except [Net.write_some]
 
   var buffer = List.filled(buffer_size(shape.size, file.size, budget), u8(0)), progress = Progress()
   progress.begin(:checking, file.size)

@@ -1,6 +1,8 @@
 // Runs the sort on the real file.
 import io
+import net { Net }
 import sockets { SignalQueue }
+import system { Stdout }
 import tasks
 import unix { SignalKind }
 import ./device { Device, Halted, Stage, overwritten }
@@ -35,6 +37,11 @@ pub fn run(file: RecordFile, plan: Plan, is_text: Bool, signals: SignalQueue) ->
   claim any Session.sort(_, followed, as_text) returned outcome {
     followed == plan and as_text == is_text and outcome == result
   }
+
+  // Nothing here prints in a way that waits for a reader. `Log` covers `Stderr` too.
+  claim never uses Log
+  claim never uses Stdout
+  claim never uses Net except [Net.write_some]
 
   var session = Session { file, signals, progress: Progress(), contents: placeholder(file.size) }
   session.sort(plan, is_text)

@@ -1,9 +1,11 @@
 #!/usr/bin/env python3
 # Runs the built program, $PROGRAM, while nothing takes its progress. It runs in an empty folder.
 import contextlib
+import fcntl
 import os
 import pty
 import signal
+import socket
 import subprocess
 import sys
 import termios
@@ -14,12 +16,19 @@ if not os.path.exists("/proc/self/io"):
         skip.write("needs Linux's /proc/PID/io")
     sys.exit(0)
 
+# Only a session's leader can have a terminal of its own, and a group's leader can't become one.
+if os.fork():
+    sys.exit(os.waitstatus_to_exitcode(os.wait()[1]))
+os.setsid()
+signal.signal(signal.SIGHUP, lambda *_: None)  # It comes when that terminal is closed.
+
 COUNT = 600_011
 SIZE = COUNT * 16
-COMMAND = [os.environ["PROGRAM"], "records", "-r", "16", "-m", "100K"]
+COMMAND = [os.environ["PROGRAM"], "records", "-r", "16"]
 in_order = [b"%015d\n" % n for n in range(COUNT)]
 shuffled = [in_order[n * 123_457 % COUNT] for n in range(COUNT)]
 STOPPED = b"stopped as asked. The file isn't sorted yet, but it has every record exactly once"
+CHECK_STOPPED = b"stopped as asked, before the check was done. Nothing was changed"
 
 
 class Terminal:
@@ -31,6 +40,46 @@ class Terminal:
 
     def resume(self):
         termios.tcflow(self.writer, termios.TCOON)
+
+
+class Background(Terminal):
+    """Under `stty tostop`, a job that isn't in the foreground is suspended if it prints."""
+
+    def __init__(self):
+        super().__init__()
+        fcntl.ioctl(self.writer, termios.TIOCSCTTY, 0)
+        self.toggle_tostop()
+
+    def toggle_tostop(self):
+        modes = termios.tcgetattr(self.writer)
+        modes[3] ^= termios.TOSTOP
+        termios.tcsetattr(self.writer, termios.TCSANOW, modes)
+
+    def stall(self):
+        pass
+
+    def resume(self):
+        self.toggle_tostop()
+
+
+class Pipe:
+    def __init__(self):
+        self.reader, self.writer = os.pipe()
+
+    def stall(self):
+        os.set_blocking(self.writer, False)
+        with contextlib.suppress(BlockingIOError):
+            while True:
+                os.write(self.writer, b"\n")
+        os.set_blocking(self.writer, True)
+
+    def resume(self):
+        pass
+
+
+class Socket(Pipe):
+    def __init__(self):
+        self.reader, self.writer = (end.detach() for end in socket.socketpair())
 
 
 def records():
@@ -98,14 +147,23 @@ def last_line(outlet, process):
     os.close(outlet.reader)
 
     # On a terminal, the last line takes the place of the bar.
-    return shown.splitlines()[-1].split(b"\x1b[J")[-1]
+    return shown.rstrip().split(b"\n")[-1].split(b"\x1b[J")[-1]
+
+
+def expect_stop(outlet, process, message):
+    # A job that was asked to stop doesn't stay suspended for the sake of its last line.
+    is_silent = isinstance(outlet, Background)
+    if is_silent:
+        process.wait(30)
+    line = last_line(outlet, process)
+    assert (process.wait(), line) == (3, b"" if is_silent else b"tightsort: " + message), line
 
 
 def stall_a_sort(kind, stage, is_stopped):
     """Each stage reads about the file's size."""
     for _ in range(20):
         outlet = kind()
-        with started(shuffled, stderr=outlet.writer) as process:
+        with started(shuffled, "-m", "100K", stderr=outlet.writer) as process:
             if not pause_after(process, (stage + 0.2) * SIZE):
                 continue
             outlet.stall()
@@ -115,11 +173,39 @@ def stall_a_sort(kind, stage, is_stopped):
             process.send_signal(signal.SIGCONT)
             wait_until("it has closed the file", lambda: is_done_with_file(process))
             assert (sorted(records()) if is_stopped else records()) == in_order
-            line = last_line(outlet, process)
-            ending = (3, STOPPED) if is_stopped else (0, b"sorted 600,011 records")
-            assert (process.wait(), line) == (ending[0], b"tightsort: " + ending[1]), line
+            if is_stopped:
+                expect_stop(outlet, process, STOPPED)
+            else:
+                assert last_line(outlet, process) == b"tightsort: sorted 600,011 records"
+                assert process.wait() == 0
             return
     sys.exit(f"never caught it in stage {stage}")
 
 
-stall_a_sort(Terminal, 1, True)
+for kind in [Terminal, Background, Pipe, Socket]:
+    # These are the pieces, the first and last passes of the merge, and the move home.
+    for stage in [0, 1, 5, 6]:
+        stall_a_sort(kind, stage, is_stopped=True)
+    stall_a_sort(kind, 0, is_stopped=False)
+
+    # A check that reads one record at a time is slow enough to be caught on its way.
+    outlet = kind()
+    with started(in_order, "--check", "-m", "32", stderr=outlet.writer) as process:
+        assert pause_after(process, 200_000)
+        outlet.stall()
+        process.terminate()
+        process.send_signal(signal.SIGCONT)
+        wait_until("the check has closed the file", lambda: is_done_with_file(process))
+        expect_stop(outlet, process, CHECK_STOPPED)
+
+# A sort waits for its preview to be taken, but it can be called off meanwhile.
+for kind in [Terminal, Pipe, Socket]:
+    outlet = kind()
+    outlet.stall()
+    with started(shuffled, "-m", "100K", stdout=outlet.writer, stderr=subprocess.PIPE) as process:
+        wait_until("it has looked at the file", lambda: counter(process, "rchar") > 65_536)
+        time.sleep(0.1)
+        process.terminate()
+        said = process.communicate(timeout=30)[1]
+        assert (process.returncode, said) == (3, b"tightsort: stopped as asked. Nothing was changed\n")
+        assert records() == shuffled
