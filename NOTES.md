@@ -18,6 +18,7 @@ None.
 12. A sort never writes to a file that's already in order, even if I stop it.
 13. A sort says "already sorted" of just the files that were in order when it began.
 14. It says "Nothing was changed" only if that's true, and warns of damage only if it tried to write.
+15. Keeping my records never depends on anyone reading the progress.
 
 ## Other rules that a user would notice
 - A file whose size isn't a whole number of records is refused, and so is anything but a regular file.
@@ -29,7 +30,8 @@ None.
 - Under `ulimit -v` or `-d`, a plan takes at most half of what the limit has beyond 66 MiB, but 896 KiB is always allowed. If no plan is that small, the sort is refused.
 - `--memory` is a ceiling: the sort never plans for more than what's free, or than the process's own limit, less 8 MiB. If the system won't say what's free, `--memory` is required, and the process's limit still applies.
 - The block size is chosen for a spinning disk, so the sort may make an extra pass to save seeks.
-- If the preview can't be printed, the sort is refused. If the progress can't be, the sort goes on.
+- If the preview can't be printed, the sort is refused. If nobody takes it, the sort waits before it begins, and can be stopped meanwhile. If the progress can't be printed, the sort goes on.
+- While nothing takes the progress, the bar is skipped, and up to about 2 KiB of other lines are kept to show later. The same goes for a check.
 - Every signal that would end the program asks for a stop, and repeating one doesn't hurry it. The exceptions can't be caught: SIGKILL, and those that report a crash, such as SIGABRT. They lose the records in memory, as a power cut or a hard `ulimit -t` does, and the owner accepts that. Under `nohup`, SIGHUP is ignored. Once it has tried a write, a signal that comes after the last read is ignored, and the sort finishes. A sort of a file that's in order obeys one until it has synced.
 - A stop may change the order of records with equal keys, and the next run keeps the order that it finds.
 - If the disk is too full even to overwrite, as btrfs or ZFS can be, the sort says so and waits for room, however long that takes, and even after a request to stop.

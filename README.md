@@ -45,6 +45,10 @@ A number is an optional `-` or `+`, then one or more digits, with at most one `.
 
 **To stop it,** press Ctrl-C or send a plain `kill`, and wait while it writes back the records in memory. If it hasn't written yet, it leaves the file unchanged. It may first finish ordering the piece that's in memory, and shows no progress meanwhile, which can take half a minute for a few gigabytes. With less `--memory` it stops sooner. The next run starts from the beginning.
 
+**A paused terminal or a full pipe doesn't hold it up.** It skips the progress that isn't taken, goes on, and obeys a stop. It only waits to print its preview, before it has changed anything, and its last lines, once the file is synced.
+
+The same goes for a job in the background under `stty tostop`. After `kill %1`, it writes back its records and exits with 3, without its last line. The system still suspends it at its preview or any other last line. If `jobs` shows it as stopped, even after `kill %1`, type `fg`, which is always safe.
+
 **If a write fails,** it says so and tries again every second for two minutes, even if you've asked it to stop. Leave it running, since killing it then would lose records.
 
 **Under `ulimit -v` or `-d`,** it makes a plan that fits, or refuses before the preview. But below about `ulimit -v 65700` (64.2 MiB) or `ulimit -d 61400` (60 MiB), the program can't start at all: it exits with 102, and nothing is changed. These figures were measured on x86-64 Linux.

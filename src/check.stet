@@ -41,6 +41,7 @@ pub fn run(
   is_text: Bool,
   budget: Size,
   signals: SignalQueue,
+  edit progress: Progress,
 ) -> Verdict {
   require file.size % shape.size == 0
   claim every contents: List<u8> {
@@ -54,7 +55,7 @@ pub fn run(
   claim never uses Stdout
   claim never uses Net except [Net.write_some]
 
-  var buffer = List.filled(buffer_size(shape.size, file.size, budget), u8(0)), progress = Progress()
+  var buffer = List.filled(buffer_size(shape.size, file.size, budget), u8(0))
   progress.begin(:checking, file.size)
   verdict = scan(file, shape, is_text, edit buffer, signals, edit progress) catch failure {
     progress.end("stopped")

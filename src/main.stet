@@ -13,6 +13,7 @@ import ./missing { Missing }
 import ./options { Options }
 import ./plan { Plan }
 import ./preview
+import ./progress { Progress }
 import ./record_file { RecordFile, Resized, Unwritable }
 import ./session { Halt, Outcome }
 
@@ -59,6 +60,15 @@ fn make_plan(options: Options, file: RecordFile) -> Plan {
 
 fn show_preview(chosen: Plan, unstored: Int) { io.write_stdout(preview.text(chosen, unstored)) }
 
+// Runs a sort or a check, with its requests to stop and its progress display. Signals are no longer
+// held when it waits to print, so they can end that wait.
+fn attended<R: Owned, E>(work: fn(SignalQueue, edit Progress) -> R fails E) -> R fails E {
+  progress.shown((edit display) => {
+    // A queue, unlike `until_signal`, has no grace period, and a second Ctrl-C doesn't kill it.
+    sockets.receive_signals(session.stop_signals, signals => work(signals, edit display))
+  })
+}
+
 // A sort was asked to stop before it had begun.
 data CalledOff {}
 
@@ -88,12 +98,12 @@ fn run(options: Options) -> u8 {
 fn run_sort(options: Options) -> u8 {
   claim if fails { RecordFile.write never called }
   claim if options.preview { RecordFile.write never called }
-  claim before session.run(_, followed, _, _) { show_preview(chosen: followed) returned _ }
-  claim before session.run(_, followed, _, _) {
+  claim before session.run(_, followed, _, _, _) { show_preview(chosen: followed) returned _ }
+  claim before session.run(_, followed, _, _, _) {
     any memory.budget(_) returned budget { followed.memory() <= budget }
   }
 
-  claim before session.run(_, followed, _, _) {
+  claim before session.run(_, followed, _, _, _) {
     if options.memory is some(limit) { followed.memory() <= max(limit.bytes, 0) }
   }
 
@@ -117,7 +127,7 @@ fn run_sort(options: Options) -> u8 {
 
   // The exit code is the one for the sort's own outcome.
   claim if succeeds and not options.preview {
-    any session.run(_, _, _, _) returned outcome { result == exit_for(outcome) }
+    any session.run(_, _, _, _, _) returned outcome { result == exit_for(outcome) }
   }
 
   path = options.file.path()
@@ -128,13 +138,12 @@ fn run_sort(options: Options) -> u8 {
     return Exit.done.code
   }
 
-  // A queue, unlike `until_signal`, has no grace period, and a second Ctrl-C doesn't kill it.
-  (outcome, chosen) = sockets.receive_signals(session.stop_signals, signals => {
+  (outcome, chosen) = attended((signals, edit display) => {
     file = RecordFile.open_to_sort(path)
     is_text = check_record_size(options, file)
     chosen = make_plan(options, file)
     show_preview_unless_stopped(chosen, file.unstored, signals)
-    (session.run(file, chosen, is_text, signals), chosen)
+    (session.run(file, chosen, is_text, signals, edit display), chosen)
   })
 
   report_outcome(outcome, chosen)
@@ -207,7 +216,7 @@ fn state_after(halt: Halt) -> Text {
 
 fn run_check(options: Options) -> u8 {
   claim never uses files except [files.read]
-  claim before check.run(_, _, _, budget, _) {
+  claim before check.run(_, _, _, budget, _, _) {
     if options.memory is some(limit) { budget <= max(limit.bytes, 0) }
   }
 
@@ -225,10 +234,17 @@ fn run_check(options: Options) -> u8 {
   }
 
   path = options.file.path()
-  verdict = sockets.receive_signals(session.stop_signals, signals => {
+  verdict = attended((signals, edit display) => {
     file = RecordFile.open_to_read(path)
     is_text = check_record_size(options, file)
-    check.run(file, options.shape(), is_text, memory.budget(options.memory?.bytes), signals)
+    check.run(
+      file,
+      options.shape(),
+      is_text,
+      memory.budget(options.memory?.bytes),
+      signals,
+      edit display,
+    )
   })
 
   report_verdict(verdict)
@@ -265,6 +281,9 @@ fn report_missing(missing: Missing) {
 }
 
 fn report(exit: Exit, message: Str) -> u8 {
+  // A job that was asked to stop mustn't stay suspended just to say that it has.
+  if exit is :stopped and progress.would_suspend() { return exit.code }
+
   io.report(exit.code, "tightsort: {system.unquoted_line(message)}")
 }
 

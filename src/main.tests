@@ -1,4 +1,6 @@
 // These tests run the real main on a simulated machine.
+import exec { Exec }
+import net { Conn, Net }
 import sim
 import server/scenarios {
   CommandResult, check_concurrent, main_host, read_file, read_file_bytes, run_command, write_file,
@@ -335,12 +337,30 @@ test "two sorts of one file don't run at once" with scenarios {
   with_tool(() => check_concurrent(sort_fruit, "{sort_fruit} --key-start 5", busy: ["busy"]))
 }
 
+// The simulated machine has no standard error that can be written without waiting, so a command's
+// progress only shows there as it ends. This gives the next command a pipe in its place.
+type LiveProgress { reader: Conn, writer: Conn }
+
+fn LiveProgress.new() -> LiveProgress {
+  :ok(reader, writer) = Exec.pipe() else panic("no pipe")
+  Exec.standard_stream.answer_next(:ok(writer.id()))
+  LiveProgress { reader, writer }
+}
+
+// What has been shown since the last call.
+fn LiveProgress.shown(self) -> Text {
+  var bytes = List<u8>()
+  _ = Net.read_some(@reader, edit bytes, 1 << 16)
+  bytes.utf8_lossy()
+}
+
 test "a disk that's too full to overwrite is waited for, even after Ctrl-C" with scenarios {
   with_tool(() => {
     main_host().edit_disk(disk => { disk.fullness = :full })
+    live = LiveProgress()
     process = scenarios.start_command(sort_fruit)
     scenarios.wait(1m)
-    expect process.stderr().count("Free some space") == 1
+    expect live.shown().count("Free some space") == 1
 
     is_stopped = each(false, true)
     for _ in 0..2 {
@@ -359,13 +379,14 @@ test "a disk that's too full to overwrite is waited for, even after Ctrl-C" with
 test "five failed writes in a row lose nothing, and it says that it's trying again" with scenarios {
   with_tool(() => {
     main_host().edit_disk(disk => { disk.failing_changes = [4, 0, 0, 0, 0] })
+    live = LiveProgress()
     process = scenarios.start_command(sort_fruit)
     scenarios.wait(500ms)
-    said = process.stderr()
+    said = live.shown()
     expect process.wait_for_exit(1m) == 0 and read_file("fruit") == sorted_fruit
 
     expect said.contains("trying again") and said.contains("killing it would lose records")
-    expect process.stderr().count("trying again") == 1
+    expect not live.shown().contains("trying again")
   })
 }
 

@@ -32,7 +32,13 @@ pub const stop_signals: List<SignalKind> = SignalKind.all.filter(signal => {
 const patience = 2m
 
 // `signals` has to be a queue of the `stop_signals`.
-pub fn run(file: RecordFile, plan: Plan, is_text: Bool, signals: SignalQueue) -> Outcome {
+pub fn run(
+  file: RecordFile,
+  plan: Plan,
+  is_text: Bool,
+  signals: SignalQueue,
+  edit progress: Progress,
+) -> Outcome {
   proved require plan.file_size == file.size
   claim any Session.sort(_, followed, as_text) returned outcome {
     followed == plan and as_text == is_text and outcome == result
@@ -43,8 +49,10 @@ pub fn run(file: RecordFile, plan: Plan, is_text: Bool, signals: SignalQueue) ->
   claim never uses Stdout
   claim never uses Net except [Net.write_some]
 
-  var session = Session { file, signals, progress: Progress(), contents: placeholder(file.size) }
-  session.sort(plan, is_text)
+  var session = Session { file, signals, progress, contents: placeholder(file.size) }
+  outcome = session.sort(plan, is_text)
+  progress = session.progress
+  outcome
 }
 
 // No proof can know what a file holds at first. So `Session.sort` is proved for any contents, and
@@ -234,6 +242,7 @@ fn Session.write_patiently(edit self, at: Int, bytes: [u8]) {
       }
 
       if tasks.sleep(1s) is not :woke { fail e }  // Nothing cancels the main task.
+      @progress.catch_up()
       continue
     }
 

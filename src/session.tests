@@ -1,3 +1,4 @@
+import exec { FakeExec }
 import sockets { FakeSignals }
 import system { FakeDisk, FakeEnv }
 import unix { FakeProcess, FakeStderr, FakeTerminal }
@@ -6,7 +7,7 @@ import ./record_file { Unwritable }
 
 with Fs, Disk, FileInfo, FileControl = FakeDisk.new(), Signals = FakeSignals.new()
 with Terminal = FakeTerminal.new(), Stderr = FakeStderr.new(), Env = FakeEnv.new()
-with Process = FakeProcess.new()
+with Process = FakeProcess.new(), Exec = FakeExec.new()
 
 // Seven blocks, the last of them short, take two merge passes.
 const shape = model.one_key(2, 0, 2)
@@ -23,7 +24,11 @@ fn open_records(contents: [u8] = unsorted) -> RecordFile {
 }
 
 fn sort_file(file: RecordFile) -> Outcome {
-  sockets.receive_signals(stop_signals, signals => run(file, small_plan, false, signals))
+  var display = Progress()
+  sockets.receive_signals(
+    stop_signals,
+    signals => run(file, small_plan, false, signals, edit display),
+  )
 }
 
 // What's on the disk after a power cut, which loses anything that wasn't synced.

@@ -22,9 +22,8 @@ def run(contents, fault, meanwhile=None):
         file.writelines(contents)
     with open("trace", "w+") as trace:
         command = ["strace", "-o", "trace", "-e", f"inject={fault}", os.environ["PROGRAM"]]
-        process = subprocess.Popen(
-            [*command, "records", "-r", "8"], stdout=subprocess.PIPE, stderr=subprocess.PIPE, text=True
-        )
+        command += ["records", "-r", "8"]
+        process = subprocess.Popen(command, stdout=subprocess.DEVNULL, stderr=subprocess.PIPE)
         if meanwhile:
             seen = ""
             while "fsync(" not in seen:
@@ -32,7 +31,7 @@ def run(contents, fault, meanwhile=None):
                 time.sleep(0.001)
                 seen += trace.read()
             meanwhile()
-        lines = process.communicate()[1].splitlines()
+        lines = process.communicate()[1].decode().splitlines()
     assert lines[:2] == ["Sorting pieces: done", "Waiting for the disk to save it all"], lines
     return process.returncode, lines[2:]
 

@@ -3,7 +3,6 @@
 # in an empty folder.
 import contextlib
 import os
-import select
 import signal
 import subprocess
 import sys
@@ -23,10 +22,12 @@ def numbers(names):
 FATAL = numbers("KILL ABRT TRAP ILL BUS FPE SEGV SYS") | {16}
 
 # These don't end a program, though some suspend it until SIGCONT.
-HARMLESS = numbers("WINCH CHLD CONT URG STOP TSTP TTIN TTOU PIPE XFSZ")
+SUSPENDING = numbers("STOP TSTP TTIN TTOU")
+HARMLESS = numbers("WINCH CHLD CONT URG PIPE XFSZ") | SUSPENDING
 
-COMMAND = [os.environ["PROGRAM"], "records", "-r", "8", "-m", "4K"]
-in_order = [b"%07d\n" % n for n in range(1000)]
+COUNT = 100_000
+COMMAND = [os.environ["PROGRAM"], "records", "-r", "8", "-m", "24K"]
+in_order = [b"%07d\n" % n for n in range(COUNT)]
 backward = in_order[::-1]
 
 
@@ -35,37 +36,43 @@ def records():
         return file.readlines()
 
 
-def full_pipe():
-    reader, writer = os.pipe()
-    os.set_blocking(writer, False)
-    with contextlib.suppress(BlockingIOError):
+def written(process):
+    with open(f"/proc/{process.pid}/io") as lines:
+        return next(int(line.split()[1]) for line in lines if line.startswith("wchar"))
+
+
+def paused_in_merge():
+    """Each stage writes about the file's size. On a busy machine, a step can run past them all."""
+    for _ in range(50):
+        with open("records", "wb") as file:
+            file.writelines(backward)
+        process = subprocess.Popen(COMMAND, stdout=subprocess.DEVNULL, stderr=subprocess.DEVNULL)
         while True:
-            os.write(writer, b".")
-    os.set_blocking(writer, True)
-    return reader, writer
+            os.kill(process.pid, signal.SIGSTOP)
+            state = os.waitid(os.P_PID, process.pid, os.WSTOPPED | os.WEXITED | os.WNOWAIT)
+            if state.si_code != os.CLD_STOPPED:
+                break
+            if 1 < written(process) / (8 * COUNT) < 3:
+                return process
+            os.kill(process.pid, signal.SIGCONT)
+            time.sleep(0.001)
+        process.wait()
+    sys.exit("never caught it merging")
 
 
 def exit_code_after(number):
-    with open("records", "wb") as file:
-        file.writelines(backward)
-
-    # It can't get past its first line of progress, and so can't merge, until the pipe is read.
-    reader, writer = full_pipe()
-    process = subprocess.Popen(COMMAND, stdout=subprocess.DEVNULL, stderr=writer)
-    os.close(writer)
-    while records() == backward:
-        assert process.poll() is None
-        time.sleep(0.001)
-
+    process = paused_in_merge()
+    if number in SUSPENDING:
+        process.send_signal(signal.SIGCONT)  # If this came second, it would cancel the signal.
     process.send_signal(number)
 
     # After SIGTSTP, the runtime suspends the program a moment later, so one SIGCONT can be early.
     while True:
+        if number in SUSPENDING:
+            time.sleep(0.1)
         process.send_signal(signal.SIGCONT)
-        if select.select([reader], [], [], 0.1)[0] and not os.read(reader, 1 << 16):
-            break
-    os.close(reader)
-    return process.wait()
+        with contextlib.suppress(subprocess.TimeoutExpired):
+            return process.wait(0.1)
 
 
 signal.signal(signal.SIGHUP, signal.SIG_DFL)  # In case this runs under nohup.

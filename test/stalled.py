@@ -4,6 +4,9 @@ import contextlib
 import fcntl
 import os
 import pty
+import re
+import resource
+import select
 import signal
 import socket
 import subprocess
@@ -124,15 +127,22 @@ def started(contents, *options, **streams):
         process.wait()
 
 
-def pause_after(process, size):
-    """Leaves it paused once it has read this much. On a busy machine, it may end first."""
-    while True:
-        os.kill(process.pid, signal.SIGSTOP)
-        state = os.waitid(os.P_PID, process.pid, os.WSTOPPED | os.WEXITED | os.WNOWAIT)
-        if state.si_code != os.CLD_STOPPED or counter(process, "rchar") > size:
-            return state.si_code == os.CLD_STOPPED and counter(process, "rchar") < size + SIZE / 2
-        os.kill(process.pid, signal.SIGCONT)
-        time.sleep(0.001)
+@contextlib.contextmanager
+def paused(outlet, size, contents, *options):
+    """Pauses it once it has read this much. On a busy machine, it may run on too far first."""
+    for _ in range(20):
+        with started(contents, *options, stderr=outlet.writer) as process:
+            while True:
+                os.kill(process.pid, signal.SIGSTOP)
+                state = os.waitid(os.P_PID, process.pid, os.WSTOPPED | os.WEXITED | os.WNOWAIT)
+                if state.si_code != os.CLD_STOPPED or counter(process, "rchar") > size + SIZE / 2:
+                    break
+                if counter(process, "rchar") > size:
+                    yield process
+                    return
+                os.kill(process.pid, signal.SIGCONT)
+                time.sleep(0.001)
+    sys.exit(f"never caught it after {size} bytes")
 
 
 def last_line(outlet, process):
@@ -146,8 +156,9 @@ def last_line(outlet, process):
             shown += more
     os.close(outlet.reader)
 
-    # On a terminal, the last line takes the place of the bar.
-    return shown.rstrip().split(b"\n")[-1].split(b"\x1b[J")[-1]
+    # On a terminal, the last line takes the place of the bar, which has to be erased first.
+    row = re.split(rb"\n|\x1b\[[JK]", shown.rstrip())[-1]
+    return re.sub(rb"\x1b\[[?\d;]*[A-Za-z]", b"", row)
 
 
 def expect_stop(outlet, process, message):
@@ -161,25 +172,20 @@ def expect_stop(outlet, process, message):
 
 def stall_a_sort(kind, stage, is_stopped):
     """Each stage reads about the file's size."""
-    for _ in range(20):
-        outlet = kind()
-        with started(shuffled, "-m", "100K", stderr=outlet.writer) as process:
-            if not pause_after(process, (stage + 0.2) * SIZE):
-                continue
-            outlet.stall()
-            if is_stopped:
-                process.terminate()
-            time.sleep(0.1)  # So the bar is due.
-            process.send_signal(signal.SIGCONT)
-            wait_until("it has closed the file", lambda: is_done_with_file(process))
-            assert (sorted(records()) if is_stopped else records()) == in_order
-            if is_stopped:
-                expect_stop(outlet, process, STOPPED)
-            else:
-                assert last_line(outlet, process) == b"tightsort: sorted 600,011 records"
-                assert process.wait() == 0
-            return
-    sys.exit(f"never caught it in stage {stage}")
+    outlet = kind()
+    with paused(outlet, (stage + 0.2) * SIZE, shuffled, "-m", "100K") as process:
+        outlet.stall()
+        if is_stopped:
+            process.terminate()
+        time.sleep(0.1)  # So the bar is due.
+        process.send_signal(signal.SIGCONT)
+        wait_until("it has closed the file", lambda: is_done_with_file(process))
+        assert (sorted(records()) if is_stopped else records()) == in_order
+        if is_stopped:
+            expect_stop(outlet, process, STOPPED)
+        else:
+            assert last_line(outlet, process) == b"tightsort: sorted 600,011 records"
+            assert process.wait() == 0
 
 
 for kind in [Terminal, Background, Pipe, Socket]:
@@ -190,8 +196,7 @@ for kind in [Terminal, Background, Pipe, Socket]:
 
     # A check that reads one record at a time is slow enough to be caught on its way.
     outlet = kind()
-    with started(in_order, "--check", "-m", "32", stderr=outlet.writer) as process:
-        assert pause_after(process, 200_000)
+    with paused(outlet, 200_000, in_order, "--check", "-m", "32") as process:
         outlet.stall()
         process.terminate()
         process.send_signal(signal.SIGCONT)
@@ -207,5 +212,22 @@ for kind in [Terminal, Pipe, Socket]:
         time.sleep(0.1)
         process.terminate()
         said = process.communicate(timeout=30)[1]
-        assert (process.returncode, said) == (3, b"tightsort: stopped as asked. Nothing was changed\n")
-        assert records() == shuffled
+        assert said == b"tightsort: stopped as asked. Nothing was changed\n", said
+        assert process.returncode == 3 and records() == shuffled
+
+# A warning that couldn't be shown at once is shown while the sort waits for its write to work.
+outlet = Terminal()
+with paused(outlet, 1.2 * SIZE, shuffled, "-m", "100K") as process:
+    outlet.stall()
+    limit = resource.prlimit(process.pid, resource.RLIMIT_FSIZE)
+    resource.prlimit(process.pid, resource.RLIMIT_FSIZE, (0, limit[1]))
+    process.send_signal(signal.SIGCONT)
+    time.sleep(1.5)
+    outlet.resume()
+    shown = b""
+    while b"killing it would lose records" not in shown:
+        assert select.select([outlet.reader], [], [], 30)[0], shown
+        shown += os.read(outlet.reader, 1 << 16)
+    resource.prlimit(process.pid, resource.RLIMIT_FSIZE, limit)
+    assert last_line(outlet, process) == b"tightsort: sorted 600,011 records"
+    assert process.wait() == 0 and records() == in_order
