@@ -4,7 +4,7 @@ part proofs/check
 import net { Net }
 import sockets { SignalQueue }
 import system { Stdout }
-import ./lines { Unended }
+import ./line_ends { Unended }
 import ./lists
 import ./missing { Missing }
 import ./order { first_misplaced, order_ends_at }
@@ -24,12 +24,20 @@ pub type Verdict =
   | stopped
 
 // For proofs, true if a file with these contents deserves the verdict.
-pub spec fn Verdict.is_true_of(self, shape: Shape, contents: [u8]) -> Bool {
+pub spec fn Verdict.is_true_of(self, shape: Shape, is_text: Bool, contents: [u8]) -> Bool {
   match self {
-    :in_order(count, _) => shape.is_in_order(contents) and count * shape.size == contents.size
-    :misplaced(record) =>
-      not shape.is_in_order(contents) and order_ends_at(shape, contents, (record - 1) * shape.size)
-    :unended(_) | :stopped => true
+    :in_order(count, _) => shape.is_in_order(contents)
+      and count * shape.size == contents.size
+      and if is_text { line_ends.are_ended(contents, shape.size) }
+    :misplaced(record) => not shape.is_in_order(contents)
+      and order_ends_at(shape, contents, (record - 1) * shape.size)
+      and if is_text {
+        line_ends.are_ended(contents[..record * shape.size], shape.size)
+      }
+    :unended(line) => is_text
+      and line.is_true_of(contents, shape.size)
+      and shape.is_in_order(contents[..(line.record - 1) * shape.size])
+    :stopped => true
   }
 }
 
@@ -45,7 +53,7 @@ pub fn run(
 ) -> Verdict {
   require file.size % shape.size == 0
   claim every contents: List<u8> {
-    if succeeds and file.holds(contents) { result.is_true_of(shape, contents) }
+    if succeeds and file.holds(contents) { result.is_true_of(shape, is_text, contents) }
   }
 
   claim before scan(_, _, _, given, _, _) { given.size <= budget }
@@ -95,7 +103,7 @@ fn scan(
   proved require file.size % shape.size == 0, shape.is_whole(buffer)
   proved require buffer.size >= min(2 * shape.size, file.size)
   claim every contents: List<u8> {
-    if succeeds and file.holds(contents) { result.is_true_of(shape, contents) }
+    if succeeds and file.holds(contents) { result.is_true_of(shape, is_text, contents) }
   }
 
   var done: Size = 0, missing = Missing {}
@@ -104,6 +112,7 @@ fn scan(
     invariant every contents: List<u8> {
       if file.holds(contents) {
         shape.is_in_order(contents[..done])
+          and (not is_text or line_ends.are_ended(contents[..done], shape.size))
           and (done == 0
             or (shape.size <= done and buffer[..shape.size] == contents[done - shape.size..done]))
       }
@@ -120,8 +129,17 @@ fn scan(
     if signals.next(wait: 0s) is not none { return :stopped }
 
     // The records from a bad line on aren't the user's, so their order says nothing.
-    unended = if is_text { lines.first_unended(buffer[..end], shape.size) } else { none }
-    if first_misplaced(shape, buffer[..unended else end]) is some(at) {
+    unended = if is_text { line_ends.first_unended(buffer[..end], shape.size) } else { none }
+    good = unended else end
+    prove every contents: List<u8> {
+      if file.holds(contents) and is_text {
+        line_ends.are_ended(contents[..start + good], shape.size)
+      }
+    } by {
+      line_ends.ends_go_on(contents, shape.size, start, start + good)
+    }
+
+    if first_misplaced(shape, buffer[..good]) is some(at) {
       prove every contents: List<u8> {
         if file.holds(contents) {
           not shape.is_in_order(contents) and order_ends_at(shape, contents, start + at)
@@ -134,14 +152,15 @@ fn scan(
       return :misplaced((start + at) / shape.size + 1)
     }
 
-    if unended is some(at) {
-      return :unended(Unended { record: (start + at) / shape.size + 1 })
+    prove every contents: List<u8> {
+      if file.holds(contents) { shape.is_in_order(contents[..start + good]) }
+    } by {
+      if good > 0 { records.order_splits(shape, contents[..start + good], start) }
     }
 
-    prove every contents: List<u8> {
-      if file.holds(contents) { shape.is_in_order(contents[..start + end]) }
-    } by {
-      records.order_splits(shape, contents[..start + end], start)
+    if unended is not none {
+      proof lists.multiples_add_up(start, good, shape.size)
+      return :unended(Unended { record: (start + good) / shape.size + 1 })
     }
 
     missing.add(shape, buffer[kept..end], proof_only(done))

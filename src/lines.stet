@@ -1,6 +1,5 @@
-// Keeps lines of text whole. A look at the file's start tells whether it's text, and notices a
-// wrong record size. If it's text, each record is then tested as it's read.
-import ./lists
+// Looks at the start of a file, to tell whether it's text, and to notice a record size that would
+// cut its lines apart.
 import ./record_file { RecordFile }
 import ./records { PositiveSize }
 
@@ -12,9 +11,6 @@ const chunk_size = 4 << 10
 // `first_line_size` counts the line's ending.
 pub data CutLines { record_size: Size, first_line_size: Size }
 
-// The first record that doesn't end with a line feed. Records are counted from 1.
-pub data Unended { record: Size }
-
 pub spec fn begins_as_text(contents: [u8]) -> Bool {
   start = contents[..min(contents.size, 65_536)]
   start.has('\n') and every byte in start { byte >= 32 or byte is '\t' | '\r' | '\n' }
@@ -25,37 +21,6 @@ pub spec fn are_cut(contents: [u8], record_size: PositiveSize) -> Bool {
   begins_as_text(contents) and any at, byte in contents[..min(contents.size, 65_536)] {
     (at + 1) % record_size == 0 and byte != '\n'
   }
-}
-
-// True if each of these records ends with a line feed.
-pub spec fn are_ended(records: [u8], record_size: PositiveSize) -> Bool {
-  every at, byte in records { (at + 1) % record_size != 0 or byte == '\n' }
-}
-
-// True if the record that begins at byte `at` is the first that doesn't.
-pub spec fn is_first_unended(records: [u8], record_size: PositiveSize, at: Int) -> Bool {
-  0 <= at <= records.size - record_size
-    and at % record_size == 0
-    and are_ended(records[..at], record_size)
-    and records[at + record_size - 1] != '\n'
-}
-
-// Where the first record begins that doesn't end with a line feed.
-pub fn first_unended(records: [u8], record_size: PositiveSize) -> Int? {
-  proved require records.size % record_size == 0
-  claim match result {
-    some(at) => is_first_unended(records, record_size, at)
-    none => are_ended(records, record_size)
-  }
-
-  for at in 0..records.size by record_size {
-    invariant at % record_size == 0, are_ended(records[..min(at, records.size)], record_size)
-
-    proof lists.multiples_are_apart(at, records.size, record_size)
-    if records[at + record_size - 1] != '\n' { return at }
-  }
-
-  none
 }
 
 // Returns whether the file begins as text.

@@ -44,6 +44,10 @@ table Exit       | code: u8 {
 
 data PartialRecord { file_size: Size, record_size: Size }
 
+spec fn counts_as_text(options: Options, contents: [u8]) -> Bool {
+  not options.binary and lines.begins_as_text(contents)
+}
+
 // A sort and a check both refuse a record size that can't be right. Returns true if the file is to
 // be treated as text.
 fn check_record_size(options: Options, file: RecordFile) -> Bool {
@@ -54,8 +58,20 @@ fn check_record_size(options: Options, file: RecordFile) -> Bool {
   not options.binary and lines.check(file, options.record_size)
 }
 
-fn make_plan(options: Options, file: RecordFile) -> Plan {
-  plan.choose(options.shape(), file.size, memory.budget(options.memory?.bytes))
+// Returns the plan, and whether the file is to be treated as text.
+fn make_plan(options: Options, file: RecordFile) -> (Plan, Bool) {
+  claim if succeeds {
+    result.0.shape == options.shape() and result.0.file_size == file.size
+  }
+
+  claim if succeeds {
+    any memory.budget(_) returned budget { result.0.memory() <= budget }
+  }
+
+  claim if succeeds and options.memory is some(limit) { result.0.memory() <= max(limit.bytes, 0) }
+
+  is_text = check_record_size(options, file)
+  (plan.choose(options.shape(), file.size, memory.budget(options.memory?.bytes)), is_text)
 }
 
 fn show_preview(chosen: Plan, unstored: Int) { io.write_stdout(preview.text(chosen, unstored)) }
@@ -74,6 +90,8 @@ data CalledOff {}
 
 // The preview waits for its reader, but a request to stop doesn't.
 fn show_preview_unless_stopped(chosen: Plan, unstored: Int, signals: SignalQueue) {
+  claim if succeeds { show_preview(chosen: chosen) returned _ }
+
   var is_stopped = false
   tasks.cancel_when_with(
     edit is_stopped,
@@ -98,14 +116,6 @@ fn run(options: Options) -> u8 {
 fn run_sort(options: Options) -> u8 {
   claim if fails { RecordFile.write never called }
   claim if options.preview { RecordFile.write never called }
-  claim before session.run(_, followed, _, _, _) { show_preview(chosen: followed) returned _ }
-  claim before session.run(_, followed, _, _, _) {
-    any memory.budget(_) returned budget { followed.memory() <= budget }
-  }
-
-  claim before session.run(_, followed, _, _, _) {
-    if options.memory is some(limit) { followed.memory() <= max(limit.bytes, 0) }
-  }
 
   // Whatever the file holds, a plan that cuts its first lines apart is never shown, or run.
   claim before show_preview(shown, _) {
@@ -133,20 +143,48 @@ fn run_sort(options: Options) -> u8 {
   path = options.file.path()
   if options.preview {
     file = RecordFile.open_to_preview(path)
-    _ = check_record_size(options, file)
-    show_preview(make_plan(options, file), file.unstored)
+    (chosen, _) = make_plan(options, file)
+    show_preview(chosen, file.unstored)
     return Exit.done.code
   }
 
-  (outcome, chosen) = attended((signals, edit display) => {
-    file = RecordFile.open_to_sort(path)
-    is_text = check_record_size(options, file)
-    chosen = make_plan(options, file)
-    show_preview_unless_stopped(chosen, file.unstored, signals)
-    (session.run(file, chosen, is_text, signals, edit display), chosen)
-  })
-
+  (outcome, chosen) = attended((signals, edit display) => sort_file(options, signals, edit display))
   report_outcome(outcome, chosen)
+}
+
+fn sort_file(options: Options, signals: SignalQueue, edit display: Progress) -> (Outcome, Plan) {
+  claim if fails { RecordFile.write never called }
+  claim before session.run(_, followed, _, _, _) { show_preview(chosen: followed) returned _ }
+  claim before session.run(_, followed, _, _, _) {
+    any memory.budget(_) returned budget { followed.memory() <= budget }
+  }
+
+  claim before session.run(_, followed, _, _, _) {
+    if options.memory is some(limit) { followed.memory() <= max(limit.bytes, 0) }
+  }
+
+  // The sort looks at every line just if the file begins as text, and there's no --binary.
+  claim before session.run(_, _, is_text, _, _) {
+    every contents: List<u8> {
+      if io.holds(options.file.path().display(), contents) {
+        is_text == counts_as_text(options, contents)
+      }
+    }
+  }
+
+  // And no other file is refused for that.
+  claim if fails lines.CutLines(_) {
+    not options.binary and every contents: List<u8> {
+      if io.holds(options.file.path().display(), contents) {
+        lines.are_cut(contents, options.record_size)
+      }
+    }
+  }
+
+  file = RecordFile.open_to_sort(options.file.path())
+  (chosen, is_text) = make_plan(options, file)
+  show_preview_unless_stopped(chosen, file.unstored, signals)
+  (session.run(file, chosen, is_text, signals, edit display), chosen)
 }
 
 // These are README.md's exit codes.
@@ -224,7 +262,7 @@ fn run_check(options: Options) -> u8 {
   claim before report_verdict(reported) {
     every contents: List<u8> {
       if io.holds(options.file.path().display(), contents) {
-        reported.is_true_of(options.shape(), contents)
+        reported.is_true_of(options.shape(), counts_as_text(options, contents), contents)
       }
     }
   }

@@ -2,7 +2,7 @@
 part proofs/pieces
 
 import ./device { Device, keeps_records, overwritten }
-import ./lines { Unended }
+import ./line_ends { Unended }
 import ./lists { cut, join }
 import ./missing { Missing }
 import ./order
@@ -48,6 +48,17 @@ pub fn sort_pieces<D: Device>(
     device.has_written() == (old device).has_written()
   }
 
+  claim if is_text and device.is_faithful() {
+    line_ends.spares_bad_lines((old device).contents(), device.contents(), plan.shape.size)
+      and if succeeds {
+        line_ends.are_ended((old device).contents(), plan.shape.size)
+      }
+  }
+
+  claim if fails Unended(line) and device.is_faithful() {
+    is_text and line.is_true_of((old device).contents(), plan.shape.size)
+  }
+
   spec original = device.contents()
   device.begin(:sorting_pieces, plan.file_size)
   var start = 0, was_in_order = true, missing = Missing {}
@@ -57,6 +68,11 @@ pub fn sort_pieces<D: Device>(
     invariant keeps_records(plan.shape, old device, device), missing.is_at_most(start)
     invariant if device.is_faithful() {
       are_sorted(plan.shape, device.contents()[..start], buffer.size)
+    }
+
+    invariant device.contents()[start..] == original[start..]
+    invariant if is_text and device.is_faithful() {
+      line_ends.are_ended(original[..start], plan.shape.size)
     }
 
     invariant if was_in_order {
@@ -77,6 +93,10 @@ pub fn sort_pieces<D: Device>(
     spec before = device.contents()
     size = min(buffer.size, plan.file_size - start)
     proof pieces_are_whole(plan, start)
+    proof if is_text and device.is_faithful() {
+      line_ends.bad_lines_are_later(original, before, plan.shape.size, start)
+      line_ends.ends_go_on(original, plan.shape.size, start, start + size)
+    }
 
     // A piece is read whole before any of it is written, so a halt leaves nothing to write back.
     read_piece(edit device, plan, is_text, start, edit buffer[..size])
@@ -120,23 +140,37 @@ pub fn sort_pieces<D: Device>(
 }
 
 fn read_piece<D: Device>(edit device: D, plan: Plan, is_text: Bool, start: Size, edit piece: [u8]) {
+  spec stored = (old device).contents()[start..start + piece.size]
   proved require start + piece.size <= device.contents().size
+  proved require start % plan.shape.size == 0, plan.shape.is_whole(piece)
   claim device.contents() == (old device).contents(),
     device.has_written() == (old device).has_written()
   claim if device.is_faithful() { (old device).is_faithful() }
-  claim if succeeds and device.is_faithful() {
-    piece == device.contents()[start..start + piece.size]
+  claim if succeeds and device.is_faithful() { piece == stored }
+
+  claim if succeeds and is_text { line_ends.are_ended(piece, plan.shape.size) }
+  claim if fails Unended(line) and device.is_faithful() {
+    is_text
+      and line_ends.is_first_unended(
+        stored,
+        plan.shape.size,
+        (line.record - 1) * plan.shape.size - start,
+      )
   }
 
   var at = 0
   while at < piece.size {
+    invariant 0 <= at <= piece.size, at % plan.shape.size == 0
+    invariant if is_text { line_ends.are_ended(piece[..at], plan.shape.size) }
     invariant if device.is_faithful() {
       (old device).is_faithful() and piece[..at] == device.contents()[start..start + at]
     }
 
     end = min(at + plan.block_size, piece.size)
+    proof lists.multiples_add_up(at, plan.block_size, plan.shape.size)
     device.read(start + at, edit piece[at..end])
-    if is_text and lines.first_unended(piece[at..end], plan.shape.size) is some(within) {
+    proof if is_text { line_ends.ends_go_on(piece, plan.shape.size, at, end) }
+    if is_text and line_ends.first_unended(piece[at..end], plan.shape.size) is some(within) {
       fail Unended { record: (start + at + within) / plan.shape.size + 1 }
     }
 

@@ -6,7 +6,7 @@ import system { Stdout }
 import tasks
 import unix { SignalKind }
 import ./device { Device, Halted, Stage, overwritten }
-import ./lines { Unended }
+import ./line_ends { Unended }
 import ./missing { Missing }
 import ./pieces { Findings }
 import ./plan { Plan }
@@ -73,6 +73,7 @@ type Session {
   has_misread: ProofOnly<Bool> = proof_only(false),
 }
   claim @contents.size == @file.size
+  claim @halt is not some(:unended(_))
   claim if @has_tried_write { @has_written }
   claim if @has_skipped { @halt is not none and not @has_tried_write }
 
@@ -97,6 +98,19 @@ fn Session.sort(edit self, plan: Plan, is_text: Bool) -> Outcome {
     result.is_fault() or not @has_written
   }
 
+  // Text is only sorted if every record ends a line, and nothing changes from one that doesn't.
+  claim if is_text and not @has_misread and not result.is_fault() {
+    line_ends.spares_bad_lines(old @contents, @contents, plan.shape.size)
+      and if result is :sorted(_) | :already_sorted(_) {
+        line_ends.are_ended(old @contents, plan.shape.size)
+      }
+  }
+
+  // The bad line that it reports is the first.
+  claim if result is :unchanged(:unended(line)) | :halted(:unended(line)) and not @has_misread {
+    is_text and line.is_true_of(old @contents, plan.shape.size)
+  }
+
   // Only a file that no write was tried on is called unchanged, and only another can be damaged.
   claim if result is :already_sorted(_) | :unchanged(_) { not @has_tried_write }
   claim if result is :halted(_) { @has_tried_write }
@@ -108,8 +122,9 @@ fn Session.sort(edit self, plan: Plan, is_text: Bool) -> Outcome {
   // It's also only reported if the file was last seen with the size that was sorted.
   claim result.is_fault() or (last io.File.size returned size and size == @file.size)
 
+  var early_end: Halt? = none
   findings = sort.sort(edit self, plan, is_text) catch failure {
-    @halt = @halt else match failure {
+    early_end = match failure {
       Halted(_) => :stopped
       Unended(line) => :unended(line)
     }
@@ -117,10 +132,12 @@ fn Session.sort(edit self, plan: Plan, is_text: Bool) -> Outcome {
     Findings { was_in_order: false, missing: Missing {} }
   }
 
-  @progress.end(if @halt is none { "done" } else { "stopped" })
+  @progress.end(if (@halt else early_end) is none { "done" } else { "stopped" })
   @sync()
   if not @has_tried_write { @look_for_stop() }
-  if @halt is some(halt) {
+
+  // If the device halted the sort, it knows why.
+  if (@halt else early_end) is some(halt) {
     return if @has_tried_write { :halted(halt) } else { :unchanged(halt) }
   }
 
