@@ -128,7 +128,7 @@ fn scan(
     file.read(done, edit buffer[kept..end])
     if signals.next(wait: 0s) is not none { return :stopped }
 
-    // The records from a bad line on aren't the user's, so their order says nothing.
+    // From a bad line on, the records are cut in the wrong places, so their order says nothing.
     unended = if is_text { line_ends.first_unended(buffer[..end], shape.size) } else { none }
     good = unended else end
     prove every contents: List<u8> {

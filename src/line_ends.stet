@@ -44,7 +44,6 @@ pub fn first_unended(records: [u8], record_size: PositiveSize) -> Int? {
   for at in 0..records.size by record_size {
     invariant at % record_size == 0, are_ended(records[..min(at, records.size)], record_size)
 
-    proof lists.multiples_are_apart(at, records.size, record_size)
     if records[at + record_size - 1] != '\n' { return at }
   }
 

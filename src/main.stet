@@ -172,7 +172,7 @@ fn sort_file(options: Options, signals: SignalQueue, edit display: Progress) -> 
     }
   }
 
-  // And no other file is refused for that.
+  // `run_sort` claims the same, and is far quicker to prove with it stated here.
   claim if fails lines.CutLines(_) {
     not options.binary and every contents: List<u8> {
       if io.holds(options.file.path().display(), contents) {

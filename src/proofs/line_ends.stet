@@ -1,13 +1,5 @@
 part of line_ends
 
-pub proof fn ends_split(records: [u8], record_size: PositiveSize, start: Int) {
-  require 0 <= start <= records.size, start % record_size == 0
-  claim are_ended(records, record_size)
-    == (are_ended(records[..start], record_size) and are_ended(records[start..], record_size))
-
-  prove every at in start..records.size { (at + 1) % record_size == (at - start + 1) % record_size }
-}
-
 // After records that end their lines, the next stretch decides whether that goes on.
 pub proof fn ends_go_on(records: [u8], record_size: PositiveSize, start: Int, end: Int) {
   require 0 <= start <= end <= records.size, start % record_size == 0
@@ -17,19 +9,11 @@ pub proof fn ends_go_on(records: [u8], record_size: PositiveSize, start: Int, en
     if is_first_unended(records[start..end], record_size, at - start) {
       is_first_unended(records, record_size, at)
     }
-  } by {
-    ends_split(records[..at], record_size, start)
   }
-
-  ends_split(records[..end], record_size, start)
 }
 
 pub proof fn bad_lines_are_later(before: [u8], after: [u8], record_size: PositiveSize, start: Int) {
   require 0 <= start <= before.size, start % record_size == 0, after.size == before.size
   require are_ended(before[..start], record_size), after[start..] == before[start..]
   claim spares_bad_lines(before, after, record_size)
-
-  prove every at in start..before.size {
-    if (at + 1) % record_size == 0 { start + record_size <= at + 1 }
-  }
 }
