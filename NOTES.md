@@ -1,7 +1,8 @@
 # Notes
 
 ## Open questions about the spec
-None.
+- Whether a file begins as text is decided afresh on each run. A sort that ends at a bad line may have moved a record with a control byte into the first 65,536 bytes. The next run then doesn't take the file for text, and won't notice that line if it hasn't been mended. Should a few control bytes, such as a form feed, count as text?
+- In the background under `stty tostop`, a sort or a check that's stopped exits with 3 and leaves out its last line, since printing it would keep the job suspended after `kill %1`. Would you rather it waited for `fg`?
 
 ## Rules that must always hold
 1. When the sort ends, my file has the same records as before, each exactly once, in the order of my keys.
@@ -25,6 +26,7 @@ None.
 - The look for cut lines comes after that check, and before the one on memory. If a read fails during it, or finds the file cut short, the sort is refused. The preview's figures leave the look out.
 - A sort finds a later bad line as it reads the pieces, and writes nothing of that line's piece. A check that meets a record that's both out of order and without its line feed exits with 7.
 - A file is refused as busy if another sort has it, or if the system can tell that another program has it open to write. It can't for another user's file, a network disk or the name /dev/stdin. Keeping other programs away after that is the user's job: the sort only watches the file's size, and keeps no checksums.
+- A sort is refused if the file is replaced just as it's being opened.
 - A file that's renamed during a sort is sorted under its new name.
 - A sparse or compressed file is refused if the disk has no room for its full size. So is a file that's larger than `ulimit -f`.
 - Under `ulimit -v` or `-d`, a plan takes at most half of what the limit has beyond 66 MiB, but 896 KiB is always allowed. If no plan is that small, the sort is refused.

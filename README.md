@@ -51,7 +51,7 @@ The same goes for a job in the background under `stty tostop`. After `kill %1`, 
 
 **If a write fails,** it says so and tries again every second for two minutes, even if you've asked it to stop. Leave it running, since killing it then would lose records.
 
-**Under `ulimit -v` or `-d`,** it makes a plan that fits, or refuses before the preview. But below about `ulimit -v 65700` (64.2 MiB) or `ulimit -d 61400` (60 MiB), the program can't start at all: it exits with 102, and nothing is changed. These figures were measured on x86-64 Linux.
+**Under `ulimit -v` or `-d`,** it makes a plan that fits, or refuses before the preview. But below about `ulimit -v 65800` (64.3 MiB) or `ulimit -d 61400` (60 MiB), the program can't start at all: it exits with 102, and nothing is changed. These figures were measured on x86-64 Linux.
 
 | Exit code | The file |
 |-|-|
@@ -70,19 +70,23 @@ On a fast disk, 10 GB of 100-byte records took 46 seconds in 256 MiB, on one cor
 
 ## What's checked
 
-**Proved, of a sort that finishes, is stopped or has a read fail**
+**Proved, of a sort that finishes, is stopped, meets a bad line or has a read fail**
 - The file has exactly the records that it had, each as many times and byte for byte, whatever the keys.
 - If the sort finishes, the file is in order, by the rules above for several keys, `desc`, `nocase` and `number`.
 - If it finishes, it finds the file "already sorted" just when the file was in order at the start.
 - It writes nothing to a file that was in order.
+- If the file begins as text and there's no `--binary`, it only finishes if every record ends with a line feed, and changes nothing from the first that doesn't. If it reports a bad line, that's the one. It reports none in any other file.
 - Before it ends, it syncs the file and sees that its size hasn't changed. It writes nothing after the sync.
 
-Those say nothing of a sort that exits with 5, or that's cut off by a power cut, a crash or `kill -9`.
+Those say nothing of a sort whose write or sync fails, whose file is resized or removed, or that's cut off by a power cut, a crash or `kill -9`.
 
 **Also proved**
-- If a check finds the file in order, it is, by those same rules. If it finds a record out of place, that's the first such record.
+- If a check finds the file in order, it is, by those same rules. If it finds a record out of place, that's the first such record. In text, every record up to there ends with a line feed. If it reports a bad line, that's the first, and the records before it are in order.
 - A check never writes to the file, or opens it to write. Its buffer is within `--memory`, and it never insists on more memory than a sort of that file would.
 - A preview or a refusal never writes to the file.
+- A sort's first write comes only after it has looked for a request to stop, and found none.
+- A sort keeps a note of whether it has tried a write, which each write sets truly. It only ends as unchanged without that note, and as possibly damaged with it. That nothing else alters the note is only tested.
+- Between its preview and the end of its sync, a sort prints only by a call that doesn't wait for a reader. So does a check, up to its answer. That the call really doesn't wait is only tested.
 - The program creates, resizes, renames and removes no file. It never writes past the file's end, going by its size when it was opened, and again just before each write.
 - Without `--binary`, no preview is shown and no sort starts if the records would cut the first lines apart, by the rule above. No other sort is refused for that reason.
 - From its first read to its last write, the sort can't crash on a bad index, an overflow or a full stack. Running out of memory isn't covered, though the buffers and the block map are allocated first.
@@ -95,15 +99,16 @@ The first list is the claims on `Session.sort` in src/session.stet, and src/reco
 
 **Only tested**
 - That the sort finishes unless something stops it, that the record size and keys are read from the command line as you meant them, and that records that tie keep their order. It's compared with a plain sort on generated files, and with the system's `sort` and Python's on real ones.
-- The messages and the exit codes, and the counts of missing numbers.
-- That a file that's in order keeps its modification time, is read just once, and isn't written by a sort that exits with 5.
+- The messages and the exit codes, and the counts of missing numbers. "Nothing was changed" is compared with the file after a stop, a resize or a failed disk call at each step, and the built program has its sync fail and its file removed.
+- That the built program goes on, and obeys a stop, with a paused terminal, a full pipe or socket, and in the background under `stty tostop`.
+- That a file that's in order keeps its modification time, is read just once, and isn't written when its sync fails or it's resized.
 - That a check gives an answer unless something stops it. Also its refusals, that a signal stops it, that it reads the file once, and the memory that it really uses.
-- That a signal makes it stop. Small files are stopped at every read, and by every signal that can be caught. A 128 MB one is stopped in each stage.
+- That a signal makes it stop. Small files are stopped at every read, at every step before the first write, and by every signal that can be caught. A 128 MB one is stopped in each stage.
 - That it really uses no more memory than it states, to within 32 KiB. What it allocates is measured with the block map, the index, the buffers and the runs' bookkeeping each as the largest part. The built program is measured through whole sorts, without huge pages, on records from 1 byte to 256 KiB, once with the block map as half its memory, and with keys that have words. A long command line adds to the program's own memory, by about 70 KiB for 16 keys.
 - The built program sorts 128 MB under a runtime limit of 16 MiB.
 - The plan fits in the memory that's free, the disk traffic is within the preview, and a refusal names the least memory that works.
 - That a refusal for cut lines gives the first line's size, and that a read that fails during the look is a refusal.
-- Trying a write again, waiting on a full disk, two sorts at once and a file that's resized during a sort, on a simulated disk.
+- Trying a write again for two minutes, waiting on a full disk, two sorts at once and a file that's resized during a sort, on a simulated disk.
 - A file that another program has open to write is refused, even through a link.
 
 **Measured by hand:** that the built program doesn't run out of memory after its preview, under `ulimit -v` and `-d` from the least at which it starts. No test sets those, since the addresses that the runtime reserves can depend on the machine. So on another processor, or with a new version of Stet, measure the figures in src/memory.stet again.
@@ -113,6 +118,6 @@ The first list is the claims on `Session.sort` in src/session.stet, and src/reco
 ## The code
 src/keys.stet and numbers.stet give each key a code, which compares as plain bytes, and records.stet joins those into a record's sort key. None of that is stored. src/check.stet is `--check`, order.stet tells it and the sort's first stage whether records are in order, and missing.stet counts missing numbers.
 
-src/lines.stet looks for cut lines, and src/plan.stet sizes the blocks and pieces. src/sort.stet runs the three stages, which are pieces.stet, merge.stet and untangle.stet, and device.stet says how they halt and what proofs know of the file. The merge reads its runs (runs.stet) through the block map (mapped.stet), and tournament.stet picks the next record. src/session.stet connects the sort to the file, the signals and the progress display.
+src/lines.stet looks at the start of the file for cut lines, line_ends.stet finds the later ones, and src/plan.stet sizes the blocks and pieces. src/sort.stet runs the three stages, which are pieces.stet, merge.stet and untangle.stet, and device.stet says how they halt and what proofs know of the file. The merge reads its runs (runs.stet) through the block map (mapped.stet), and tournament.stet picks the next record. src/session.stet connects the sort to the file, the signals and the progress display.
 
 A module's longer proofs are in src/proofs/, and none of that is compiled. To read a file without its claims, run `stet doc src/merge.stet --code`.
