@@ -235,6 +235,19 @@ test "ties keep their order under desc, even through a merge" with scenarios {
   })
 }
 
+test "a file that's sorted by one key can be checked by another" with scenarios {
+  lettered = "pear a\nfig  e\nplum b\nfig  f\nkiwi d\ndate g\nlime c\n"
+  with_tool(() => {
+    write_file("fruit", lettered)
+    result = run_command("fruit -r 7 -m 266 -k 0:1:desc")
+    expect result.exit_code == 0 and result.stdout == fruit_preview
+    expect last_line(result) == "tightsort: sorted 7 records"
+    expect read_file("fruit") == by_last_letter(lettered)
+    expect checked(by_last_letter(lettered), "-r 7 -k 5:1 -m 14")
+      == answer(0, "In order: 7 records")
+  })
+}
+
 test "keys change nothing in the preview" with scenarios {
   with_tool(() => {
     expect run_command("{sort_fruit} {"-k 0:7 ".repeat(16)}").stdout == fruit_preview
@@ -904,6 +917,10 @@ test "a check that passes reports missing numbers" with scenarios {
   with_tool(() => {
     expect checked("ann 30\nANN  4\nAnn   \nbob100\n", "-r 7 -k 0:3:nocase -k 3:3:number:desc")
       == answer(0, "In order: 4 records", "1 record has no number in key 2\n")
+
+    // This key takes in the line's ending.
+    expect checked("30\n 4\n10\n", "-r 3 -k 0:3:number")
+      == answer(0, "In order: 3 records", "3 records have no number in key 1\n")
   })
 }
 
@@ -911,6 +928,7 @@ test "a check names the first record that's out of order" with scenarios {
   (text, options, later, earlier) = each(
     (" -10\n  -9\n   0\n -.0\n  2.\n  10\n - 5\n  11\n   3\n", "-r 5 -k 0:4:number", "8", "7"),
     (fruit, "-r 7", "2", "1"),
+    ("zoe  \nÉva \néva \nÉva \n", "-r 6 -k 0:5:nocase", "4", "3"),
     ("b\n".repeat(1000) + "a\n", "-r 2 -m 100", "1,001", "1,000"),
   )
   with_tool(() => {
@@ -1104,6 +1122,26 @@ test "a sort ends at a bad line that's past the look, and leaves it as it is" wi
     expect (after == before) == (state == unchanged)
     expect after[32 * (short - 1)..] == before[32 * (short - 1)..]
     expect after.lines().sorted() == before.lines().sorted()
+  })
+}
+
+test "a stop or a fault that follows a bad line is reported in its place" with scenarios {
+  (mishap, exit_code, reason) = each(
+    (Mishap.stop, 3, "stopped as asked"),
+    (Mishap.append, 1, "another program changed the file's size during the sort"),
+    (Mishap.failed_sync, 1, "can't write \"fruit\": the system reported an error"),
+  )
+  before = register_with_bad_lines(2100, 2060, 2090)
+  arguments = "fruit -r 32"
+  with_tool(() => {
+    write_file("fruit", before)
+
+    // The last three operations are the sync, and the looks for a removal and a change of size.
+    var operations = 0
+    while paused_sort(arguments, operations + 1, _ => {}).1 { operations += 1 }
+    (result, _) = paused_sort(arguments, operations - 2, process => befall(process, mishap))
+    expect last_line(result) == "tightsort: {reason}. Nothing was changed"
+    expect result.exit_code == exit_code
   })
 }
 
