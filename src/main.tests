@@ -23,6 +23,29 @@ fn with_tool(scene: fn()) {
   })
 }
 
+// Starts a sort on a disk that's too full even to overwrite, which holds it at its first write
+// until `make_room` is called.
+fn held_sort(arguments: Str) -> scenarios.HostProcess {
+  main_host().edit_disk(disk => { disk.fullness = :full })
+  process = scenarios.start_command(arguments)
+  scenarios.wait(1m)
+  process
+}
+
+// Lets the file be overwritten, though it still can't grow.
+fn make_room() {
+  main_host().edit_disk(disk => { disk.fullness = :not_full })
+}
+
+// After this, only the sort can keep the file from growing.
+fn allow_growth() {
+  main_host().edit_disk(disk => { disk.free_bytes = 1000 })
+}
+
+fn result_of(process: scenarios.HostProcess, exit_code: Int) -> CommandResult {
+  CommandResult { exit_code, stdout: process.stdout(), stderr: process.stderr() }
+}
+
 fn expect_refusal(arguments: Str, reason: Str) {
   expect run_command(arguments)
     == CommandResult { exit_code: 1, stderr: "tightsort: {reason}. Nothing was changed\n" }
@@ -207,13 +230,10 @@ test "missing numbers are counted once, and only reported by a finished sort" wi
     expect run_command(arguments).stderr.lines().filter(line => line.contains("number"))
       == ["7 records have no number in key 2"]
 
-    // The full disk holds the sort at its first write.
     write_file("fruit", fruit)
-    main_host().edit_disk(disk => { disk.fullness = :full })
-    process = scenarios.start_command(arguments)
-    scenarios.wait(1m)
+    process = held_sort(arguments)
     process.signal(:int)
-    main_host().edit_disk(disk => { disk.fullness = :not_full })
+    make_room()
     expect process.wait_for_exit(1m) == 3 and not process.stderr().contains("number")
   })
 }
@@ -369,10 +389,8 @@ fn LiveProgress.shown(self) -> Text {
 
 test "a disk that's too full to overwrite is waited for, even after Ctrl-C" with scenarios {
   with_tool(() => {
-    main_host().edit_disk(disk => { disk.fullness = :full })
     live = LiveProgress()
-    process = scenarios.start_command(sort_fruit)
-    scenarios.wait(1m)
+    process = held_sort(sort_fruit)
     expect live.shown().count("Free some space") == 1
 
     is_stopped = each(false, true)
@@ -382,7 +400,7 @@ test "a disk that's too full to overwrite is waited for, even after Ctrl-C" with
     }
 
     expect process.exit_code() is none
-    main_host().edit_disk(disk => { disk.fullness = :not_full })
+    make_room()
     expect process.wait_for_exit(1m) == if is_stopped { 3 } else { 0 }
     first_piece_sorted = "fig  0\nfig  2\npear 1\nplum 3\nkiwi 4\ndate 5\nlime 6\n"
     expect read_file("fruit") == if is_stopped { first_piece_sorted } else { sorted_fruit }
@@ -422,15 +440,9 @@ test "whichever call to the disk fails, the exit code tells the truth" with scen
 
 test "a file that's emptied meanwhile isn't refilled and called sorted" with scenarios {
   with_tool(() => {
-    // The full disk holds the sort at its first write, with every record in memory.
-    main_host().edit_disk(disk => { disk.fullness = :full })
-    process = scenarios.start_command(each("fruit -r 7", sort_fruit))
-    scenarios.wait(1m)
-    main_host().edit_disk(disk => {
-      disk.fullness = :not_full
-      disk.free_bytes = 1000
-    })
-
+    process = held_sort(each("fruit -r 7", sort_fruit))
+    make_room()
+    allow_growth()
     write_file("fruit", "")
     expect process.wait_for_exit(1m) == 5
     expect read_file("fruit") == ""
@@ -454,8 +466,8 @@ test "a file that's resized before any write is reported, and never made longer"
     if write == fruit_writes { return }
 
     size = each(0, 10, 28, 42, 48, 50, 56)
+    allow_growth()
     main_host().edit_disk(disk => {
-      disk.free_bytes = 1000  // So only the sort can keep the file from growing.
       edit contents = disk.files["fruit"]
       contents.truncate(size)
       contents.grow_to(size, '\n')
@@ -470,19 +482,9 @@ test "a file that's resized before any write is reported, and never made longer"
 test "a record that's added at any moment is kept, and the exit code is true" with scenarios {
   with_tool(() => {
     operation = each(1..=60)
-    (result, before) = sim.pause_at_file_operation(
-      operation,
-      1m,
-      () => run_command(sort_fruit),
-      _ => main_host().edit_disk(disk => {
-        had = copy disk.files["fruit"]
-        disk.files["fruit"].extend("apple7\n")
-        had
-      }),
-    )
-
-    if operation == 60 { expect before is none }  // So no operation was left out.
-    if before is none { return }
+    (result, was_added) = paused_run(sort_fruit, operation, process => befall(process, :append))
+    if operation == 60 { expect not was_added }  // So no operation was left out.
+    if not was_added { return }
 
     after = read_file("fruit") else ""
     expect after.lines().sorted() == "apple7\n{sorted_fruit}".lines()
@@ -494,15 +496,9 @@ test "a record that's added at any moment is kept, and the exit code is true" wi
 
 test "a file that's renamed meanwhile is sorted under its new name" with scenarios {
   with_tool(() => {
-    // The full disk holds the sort at its first write.
-    main_host().edit_disk(disk => { disk.fullness = :full })
-    process = scenarios.start_command(sort_fruit)
-    scenarios.wait(1m)
-    main_host().edit_disk(disk => {
-      disk.fullness = :not_full
-      disk.free_bytes = 1000
-    })
-
+    process = held_sort(sort_fruit)
+    make_room()
+    allow_growth()
     main_host().run_function(() => io.rename("fruit", "basket") catch e { panic("{e}") })
     write_file("fruit", reversed_fruit)
     expect process.wait_for_exit(1m) == 0
@@ -567,7 +563,8 @@ test "whole lines, and what isn't text, are sorted with the usual preview" with 
   })
 }
 
-test "only the first 65,536 bytes are looked at" with scenarios {
+test "only a bad line in the first 65,536 bytes is a refusal, or known to a preview"
+    with scenarios {
   // Each line is 16 bytes, and one byte is changed.
   (at, byte, record_size, exit_code) = each(
     (65_535, 'x', 16, 1),
@@ -609,13 +606,7 @@ test "a file that's cut short before the look is refused" with scenarios {
     var refusals = 0
     for operation in 1..=20 {
       write_file("fruit", fruit)
-      (result, _) = sim.pause_at_file_operation(
-        operation,
-        1m,
-        () => run_command("fruit -r 7 --preview"),
-        _ => main_host().edit_disk(disk => disk.files["fruit"].truncate(7)),
-      )
-
+      (result, _) = paused_run("fruit -r 7 --preview", operation, process => befall(process, :cut))
       if result.exit_code == 0 { continue }
       refusals += 1
       expect result == CommandResult {
@@ -648,13 +639,10 @@ test "no record size breaks a line of a short text" (first: Line, rest: [Line]) 
   })
 }
 
-// A disk that's too full to overwrite would hold a sort for ever at its first write.
 fn run_without_writing(arguments: Str) -> CommandResult {
-  main_host().edit_disk(disk => { disk.fullness = :full })
-  process = scenarios.start_command(arguments)
-  exit_code = process.wait_for_exit(1m) else panic("the sort tried to write")
-  main_host().edit_disk(disk => { disk.fullness = :not_full })
-  CommandResult { exit_code, stdout: process.stdout(), stderr: process.stderr() }
+  process = held_sort(arguments)
+  make_room()
+  result_of(process, process.exit_code() else panic("the sort tried to write"))
 }
 
 fn already_sorted(records: Str) -> Text {
@@ -741,18 +729,9 @@ test "a file that gains a misplaced record isn't said to be already sorted" with
   with_tool(() => {
     write_file("fruit", sorted_fruit)
     operation = each(1..=30)
-    (result, was_added) = sim.pause_at_file_operation(
-      operation,
-      1m,
-      () => run_command(sort_fruit),
-      _ => main_host().edit_disk(disk => {
-        disk.files["fruit"].extend("apple7\n")
-        true
-      }),
-    )
-
-    if operation == 30 { expect was_added is none }  // So no operation was left out.
-    expect result.stderr.contains("already sorted") == (was_added is none)
+    (result, was_added) = paused_run(sort_fruit, operation, process => befall(process, :append))
+    if operation == 30 { expect not was_added }  // So no operation was left out.
+    expect result.stderr.contains("already sorted") == not was_added
     expect result.exit_code == if (read_file("fruit") else "").lines().is_sorted() { 0 } else { 1 }
   })
 }
@@ -771,9 +750,9 @@ fn befall(process: scenarios.HostProcess, mishap: Mishap) {
   }
 }
 
-// Runs a sort, and calls `meanwhile` just before this file operation. Also returns whether there
+// Runs a command, and calls `meanwhile` just before this file operation. Also returns whether there
 // were that many.
-fn paused_sort(
+fn paused_run(
   arguments: Str,
   operation: Int,
   meanwhile: concurrent fn(scenarios.HostProcess),
@@ -785,9 +764,7 @@ fn paused_sort(
     () => process.wait_for_exit(1h),
     _ => meanwhile(process),
   )
-  exit_code = code else panic("the sort didn't end")
-  result = CommandResult { exit_code, stdout: process.stdout(), stderr: process.stderr() }
-  (result, paused is not none)
+  (result_of(process, code else panic("the command didn't end")), paused is not none)
 }
 
 fn last_line(result: CommandResult) -> Text { copy result.stderr.lines().last() else "" }
@@ -796,7 +773,7 @@ fn last_line(result: CommandResult) -> Text { copy result.stderr.lines().last() 
 fn first_read(arguments: Str) -> Int {
   contents = read_file_bytes("fruit") else []
   var operation = 1
-  while paused_sort(arguments, operation, process => process.signal(:kill)).0.stdout == "" {
+  while paused_run(arguments, operation, process => process.signal(:kill)).0.stdout == "" {
     operation += 1
   }
 
@@ -814,8 +791,7 @@ test "a sort that ends early, and never wrote, says that nothing was changed" wi
   )
   with_tool(() => {
     write_file("fruit", sorted_fruit)
-    (result, _) =
-      paused_sort(sort_fruit, first_read(sort_fruit), process => befall(process, mishap))
+    (result, _) = paused_run(sort_fruit, first_read(sort_fruit), process => befall(process, mishap))
     expect last_line(result) == "tightsort: {reason}. Nothing was changed"
     expect result.exit_code == exit_code
   })
@@ -840,7 +816,7 @@ test "whatever befalls a sort, its last line says truly whether it wrote" with s
       })
 
       var result = CommandResult {}
-      (result, was_reached) = paused_sort(arguments, operation, process => befall(process, mishap))
+      (result, was_reached) = paused_run(arguments, operation, process => befall(process, mishap))
       line = last_line(result)
       is_unwritten = read_file("fruit") == if was_reached { unwritten } else { before }
       expect line.ends_with(". Nothing was changed") == is_unwritten
@@ -860,7 +836,7 @@ test "Ctrl-C during the last read of a file that fits in memory calls the sort o
   with_tool(() => {
     write_file("fruit", four_fruit)
     arguments = "fruit -r 7"  // The file is one block.
-    (result, _) = paused_sort(arguments, first_read(arguments), process => process.signal(:int))
+    (result, _) = paused_run(arguments, first_read(arguments), process => process.signal(:int))
     expect result.exit_code == 3 and last_line(result) == called_off
     expect read_file("fruit") == four_fruit
   })
@@ -873,10 +849,10 @@ test "a stop at any moment before the first write leaves the file unchanged" wit
     for operation in 1..100 {
       // The first write takes two operations, one to see the file's size and one to write.
       write_file("fruit", before)
-      _ = paused_sort(arguments, operation + 2, process => process.signal(:kill))
+      _ = paused_run(arguments, operation + 2, process => process.signal(:kill))
       if read_file("fruit") != before { return }
 
-      (result, was_reached) = paused_sort(arguments, operation, process => process.signal(signal))
+      (result, was_reached) = paused_run(arguments, operation, process => process.signal(signal))
       if not was_reached { return }
       expect result.exit_code == 3 and last_line(result) == called_off
       expect read_file("fruit") == before
@@ -1026,19 +1002,13 @@ test "a file that's resized during a check isn't said to be in order" with scena
   with_tool(() => {
     write_file("fruit", sorted_fruit)
     (operation, size) = (each(1..=30), each(42, 56))
-    (result, was_resized) = sim.pause_at_file_operation(
-      operation,
-      1m,
-      () => run_command(check_fruit),
-      _ => main_host().edit_disk(disk => {
-        disk.files["fruit"] = copy "plum 3\n{sorted_fruit}".bytes[..size]
-        true
-      }),
-    )
+    (result, was_resized) = paused_run(check_fruit, operation, _ => main_host().edit_disk(disk => {
+      disk.files["fruit"] = copy "plum 3\n{sorted_fruit}".bytes[..size]
+    }))
 
-    if operation == 30 { expect was_resized is none }  // So no operation was left out.
-    expect (result.exit_code == 0) == (was_resized is none)
-    expect result.stdout.starts_with("In order") == (was_resized is none)
+    if operation == 30 { expect not was_resized }  // So no operation was left out.
+    expect (result.exit_code == 0) == not was_resized
+    expect result.stdout.starts_with("In order") == not was_resized
   })
 }
 
@@ -1049,18 +1019,11 @@ test "a request to stop, up to a check's last read, exits with 3" with scenarios
   with_tool(() => {
     write_file("fruit", sorted_fruit)
     operation = each(1..=operations_to_last_read + 1)
-    process = scenarios.start_command(check_fruit)
-    (code, _) = sim.pause_at_file_operation(
-      operation,
-      1m,
-      () => process.wait_for_exit(1h),
-      _ => process.signal(:int),
-    )
-
+    (result, _) = paused_run(check_fruit, operation, process => process.signal(:int))
     if operation <= operations_to_last_read {
-      expect code == 3 and process.stdout() == ""
+      expect result.exit_code == 3 and result.stdout == ""
     } else {
-      expect code == 0 and process.stdout() == "In order: 7 records\n"
+      expect result.exit_code == 0 and result.stdout == "In order: 7 records\n"
     }
 
     expect read_file("fruit") == sorted_fruit
@@ -1071,14 +1034,10 @@ test "a check doesn't get in the way of a sort" with scenarios {
   with_tool(() => {
     operation = each(1..=20)
     write_file("fruit", sorted_fruit)
-    (result, sort_code) = sim.pause_at_file_operation(
-      operation,
-      1m,
-      () => run_command(check_fruit),
-      _ => run_command(sort_fruit).exit_code,
-    )
+    (result, _) =
+      paused_run(check_fruit, operation, _ => { expect run_command(sort_fruit).exit_code == 0 })
 
-    expect result == answer(0, "In order: 7 records") and (sort_code else 0) == 0
+    expect result == answer(0, "In order: 7 records")
   })
 }
 
@@ -1138,8 +1097,8 @@ test "a stop or a fault that follows a bad line is reported in its place" with s
 
     // The last three operations are the sync, and the looks for a removal and a change of size.
     var operations = 0
-    while paused_sort(arguments, operations + 1, _ => {}).1 { operations += 1 }
-    (result, _) = paused_sort(arguments, operations - 2, process => befall(process, mishap))
+    while paused_run(arguments, operations + 1, _ => {}).1 { operations += 1 }
+    (result, _) = paused_run(arguments, operations - 2, process => befall(process, mishap))
     expect last_line(result) == "tightsort: {reason}. Nothing was changed"
     expect result.exit_code == exit_code
   })

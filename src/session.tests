@@ -37,13 +37,18 @@ fn saved_records() -> List<u8> {
   copy Fs.files["records"]
 }
 
+// Asks for a stop once the sort has looked for one this many times.
+fn stop_after(quiet_looks: Int) {
+  for _ in 0..quiet_looks { Signals.received.answer_next(:quiet) }
+  Signals.received.answer_next(:ok(:int))
+}
+
 // It looks for a stop before each read, and before the first write, which follows two reads.
 const looks = reads + 1
 
 test "a request to stop, at any look, leaves every record on the disk" {
   quiet_looks = each(0..=looks)
-  for _ in 0..quiet_looks { Signals.received.answer_next(:quiet) }
-  if quiet_looks < looks { Signals.received.answer_next(:ok(:int)) }
+  stop_after(quiet_looks)
 
   stopped: Outcome = if quiet_looks <= 2 { :unchanged(:stopped) } else { :halted(:stopped) }
   expect sort_file(open_records())
@@ -142,15 +147,12 @@ test "a disk that never works again is given up after two minutes in all" {
 
 test "a sync that fails is reported, even after a request to stop" {
   file = open_records()
-  stop_at: Int? = each(none, some(0), some(5))
-  if stop_at is some(quiet_reads) {
-    for _ in 0..quiet_reads { Signals.received.answer_next(:quiet) }
-    Signals.received.answer_next(:ok(:int))
-  }
+  quiet_looks: Int? = each(none, some(0), some(5))
+  if quiet_looks is some(count) { stop_after(count) }
 
   Fs.failing_syncs = 1
   outcome = sort_file(file)
-  if stop_at == 0 {
+  if quiet_looks == 0 {
     expect outcome is :unchanged(:fault(:write_failed(_)))
   } else {
     expect outcome is :halted(:fault(:write_failed(_)))
@@ -159,11 +161,9 @@ test "a sync that fails is reported, even after a request to stop" {
 
 const in_order = "aAbBcCdDeEfFgGhHiIjJkKlLmM"
 
-test "a request to stop, at any read, writes nothing to a file that's in order" {
-  quiet_reads = each(0..=small_plan.block_count())
-  for _ in 0..quiet_reads { Signals.received.answer_next(:quiet) }
-  Signals.received.answer_next(:ok(:int))
-
+test "a request to stop, at any look, writes nothing to a file that's in order" {
+  // It looks before each read, and once more after the sync.
+  stop_after(each(0..=small_plan.block_count()))
   expect sort_file(open_records(in_order)) == :unchanged(:stopped)
   expect Disk.write_at never called
 }
