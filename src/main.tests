@@ -1,56 +1,30 @@
 // These tests run the real main on a simulated machine.
 import exec { Exec }
 import net { Conn, Net }
-import sim
+import unix { SignalKind }
 import server/scenarios {
   CommandResult, check_concurrent, main_host, read_file, read_file_bytes, run_command, write_file,
 }
-import unix { SignalKind }
 import ./fake_device { Few, Job }
 import ./model
-
-const fruit = "pear 1\nfig  2\nplum 3\nfig  0\nkiwi 4\ndate 5\nlime 6\n"
-const sorted_fruit = "date 5\nfig  0\nfig  2\nkiwi 4\nlime 6\npear 1\nplum 3\n"
-
-// With so little memory, the fruit is sorted in two pieces, which are then merged.
-const sort_fruit = "fruit -r 7 --memory 280"
+import ./scenes/samples {
+  already_sorted, answer, by_last_letter, cut_lines_refusal, four_fruit, fruit, fruit_preview,
+  one_piece_preview, owed, register, reversed_fruit, sort_fruit, sorted_fruit,
+}
+import ./scenes/tool {
+  Mishap, allow_growth, befall, checked, expect_refusal, first_read, held_sort, key_options,
+  last_line, make_room, paused_run, run_without_writing,
+}
 
 // The disk has no room for even one more byte.
-fn with_tool(scene: fn()) {
+pub fn with_tool(scene: fn()) {
   scenarios.run(main, autostart: false, files: [("fruit", fruit), ("empty", "")], () => {
     main_host().edit_disk(disk => { disk.free_bytes = 0 })
     scene()
   })
 }
 
-// Starts a sort on a disk that's too full even to overwrite, which holds it at its first write
-// until `make_room` is called.
-fn held_sort(arguments: Str) -> scenarios.HostProcess {
-  main_host().edit_disk(disk => { disk.fullness = :full })
-  process = scenarios.start_command(arguments)
-  scenarios.wait(1m)
-  process
-}
-
-// Lets the file be overwritten, though it still can't grow.
-fn make_room() {
-  main_host().edit_disk(disk => { disk.fullness = :not_full })
-}
-
-// After this, only the sort can keep the file from growing.
-fn allow_growth() {
-  main_host().edit_disk(disk => { disk.free_bytes = 1000 })
-}
-
-fn result_of(process: scenarios.HostProcess, exit_code: Int) -> CommandResult {
-  CommandResult { exit_code, stdout: process.stdout(), stderr: process.stderr() }
-}
-
-fn expect_refusal(arguments: Str, reason: Str) {
-  expect run_command(arguments)
-    == CommandResult { exit_code: 1, stderr: "tightsort: {reason}. Nothing was changed\n" }
-  expect read_file("fruit") == fruit
-}
+pub fn with_empty_disk(scene: fn()) { scenarios.run(main, autostart: false, scene: scene) }
 
 test "a file is sorted on a full disk, and no other is made" with scenarios {
   with_tool(() => {
@@ -68,19 +42,6 @@ test "a sorted file survives a power cut straight afterward" with scenarios {
     expect read_file("fruit") == sorted_fruit
   })
 }
-
-const fruit_preview = """
-  File    49 B, 7 records in 4 blocks
-  Memory  266 B
-  Disk    no extra space
-
-  Disk traffic                       read     written
-    Sort 2 pieces                    49 B        49 B
-    Merge in 1 pass                  49 B        49 B
-    Move blocks home, at most        49 B        49 B
-    Total, at most                  147 B       147 B
-
-  """
 
 test "a preview changes nothing, and a sort begins with the same one" with scenarios {
   with_tool(() => {
@@ -155,36 +116,6 @@ test "each later key breaks the ties that are left" with scenarios {
   })
 }
 
-const register = """
-  Zulu    2026-03-01 g
-  de Souza2026-01-09 b
-  OKAFOR  2025-12-30 f
-  okafor  2026-11-02 d
-  _spare  2026-01-01 h
-  Obi     2026-05-05 c
-  Okafor  2026-11-02 e
-  Abara   2026-07-07 a
-
-  """
-
-// The file's lines, in the order of their last letters.
-fn by_last_letter(text: Str) -> Text {
-  text.lines().sorted_by(line => line[line.size - 1]).map(line => "{line}\n").join("")
-}
-
-fn one_piece_preview(bytes: Int, records: Str, memory: Int) -> Text {
-  size = "{bytes} B"
-  """
-    File    {size}, {records}
-    Memory  {memory} B
-    Disk    no extra space
-
-    Disk traffic                       read     written
-      Sort 1 piece               {size.pad_start(10)}  {size.pad_start(10)}
-
-    """
-}
-
 test "a register is sorted by surname in any case, and then by newest visit" with scenarios {
   with_tool(() => {
     write_file("members", register)
@@ -194,21 +125,6 @@ test "a register is sorted by surname in any case, and then by newest visit" wit
     expect read_file("members") == by_last_letter(register)
   })
 }
-
-const owed = [
-  "                 12.50 c",
-  "                -20.00 h",
-  "                       i",
-  " 100000000000000000000 b",
-  "                  +7.0 d",
-  "                 1,250 j",
-  " 100000000000000000001 a",
-  "007                    e",
-  "-3                     g",
-  "                    .5 f",
-]
-  .map(line => "{line}\n")
-  .join("")
 
 test "amounts are sorted by exact value, and what's no number comes last" with scenarios {
   with_tool(() => {
@@ -275,21 +191,12 @@ test "keys change nothing in the preview" with scenarios {
   })
 }
 
-fn key_options(job: Job) -> Text {
-  keys = job.any_shape.shape().keys
-  if job.any_shape.more_keys is none {
-    return "--key-start {keys[0].start} --key-size {keys[0].size}"
-  }
-
-  keys.map(key => "-k {key}").join(" ")
-}
-
 test "the command agrees with the model" (job: Job, spare_memory: u8, is_text: Bool)
     with scenarios {
   shape = job.any_shape.shape()
   contents = job.contents().map(byte => if is_text and byte < 32 { u8('\n') } else { byte })
   limit = 16 * Int(job.count) + 3 * shape.size + 144 + 8 * Int(spare_memory)
-  scenarios.run(main, autostart: false, () => {
+  with_empty_disk(() => {
     write_file("job", contents)
     var arguments = "job -r {shape.size} {key_options(job)} -m {limit}"
     if model.cuts_lines(shape, contents) {
@@ -449,8 +356,7 @@ test "a file that's emptied meanwhile isn't refilled and called sorted" with sce
   })
 }
 
-// This takes four writes for the pieces, four for the merge and two to move blocks home.
-const reversed_fruit = "plum 3\npear 1\nlime 6\nkiwi 4\nfig  2\nfig  0\ndate 5\n"
+// The reversed fruit takes four writes for the pieces, four for the merge and two for the move.
 const fruit_writes = 10
 
 test "a file that's resized before any write is reported, and never made longer" with scenarios {
@@ -506,14 +412,6 @@ test "a file that's renamed meanwhile is sorted under its new name" with scenari
   })
 }
 
-const advice = "Check --record-size, or give --binary if the file isn't text"
-
-fn cut_lines_refusal(record_size: Int, line_size: Int) -> CommandResult {
-  reason = "the file looks like text, and {record_size}-byte records would cut its lines apart. "
-    + "Its first line is {line_size.with_noun("byte", "bytes")}, with its ending. {advice}"
-  CommandResult { exit_code: 1, stderr: "tightsort: {reason}. Nothing was changed\n" }
-}
-
 test "a record size that leaves out the line feed is refused" with scenarios {
   with_tool(() => {
     lines = List.filled_by(10_000, n => "{(10_000 - n).zero_pad(100)}\n").join("")
@@ -522,8 +420,6 @@ test "a record size that leaves out the line feed is refused" with scenarios {
     expect read_file("lines") == lines
   })
 }
-
-const four_fruit = "pear 1\nfig  2\nplum 3\nfig  0\n"
 
 const members = ["Okafor", "Diaz", "Nguyen", "Abara", "Silva", "Khan"]
   .map(name => "{name.pad_end(12)}\r\n")
@@ -627,7 +523,7 @@ fn Line.text(self) -> Text {
 
 test "no record size breaks a line of a short text" (first: Line, rest: [Line]) with scenarios {
   text = first.text() + rest.first_items(5).map(line => line.text()).join("")
-  scenarios.run(main, autostart: false, () => {
+  with_empty_disk(() => {
     for size in 1..=text.size {
       if text.size % size != 0 { continue }
       write_file("text", text)
@@ -637,16 +533,6 @@ test "no record size breaks a line of a short text" (first: Line, rest: [Line]) 
       expect code == 0 or (code == 1 and after == text)
     }
   })
-}
-
-fn run_without_writing(arguments: Str) -> CommandResult {
-  process = held_sort(arguments)
-  make_room()
-  result_of(process, process.exit_code() else panic("the sort tried to write"))
-}
-
-fn already_sorted(records: Str) -> Text {
-  "tightsort: already sorted, {records}. Nothing was changed\n"
 }
 
 fn left_alone(preview: Str, records: Str, missing: Str = "") -> CommandResult {
@@ -736,51 +622,6 @@ test "a file that gains a misplaced record isn't said to be already sorted" with
   })
 }
 
-// What can befall a sort while it's paused.
-type Mishap = stop | append | cut | removal | failed_call | failed_sync
-
-fn befall(process: scenarios.HostProcess, mishap: Mishap) {
-  match mishap {
-    :stop => process.signal(:int)
-    :append => main_host().edit_disk(disk => disk.files["fruit"].extend("apple7\n"))
-    :cut => main_host().edit_disk(disk => disk.files["fruit"].truncate(7))
-    :removal => main_host().edit_disk(disk => { _ = disk.files.swap_remove("fruit") })
-    :failed_call => main_host().edit_disk(disk => { disk.failing_calls = [0] })
-    :failed_sync => main_host().edit_disk(disk => { disk.failing_syncs = 1 })
-  }
-}
-
-// Runs a command, and calls `meanwhile` just before this file operation. Also returns whether there
-// were that many.
-fn paused_run(
-  arguments: Str,
-  operation: Int,
-  meanwhile: concurrent fn(scenarios.HostProcess),
-) -> (CommandResult, Bool) {
-  process = scenarios.start_command(arguments)
-  (code, paused) = sim.pause_at_file_operation(
-    operation,
-    1m,
-    () => process.wait_for_exit(1h),
-    _ => meanwhile(process),
-  )
-  (result_of(process, code else panic("the command didn't end")), paused is not none)
-}
-
-fn last_line(result: CommandResult) -> Text { copy result.stderr.lines().last() else "" }
-
-// The first file operation that comes after the preview.
-fn first_read(arguments: Str) -> Int {
-  contents = read_file_bytes("fruit") else []
-  var operation = 1
-  while paused_run(arguments, operation, process => process.signal(:kill)).0.stdout == "" {
-    operation += 1
-  }
-
-  expect read_file_bytes("fruit") == contents
-  operation
-}
-
 test "a sort that ends early, and never wrote, says that nothing was changed" with scenarios {
   (mishap, exit_code, reason) = each(
     (Mishap.stop, 3, "stopped as asked"),
@@ -860,18 +701,6 @@ test "a stop at any moment before the first write leaves the file unchanged" wit
 
     panic("the sort neither wrote nor ended")
   })
-}
-
-// Checks a file, and expects it to be left as it was.
-fn checked(contents: [u8], options: Str) -> CommandResult {
-  write_file("checked", contents)
-  result = run_command("checked --check {options}")
-  expect read_file_bytes("checked") == copy contents
-  result
-}
-
-fn answer(exit_code: u8, line: Str, missing: Str = "") -> CommandResult {
-  CommandResult { exit_code, stdout: "{line}\n", stderr: "Checking the order: done\n{missing}" }
 }
 
 test "a check counts the records that are in order" with scenarios {
@@ -1172,7 +1001,7 @@ test "no bad line, anywhere in a long text, gets any line cut apart" (
   is_refused = first_bad is some(n) and (n + 1) * size <= 65_536
   arguments = "text -r {size} -k 0:2 -m {(2 + memory) * size + 2000}"
 
-  scenarios.run(main, autostart: false, () => {
+  with_empty_disk(() => {
     write_file("text", before)
     checked_code = run_command("{arguments} --check").exit_code
     result = run_command(arguments)
