@@ -4,10 +4,9 @@
 import ctypes
 import os
 import re
-import signal
 import subprocess
-import sys
-import time
+
+from harness import PROGRAM, attempts, bytes_written, counter, pauses, skip_without_proc
 
 # Each of the sort's lists may be rounded up to a whole page, and its stack may be a little deeper.
 SLACK = 8 * os.sysconf("SC_PAGE_SIZE")
@@ -15,16 +14,12 @@ SLACK = 8 * os.sysconf("SC_PAGE_SIZE")
 # Huge pages would round the lists up further, by an amount that depends on the machine.
 PR_SET_THP_DISABLE = 41
 
-if not os.path.exists("/proc/self/smaps_rollup"):
-    with open(os.environ["SKIP_FILE"], "w") as skip:
-        skip.write("needs Linux's /proc/PID/smaps_rollup")
-    sys.exit(0)
-
+skip_without_proc("smaps_rollup")
 ctypes.CDLL(None).prctl(PR_SET_THP_DISABLE, 1, 0, 0, 0)
 
 
 def command(record_size, memory):
-    return [os.environ["PROGRAM"], "records", "-r", str(record_size), "-m", str(memory)]
+    return [PROGRAM, "records", "-r", str(record_size), "-m", str(memory)]
 
 
 def least_memory(record_size):
@@ -32,27 +27,14 @@ def least_memory(record_size):
     return int(re.search(r"need (\d+) bytes", refusal)[1])
 
 
-def counter(process, file, name):
-    with open(f"/proc/{process.pid}/{file}") as lines:
-        return next(int(line.split()[1]) for line in lines if line.startswith(name))
-
-
-def samples(process):
-    """Pauses it again and again, and gives the bytes that it has written and the bytes it holds."""
-    while True:
-        os.kill(process.pid, signal.SIGSTOP)
-        state = os.waitid(os.P_PID, process.pid, os.WSTOPPED | os.WEXITED | os.WNOWAIT)
-        if state.si_code != os.CLD_STOPPED:
-            return
-        yield counter(process, "io", "wchar"), counter(process, "smaps_rollup", "Anonymous") * 1024
-        os.kill(process.pid, signal.SIGCONT)
-        time.sleep(0.001)
+def bytes_held(process):
+    return counter(process, "smaps_rollup", "Anonymous") * 1024
 
 
 def extra_memory(record_size, count, memory=None, keys=()):
     """Sorts a file, and returns how much more it held than its preview said, and that preview."""
     size = record_size * count
-    for _ in range(20):
+    for _ in attempts("merging"):
         with open("records", "wb") as file:
             file.write(os.urandom(size))
 
@@ -61,15 +43,12 @@ def extra_memory(record_size, count, memory=None, keys=()):
             file.write(b"0" * record_size)
         arguments = command(record_size, memory or least_memory(record_size)) + list(keys)
         process = subprocess.Popen(arguments, stdout=subprocess.PIPE, stderr=subprocess.DEVNULL)
-        taken = list(samples(process))
+        taken = [(bytes_written(process), bytes_held(process)) for _ in pauses(process)]
         preview = process.communicate()[0].decode()
         assert process.returncode == 0
-
-        # On a busy machine, it may have run through all its merging between two samples.
         if any(1.5 * size < written < 3 * size for written, _ in taken):
             stated = float(re.search(r"Memory +([\d.]+) KiB", preview)[1]) * 1024
             return max(held for _, held in taken) - stated, preview
-    sys.exit("never caught it merging")
 
 
 # What the program needs for itself is found from a sort whose lists are tiny.
@@ -102,13 +81,11 @@ assert abs(long - short) <= SLACK, (short, long)
 with open("records", "wb") as file:
     file.truncate(200 << 20)
 for record_size, memory in [(8, 1 << 16), (1 << 18, 1 << 19)]:
-    for _ in range(20):
+    for _ in attempts("checking"):
         arguments = command(record_size, memory) + ["--check"]
         process = subprocess.Popen(arguments, stdout=subprocess.DEVNULL, stderr=subprocess.DEVNULL)
-        taken = [held for _, held in samples(process)]
+        taken = [bytes_held(process) for _ in pauses(process)]
         assert process.wait() == 0
         if len(taken) >= 5:
             break
-    else:
-        sys.exit("never caught it checking")
     assert max(taken) <= own + memory + SLACK, (record_size, max(taken) - own)

@@ -14,10 +14,10 @@ import sys
 import termios
 import time
 
-if not os.path.exists("/proc/self/io"):
-    with open(os.environ["SKIP_FILE"], "w") as skip:
-        skip.write("needs Linux's /proc/PID/io")
-    sys.exit(0)
+from harness import PROGRAM, bytes_read, caught, killed_afterward, records, resume
+from harness import skip_without_proc, write_records
+
+skip_without_proc("io")
 
 # Only a session's leader can have a terminal of its own, and a group's leader can't become one.
 if os.fork():
@@ -27,7 +27,7 @@ signal.signal(signal.SIGHUP, lambda *_: None)  # It comes when that terminal is 
 
 COUNT = 600_011
 SIZE = COUNT * 16
-COMMAND = [os.environ["PROGRAM"], "records", "-r", "16"]
+COMMAND = [PROGRAM, "records", "-r", "16"]
 in_order = [b"%015d\n" % n for n in range(COUNT)]
 shuffled = [in_order[n * 123_457 % COUNT] for n in range(COUNT)]
 STOPPED = b"stopped as asked. The file isn't sorted yet, but it has every record exactly once"
@@ -85,21 +85,11 @@ class Socket(Pipe):
         self.reader, self.writer = (end.detach() for end in socket.socketpair())
 
 
-def records():
-    with open("records", "rb") as file:
-        return file.readlines()
-
-
 def wait_until(what, test):
     deadline = time.monotonic() + 30
     while not test():
         assert time.monotonic() < deadline, f"gave up waiting until {what}"
         time.sleep(0.005)
-
-
-def counter(process, name):
-    with open(f"/proc/{process.pid}/io") as lines:
-        return next(int(line.split()[1]) for line in lines if line.startswith(name))
 
 
 def has_file_open(process):
@@ -113,43 +103,26 @@ def is_done_with_file(process):
     return process.poll() is not None or not has_file_open(process)
 
 
-@contextlib.contextmanager
-def started(contents, *options, **streams):
-    with open("records", "wb") as file:
-        file.writelines(contents)
-    streams.setdefault("stdout", subprocess.DEVNULL)
+def start(contents, *options, stdout=subprocess.DEVNULL, stderr):
+    write_records(contents)
     environment = {**os.environ, "TERM": "xterm"}
-    process = subprocess.Popen([*COMMAND, *options], env=environment, process_group=0, **streams)
-    try:
-        yield process
-    finally:
-        process.kill()
-        process.wait()
+    return subprocess.Popen(
+        [*COMMAND, *options], env=environment, process_group=0, stdout=stdout, stderr=stderr
+    )
 
 
-@contextlib.contextmanager
 def paused(outlet, size, contents, *options):
-    """Pauses it once it has read this much. On a busy machine, it may run on too far first."""
-    for _ in range(20):
-        with started(contents, *options, stderr=outlet.writer) as process:
-            while True:
-                os.kill(process.pid, signal.SIGSTOP)
-                state = os.waitid(os.P_PID, process.pid, os.WSTOPPED | os.WEXITED | os.WNOWAIT)
-                if state.si_code != os.CLD_STOPPED or counter(process, "rchar") > size + SIZE / 2:
-                    break
-                if counter(process, "rchar") > size:
-                    yield process
-                    return
-                os.kill(process.pid, signal.SIGCONT)
-                time.sleep(0.001)
-    sys.exit(f"never caught it after {size} bytes")
+    """Pauses it soon after it has read this much."""
+    return caught(
+        lambda: start(contents, *options, stderr=outlet.writer), bytes_read, size, size + SIZE / 2
+    )
 
 
 def last_line(outlet, process):
     """Takes all that it prints from now on."""
     outlet.resume()
     os.close(outlet.writer)
-    process.send_signal(signal.SIGCONT)
+    resume(process)
     shown = b""
     with contextlib.suppress(OSError):  # A terminal ends with an error.
         while more := os.read(outlet.reader, 1 << 16):
@@ -178,7 +151,7 @@ def stall_a_sort(kind, stage, is_stopped):
         if is_stopped:
             process.terminate()
         time.sleep(0.1)  # So the bar is due.
-        process.send_signal(signal.SIGCONT)
+        resume(process)
         wait_until("it has closed the file", lambda: is_done_with_file(process))
         assert (sorted(records()) if is_stopped else records()) == in_order
         if is_stopped:
@@ -199,7 +172,7 @@ for kind in [Terminal, Background, Pipe, Socket]:
     with paused(outlet, 200_000, in_order, "--check", "-m", "32") as process:
         outlet.stall()
         process.terminate()
-        process.send_signal(signal.SIGCONT)
+        resume(process)
         wait_until("the check has closed the file", lambda: is_done_with_file(process))
         expect_stop(outlet, process, CHECK_STOPPED)
 
@@ -207,8 +180,9 @@ for kind in [Terminal, Background, Pipe, Socket]:
 for kind in [Terminal, Pipe, Socket]:
     outlet = kind()
     outlet.stall()
-    with started(shuffled, "-m", "100K", stdout=outlet.writer, stderr=subprocess.PIPE) as process:
-        wait_until("it has looked at the file", lambda: counter(process, "rchar") > 65_536)
+    process = start(shuffled, "-m", "100K", stdout=outlet.writer, stderr=subprocess.PIPE)
+    with killed_afterward(process):
+        wait_until("it has looked at the file", lambda: bytes_read(process) > 65_536)
         time.sleep(0.1)
         process.terminate()
         said = process.communicate(timeout=30)[1]
@@ -221,7 +195,7 @@ with paused(outlet, 1.2 * SIZE, shuffled, "-m", "100K") as process:
     outlet.stall()
     limit = resource.prlimit(process.pid, resource.RLIMIT_FSIZE)
     resource.prlimit(process.pid, resource.RLIMIT_FSIZE, (0, limit[1]))
-    process.send_signal(signal.SIGCONT)
+    resume(process)
     time.sleep(1.5)
     outlet.resume()
     shown = b""

@@ -1,15 +1,15 @@
 #!/usr/bin/env python3
-# The runtime prints lines of its own when a sync goes wrong, and only a real disk shows
-# them. This has strace put faults into the built program, $PROGRAM. It runs in an empty folder.
+# Has strace make the sync of the built program, $PROGRAM, fail, or hold it while the file is
+# removed. The sort has to say so, and the runtime mustn't add a line of its own, which only a real
+# disk would show. It runs in an empty folder.
 import os
 import subprocess
-import sys
 import time
 
-if subprocess.run("strace -o /dev/null true", shell=True, capture_output=True).returncode != 0:
-    with open(os.environ["SKIP_FILE"], "w") as skip:
-        skip.write("needs strace")
-    sys.exit(0)
+from harness import PROGRAM, skip_unless, write_records
+
+probe = subprocess.run("strace -o /dev/null true", shell=True, capture_output=True)
+skip_unless(probe.returncode == 0, "strace")
 
 in_order = [b"%07d\n" % n for n in range(1000)]
 UNCHANGED = "Nothing was changed"
@@ -18,11 +18,9 @@ DAMAGED = "THE FILE MAY BE DAMAGED: some records may be missing, and others repe
 
 def run(contents, fault, meanwhile=None):
     """Returns the exit code, and the lines after the progress. `meanwhile` runs during the sync."""
-    with open("records", "wb") as file:
-        file.writelines(contents)
+    write_records(contents)
     with open("trace", "w+") as trace:
-        command = ["strace", "-o", "trace", "-e", f"inject={fault}", os.environ["PROGRAM"]]
-        command += ["records", "-r", "8"]
+        command = ["strace", "-o", "trace", "-e", f"inject={fault}", PROGRAM, "records", "-r", "8"]
         process = subprocess.Popen(command, stdout=subprocess.DEVNULL, stderr=subprocess.PIPE)
         if meanwhile:
             seen = ""
