@@ -5,151 +5,168 @@ import os
 import re
 import signal
 import subprocess
-import sys
-import time
+
+from harness import PROGRAM, attempts, bytes_read, bytes_written, caught, counter, pauses
+from harness import records, resume, skip_without_proc, write_records
+
+skip_without_proc("io")
 
 COUNT, RECORD_SIZE, MEMORY = 2_000_003, 64, 8 << 20
 SIZE = COUNT * RECORD_SIZE
 LONG_AGO = 1_000_000_000
-COMMAND = [os.environ["PROGRAM"], "records", "-r", str(RECORD_SIZE), "-m", str(MEMORY)]
+COMMAND = [PROGRAM, "records", "-r", str(RECORD_SIZE)]
+STAGES = ["Sorting pieces", "Merging, pass 1 of 2", "Merging, pass 2 of 2", "Moving blocks home"]
 
-if not os.path.exists("/proc/self/io"):
-    with open(os.environ["SKIP_FILE"], "w") as skip:
-        skip.write("needs Linux's /proc/PID/io")
-    sys.exit(0)
+# This covers loading the program, and the look at the file's first 64 KiB.
+OTHER_READS = 1 << 20
 
 in_order = [b"%012d%51d\n" % (n, n * n) for n in range(COUNT)]
-shuffled = b"".join(in_order[n * 1_234_567 % COUNT] for n in range(COUNT))
+shuffled = [b"".join(in_order[n * 1_234_567 % COUNT] for n in range(COUNT))]
 
 
-def records():
-    with open("records", "rb") as file:
-        return file.readlines()
-
-
-def start(contents, *options):
-    with open("records", "wb") as file:
-        file.writelines(contents)
+def start(contents, *options, memory=MEMORY):
+    write_records(contents)
     os.utime("records", (LONG_AGO, LONG_AGO))
-    command = [*COMMAND, *options]
+    command = [*COMMAND, "-m", str(memory), *options]
     return subprocess.Popen(command, stdout=subprocess.PIPE, stderr=subprocess.PIPE, text=True)
 
 
-def counter(process, file, name):
-    with open(f"/proc/{process.pid}/{file}") as lines:
-        return next(int(line.split()[1]) for line in lines if line.startswith(name))
-
-
-def step(process):
-    """Lets it run for a moment, and pauses it. Returns false if it has ended."""
-    os.kill(process.pid, signal.SIGCONT)
-    time.sleep(0.001)
-    os.kill(process.pid, signal.SIGSTOP)
-    state = os.waitid(os.P_PID, process.pid, os.WSTOPPED | os.WEXITED | os.WNOWAIT)
+def expect_no_more_disk():
     assert os.listdir(".") == ["records"] and os.path.getsize("records") == SIZE
-    return state.si_code == os.CLD_STOPPED
+
+
+class Usage:
+    """What a process has used so far. Each time it's measured, the disk is looked at too."""
+
+    def __init__(self, process):
+        expect_no_more_disk()
+        self.read, self.written = bytes_read(process), bytes_written(process)
+        self.peak_memory = counter(process, "status", "VmHWM") * 1024
+
+
+def watch_to_end(process):
+    """Returns its usage at the last pause, and what it printed to each stream."""
+    usages = [Usage(process) for _ in pauses(process)]
+    expect_no_more_disk()
+    return usages[-1], *process.communicate()
 
 
 def paused_in_stage(stage, *options):
-    """Each stage writes about the file's size. On a busy machine, a step can run right past one."""
-    for _ in range(20):
-        process = start([shuffled], *options)
-        while step(process):
-            done = counter(process, "io", "wchar") / SIZE - stage
-            if 0.2 < done < 0.8:
-                return process
-        process.communicate()
-    sys.exit(f"never caught it in stage {stage}")
+    """Each stage writes about the file's size."""
+    return caught(
+        lambda: start(shuffled, *options),
+        lambda process: Usage(process).written / SIZE,
+        stage + 0.2,
+        stage + 0.8,
+    )
 
 
-process = start([shuffled])
-peak = written = 0
-while step(process):
-    peak = counter(process, "status", "VmHWM") * 1024
-    written = counter(process, "io", "wchar")
-preview = process.communicate()[0]
-assert process.returncode == 0 and records() == in_order
-assert peak <= MEMORY + (4 << 20), peak  # The program's own code and stack come on top.
-assert "Merge in 2 passes" in preview and preview.endswith(f"{4 * SIZE / (1 << 20):.1f} MiB\n")
-assert written <= 4 * SIZE + 4096, written  # Its messages count as writes too.
+def stop(process, number=signal.SIGINT):
+    """Sends the signal to a paused process, and returns what it printed to each stream."""
+    process.send_signal(number)
+    resume(process)
+    return process.communicate()
 
-# A check reads the file once, and 64 KiB for the look. Loading the program counts as reading too.
-process = start(in_order, "--check")
-peak = read = 0
-while step(process):
-    peak = counter(process, "status", "VmHWM") * 1024
-    read = counter(process, "io", "rchar")
-assert process.communicate()[0] == "In order: 2,000,003 records\n" and process.returncode == 0
-assert peak <= MEMORY and read <= SIZE + (1 << 20), (peak, read)
 
-# A sort reads a file that's in order just once, and its modification time stays as it was.
-process = start(in_order)
-while step(process):
-    read = counter(process, "io", "rchar")
-messages = process.communicate()[1]
-assert messages.endswith("tightsort: already sorted, 2,000,003 records. Nothing was changed\n")
-assert process.returncode == 0 and read <= SIZE + (1 << 20), read
-assert os.path.getmtime("records") == LONG_AGO and records() == in_order
+def a_sort_keeps_within_its_preview():
+    process = start(shuffled)
+    usage, preview, _ = watch_to_end(process)
+    assert process.returncode == 0 and records() == in_order
+    assert "Merge in 2 passes" in preview and preview.endswith(f"{4 * SIZE / (1 << 20):.1f} MiB\n")
 
-# That time also stays if the sort is stopped. On a busy machine, it may finish before the signal.
-for _ in range(20):
+    # The program's own code and stack come on top, and so do its messages.
+    assert usage.peak_memory <= MEMORY + (4 << 20), usage.peak_memory
+    assert usage.written <= 4 * SIZE + 4096, usage.written
+
+
+def a_check_reads_the_file_once():
+    process = start(in_order, "--check")
+    usage, answer, _ = watch_to_end(process)
+    assert answer == "In order: 2,000,003 records\n" and process.returncode == 0
+    assert usage.peak_memory <= MEMORY and usage.read <= SIZE + OTHER_READS, vars(usage)
+
+
+def a_file_in_order_is_read_once_and_keeps_its_time():
     process = start(in_order)
-    while step(process) and counter(process, "io", "rchar") < 2 * MEMORY:
-        pass
-    process.send_signal(signal.SIGINT)
-    process.send_signal(signal.SIGCONT)
-    messages = process.communicate()[1]
-    assert os.path.getmtime("records") == LONG_AGO
-    if process.returncode != 0:
-        break
-assert process.returncode == 3 and "already sorted" not in messages, messages
+    usage, _, messages = watch_to_end(process)
+    assert messages.endswith("tightsort: already sorted, 2,000,003 records. Nothing was changed\n")
+    assert process.returncode == 0 and usage.read <= SIZE + OTHER_READS, usage.read
+    assert os.path.getmtime("records") == LONG_AGO and records() == in_order
 
-# If only the last record is out of place, finding that out adds nothing to the previewed reads.
-process = start(in_order[1:] + in_order[:1])
-while step(process):
-    read = counter(process, "io", "rchar")
-assert process.communicate()[1].endswith("tightsort: sorted 2,000,003 records\n")
-assert process.returncode == 0 and read <= 4 * SIZE + (1 << 20) and records() == in_order, read
 
-# The process's own memory limit caps the plan, whatever is free and whatever --memory says. This is
-# the limit that the runtime gives it under `ulimit -v 102400`, and it takes no real ulimit to set.
-for memory in [[], ["-m", "1G"]]:
-    with open("records", "wb") as file:
-        file.write(shuffled)
+def a_file_in_order_keeps_its_time_after_a_stop():
+    for _ in attempts("before it finished"):
+        process = start(in_order)
+        for _ in pauses(process):
+            if Usage(process).read >= 2 * MEMORY:
+                break
+        _, messages = stop(process)
+        assert os.path.getmtime("records") == LONG_AGO
+        if process.returncode != 0:
+            break
+    assert process.returncode == 3 and "already sorted" not in messages, messages
+
+
+def finding_the_last_record_misplaced_adds_no_reads():
+    process = start(in_order[1:] + in_order[:1])
+    usage, _, messages = watch_to_end(process)
+    assert messages.endswith("tightsort: sorted 2,000,003 records\n")
+    assert process.returncode == 0 and records() == in_order
+    assert usage.read <= 4 * SIZE + OTHER_READS, usage.read
+
+
+def the_process_memory_limit_caps_the_plan():
+    # The runtime gives it this limit under `ulimit -v 102400`, and it takes no real ulimit to set.
     limited = {**os.environ, "STET_MEMORY": "16M"}
-    result = subprocess.run(COMMAND[:4] + memory, env=limited, capture_output=True, text=True)
-    assert result.returncode == 0 and records() == in_order, result.stderr
-    assert 4 < float(re.search(r"Memory +([\d.]+) MiB", result.stdout)[1]) <= 8, result.stdout
+    for memory in [[], ["-m", "1G"]]:
+        write_records(shuffled)
+        result = subprocess.run(COMMAND + memory, env=limited, capture_output=True, text=True)
+        assert result.returncode == 0 and records() == in_order, result.stderr
+        assert 4 < float(re.search(r"Memory +([\d.]+) MiB", result.stdout)[1]) <= 8, result.stdout
 
-STAGES = ["Sorting pieces", "Merging, pass 1 of 2", "Merging, pass 2 of 2", "Moving blocks home"]
 
-# Each of the usual signals is sent once, and the stages take turns.
-for turn, name in enumerate("TERM INT QUIT HUP XCPU PWR ALRM USR1 USR2".split()):
-    stage = turn % len(STAGES)
-    process = paused_in_stage(stage)
-    process.send_signal(getattr(signal, f"SIG{name}"))
-    process.send_signal(signal.SIGCONT)
-    messages = process.communicate()[1]
-    assert process.returncode == 3 and f"{STAGES[stage]}: stopped" in messages, (name, messages)
-    assert sorted(records()) == in_order, name
+def a_stop_in_any_stage_keeps_every_record():
+    # Each of the usual signals is sent once, and the stages take turns.
+    for turn, name in enumerate("TERM INT QUIT HUP XCPU PWR ALRM USR1 USR2".split()):
+        stage = turn % len(STAGES)
+        with paused_in_stage(stage) as process:
+            _, messages = stop(process, getattr(signal, f"SIG{name}"))
+        assert process.returncode == 3 and f"{STAGES[stage]}: stopped" in messages, (name, messages)
+        assert sorted(records()) == in_order, name
 
-# Keys that are worked out leave no trace in the records of a sort that's stopped.
-process = paused_in_stage(1, "-k", "43:20:number:desc", "-k", "0:12:nocase")
-process.send_signal(signal.SIGINT)
-process.send_signal(signal.SIGCONT)
-process.communicate()
-assert process.returncode == 3 and sorted(records()) == in_order
 
-# A check that reads one record at a time is slow enough to be caught on its way.
-process = start(in_order, "--check", "-m", str(2 * RECORD_SIZE))
-while step(process) and counter(process, "io", "rchar") < 1 << 20:
-    pass
-process.send_signal(signal.SIGINT)
-process.send_signal(signal.SIGCONT)
-assert process.communicate()[0] == "" and process.returncode == 3 and records() == in_order
+def keys_leave_no_trace_in_a_stopped_sort():
+    with paused_in_stage(1, "-k", "43:20:number:desc", "-k", "0:12:nocase") as process:
+        stop(process)
+    assert process.returncode == 3 and sorted(records()) == in_order
 
-# It goes on if whatever was showing its progress has gone.
-process = paused_in_stage(1)
-process.stderr.close()
-process.send_signal(signal.SIGCONT)
-assert process.wait() == 0 and records() == in_order
+
+def a_stopped_check_gives_no_answer():
+    # A check that reads one record at a time is slow enough to be caught on its way.
+    with caught(
+        lambda: start(in_order, "--check", memory=2 * RECORD_SIZE),
+        lambda process: Usage(process).read,
+        OTHER_READS,
+        SIZE,
+    ) as process:
+        answer, _ = stop(process)
+    assert answer == "" and process.returncode == 3 and records() == in_order
+
+
+def a_sort_goes_on_if_its_progress_is_closed():
+    with paused_in_stage(1) as process:
+        process.stderr.close()
+        resume(process)
+        assert process.wait() == 0 and records() == in_order
+
+
+a_sort_keeps_within_its_preview()
+a_check_reads_the_file_once()
+a_file_in_order_is_read_once_and_keeps_its_time()
+a_file_in_order_keeps_its_time_after_a_stop()
+finding_the_last_record_misplaced_adds_no_reads()
+the_process_memory_limit_caps_the_plan()
+a_stop_in_any_stage_keeps_every_record()
+keys_leave_no_trace_in_a_stopped_sort()
+a_stopped_check_gives_no_answer()
+a_sort_goes_on_if_its_progress_is_closed()
