@@ -4,7 +4,7 @@ part proofs/check
 import net { Net }
 import sockets { SignalQueue }
 import system { Stdout }
-import ./line_ends { Unended }
+import ./bad_lines { BadLine }
 import ./lists
 import ./missing { Missing }
 import ./order { first_misplaced, order_ends_at }
@@ -20,7 +20,7 @@ const ample_buffer = 256 << 10
 pub type Verdict =
   | in_order(records: Size, Missing)
   | misplaced(record: Size)
-  | unended(Unended)
+  | bad_line(BadLine)
   | stopped
 
 // For proofs, true if a file with these contents deserves the verdict.
@@ -28,13 +28,13 @@ pub spec fn Verdict.is_true_of(self, shape: Shape, is_text: Bool, contents: [u8]
   match self {
     :in_order(count, _) => shape.is_in_order(contents)
       and count * shape.size == contents.size
-      and if is_text { line_ends.are_ended(contents, shape.size) }
+      and if is_text { bad_lines.has_no_bad_line(contents, shape.size) }
     :misplaced(record) => not shape.is_in_order(contents)
       and order_ends_at(shape, contents, (record - 1) * shape.size)
       and if is_text {
-        line_ends.are_ended(contents[..record * shape.size], shape.size)
+        bad_lines.has_no_bad_line(contents[..record * shape.size], shape.size)
       }
-    :unended(line) => is_text
+    :bad_line(line) => is_text
       and line.is_true_of(contents, shape.size)
       and shape.is_in_order(contents[..(line.record - 1) * shape.size])
     :stopped => true
@@ -70,7 +70,7 @@ pub fn run(
     fail failure
   }
 
-  progress.end(if verdict is :stopped | :unended(_) { "stopped" } else { "done" })
+  progress.end(if verdict is :stopped | :bad_line(_) { "stopped" } else { "done" })
   verdict
 }
 
@@ -112,7 +112,7 @@ fn scan(
     invariant every contents: List<u8> {
       if file.holds(contents) {
         shape.is_in_order(contents[..done])
-          and (not is_text or line_ends.are_ended(contents[..done], shape.size))
+          and (not is_text or bad_lines.has_no_bad_line(contents[..done], shape.size))
           and (done == 0
             or (shape.size <= done and buffer[..shape.size] == contents[done - shape.size..done]))
       }
@@ -128,15 +128,15 @@ fn scan(
     file.read(done, edit buffer[kept..end])
     if signals.next(wait: 0s) is not none { return :stopped }
 
-    // From a bad line on, the records are cut in the wrong places, so their order says nothing.
-    unended = if is_text { line_ends.first_unended(buffer[..end], shape.size) } else { none }
-    good = unended else end
+    // From a bad line on, the records begin in the wrong places, so their order says nothing.
+    bad_line_at = if is_text { bad_lines.first_bad_line(buffer[..end], shape.size) } else { none }
+    good = bad_line_at else end
     prove every contents: List<u8> {
       if file.holds(contents) and is_text {
-        line_ends.are_ended(contents[..start + good], shape.size)
+        bad_lines.has_no_bad_line(contents[..start + good], shape.size)
       }
     } by {
-      line_ends.ends_go_on(contents, shape.size, start, start + good)
+      bad_lines.good_lines_go_on(contents, shape.size, start, start + good)
     }
 
     if first_misplaced(shape, buffer[..good]) is some(at) {
@@ -158,9 +158,9 @@ fn scan(
       if good > 0 { records.order_splits(shape, contents[..start + good], start) }
     }
 
-    if unended is not none {
+    if bad_line_at is not none {
       proof lists.multiples_add_up(start, good, shape.size)
-      return :unended(Unended { record: (start + good) / shape.size + 1 })
+      return :bad_line(BadLine { record: (start + good) / shape.size + 1 })
     }
 
     missing.add(shape, buffer[kept..end], proof_only(done))

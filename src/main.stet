@@ -7,7 +7,7 @@ import sockets { SignalQueue }
 import system
 import tasks
 import ./check { Verdict }
-import ./lines
+import ./file_kind
 import ./memory
 import ./missing { Missing }
 import ./options { Options }
@@ -45,17 +45,17 @@ table Exit       | code: u8 {
 data PartialRecord { file_size: Size, record_size: Size }
 
 spec fn counts_as_text(options: Options, contents: [u8]) -> Bool {
-  not options.binary and lines.begins_as_text(contents)
+  not options.binary and file_kind.begins_as_text(contents)
 }
 
 // A sort and a check both refuse a record size that can't be right. Returns true if the file is to
 // be treated as text.
-fn check_record_size(options: Options, file: RecordFile) -> Bool {
+fn checked_kind(options: Options, file: RecordFile) -> Bool {
   if file.size % options.record_size != 0 {
     fail PartialRecord { file_size: file.size, record_size: options.record_size }
   }
 
-  not options.binary and lines.check(file, options.record_size)
+  not options.binary and file_kind.guess(file, options.record_size)
 }
 
 // Returns the plan, and whether the file is to be treated as text.
@@ -70,7 +70,7 @@ fn make_plan(options: Options, file: RecordFile) -> (Plan, Bool) {
 
   claim if succeeds and options.memory is some(limit) { result.0.memory() <= max(limit.bytes, 0) }
 
-  is_text = check_record_size(options, file)
+  is_text = checked_kind(options, file)
   (plan.choose(options.shape(), file.size, memory.budget(options.memory?.bytes)), is_text)
 }
 
@@ -117,20 +117,20 @@ fn run_sort(options: Options) -> u8 {
   claim if fails { RecordFile.write never called }
   claim if options.preview { RecordFile.write never called }
 
-  // Whatever the file holds, a plan that cuts its first lines apart is never shown, or run.
+  // Whatever the file holds, no plan is shown or run if it has an early bad line.
   claim before show_preview(shown, _) {
     options.binary or every contents: List<u8> {
       if io.holds(options.file.path().display(), contents) {
-        not lines.are_cut(contents, shown.shape.size)
+        not file_kind.has_early_bad_line(contents, shown.shape.size)
       }
     }
   }
 
   // And no other file is refused for that.
-  claim if fails lines.CutLines(_) {
+  claim if fails file_kind.EarlyBadLine(_) {
     not options.binary and every contents: List<u8> {
       if io.holds(options.file.path().display(), contents) {
-        lines.are_cut(contents, options.record_size)
+        file_kind.has_early_bad_line(contents, options.record_size)
       }
     }
   }
@@ -173,10 +173,10 @@ fn sort_file(options: Options, signals: SignalQueue, edit display: Progress) -> 
   }
 
   // `run_sort` claims the same, and is far quicker to prove with it stated here.
-  claim if fails lines.CutLines(_) {
+  claim if fails file_kind.EarlyBadLine(_) {
     not options.binary and every contents: List<u8> {
       if io.holds(options.file.path().display(), contents) {
-        lines.are_cut(contents, options.record_size)
+        file_kind.has_early_bad_line(contents, options.record_size)
       }
     }
   }
@@ -195,7 +195,7 @@ spec fn exit_for(outcome: Outcome) -> Int {
     :unchanged(:stopped) | :halted(:stopped) => 3
     :unchanged(:read_failed(_)) | :halted(:read_failed(_)) => 4
     :halted(:fault(_)) => 5
-    :unchanged(:unended(_)) | :halted(:unended(_)) => 7
+    :unchanged(:bad_line(_)) | :halted(:bad_line(_)) => 7
   }
 }
 
@@ -227,7 +227,7 @@ fn report_unchanged(halt: Halt) -> u8 {
 fn reason_for(halt: Halt) -> Text {
   match halt {
     :stopped => "stopped as asked"
-    :unended(line) => "record {line.record.with_commas()} doesn't end with a line feed. "
+    :bad_line(line) => "record {line.record.with_commas()} doesn't end with a line feed. "
       + "Mend it, or give --binary if the file isn't text"
     :read_failed(e) => "can't read {e}"
     :fault(:write_failed(e)) => "can't write {e}"
@@ -237,7 +237,7 @@ fn reason_for(halt: Halt) -> Text {
 
 table exit_after(halt: Halt) -> Exit {
   :stopped        => :stopped
-  :unended(_)     => :bad_line
+  :bad_line(_)    => :bad_line
   :read_failed(_) => :read_failed
   :fault(_)       => :may_be_damaged
 }
@@ -246,7 +246,7 @@ table exit_after(halt: Halt) -> Exit {
 fn state_after(halt: Halt) -> Text {
   match halt {
     :stopped => "The file isn't sorted yet, but it has every record exactly once"
-    :unended(_) => "Earlier records may have been reordered, but it and all after it are untouched"
+    :bad_line(_) => "Earlier records may have been reordered, but it and all after it are untouched"
     :read_failed(_) => "The sort has stopped, and all the records that it had read are written back"
     :fault(_) => "THE FILE MAY BE DAMAGED: some records may be missing, and others repeated"
   }
@@ -274,7 +274,7 @@ fn run_check(options: Options) -> u8 {
   path = options.file.path()
   verdict = attended((signals, edit display) => {
     file = RecordFile.open_to_read(path)
-    is_text = check_record_size(options, file)
+    is_text = checked_kind(options, file)
     check.run(
       file,
       options.shape(),
@@ -294,7 +294,7 @@ fn report_verdict(verdict: Verdict) -> u8 {
       :in_order(_, _) => 0
       :stopped => 3
       :misplaced(_) => 6
-      :unended(_) => 7
+      :bad_line(_) => 7
     }
   }
 
@@ -309,7 +309,7 @@ fn report_verdict(verdict: Verdict) -> u8 {
       io.write_stdout("Not in order: record {later} belongs before record {earlier}\n")
       Exit.not_in_order.code
     }
-    :unended(line) => report_unchanged(:unended(line))
+    :bad_line(line) => report_unchanged(:bad_line(line))
     :stopped => report(:stopped, "stopped as asked, before the check was done. Nothing was changed")
   }
 }
@@ -333,7 +333,7 @@ fn main() -> u8 {
       io.Error(e) => "{e}"
       PartialRecord(e) =>
         "the file's {e.file_size} bytes aren't a whole number of {e.record_size}-byte records"
-      lines.CutLines(e) =>
+      file_kind.EarlyBadLine(e) =>
         "the file looks like text, and {e.record_size}-byte records would cut its lines apart. "
           + "Its first line is {e.first_line_size.with_noun("byte", "bytes")}, with its ending. "
           + "Check --record-size, or give --binary if the file isn't text"

@@ -159,7 +159,7 @@ pub fn sort_runs(shape: Shape, unsorted: [u8], run_size: Int) -> List<u8> {
 }
 
 // True if a file of less than 64 KiB is text, and has a record that doesn't end a line.
-pub fn cuts_lines(shape: Shape, short_file: [u8]) -> Bool {
+pub fn has_bad_line(shape: Shape, short_file: [u8]) -> Bool {
   controls = short_file.filter(byte => byte < 32)
   controls.has('\n')
     and controls.all(byte => "\t\r\n".has(byte))

@@ -2,7 +2,7 @@
 part proofs/pieces
 
 import ./device { Device, keeps_records, overwritten }
-import ./line_ends { Unended }
+import ./bad_lines { BadLine }
 import ./lists { cut, join }
 import ./missing { Missing }
 import ./order
@@ -18,7 +18,7 @@ pub data Findings { was_in_order: Bool, missing: Missing }
 
 // This stage reads each record exactly once, so it's the one that counts missing numbers, and that
 // tells whether the file is in order. To look first would read more than the preview said. For the
-// same reason, it's the one that fails with `Unended` if the file is text and has a bad line.
+// same reason, it's the one that fails with `BadLine` if the file is text and has a bad line.
 pub fn sort_pieces<D: Device>(
   edit device: D,
   plan: Plan,
@@ -49,13 +49,13 @@ pub fn sort_pieces<D: Device>(
   }
 
   claim if is_text and device.is_faithful() {
-    line_ends.spares_bad_lines((old device).contents(), device.contents(), plan.shape.size)
+    bad_lines.spares_bad_lines((old device).contents(), device.contents(), plan.shape.size)
       and if succeeds {
-        line_ends.are_ended((old device).contents(), plan.shape.size)
+        bad_lines.has_no_bad_line((old device).contents(), plan.shape.size)
       }
   }
 
-  claim if fails Unended(line) and device.is_faithful() {
+  claim if fails BadLine(line) and device.is_faithful() {
     is_text and line.is_true_of((old device).contents(), plan.shape.size)
   }
 
@@ -72,7 +72,7 @@ pub fn sort_pieces<D: Device>(
 
     invariant device.contents()[start..] == original[start..]
     invariant if is_text and device.is_faithful() {
-      line_ends.are_ended(original[..start], plan.shape.size)
+      bad_lines.has_no_bad_line(original[..start], plan.shape.size)
     }
 
     invariant if was_in_order {
@@ -94,8 +94,8 @@ pub fn sort_pieces<D: Device>(
     size = min(buffer.size, plan.file_size - start)
     proof pieces_are_whole(plan, start)
     proof if is_text and device.is_faithful() {
-      line_ends.bad_lines_are_later(original, before, plan.shape.size, start)
-      line_ends.ends_go_on(original, plan.shape.size, start, start + size)
+      bad_lines.bad_lines_are_later(original, before, plan.shape.size, start)
+      bad_lines.good_lines_go_on(original, plan.shape.size, start, start + size)
     }
 
     // A piece is read whole before any of it is written, so a halt leaves nothing to write back.
@@ -148,10 +148,10 @@ fn read_piece<D: Device>(edit device: D, plan: Plan, is_text: Bool, start: Size,
   claim if device.is_faithful() { (old device).is_faithful() }
   claim if succeeds and device.is_faithful() { piece == stored }
 
-  claim if succeeds and is_text { line_ends.are_ended(piece, plan.shape.size) }
-  claim if fails Unended(line) and device.is_faithful() {
+  claim if succeeds and is_text { bad_lines.has_no_bad_line(piece, plan.shape.size) }
+  claim if fails BadLine(line) and device.is_faithful() {
     is_text
-      and line_ends.is_first_unended(
+      and bad_lines.is_first_bad_line(
         stored,
         plan.shape.size,
         (line.record - 1) * plan.shape.size - start,
@@ -161,7 +161,7 @@ fn read_piece<D: Device>(edit device: D, plan: Plan, is_text: Bool, start: Size,
   var at = 0
   while at < piece.size {
     invariant 0 <= at <= piece.size, at % plan.shape.size == 0
-    invariant if is_text { line_ends.are_ended(piece[..at], plan.shape.size) }
+    invariant if is_text { bad_lines.has_no_bad_line(piece[..at], plan.shape.size) }
     invariant if device.is_faithful() {
       (old device).is_faithful() and piece[..at] == device.contents()[start..start + at]
     }
@@ -169,9 +169,9 @@ fn read_piece<D: Device>(edit device: D, plan: Plan, is_text: Bool, start: Size,
     end = min(at + plan.block_size, piece.size)
     proof lists.multiples_add_up(at, plan.block_size, plan.shape.size)
     device.read(start + at, edit piece[at..end])
-    proof if is_text { line_ends.ends_go_on(piece, plan.shape.size, at, end) }
-    if is_text and line_ends.first_unended(piece[at..end], plan.shape.size) is some(within) {
-      fail Unended { record: (start + at + within) / plan.shape.size + 1 }
+    proof if is_text { bad_lines.good_lines_go_on(piece, plan.shape.size, at, end) }
+    if is_text and bad_lines.first_bad_line(piece[at..end], plan.shape.size) is some(within) {
+      fail BadLine { record: (start + at + within) / plan.shape.size + 1 }
     }
 
     at = end

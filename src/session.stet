@@ -6,7 +6,7 @@ import system { Stdout }
 import tasks
 import unix { SignalKind }
 import ./device { Device, Halted, Stage, overwritten }
-import ./line_ends { Unended }
+import ./bad_lines { BadLine }
 import ./missing { Missing }
 import ./pieces { Findings }
 import ./plan { Plan }
@@ -18,7 +18,7 @@ import ./sort
 pub type Outcome = sorted(Missing) | already_sorted(Missing) | unchanged(Halt) | halted(Halt)
 
 // Why a sort didn't finish.
-pub type Halt = stopped | unended(Unended) | read_failed(io.Error) | fault(Fault)
+pub type Halt = stopped | bad_line(BadLine) | read_failed(io.Error) | fault(Fault)
 
 // After any other halt, the file has every record exactly once, and is synced.
 pub type Fault = write_failed(io.Error) | resized
@@ -73,7 +73,7 @@ type Session {
   has_misread: ProofOnly<Bool> = proof_only(false),
 }
   claim @contents.size == @file.size
-  claim @halt is not some(:unended(_))
+  claim @halt is not some(:bad_line(_))
   claim if @has_tried_write { @has_written }
   claim if @has_skipped { @halt is not none and not @has_tried_write }
 
@@ -100,14 +100,14 @@ fn Session.sort(edit self, plan: Plan, is_text: Bool) -> Outcome {
 
   // Text is only sorted if every record ends a line, and nothing changes from one that doesn't.
   claim if is_text and not @has_misread and not result.is_fault() {
-    line_ends.spares_bad_lines(old @contents, @contents, plan.shape.size)
+    bad_lines.spares_bad_lines(old @contents, @contents, plan.shape.size)
       and if result is :sorted(_) | :already_sorted(_) {
-        line_ends.are_ended(old @contents, plan.shape.size)
+        bad_lines.has_no_bad_line(old @contents, plan.shape.size)
       }
   }
 
   // The bad line that it reports is the first.
-  claim if result is :unchanged(:unended(line)) | :halted(:unended(line)) and not @has_misread {
+  claim if result is :unchanged(:bad_line(line)) | :halted(:bad_line(line)) and not @has_misread {
     is_text and line.is_true_of(old @contents, plan.shape.size)
   }
 
@@ -126,7 +126,7 @@ fn Session.sort(edit self, plan: Plan, is_text: Bool) -> Outcome {
   findings = sort.sort(edit self, plan, is_text) catch failure {
     early_end = match failure {
       Halted(_) => :stopped
-      Unended(line) => :unended(line)
+      BadLine(line) => :bad_line(line)
     }
 
     Findings { was_in_order: false, missing: Missing {} }

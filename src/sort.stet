@@ -6,7 +6,7 @@ must not panic
 
 import ./block_map { BlockMap }
 import ./device { Device, keeps_records }
-import ./line_ends { Unended }
+import ./bad_lines { BadLine }
 import ./mapped { blocks_in, is_at_rest, view }
 import ./merge { Merger }
 import ./missing { Missing }
@@ -44,13 +44,13 @@ pub fn sort<D: Device>(edit device: D, plan: Plan, is_text: Bool = false) -> Fin
 
   // Text only finishes if every record ends a line, and nothing changes from one that doesn't.
   claim if is_text and device.is_faithful() {
-    line_ends.spares_bad_lines((old device).contents(), device.contents(), plan.shape.size)
+    bad_lines.spares_bad_lines((old device).contents(), device.contents(), plan.shape.size)
       and if succeeds {
-        line_ends.are_ended((old device).contents(), plan.shape.size)
+        bad_lines.has_no_bad_line((old device).contents(), plan.shape.size)
       }
   }
 
-  claim if fails Unended(line) and device.is_faithful() {
+  claim if fails BadLine(line) and device.is_faithful() {
     is_text and line.is_true_of((old device).contents(), plan.shape.size)
   }
 

@@ -2,7 +2,7 @@
 import server/scenarios { CommandResult, read_file, run_command, write_file }
 import ../main { with_tool }
 import ./samples {
-  already_sorted, cut_lines_refusal, fruit_preview, one_piece_preview, sort_fruit, sorted_fruit,
+  already_sorted, bad_line_refusal, fruit_preview, one_piece_preview, sort_fruit, sorted_fruit,
 }
 import ./tool { befall, paused_run, run_without_writing }
 
@@ -95,7 +95,7 @@ test "a file that's in order is previewed and refused like any other" with scena
     expect result.exit_code == 1 and result.stdout == "" and result.stderr.contains("memory")
 
     write_file("fruit", "a\nb\nc\n")
-    expect run_command("fruit -r 3") == cut_lines_refusal(3, 2)
+    expect run_command("fruit -r 3") == bad_line_refusal(3, 2)
   })
 }
 

@@ -4,7 +4,7 @@ import ../fake_device { Job }
 import ../main { with_tool }
 import ../model
 import ./samples {
-  answer, by_last_letter, cut_lines_refusal, four_fruit, fruit, owed, register, sort_fruit,
+  answer, by_last_letter, bad_line_refusal, four_fruit, fruit, owed, register, sort_fruit,
   sorted_fruit,
 }
 import ./tool { checked, expect_refusal, key_options, paused_run }
@@ -83,7 +83,7 @@ test "a check finds a misplaced record wherever its reads begin and end" with sc
 
 test "a check refuses what it can't read as records" with scenarios {
   with_tool(() => {
-    expect checked(four_fruit, "-r 4 -k 0:2") == cut_lines_refusal(4, 7)
+    expect checked(four_fruit, "-r 4 -k 0:2") == bad_line_refusal(4, 7)
     expect checked(four_fruit, "-r 4 -k 0:2 --binary").exit_code == 6
     expect_refusal(
       "fruit -r 8 --check",

@@ -77,7 +77,7 @@ pub fn answer(exit_code: u8, line: Str, missing: Str = "") -> CommandResult {
 
 const advice = "Check --record-size, or give --binary if the file isn't text"
 
-pub fn cut_lines_refusal(record_size: Int, line_size: Int) -> CommandResult {
+pub fn bad_line_refusal(record_size: Int, line_size: Int) -> CommandResult {
   reason = "the file looks like text, and {record_size}-byte records would cut its lines apart. "
     + "Its first line is {line_size.with_noun("byte", "bytes")}, with its ending. {advice}"
   CommandResult { exit_code: 1, stderr: "tightsort: {reason}. Nothing was changed\n" }

@@ -33,7 +33,7 @@ test "the command agrees with the model" (job: Job, spare_memory: u8, is_text: B
   with_empty_disk(() => {
     write_file("job", contents)
     var arguments = "job -r {shape.size} {key_options(job)} -m {limit}"
-    if model.cuts_lines(shape, contents) {
+    if model.has_bad_line(shape, contents) {
       expect run_command(arguments).exit_code == 1
       expect read_file_bytes("job") == contents
       arguments += " --binary"

@@ -5,7 +5,7 @@ import server/scenarios {
 import ../fake_device { Few }
 import ../main { with_empty_disk, with_tool }
 import ../model
-import ./samples { answer, cut_lines_refusal, four_fruit, fruit, one_piece_preview }
+import ./samples { answer, bad_line_refusal, four_fruit, fruit, one_piece_preview }
 import ./tool { Mishap, befall, checked, last_line, paused_run }
 
 const members = ["Okafor", "Diaz", "Nguyen", "Abara", "Silva", "Khan"]
@@ -29,7 +29,7 @@ fn register_with_bad_lines(count: Int, short: Int, long: Int) -> Text {
   text
 }
 
-fn unended_line(record: Str, state: Str) -> Text {
+fn bad_line_message(record: Str, state: Str) -> Text {
   "tightsort: record {record} doesn't end with a line feed. Mend it, or give --binary if the file "
     + "isn't text. {state}"
 }
@@ -49,12 +49,12 @@ test "a record size that leaves out the line feed is refused" with scenarios {
   with_tool(() => {
     lines = List.filled_by(10_000, n => "{(10_000 - n).zero_pad(100)}\n").join("")
     write_file("lines", lines)
-    expect run_command("lines -r 100") == cut_lines_refusal(100, 101)
+    expect run_command("lines -r 100") == bad_line_refusal(100, 101)
     expect read_file("lines") == lines
   })
 }
 
-test "text that would be cut is refused, even in a preview" with scenarios {
+test "text with an early bad line is refused, even in a preview" with scenarios {
   (text, record_size, line_size) = each(
     (four_fruit, 4, 7),
     (members, 12, 14),
@@ -66,7 +66,7 @@ test "text that would be cut is refused, even in a preview" with scenarios {
   with_tool(() => {
     write_file("text", text)
     expect run_command("text -r {record_size} {each("", "--preview")}")
-      == cut_lines_refusal(record_size, line_size)
+      == bad_line_refusal(record_size, line_size)
     expect read_file("text") == text
   })
 }
@@ -120,8 +120,8 @@ test "a read that fails during the look is a refusal" with scenarios {
     }
 
     expect results.all(result => result.exit_code == 1 and result.stdout == "")
-    expect results.last() == cut_lines_refusal(1, 7)
-    expect results.last_where(result => result != cut_lines_refusal(1, 7))?.stderr
+    expect results.last() == bad_line_refusal(1, 7)
+    expect results.last_where(result => result != bad_line_refusal(1, 7))?.stderr
       == "tightsort: \"fruit\": the system reported an error. Nothing was changed\n"
   })
 }
@@ -171,7 +171,7 @@ test "a sort ends at a bad line that's past the look, and leaves it as it is" wi
     write_file("register", before)
     preview = run_command("register -r 32 {options} --preview")
     result = run_command("register -r 32 {options}")
-    expect result.exit_code == 7 and last_line(result) == unended_line(record, state)
+    expect result.exit_code == 7 and last_line(result) == bad_line_message(record, state)
     expect preview.exit_code == 0 and result.stdout == preview.stdout
     expect not result.stderr.contains("number")
 
@@ -208,7 +208,7 @@ test "a last line with no line feed ends a sort" with scenarios {
   with_tool(() => {
     write_file("ledger", ledger)
     result = run_command("ledger -r 32")
-    expect result.exit_code == 7 and last_line(result) == unended_line("2,049", unchanged)
+    expect result.exit_code == 7 and last_line(result) == bad_line_message("2,049", unchanged)
     expect read_file("ledger") == ledger
   })
 }
@@ -231,7 +231,7 @@ test "a check ends at a bad line, unless an earlier record is out of order" with
   with_tool(() => {
     expect checked(text, "-r 32 {each("-k 0:4", "-k 0:4 -k 4:8:number")}") == CommandResult {
       exit_code: 7,
-      stderr: "Checking the order: stopped\n{unended_line("2,060", unchanged)}\n",
+      stderr: "Checking the order: stopped\n{bad_line_message("2,060", unchanged)}\n",
     }
 
     expect checked(text, "-r 32 -k 0:4:desc")

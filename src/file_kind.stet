@@ -1,5 +1,5 @@
-// Looks at the start of a file, to tell whether it's text, and to notice a record size that would
-// cut its lines apart.
+// Guesses whether a file is text, from a look at its start. A bad line that's found in that look
+// usually means a wrong record size, so it's refused before anything has changed.
 import ./record_file { RecordFile }
 import ./records { PositiveSize }
 
@@ -9,7 +9,7 @@ const look_size = 64 << 10
 const chunk_size = 4 << 10
 
 // `first_line_size` counts the line's ending.
-pub data CutLines { record_size: Size, first_line_size: Size }
+pub data EarlyBadLine { record_size: Size, first_line_size: Size }
 
 pub spec fn begins_as_text(contents: [u8]) -> Bool {
   start = contents[..min(contents.size, 65_536)]
@@ -17,19 +17,19 @@ pub spec fn begins_as_text(contents: [u8]) -> Bool {
 }
 
 // True if the file begins as text, and a record that's wholly in that part ends in mid-line.
-pub spec fn are_cut(contents: [u8], record_size: PositiveSize) -> Bool {
+pub spec fn has_early_bad_line(contents: [u8], record_size: PositiveSize) -> Bool {
   begins_as_text(contents) and any at, byte in contents[..min(contents.size, 65_536)] {
     (at + 1) % record_size == 0 and byte != '\n'
   }
 }
 
 // Returns whether the file begins as text.
-pub fn check(file: RecordFile, record_size: PositiveSize) -> Bool {
+pub fn guess(file: RecordFile, record_size: PositiveSize) -> Bool {
   claim every contents: List<u8> {
     if file.holds(contents) {
       if succeeds {
-        not are_cut(contents, record_size) and result == begins_as_text(contents)
-      } and if fails CutLines(_) { are_cut(contents, record_size) }
+        not has_early_bad_line(contents, record_size) and result == begins_as_text(contents)
+      } and if fails EarlyBadLine(_) { has_early_bad_line(contents, record_size) }
     }
   }
 
@@ -61,6 +61,6 @@ pub fn check(file: RecordFile, record_size: PositiveSize) -> Bool {
   }
 
   size = first_line_size else return false
-  if is_cut { fail CutLines { record_size, first_line_size: size } }
+  if is_cut { fail EarlyBadLine { record_size, first_line_size: size } }
   true
 }
