@@ -5,6 +5,7 @@ import net { Net }
 import sockets { SignalQueue }
 import system { Stdout }
 import ./bad_lines { BadLine }
+import ./file_kind { FileKind }
 import ./lists
 import ./missing { Missing }
 import ./order { first_misplaced, order_ends_at }
@@ -24,17 +25,17 @@ pub type Verdict =
   | stopped
 
 // For proofs, true if a file with these contents deserves the verdict.
-pub spec fn Verdict.is_true_of(self, shape: Shape, is_text: Bool, contents: [u8]) -> Bool {
+pub spec fn Verdict.is_true_of(self, shape: Shape, kind: FileKind, contents: [u8]) -> Bool {
   match self {
     :in_order(count, _) => shape.is_in_order(contents)
       and count * shape.size == contents.size
-      and if is_text { bad_lines.has_no_bad_line(contents, shape.size) }
+      and if kind is :text { bad_lines.has_no_bad_line(contents, shape.size) }
     :misplaced(record) => not shape.is_in_order(contents)
       and order_ends_at(shape, contents, (record - 1) * shape.size)
-      and if is_text {
+      and if kind is :text {
         bad_lines.has_no_bad_line(contents[..record * shape.size], shape.size)
       }
-    :bad_line(line) => is_text
+    :bad_line(line) => kind is :text
       and line.is_true_of(contents, shape.size)
       and shape.is_in_order(contents[..(line.record - 1) * shape.size])
     :stopped => true
@@ -46,14 +47,14 @@ pub data TooLittleMemory { needed: Int, budget: Size }
 pub fn run(
   file: RecordFile,
   shape: Shape,
-  is_text: Bool,
+  kind: FileKind,
   budget: Size,
   signals: SignalQueue,
   edit progress: Progress,
 ) -> Verdict {
   require file.size % shape.size == 0
   claim every contents: List<u8> {
-    if succeeds and file.holds(contents) { result.is_true_of(shape, is_text, contents) }
+    if succeeds and file.holds(contents) { result.is_true_of(shape, kind, contents) }
   }
 
   claim before scan(_, _, _, given, _, _) { given.size <= budget }
@@ -65,7 +66,7 @@ pub fn run(
 
   var buffer = List.filled(buffer_size(shape.size, file.size, budget), u8(0))
   progress.begin(:checking, file.size)
-  verdict = scan(file, shape, is_text, edit buffer, signals, edit progress) catch failure {
+  verdict = scan(file, shape, kind, edit buffer, signals, edit progress) catch failure {
     progress.end("stopped")
     fail failure
   }
@@ -95,7 +96,7 @@ pub proof fn needs_no_more_than_a_sort(plan: Plan) {
 fn scan(
   file: RecordFile,
   shape: Shape,
-  is_text: Bool,
+  kind: FileKind,
   edit buffer: [u8],
   signals: SignalQueue,
   edit progress: Progress,
@@ -103,7 +104,7 @@ fn scan(
   proved require file.size % shape.size == 0, shape.is_whole(buffer)
   proved require buffer.size >= min(2 * shape.size, file.size)
   claim every contents: List<u8> {
-    if succeeds and file.holds(contents) { result.is_true_of(shape, is_text, contents) }
+    if succeeds and file.holds(contents) { result.is_true_of(shape, kind, contents) }
   }
 
   var done: Size = 0, missing = Missing {}
@@ -112,7 +113,7 @@ fn scan(
     invariant every contents: List<u8> {
       if file.holds(contents) {
         shape.is_in_order(contents[..done])
-          and (not is_text or bad_lines.has_no_bad_line(contents[..done], shape.size))
+          and (kind is :binary or bad_lines.has_no_bad_line(contents[..done], shape.size))
           and (done == 0
             or (shape.size <= done and buffer[..shape.size] == contents[done - shape.size..done]))
       }
@@ -129,10 +130,15 @@ fn scan(
     if signals.next(wait: 0s) is not none { return :stopped }
 
     // From a bad line on, the records begin in the wrong places, so their order says nothing.
-    bad_line_at = if is_text { bad_lines.first_bad_line(buffer[..end], shape.size) } else { none }
+    bad_line_at = if kind is :text {
+      bad_lines.first_bad_line(buffer[..end], shape.size)
+    } else {
+      none
+    }
+
     good = bad_line_at else end
     prove every contents: List<u8> {
-      if file.holds(contents) and is_text {
+      if file.holds(contents) and kind is :text {
         bad_lines.has_no_bad_line(contents[..start + good], shape.size)
       }
     } by {

@@ -8,6 +8,9 @@ const look_size = 64 << 10
 // The look isn't part of the plan's memory, so it reads only a little at a time.
 const chunk_size = 4 << 10
 
+// Only text can have bad lines.
+pub type FileKind = text | binary
+
 // `first_line_size` counts the line's ending.
 pub data EarlyBadLine { record_size: Size, first_line_size: Size }
 
@@ -23,12 +26,12 @@ pub spec fn has_early_bad_line(contents: [u8], record_size: PositiveSize) -> Boo
   }
 }
 
-// Returns whether the file begins as text.
-pub fn guess(file: RecordFile, record_size: PositiveSize) -> Bool {
+pub fn guess(file: RecordFile, record_size: PositiveSize) -> FileKind {
   claim every contents: List<u8> {
     if file.holds(contents) {
       if succeeds {
-        not has_early_bad_line(contents, record_size) and result == begins_as_text(contents)
+        not has_early_bad_line(contents, record_size)
+          and (result is :text) == begins_as_text(contents)
       } and if fails EarlyBadLine(_) { has_early_bad_line(contents, record_size) }
     }
   }
@@ -54,13 +57,13 @@ pub fn guess(file: RecordFile, record_size: PositiveSize) -> Bool {
     if byte == '\n' {
       first_line_size = first_line_size else (at + 1)
     } else if byte < ' ' and byte is not '\t' | '\r' {
-      return false
+      return :binary
     } else if (at + 1) % record_size == 0 {
       is_cut = true
     }
   }
 
-  size = first_line_size else return false
+  size = first_line_size else return :binary
   if is_cut { fail EarlyBadLine { record_size, first_line_size: size } }
-  true
+  :text
 }

@@ -7,7 +7,7 @@ import sockets { SignalQueue }
 import system
 import tasks
 import ./check { Verdict }
-import ./file_kind
+import ./file_kind { FileKind }
 import ./memory
 import ./missing { Missing }
 import ./options { Options }
@@ -44,34 +44,31 @@ table Exit       | code: u8 {
 
 data PartialRecord { file_size: Size, record_size: Size }
 
-spec fn counts_as_text(options: Options, contents: [u8]) -> Bool {
-  not options.binary and file_kind.begins_as_text(contents)
+spec fn kind_for(options: Options, contents: [u8]) -> FileKind {
+  if not options.binary and file_kind.begins_as_text(contents) { :text } else { :binary }
 }
 
-// A sort and a check both refuse a record size that can't be right. Returns true if the file is to
-// be treated as text.
-fn checked_kind(options: Options, file: RecordFile) -> Bool {
+// Says how to treat the file, but first refuses a record size that can't be right.
+fn checked_kind(options: Options, file: RecordFile) -> FileKind {
   if file.size % options.record_size != 0 {
     fail PartialRecord { file_size: file.size, record_size: options.record_size }
   }
 
-  not options.binary and file_kind.guess(file, options.record_size)
+  if options.binary { :binary } else { file_kind.guess(file, options.record_size) }
 }
 
-// Returns the plan, and whether the file is to be treated as text.
-fn make_plan(options: Options, file: RecordFile) -> (Plan, Bool) {
+fn make_plan(options: Options, file: RecordFile) -> Plan {
   claim if succeeds {
-    result.0.shape == options.shape() and result.0.file_size == file.size
+    result.shape == options.shape() and result.file_size == file.size
   }
 
   claim if succeeds {
-    any memory.budget(_) returned budget { result.0.memory() <= budget }
+    any memory.budget(_) returned budget { result.memory() <= budget }
   }
 
-  claim if succeeds and options.memory is some(limit) { result.0.memory() <= max(limit.bytes, 0) }
+  claim if succeeds and options.memory is some(limit) { result.memory() <= max(limit.bytes, 0) }
 
-  is_text = checked_kind(options, file)
-  (plan.choose(options.shape(), file.size, memory.budget(options.memory?.bytes)), is_text)
+  plan.choose(options.shape(), file.size, memory.budget(options.memory?.bytes))
 }
 
 fn show_preview(chosen: Plan, unstored: Int) { io.write_stdout(preview.text(chosen, unstored)) }
@@ -143,8 +140,8 @@ fn run_sort(options: Options) -> u8 {
   path = options.file.path()
   if options.preview {
     file = RecordFile.open_to_preview(path)
-    (chosen, _) = make_plan(options, file)
-    show_preview(chosen, file.unstored)
+    _ = checked_kind(options, file)
+    show_preview(make_plan(options, file), file.unstored)
     return Exit.done.code
   }
 
@@ -164,11 +161,9 @@ fn sort_file(options: Options, signals: SignalQueue, edit display: Progress) -> 
   }
 
   // The sort looks at every line just if the file begins as text, and there's no --binary.
-  claim before session.run(_, _, is_text, _, _) {
+  claim before session.run(_, _, kind, _, _) {
     every contents: List<u8> {
-      if io.holds(options.file.path().display(), contents) {
-        is_text == counts_as_text(options, contents)
-      }
+      if io.holds(options.file.path().display(), contents) { kind == kind_for(options, contents) }
     }
   }
 
@@ -182,9 +177,10 @@ fn sort_file(options: Options, signals: SignalQueue, edit display: Progress) -> 
   }
 
   file = RecordFile.open_to_sort(options.file.path())
-  (chosen, is_text) = make_plan(options, file)
+  kind = checked_kind(options, file)
+  chosen = make_plan(options, file)
   show_preview_unless_stopped(chosen, file.unstored, signals)
-  (session.run(file, chosen, is_text, signals, edit display), chosen)
+  (session.run(file, chosen, kind, signals, edit display), chosen)
 }
 
 // These are README.md's exit codes.
@@ -262,7 +258,7 @@ fn run_check(options: Options) -> u8 {
   claim before report_verdict(reported) {
     every contents: List<u8> {
       if io.holds(options.file.path().display(), contents) {
-        reported.is_true_of(options.shape(), counts_as_text(options, contents), contents)
+        reported.is_true_of(options.shape(), kind_for(options, contents), contents)
       }
     }
   }
@@ -274,11 +270,11 @@ fn run_check(options: Options) -> u8 {
   path = options.file.path()
   verdict = attended((signals, edit display) => {
     file = RecordFile.open_to_read(path)
-    is_text = checked_kind(options, file)
+    kind = checked_kind(options, file)
     check.run(
       file,
       options.shape(),
-      is_text,
+      kind,
       memory.budget(options.memory?.bytes),
       signals,
       edit display,

@@ -1,8 +1,9 @@
 // The first stage, which sorts each memory-sized piece where it lies.
 part proofs/pieces
 
-import ./device { Device, keeps_records, overwritten }
 import ./bad_lines { BadLine }
+import ./device { Device, keeps_records, overwritten }
+import ./file_kind { FileKind }
 import ./lists { cut, join }
 import ./missing { Missing }
 import ./order
@@ -22,7 +23,7 @@ pub data Findings { was_in_order: Bool, missing: Missing }
 pub fn sort_pieces<D: Device>(
   edit device: D,
   plan: Plan,
-  is_text: Bool,
+  kind: FileKind,
   edit buffer: [u8],
   edit output: [u8],
   edit index: Index,
@@ -48,7 +49,7 @@ pub fn sort_pieces<D: Device>(
     device.has_written() == (old device).has_written()
   }
 
-  claim if is_text and device.is_faithful() {
+  claim if kind is :text and device.is_faithful() {
     bad_lines.spares_bad_lines((old device).contents(), device.contents(), plan.shape.size)
       and if succeeds {
         bad_lines.has_no_bad_line((old device).contents(), plan.shape.size)
@@ -56,7 +57,7 @@ pub fn sort_pieces<D: Device>(
   }
 
   claim if fails BadLine(line) and device.is_faithful() {
-    is_text and line.is_true_of((old device).contents(), plan.shape.size)
+    kind is :text and line.is_true_of((old device).contents(), plan.shape.size)
   }
 
   spec original = device.contents()
@@ -71,7 +72,7 @@ pub fn sort_pieces<D: Device>(
     }
 
     invariant device.contents()[start..] == original[start..]
-    invariant if is_text and device.is_faithful() {
+    invariant if kind is :text and device.is_faithful() {
       bad_lines.has_no_bad_line(original[..start], plan.shape.size)
     }
 
@@ -93,13 +94,13 @@ pub fn sort_pieces<D: Device>(
     spec before = device.contents()
     size = min(buffer.size, plan.file_size - start)
     proof pieces_are_whole(plan, start)
-    proof if is_text and device.is_faithful() {
+    proof if kind is :text and device.is_faithful() {
       bad_lines.bad_lines_are_later(original, before, plan.shape.size, start)
       bad_lines.good_lines_go_on(original, plan.shape.size, start, start + size)
     }
 
     // A piece is read whole before any of it is written, so a halt leaves nothing to write back.
-    read_piece(edit device, plan, is_text, start, edit buffer[..size])
+    read_piece(edit device, plan, kind, start, edit buffer[..size])
     spec piece = buffer[..size]
     missing.add(plan.shape, buffer[..size], proof_only(start))
 
@@ -139,7 +140,13 @@ pub fn sort_pieces<D: Device>(
   Findings { was_in_order, missing }
 }
 
-fn read_piece<D: Device>(edit device: D, plan: Plan, is_text: Bool, start: Size, edit piece: [u8]) {
+fn read_piece<D: Device>(
+  edit device: D,
+  plan: Plan,
+  kind: FileKind,
+  start: Size,
+  edit piece: [u8],
+) {
   spec stored = (old device).contents()[start..start + piece.size]
   proved require start + piece.size <= device.contents().size
   proved require start % plan.shape.size == 0, plan.shape.is_whole(piece)
@@ -148,9 +155,9 @@ fn read_piece<D: Device>(edit device: D, plan: Plan, is_text: Bool, start: Size,
   claim if device.is_faithful() { (old device).is_faithful() }
   claim if succeeds and device.is_faithful() { piece == stored }
 
-  claim if succeeds and is_text { bad_lines.has_no_bad_line(piece, plan.shape.size) }
+  claim if succeeds and kind is :text { bad_lines.has_no_bad_line(piece, plan.shape.size) }
   claim if fails BadLine(line) and device.is_faithful() {
-    is_text
+    kind is :text
       and bad_lines.is_first_bad_line(
         stored,
         plan.shape.size,
@@ -161,7 +168,7 @@ fn read_piece<D: Device>(edit device: D, plan: Plan, is_text: Bool, start: Size,
   var at = 0
   while at < piece.size {
     invariant 0 <= at <= piece.size, at % plan.shape.size == 0
-    invariant if is_text { bad_lines.has_no_bad_line(piece[..at], plan.shape.size) }
+    invariant if kind is :text { bad_lines.has_no_bad_line(piece[..at], plan.shape.size) }
     invariant if device.is_faithful() {
       (old device).is_faithful() and piece[..at] == device.contents()[start..start + at]
     }
@@ -169,8 +176,8 @@ fn read_piece<D: Device>(edit device: D, plan: Plan, is_text: Bool, start: Size,
     end = min(at + plan.block_size, piece.size)
     proof lists.multiples_add_up(at, plan.block_size, plan.shape.size)
     device.read(start + at, edit piece[at..end])
-    proof if is_text { bad_lines.good_lines_go_on(piece, plan.shape.size, at, end) }
-    if is_text and bad_lines.first_bad_line(piece[at..end], plan.shape.size) is some(within) {
+    proof if kind is :text { bad_lines.good_lines_go_on(piece, plan.shape.size, at, end) }
+    if kind is :text and bad_lines.first_bad_line(piece[at..end], plan.shape.size) is some(within) {
       fail BadLine { record: (start + at + within) / plan.shape.size + 1 }
     }
 

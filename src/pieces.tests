@@ -4,7 +4,7 @@ import ./model
 fn run(edit device: FakeDevice, plan: Plan) {
   var buffer = List.filled(plan.piece_size(), u8(0)), output = List.filled(plan.block_size, u8(0))
   var index = Index.new(plan.piece_size() / plan.shape.size)
-  _ = sort_pieces(edit device, plan, false, edit buffer, edit output, edit index)
+  _ = sort_pieces(edit device, plan, :binary, edit buffer, edit output, edit index)
 }
 
 test "each piece is sorted where it lies" (job: Job) {

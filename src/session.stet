@@ -5,8 +5,9 @@ import sockets { SignalQueue }
 import system { Stdout }
 import tasks
 import unix { SignalKind }
-import ./device { Device, Halted, Stage, overwritten }
 import ./bad_lines { BadLine }
+import ./device { Device, Halted, Stage, overwritten }
+import ./file_kind { FileKind }
 import ./missing { Missing }
 import ./pieces { Findings }
 import ./plan { Plan }
@@ -35,13 +36,13 @@ const patience = 2m
 pub fn run(
   file: RecordFile,
   plan: Plan,
-  is_text: Bool,
+  kind: FileKind,
   signals: SignalQueue,
   edit progress: Progress,
 ) -> Outcome {
   proved require plan.file_size == file.size
-  claim any Session.sort(_, followed, as_text) returned outcome {
-    followed == plan and as_text == is_text and outcome == result
+  claim any Session.sort(_, followed, given) returned outcome {
+    followed == plan and given == kind and outcome == result
   }
 
   // Nothing here prints in a way that waits for a reader. `Log` covers `Stderr` too.
@@ -50,7 +51,7 @@ pub fn run(
   claim never uses Net except [Net.write_some]
 
   var session = Session { file, signals, progress, contents: placeholder(file.size) }
-  outcome = session.sort(plan, is_text)
+  outcome = session.sort(plan, kind)
   progress = session.progress
   outcome
 }
@@ -79,7 +80,7 @@ type Session {
 
 spec fn Outcome.is_fault(self) -> Bool { self is :unchanged(:fault(_)) | :halted(:fault(_)) }
 
-fn Session.sort(edit self, plan: Plan, is_text: Bool) -> Outcome {
+fn Session.sort(edit self, plan: Plan, kind: FileKind) -> Outcome {
   proved require plan.file_size == @file.size, not @has_written
 
   // So long as reads gave back what was in the file, each outcome tells the truth about it.
@@ -99,7 +100,7 @@ fn Session.sort(edit self, plan: Plan, is_text: Bool) -> Outcome {
   }
 
   // Text is only sorted if every record ends a line, and nothing changes from one that doesn't.
-  claim if is_text and not @has_misread and not result.is_fault() {
+  claim if kind is :text and not @has_misread and not result.is_fault() {
     bad_lines.spares_bad_lines(old @contents, @contents, plan.shape.size)
       and if result is :sorted(_) | :already_sorted(_) {
         bad_lines.has_no_bad_line(old @contents, plan.shape.size)
@@ -108,7 +109,7 @@ fn Session.sort(edit self, plan: Plan, is_text: Bool) -> Outcome {
 
   // The bad line that it reports is the first.
   claim if result is :unchanged(:bad_line(line)) | :halted(:bad_line(line)) and not @has_misread {
-    is_text and line.is_true_of(old @contents, plan.shape.size)
+    kind is :text and line.is_true_of(old @contents, plan.shape.size)
   }
 
   // Only a file that no write was tried on is called unchanged, and only another can be damaged.
@@ -123,7 +124,7 @@ fn Session.sort(edit self, plan: Plan, is_text: Bool) -> Outcome {
   claim result.is_fault() or (last io.File.size returned size and size == @file.size)
 
   var early_end: Halt? = none
-  findings = sort.sort(edit self, plan, is_text) catch failure {
+  findings = sort.sort(edit self, plan, kind) catch failure {
     early_end = match failure {
       Halted(_) => :stopped
       BadLine(line) => :bad_line(line)

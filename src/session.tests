@@ -27,7 +27,7 @@ fn sort_file(file: RecordFile) -> Outcome {
   var display = Progress()
   sockets.receive_signals(
     stop_signals,
-    signals => run(file, small_plan, false, signals, edit display),
+    signals => run(file, small_plan, :binary, signals, edit display),
   )
 }
 

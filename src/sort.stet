@@ -4,9 +4,10 @@
 // calls.
 must not panic
 
+import ./bad_lines { BadLine }
 import ./block_map { BlockMap }
 import ./device { Device, keeps_records }
-import ./bad_lines { BadLine }
+import ./file_kind { FileKind }
 import ./mapped { blocks_in, is_at_rest, view }
 import ./merge { Merger }
 import ./missing { Missing }
@@ -18,8 +19,8 @@ import ./slots as slot_io
 import ./untangle
 
 // If this fails, it was halted or found a bad line, and has written back every record that it had
-// read. With `is_text`, each record has to end with a line feed.
-pub fn sort<D: Device>(edit device: D, plan: Plan, is_text: Bool = false) -> Findings {
+// read. In text, each record has to end with a line feed.
+pub fn sort<D: Device>(edit device: D, plan: Plan, kind: FileKind = :binary) -> Findings {
   proved require device.contents().size == plan.file_size
 
   // Whether it finishes or is halted, the file has the records that it had, each as many times.
@@ -43,7 +44,7 @@ pub fn sort<D: Device>(edit device: D, plan: Plan, is_text: Bool = false) -> Fin
   }
 
   // Text only finishes if every record ends a line, and nothing changes from one that doesn't.
-  claim if is_text and device.is_faithful() {
+  claim if kind is :text and device.is_faithful() {
     bad_lines.spares_bad_lines((old device).contents(), device.contents(), plan.shape.size)
       and if succeeds {
         bad_lines.has_no_bad_line((old device).contents(), plan.shape.size)
@@ -51,7 +52,7 @@ pub fn sort<D: Device>(edit device: D, plan: Plan, is_text: Bool = false) -> Fin
   }
 
   claim if fails BadLine(line) and device.is_faithful() {
-    is_text and line.is_true_of((old device).contents(), plan.shape.size)
+    kind is :text and line.is_true_of((old device).contents(), plan.shape.size)
   }
 
   if plan.file_size == 0 { return Findings { was_in_order: true, missing: Missing {} } }
@@ -65,7 +66,7 @@ pub fn sort<D: Device>(edit device: D, plan: Plan, is_text: Bool = false) -> Fin
   var merger = Merger(plan)
   passes = plan.passes()
 
-  findings = pieces.sort_pieces(edit device, plan, is_text, edit buffer, edit output, edit index)
+  findings = pieces.sort_pieces(edit device, plan, kind, edit buffer, edit output, edit index)
   if findings.was_in_order { return findings }
   if passes.is_empty() {
     proof if device.is_faithful() {
