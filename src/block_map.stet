@@ -55,8 +55,7 @@ pub fn BlockMap.consume(edit self, block: Int) {
   if slot == @slots.size - 1 { @free.insert(0, slot) } else { @free.push(slot) }
 }
 
-// Chooses the slot for the next output block. The one that was read last is near the disk's head,
-// and it leaves the blocks of a file that was already in order at home.
+// Chooses the slot for the next output block. The one that was read last is near the disk's head.
 pub fn BlockMap.place(edit self) -> Int {
   require not @free.is_empty()
 

@@ -65,7 +65,7 @@ pub fn run(
   claim never uses Net except [Net.write_some]
 
   var buffer = List.filled(buffer_size(shape.size, file.size, budget), u8(0))
-  progress.begin(:checking, file.size)
+  progress.begin("Checking the order", file.size)
   verdict = scan(file, shape, kind, edit buffer, signals, edit progress) catch failure {
     progress.end("stopped")
     fail failure

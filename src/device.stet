@@ -1,8 +1,16 @@
 // The file, as the stages of the sort see it.
 import ./records { Shape }
 
-// The stages tell the device where they've got to, for the progress display. A check has just one.
-pub type Stage = sorting_pieces | merging(pass: Int, passes: Int) | moving_home | checking
+// The stages tell the device where they've got to, for the progress display.
+pub type Stage = sorting_pieces | merging(pass: Int, passes: Int) | moving_home
+
+pub fn Stage.label(self) -> Text {
+  match self {
+    :sorting_pieces => "Sorting pieces"
+    :merging(pass, passes) => "Merging, pass {pass} of {passes}"
+    :moving_home => "Moving blocks home"
+  }
+}
 
 // The sort has to stop. The device knows why.
 pub data Halted {}

@@ -5,7 +5,6 @@ import net { ConnId, Net }
 import terminal
 import unix { Process, Stderr, Terminal }
 import extra/prompt/progress as bars { Bars, Job }
-import ./device { Stage }
 
 // Once this much is waiting to be shown, further lines are skipped.
 const max_unsent = 2 << 10
@@ -37,19 +36,9 @@ fn Progress.wait_to_show(self) {
   if not @unsent.is_empty() and not suspends(@stream) { _ = Stderr.write(@unsent) }
 }
 
-fn label_of(stage: Stage) -> Text {
-  match stage {
-    :sorting_pieces => "Sorting pieces"
-    :merging(pass, passes) => "Merging, pass {pass} of {passes}"
-    :moving_home => "Moving blocks home"
-    :checking => "Checking the order"
-  }
-}
-
 // Beginning a stage ends the one before.
-pub fn Progress.begin(edit self, stage: Stage, bytes: Int) {
+pub fn Progress.begin(edit self, label: Str, bytes: Int) {
   @end("done")
-  label = label_of(stage)
   @current = Row { job: @bars.add(label, bytes, :bytes), label }
   @advance(0)
 }

@@ -57,7 +57,8 @@ pub fn Runs.new(plan: Plan) -> Runs {
 
 pub inline fn Runs.count(self) -> Size { @cursors.size }
 
-// Takes on the runs in these blocks, and reads none of them yet.
+// Takes on the runs in these blocks, and reads none of them yet. Only the claim uses `_buffer`,
+// since `list` needs it to say what each run holds.
 pub fn Runs.begin(edit self, first: Size, end: Size, run_blocks: Size, _buffer: [u8]) {
   proved require first < end <= first + run_blocks * @plan.piece_blocks
   claim @plan == old @plan, 1 <= @count() <= @plan.piece_blocks
@@ -91,7 +92,7 @@ pub spec fn are_unread(runs: [Run], first: Int, end: Int, run_blocks: Int) -> Bo
   }
 }
 
-// True if the run has no record in the buffer.
+// True if the run has no record in the buffer. As in `begin`, `_buffer` is only for the claim.
 pub inline fn Runs.has_ended(self, run: Int, _buffer: [u8]) -> Bool {
   proved require 0 <= run < @count(), _buffer.size == @plan.piece_size()
   claim result == (@list(_buffer)[run].held.size == 0)

@@ -164,7 +164,7 @@ Session is Device {
   spec fn is_faithful(self) -> Bool { not @has_misread and @halt is not some(:fault(_)) }
 
   // The bar counts the bytes that are read, and the bytes that are written or left.
-  fn begin(edit self, stage: Stage, bytes: Size) { @progress.begin(stage, 2 * bytes) }
+  fn begin(edit self, stage: Stage, bytes: Size) { @progress.begin(stage.label(), 2 * bytes) }
 
   fn read(edit self, at: Int, edit into: [u8]) {
     claim if succeeds {
