@@ -4,18 +4,14 @@ part proofs/pieces
 import ./bad_lines { BadLine }
 import ./device { Device, keeps_records, overwritten }
 import ./file_kind { FileKind }
+import ./findings { Findings }
 import ./lists { cut, join }
-import ./missing { Missing }
-import ./order
 import ./piece_order { Index }
 import ./plan { Plan }
 import ./records { Shape }
 
 // Records are gathered from all over the piece, so each is asked for this many records early.
 const prefetch_distance = 16
-
-// What the file was like when the sort began.
-pub data Findings { was_in_order: Bool, missing: Missing }
 
 // This stage reads each record exactly once, so it's the one that counts missing numbers, and that
 // tells whether the file is in order. To look first would read more than the preview said. For the
@@ -62,11 +58,11 @@ pub fn sort_pieces<D: Device>(
 
   spec original = device.contents()
   device.begin(:sorting_pieces, plan.file_size)
-  var start = 0, was_in_order = true, missing = Missing {}
+  var start = 0, findings = Findings {}
   while start < plan.file_size {
     invariant device.contents().size == plan.file_size, index.capacity() == (old index).capacity()
     invariant 0 <= start <= plan.file_size, start == plan.file_size or start % buffer.size == 0
-    invariant keeps_records(plan.shape, old device, device), missing.is_at_most(start)
+    invariant keeps_records(plan.shape, old device, device), findings.missing.is_at_most(start)
     invariant if device.is_faithful() {
       are_sorted(plan.shape, device.contents()[..start], buffer.size)
     }
@@ -76,19 +72,12 @@ pub fn sort_pieces<D: Device>(
       bad_lines.has_no_bad_line(original[..start], plan.shape.size)
     }
 
-    invariant if was_in_order {
+    invariant if findings.was_in_order {
       device.contents() == original and device.has_written() == (old device).has_written()
     }
 
     invariant if device.is_faithful() {
-      if was_in_order {
-        plan.shape.is_in_order(original[..start])
-          and (start == 0
-            or (plan.shape.size <= start
-              and output[..plan.shape.size] == original[start - plan.shape.size..start]))
-      } else {
-        not plan.shape.is_in_order(original)
-      }
+      findings.hold_up_to(plan.shape, original, start, output[..plan.shape.size])
     }
 
     spec before = device.contents()
@@ -101,43 +90,25 @@ pub fn sort_pieces<D: Device>(
 
     // A piece is read whole before any of it is written, so a halt leaves nothing to write back.
     read_piece(edit device, plan, kind, start, edit buffer[..size])
-    spec piece = buffer[..size]
-    missing.add(plan.shape, buffer[..size], proof_only(start))
 
     // Until the first write, `output` is free to keep the last record of the piece before.
     edit last = output[..plan.shape.size]
-    previous = last[..min(start, last.size)]
-    proof if was_in_order and device.is_faithful() {
-      order_goes_on(plan.shape, original, start, start + size)
-    }
-
-    was_in_order = was_in_order and order.continues(plan.shape, previous, buffer[..size])
-    if was_in_order {
-      last.copy_from(buffer[size - last.size..size])
+    findings.add(plan.shape, start, buffer[..size], edit last, proof_only(original))
+    if findings.was_in_order {
       device.leave(start, size)
-      proof if device.is_faithful() {
-        one_more_piece(plan.shape, before, start, piece, buffer.size)
-      }
-
-      start += size
-      continue
+    } else {
+      sort_piece(edit device, plan, start, buffer[..size], edit index, edit output)
     }
 
-    index.sort(plan.shape, buffer[..size])
-    write_piece(edit device, plan, start, buffer[..size], index, edit output)
-
-    spec sorted = arranged(plan.shape, piece, index.order)
-    prove device.contents() == overwritten(before, start, sorted)
-    proof arranged_is_sorted(plan.shape, piece, index.order)
     proof if device.is_faithful() {
-      one_more_piece(plan.shape, before, start, sorted, buffer.size)
+      one_more_piece(plan.shape, before, start, device.contents()[start..start + size], buffer.size)
     }
 
     start += size
   }
 
   proof if device.is_faithful() { pieces_are_runs(plan, device.contents()) }
-  Findings { was_in_order, missing }
+  findings
 }
 
 fn read_piece<D: Device>(
@@ -183,6 +154,28 @@ fn read_piece<D: Device>(
 
     at = end
   }
+}
+
+// Writes the piece's records back where they came from, in order.
+fn sort_piece<D: Device>(
+  edit device: D,
+  plan: Plan,
+  start: Size,
+  piece: [u8],
+  edit index: Index,
+  edit output: [u8],
+) {
+  proved require start + piece.size <= device.contents().size, output.size == plan.block_size
+  proved require plan.shape.is_whole(piece), piece.size / plan.shape.size <= index.capacity()
+  claim is_sorted_in_place(plan.shape, (old device).contents(), device.contents(), start, piece)
+  claim index.capacity() == (old index).capacity()
+  claim if device.is_faithful() { (old device).is_faithful() }
+
+  index.sort(plan.shape, piece)
+  write_piece(edit device, plan, start, piece, index, edit output)
+  proof arranged_is_whole(plan.shape, piece, index.order)
+  proof arranged_is_sorted(plan.shape, piece, index.order)
+  prove device.contents()[start..start + piece.size] == arranged(plan.shape, piece, index.order)
 }
 
 fn write_piece<D: Device>(

@@ -8,8 +8,8 @@ import unix { SignalKind }
 import ./bad_lines { BadLine }
 import ./device { Device, Halted, Stage, overwritten }
 import ./file_kind { FileKind }
+import ./findings { Findings }
 import ./missing { Missing }
-import ./pieces { Findings }
 import ./plan { Plan }
 import ./progress { Progress }
 import ./record_file { RecordFile, Resized }

@@ -8,11 +8,11 @@ import ./bad_lines { BadLine }
 import ./block_map { BlockMap }
 import ./device { Device, keeps_records }
 import ./file_kind { FileKind }
+import ./findings { Findings }
 import ./mapped { blocks_in, is_at_rest, view }
 import ./merge { Merger }
-import ./missing { Missing }
 import ./piece_order { Index }
-import ./pieces { Findings }
+import ./pieces
 import ./plan { Plan }
 import ./records
 import ./slots as slot_io
@@ -55,7 +55,7 @@ pub fn sort<D: Device>(edit device: D, plan: Plan, kind: FileKind = :binary) -> 
     kind is :text and line.is_true_of((old device).contents(), plan.shape.size)
   }
 
-  if plan.file_size == 0 { return Findings { was_in_order: true, missing: Missing {} } }
+  if plan.file_size == 0 { return Findings {} }
 
   // All that `Plan.memory` counts is allocated and touched here. So if the system turns out not to
   // have it, the program ends before the file has changed.

@@ -20,6 +20,20 @@ spec fn are_sorted(shape: Shape, pieces: [u8], piece_size: Int) -> Bool {
   piece_size >= 1 and every piece in cut(pieces, piece_size) { shape.is_in_order(piece) }
 }
 
+// True if the only change is that the piece's records are now in order, from byte `start` on.
+spec fn is_sorted_in_place(
+  shape: Shape,
+  before: [u8],
+  after: [u8],
+  start: Int,
+  piece: [u8],
+) -> Bool {
+  sorted = after.slice(start, start + piece.size) else return false
+  after == overwritten(before, start, sorted)
+    and shape.has_same_records(sorted, piece)
+    and shape.is_in_order(sorted)
+}
+
 proof fn pieces_are_whole(plan: Plan, start: Int) {
   spec piece_size = plan.piece_blocks * plan.block_size
   spec size = min(piece_size, plan.file_size - start)
@@ -121,26 +135,6 @@ proof fn one_more_piece(shape: Shape, before: [u8], start: Int, sorted: [u8], pi
   lists.cut_two(before[..start], sorted, piece_size)
   records.copies_of_three(shape, before[..start], before[start..end], before[end..])
   records.copies_of_three(shape, before[..start], sorted, before[end..])
-}
-
-// After records that are in order, a piece and the record before it decide whether that goes on.
-proof fn order_goes_on(shape: Shape, contents: [u8], start: Int, end: Int) {
-  spec previous = contents[start - min(start, shape.size)..start]
-  spec piece = contents[start..end]
-
-  require 0 <= start, start + shape.size <= end <= contents.size
-  require start % shape.size == 0, shape.is_whole(piece), shape.is_in_order(contents[..start])
-
-  claim if shape.is_in_order(previous + piece) {
-    shape.is_in_order(contents[..end]) and shape.is_in_order(piece)
-  } else {
-    not shape.is_in_order(contents)
-  }
-
-  records.order_splits(shape, contents, end - shape.size)
-  if start > 0 {
-    records.order_splits(shape, contents[..end], start - shape.size)
-  }
 }
 
 proof fn pieces_are_runs(plan: Plan, contents: [u8]) {
