@@ -13,6 +13,32 @@ import ./records { Shape }
 // Records are gathered from all over the piece, so each is asked for this many records early.
 const prefetch_distance = 16
 
+// True if the sort has kept off what it mustn't touch. That's the whole of a file that was in
+// order, and a text file from any bad line on.
+pub spec fn leaves_alone<D: Device>(shape: Shape, kind: FileKind, before: D, after: D) -> Bool {
+  if not after.is_faithful() { return true }
+
+  original = before.contents()
+  (not shape.is_in_order(original) or after.has_written() == before.has_written())
+    and (kind is :binary or bad_lines.spares_bad_lines(original, after.contents(), shape.size))
+}
+
+// True if a sort that finished has found rightly whether the file was in order, has written nothing
+// if it found so, and has missed no bad line.
+pub spec fn has_judged_rightly<D: Device>(
+  found: Findings,
+  shape: Shape,
+  kind: FileKind,
+  before: D,
+  after: D,
+) -> Bool {
+  original = before.contents()
+  is_untouched = after.contents() == original and after.has_written() == before.has_written()
+  is_right = found.was_in_order == shape.is_in_order(original)
+    and (kind is :binary or bad_lines.has_no_bad_line(original, shape.size))
+  (is_untouched or not found.was_in_order) and (is_right or not after.is_faithful())
+}
+
 // This stage reads each record exactly once, so it's the one that counts missing numbers, and that
 // tells whether the file is in order. To look first would read more than the preview said. For the
 // same reason, it's the one that fails with `BadLine` if the file is text and has a bad line.
@@ -32,24 +58,9 @@ pub fn sort_pieces<D: Device>(
     plan.shape.is_in_runs(plan.blocks(device.contents()), plan.piece_blocks)
   }
 
-  claim if succeeds and device.is_faithful() {
-    result.was_in_order == plan.shape.is_in_order((old device).contents())
-  }
-
-  claim if succeeds and result.was_in_order {
-    device.contents() == (old device).contents()
-      and device.has_written() == (old device).has_written()
-  }
-
-  claim if device.is_faithful() and plan.shape.is_in_order((old device).contents()) {
-    device.has_written() == (old device).has_written()
-  }
-
-  claim if kind is :text and device.is_faithful() {
-    bad_lines.spares_bad_lines((old device).contents(), device.contents(), plan.shape.size)
-      and if succeeds {
-        bad_lines.has_no_bad_line((old device).contents(), plan.shape.size)
-      }
+  claim leaves_alone(plan.shape, kind, old device, device)
+  claim if succeeds {
+    has_judged_rightly(result, plan.shape, kind, old device, device)
   }
 
   claim if fails BadLine(line) and device.is_faithful() {

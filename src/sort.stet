@@ -29,26 +29,10 @@ pub fn sort<D: Device>(edit device: D, plan: Plan, kind: FileKind = :binary) -> 
   // If it finishes, they're in order.
   claim if succeeds and device.is_faithful() { plan.shape.is_in_order(device.contents()) }
 
-  // It finds out whether they were already, and if so it writes nothing, even if it's halted.
-  claim if succeeds and device.is_faithful() {
-    result.was_in_order == plan.shape.is_in_order((old device).contents())
-  }
-
-  claim if device.is_faithful() and plan.shape.is_in_order((old device).contents()) {
-    device.has_written() == (old device).has_written()
-  }
-
-  claim if succeeds and result.was_in_order {
-    device.contents() == (old device).contents()
-      and device.has_written() == (old device).has_written()
-  }
-
-  // Text only finishes if every record ends a line, and nothing changes from one that doesn't.
-  claim if kind is :text and device.is_faithful() {
-    bad_lines.spares_bad_lines((old device).contents(), device.contents(), plan.shape.size)
-      and if succeeds {
-        bad_lines.has_no_bad_line((old device).contents(), plan.shape.size)
-      }
+  // The later stages don't spoil what the first one promises of a file in order, or of a bad line.
+  claim pieces.leaves_alone(plan.shape, kind, old device, device)
+  claim if succeeds {
+    pieces.has_judged_rightly(result, plan.shape, kind, old device, device)
   }
 
   claim if fails BadLine(line) and device.is_faithful() {
