@@ -10,6 +10,7 @@ import ./device { Device, Halted, Stage, overwritten }
 import ./file_kind { FileKind }
 import ./findings { Findings }
 import ./missing { Missing }
+import ./outage { Outage }
 import ./plan { Plan }
 import ./progress { Progress }
 import ./record_file { RecordFile, Resized }
@@ -28,9 +29,6 @@ pub type Fault = write_failed(io.Error) | resized
 pub const stop_signals: List<SignalKind> = SignalKind.all.filter(signal => {
   signal.can_be_received and signal is not :winch | :chld | :cont | :tstp | :urg
 })
-
-// How long a write is tried, every second, if it fails for any reason but a full disk.
-const patience = 2m
 
 // `signals` has to be a queue of the `stop_signals`.
 pub fn run(
@@ -223,49 +221,38 @@ fn Session.look_for_stop(edit self) {
   }
 }
 
-// These bytes may be the only copy of their records. A disk that copies on write can be too full
-// even to overwrite, and someone can mend that, so this waits for as long as it takes.
+// These bytes may be the only copy of their records, so this tries again for as long as `Outage`
+// allows. Once one write has been lost, each of the others gets a single try.
 fn Session.write_patiently(edit self, at: Int, bytes: [u8]) {
   proved require 0 <= at, at + bytes.size <= @file.size, @has_written
 
-  // Only failed tries and the second after each use up the patience, so a wait for room doesn't.
-  var spent = 0s, has_asked = false
-  loop {
-    // Until the first write, the file has every record, so a halt leaves nothing to write back.
-    if not @has_tried_write {
-      @look_for_stop()
-      if @halt is not none {
-        @has_skipped = proof_only(true)
-        return
-      }
-    }
-
+  var failures = Outage(if @halt is some(:fault(:write_failed(_))) { 0s } else { outage.patience })
+  while @should_write() {
     began = Clock.monotonic()
     @file.write(at, bytes, edit @has_tried_write) catch io.Error(e) {
-      if e.reason is not :full {
-        if spent >= patience or @halt is some(:fault(:write_failed(_))) { fail e }
-        if spent == 0s {
-          @progress.say(
-            "A write failed. The sort is trying again for two minutes, and killing it would lose"
-              + " records"
-          )
-        }
-
-        spent += Clock.monotonic() - began + 1s
-      } else if not replace(edit has_asked, true) {
-        @progress.say(
-          "The disk is too full to overwrite the file. Free some space, and the sort will go on."
-            + " Killing it now would lose records"
-        )
-      }
-
-      if tasks.sleep(1s) is not :woke { fail e }  // Nothing cancels the main task.
-      @progress.catch_up()
+      @wait_to_retry(edit failures, e, Clock.monotonic() - began)
       continue
     }
 
     return
   }
+}
+
+// Until the first write, the file has every record, so a halt leaves nothing to write back.
+fn Session.should_write(edit self) -> Bool {
+  if @has_tried_write { return true }
+
+  @look_for_stop()
+  if @halt is not none { @has_skipped = proof_only(true) }
+  @halt is none
+}
+
+// Fails in the same way as the write did, if it's time to give up.
+fn Session.wait_to_retry(edit self, edit failures: Outage, failure: io.Error, took: Duration) {
+  if failures.gives_up_at(failure) { fail failure }
+  if failures.add(failure, took) is some(warning) { @progress.say(warning) }
+  if tasks.sleep(outage.retry_interval) is not :woke { fail failure }  // Nothing cancels this task.
+  @progress.catch_up()
 }
 
 // A fault outranks any other reason to halt, and the first write that failed outranks other faults.
