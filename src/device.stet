@@ -24,7 +24,7 @@ pub trait Device {
   // For proofs, the bytes that the file should hold, given all the writes so far.
   spec contents(self) -> [u8]
 
-  // For proofs, true from the first write on.
+  // For proofs, true once a write has been tried on the disk.
   spec has_written(self) -> Bool
 
   // True until a write is lost, or a read returns something other than those bytes.
@@ -44,7 +44,7 @@ pub trait Device {
   write(edit self, at: Int, bytes: [u8])
     proved require 0 <= at, at + bytes.size <= @contents().size
     claim @contents() == overwritten((old self).contents(), at, bytes)
-    claim @has_written()
+    claim if (old self).has_written() { @has_written() }
     claim if @is_faithful() { (old self).is_faithful() }
 
   // Stands in for a write of bytes that were just read, and are already where they belong.

@@ -58,8 +58,7 @@ pub fn run(
 // which are given here makes no difference to what runs.
 fn placeholder(size: Size) -> ProofOnly<List<u8>> { proof_only(repeated_byte(0, size)) }
 
-// Once `halt` is set, nothing more is read. If no write has been tried by then, the rest are
-// skipped, though `contents` and `has_written` still count them.
+// Once `halt` is set, nothing more is read, and the stages write back the records that they hold.
 type Session {
   file: read RecordFile,
   signals: read SignalQueue,
@@ -67,19 +66,22 @@ type Session {
   halt: Halt? = none,
   has_tried_write: Bool = false,
   contents: ProofOnly<List<u8>>,
-  has_written: ProofOnly<Bool> = proof_only(false),
-  has_skipped: ProofOnly<Bool> = proof_only(false),
   has_misread: ProofOnly<Bool> = proof_only(false),
 }
   claim @contents.size == @file.size
   claim @halt is not some(:bad_line(_))
-  claim if @has_tried_write { @has_written }
-  claim if @has_skipped { @halt is not none and not @has_tried_write }
+  claim every pub method {
+    if (old self).is_called_off() { @is_called_off() }
+  }
+
+// Until the first write, the file has every record, so a halt leaves nothing to write back. From
+// then on the writes are skipped, though `contents` still counts them.
+fn Session.is_called_off(self) -> Bool { @halt is not none and not @has_tried_write }
 
 spec fn Outcome.is_fault(self) -> Bool { self is :unchanged(:fault(_)) | :halted(:fault(_)) }
 
 fn Session.sort(edit self, plan: Plan, kind: FileKind) -> Outcome {
-  proved require plan.file_size == @file.size, not @has_written
+  proved require plan.file_size == @file.size, not @has_tried_write
 
   // So long as reads gave back what was in the file, each outcome tells the truth about it.
   claim @has_misread or result.is_fault() or plan.shape.has_same_records(@contents, old @contents)
@@ -94,7 +96,7 @@ fn Session.sort(edit self, plan: Plan, kind: FileKind) -> Outcome {
 
   // A file that was in order is never written, even if the sort is stopped or a read fails.
   claim if plan.shape.is_in_order(old @contents) and not @has_misread {
-    result.is_fault() or not @has_written
+    result.is_fault() or not @has_tried_write
   }
 
   // Text is only sorted if every record ends a line, and nothing changes from one that doesn't.
@@ -158,7 +160,7 @@ fn Session.sync(edit self) {
 
 Session is Device {
   spec fn contents(self) -> [u8] { @contents }
-  spec fn has_written(self) -> Bool { @has_written }
+  spec fn has_written(self) -> Bool { @has_tried_write }
   spec fn is_faithful(self) -> Bool { not @has_misread and @halt is not some(:fault(_)) }
 
   // The bar counts the bytes that are read, and the bytes that are written or left.
@@ -189,7 +191,7 @@ Session is Device {
   fn write(edit self, at: Int, bytes: [u8]) {
     // `contents` follows the real file: it's given just these bytes, and takes them or is reported.
     claim before io.File.write_at(_, start, written) { start == at and written == bytes }
-    claim @halt is some(:fault(_)) or @has_skipped or last io.File.write_at returned _
+    claim @halt is some(:fault(_)) or @is_called_off() or last io.File.write_at returned _
     claim @has_tried_write == (old @has_tried_write or io.File.write_at called)
 
     // The first write is only tried once it has seen that nobody has asked for a stop.
@@ -198,7 +200,6 @@ Session is Device {
     }
 
     @contents = proof_only(overwritten(@contents, at, bytes))
-    @has_written = proof_only(true)
     @write_patiently(at, bytes) catch failure {
       match failure {
         io.Error(e) => @note_fault(:write_failed(e))
@@ -224,10 +225,13 @@ fn Session.look_for_stop(edit self) {
 // These bytes may be the only copy of their records, so this tries again for as long as `Outage`
 // allows. Once one write has been lost, each of the others gets a single try.
 fn Session.write_patiently(edit self, at: Int, bytes: [u8]) {
-  proved require 0 <= at, at + bytes.size <= @file.size, @has_written
+  proved require 0 <= at, at + bytes.size <= @file.size
 
   var failures = Outage(if @halt is some(:fault(:write_failed(_))) { 0s } else { outage.patience })
-  while @should_write() {
+  loop {
+    if not @has_tried_write { @look_for_stop() }
+    if @is_called_off() { return }
+
     began = Clock.monotonic()
     @file.write(at, bytes, edit @has_tried_write) catch io.Error(e) {
       @wait_to_retry(edit failures, e, Clock.monotonic() - began)
@@ -236,15 +240,6 @@ fn Session.write_patiently(edit self, at: Int, bytes: [u8]) {
 
     return
   }
-}
-
-// Until the first write, the file has every record, so a halt leaves nothing to write back.
-fn Session.should_write(edit self) -> Bool {
-  if @has_tried_write { return true }
-
-  @look_for_stop()
-  if @halt is not none { @has_skipped = proof_only(true) }
-  @halt is none
 }
 
 // Fails in the same way as the write did, if it's time to give up.
