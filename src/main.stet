@@ -8,6 +8,7 @@ import system
 import tasks
 import ./check { Verdict }
 import ./file_kind { FileKind }
+import ./halt { Halt }
 import ./memory
 import ./missing { Missing }
 import ./options { Options }
@@ -15,7 +16,7 @@ import ./plan { Plan }
 import ./preview
 import ./progress { Progress }
 import ./record_file { RecordFile, Resized, Unwritable }
-import ./session { Halt, Outcome }
+import ./session { Outcome }
 
 // The only change that the program makes to any file is to write over bytes that this one has.
 claim never uses files except [

@@ -9,6 +9,7 @@ import ./bad_lines { BadLine }
 import ./device { Device, Halted, Stage, overwritten }
 import ./file_kind { FileKind }
 import ./findings { Findings }
+import ./halt { Halt }
 import ./missing { Missing }
 import ./outage { Outage }
 import ./plan { Plan }
@@ -18,12 +19,6 @@ import ./sort
 
 // A sort that didn't finish is `unchanged` if it never tried a write, and `halted` if it did.
 pub type Outcome = sorted(Missing) | already_sorted(Missing) | unchanged(Halt) | halted(Halt)
-
-// Why a sort didn't finish.
-pub type Halt = stopped | bad_line(BadLine) | read_failed(io.Error) | fault(Fault)
-
-// After any other halt, the file has every record exactly once, and is synced.
-pub type Fault = write_failed(io.Error) | resized
 
 // Any signal that would otherwise end the program with records in memory is a request to stop.
 pub const stop_signals: List<SignalKind> = SignalKind.all.filter(signal => {
@@ -67,9 +62,10 @@ type Session {
   has_tried_write: Bool = false,
   contents: ProofOnly<List<u8>>,
   has_misread: ProofOnly<Bool> = proof_only(false),
+  have_stages_failed: ProofOnly<Bool> = proof_only(false),
 }
   claim @contents.size == @file.size
-  claim @halt is not some(:bad_line(_))
+  claim if @halt is some(:bad_line(_)) { @have_stages_failed }
   claim every pub method {
     if (old self).is_called_off() { @is_called_off() }
   }
@@ -81,7 +77,7 @@ fn Session.is_called_off(self) -> Bool { @halt is not none and not @has_tried_wr
 spec fn Outcome.is_fault(self) -> Bool { self is :unchanged(:fault(_)) | :halted(:fault(_)) }
 
 fn Session.sort(edit self, plan: Plan, kind: FileKind) -> Outcome {
-  proved require plan.file_size == @file.size, not @has_tried_write
+  proved require plan.file_size == @file.size, not @has_tried_write, not @have_stages_failed
 
   // So long as reads gave back what was in the file, each outcome tells the truth about it.
   claim @has_misread or result.is_fault() or plan.shape.has_same_records(@contents, old @contents)
@@ -123,26 +119,32 @@ fn Session.sort(edit self, plan: Plan, kind: FileKind) -> Outcome {
   // It's also only reported if the file was last seen with the size that was sorted.
   claim result.is_fault() or (last io.File.size returned size and size == @file.size)
 
-  var early_end: Halt? = none
-  findings = sort.sort(edit self, plan, kind) catch failure {
-    early_end = match failure {
-      Halted(_) => :stopped
-      BadLine(line) => :bad_line(line)
-    }
-
-    Findings { was_in_order: false, missing: Missing {} }
-  }
-
-  @progress.end(if (@halt else early_end) is none { "done" } else { "stopped" })
+  findings = @run_stages(plan, kind)
+  @progress.end(if @halt is none { "done" } else { "stopped" })
   @sync()
   if not @has_tried_write { @look_for_stop() }
 
-  // If the device halted the sort, it knows why.
-  if (@halt else early_end) is some(halt) {
+  if @halt is some(halt) {
     return if @has_tried_write { :halted(halt) } else { :unchanged(halt) }
   }
 
-  if findings.was_in_order { :already_sorted(findings.missing) } else { :sorted(findings.missing) }
+  found = findings else panic("the stages only fail for a reason that has been noted")
+  if found.was_in_order { :already_sorted(found.missing) } else { :sorted(found.missing) }
+}
+
+// Returns none if they didn't finish, and then `halt` says why.
+fn Session.run_stages(edit self, plan: Plan, kind: FileKind) -> Findings? {
+  proved require plan.file_size == @file.size
+
+  sort.sort(edit self, plan, kind) catch failure {
+    @have_stages_failed = proof_only(true)
+    match failure {
+      BadLine(line) => @note(:bad_line(line))
+      Halted(_) => {}  // That comes from `read`, when the reason has already been noted.
+    }
+
+    return none
+  }
 }
 
 fn Session.sync(edit self) {
@@ -152,8 +154,8 @@ fn Session.sync(edit self) {
   @progress.say("Waiting for the disk to save it all")
   @file.sync() catch failure {
     match failure {
-      io.Error(e) => @note_fault(:write_failed(e))
-      Resized(_) => @note_fault(:resized)
+      io.Error(e) => @note(:fault(:write_failed(e)))
+      Resized(_) => @note(:fault(:resized))
     }
   }
 }
@@ -176,9 +178,9 @@ Session is Device {
     @look_for_stop()
     if @halt is not none { fail Halted {} }
     @file.read(at, edit into) catch failure {
-      @halt = match failure {
-        io.Error(e) => :read_failed(e)
-        Resized(_) => :fault(:resized)
+      match failure {
+        io.Error(e) => @note(:read_failed(e))
+        Resized(_) => @note(:fault(:resized))
       }
 
       fail Halted {}
@@ -202,8 +204,8 @@ Session is Device {
     @contents = proof_only(overwritten(@contents, at, bytes))
     @write_patiently(at, bytes) catch failure {
       match failure {
-        io.Error(e) => @note_fault(:write_failed(e))
-        Resized(_) => @note_fault(:resized)
+        io.Error(e) => @note(:fault(:write_failed(e)))
+        Resized(_) => @note(:fault(:resized))
       }
     }
 
@@ -213,10 +215,16 @@ Session is Device {
   fn leave(edit self, _at: Int, size: Size) { @progress.advance(size) }
 }
 
-fn Session.look_for_stop(edit self) {
-  if @halt is not none or @signals.next(wait: 0s) is none { return }
+fn Session.note(edit self, halt: Halt) {
+  proved require halt is not :bad_line(_) or @have_stages_failed
 
-  @halt = :stopped
+  if halt.outranks(@halt) { @halt = halt }
+}
+
+fn Session.look_for_stop(edit self) {
+  if not Halt.stopped.outranks(@halt) or @signals.next(wait: 0s) is none { return }
+
+  @note(:stopped)
   if @has_tried_write {
     @progress.say("Stopping. Leave this running while the records in memory are written back")
   }
@@ -248,9 +256,4 @@ fn Session.wait_to_retry(edit self, edit failures: Outage, failure: io.Error, to
   if failures.add(failure, took) is some(warning) { @progress.say(warning) }
   if tasks.sleep(outage.retry_interval) is not :woke { fail failure }  // Nothing cancels this task.
   @progress.catch_up()
-}
-
-// A fault outranks any other reason to halt, and the first write that failed outranks other faults.
-fn Session.note_fault(edit self, fault: Fault) {
-  if @halt is not some(:fault(:write_failed(_))) { @halt = :fault(fault) }
 }
