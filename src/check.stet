@@ -44,6 +44,12 @@ pub spec fn Verdict.is_true_of(self, shape: Shape, kind: FileKind, contents: [u8
 
 pub data TooLittleMemory { needed: Int, budget: Size }
 
+pub TooLittleMemory is Shown {
+  fn text(self) -> Text {
+    "the check needs {@needed} bytes of memory, and only {@budget} can be used"
+  }
+}
+
 pub fn run(
   file: RecordFile,
   shape: Shape,

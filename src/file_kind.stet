@@ -14,6 +14,14 @@ pub type FileKind = text | binary
 // `first_line_size` counts the line's ending.
 pub data EarlyBadLine { record_size: Size, first_line_size: Size }
 
+pub EarlyBadLine is Shown {
+  fn text(self) -> Text {
+    "the file looks like text, and {@record_size}-byte records would cut its lines apart. "
+      + "Its first line is {@first_line_size.with_noun("byte", "bytes")}, with its ending. "
+      + "Check --record-size, or give --binary if the file isn't text"
+  }
+}
+
 pub spec fn begins_as_text(contents: [u8]) -> Bool {
   start = contents[..min(contents.size, 65_536)]
   start.has('\n') and every byte in start { byte >= 32 or byte is '\t' | '\r' | '\n' }

@@ -15,7 +15,7 @@ import ./options { Options }
 import ./plan { Plan }
 import ./preview
 import ./progress { Progress }
-import ./record_file { RecordFile, Resized, Unwritable }
+import ./record_file { RecordFile }
 import ./session { Outcome }
 
 // The only change that the program makes to any file is to write over bytes that this one has.
@@ -43,18 +43,13 @@ table Exit       | code: u8 {
   bad_line       | 7
 }
 
-data PartialRecord { file_size: Size, record_size: Size }
-
 spec fn kind_for(options: Options, contents: [u8]) -> FileKind {
   if not options.binary and file_kind.begins_as_text(contents) { :text } else { :binary }
 }
 
 // Says how to treat the file, but first refuses a record size that can't be right.
 fn checked_kind(options: Options, file: RecordFile) -> FileKind {
-  if file.size % options.record_size != 0 {
-    fail PartialRecord { file_size: file.size, record_size: options.record_size }
-  }
-
+  file.check_whole_records(options.record_size)
   if options.binary { :binary } else { file_kind.guess(file, options.record_size) }
 }
 
@@ -325,28 +320,7 @@ fn report(exit: Exit, message: Str) -> u8 {
 fn main() -> u8 {
   options = cli.read<Options>("tightsort") catch e { return cli.report(e) }
   run(options) catch refusal {
-    reason = match refusal {
-      CalledOff(_) => return report_unchanged(:stopped)
-      io.Error(e) => "{e}"
-      PartialRecord(e) =>
-        "the file's {e.file_size} bytes aren't a whole number of {e.record_size}-byte records"
-      file_kind.EarlyBadLine(e) =>
-        "the file looks like text, and {e.record_size}-byte records would cut its lines apart. "
-          + "Its first line is {e.first_line_size.with_noun("byte", "bytes")}, with its ending. "
-          + "Check --record-size, or give --binary if the file isn't text"
-      Resized(_) => "another program changed the file's size"
-      Unwritable(:no_room(needed, free)) =>
-        "the file is sparse or compressed, so sorting it may take {needed} more bytes of disk, "
-          + "and only {free} are free"
-      Unwritable(:over_size_limit(limit)) =>
-        "this process may not write past byte {limit} of a file (see ulimit -f)"
-      memory.UnknownMemory(_) => "can't tell how much memory is free, so give --memory"
-      plan.TooLittleMemory(e) =>
-        "the block map and buffers need {e.needed} bytes of memory, and only {e.budget} can be used"
-      check.TooLittleMemory(e) =>
-        "the check needs {e.needed} bytes of memory, and only {e.budget} can be used"
-    }
-
-    report(:refused, "{reason}. Nothing was changed")
+    if refusal is CalledOff(_) { return report_unchanged(:stopped) }
+    report(:refused, "{refusal}. Nothing was changed")
   }
 }

@@ -14,6 +14,10 @@ const small_plan = 896 << 10
 // The system won't say how much memory is free, and the user hasn't either.
 pub data UnknownMemory {}
 
+pub UnknownMemory is Shown {
+  fn text(self) -> Text { "can't tell how much memory is free, so give --memory" }
+}
+
 pub fn budget(asked: Int?) -> Size {
   claim if succeeds and asked is some(limit) { result <= max(limit, 0) }
 

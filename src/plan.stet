@@ -164,6 +164,12 @@ fn Plan.cost(self) -> F64 {
 
 pub data TooLittleMemory { needed: Int, budget: Size }
 
+pub TooLittleMemory is Shown {
+  fn text(self) -> Text {
+    "the block map and buffers need {@needed} bytes of memory, and only {@budget} can be used"
+  }
+}
+
 // Returns the quickest plan that fits in `budget` bytes. Small blocks need a large map and many
 // seeks, and large ones need more passes.
 pub fn choose(shape: Shape, file_size: Size, budget: Size) -> Plan {

@@ -3,6 +3,7 @@ import file_details
 import io
 import system { Disk }
 import unix { FileInfo, Metadata, Process }
+import ./records { PositiveSize }
 
 // `size` is the file's size when it was opened. `unstored` is how many of its bytes take no room on
 // the disk, because it's sparse or compressed. They may once they've been written.
@@ -20,8 +21,32 @@ pub type RecordFile {
 // Why writes over the file's own bytes would fail partway through the sort.
 pub type Unwritable = no_room(needed: Int, free: Int) | over_size_limit(Int)
 
+pub Unwritable is Shown {
+  fn text(self) -> Text {
+    match self {
+      :no_room(needed, free) =>
+        "the file is sparse or compressed, so sorting it may take {needed} more bytes of disk, "
+          + "and only {free} are free"
+      :over_size_limit(limit) =>
+        "this process may not write past byte {limit} of a file (see ulimit -f)"
+    }
+  }
+}
+
 // Another program has changed the file's size since it was opened.
 pub data Resized {}
+
+pub Resized is Shown {
+  fn text(self) -> Text { "another program changed the file's size" }
+}
+
+pub data PartialRecord { file_size: Size, record_size: Size }
+
+pub PartialRecord is Shown {
+  fn text(self) -> Text {
+    "the file's {@file_size} bytes aren't a whole number of {@record_size}-byte records"
+  }
+}
 
 // Fails with `busy` if another sort has the file, or any program is seen to have it open to write.
 pub fn RecordFile.open_to_sort(path: Path) -> RecordFile {
@@ -84,6 +109,12 @@ fn check_is_file(path: Path) {
   stat = io.stat(path) else fail io.error(path, :missing)
   if stat.kind is :folder { fail io.error(path, :is_folder) }
   if stat.kind is not :file { fail io.error(path, :not_file) }
+}
+
+pub fn RecordFile.check_whole_records(self, record_size: PositiveSize) {
+  claim succeeds == (@size % record_size == 0)
+
+  if @size % record_size != 0 { fail PartialRecord { file_size: @size, record_size } }
 }
 
 pub fn RecordFile.read(self, at: Int, edit into: [u8]) {
