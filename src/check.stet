@@ -6,6 +6,7 @@ import sockets { SignalQueue }
 import system { Stdout }
 import ./bad_lines { BadLine }
 import ./file_kind { FileKind }
+import ./halt { Halt }
 import ./lists
 import ./missing { Missing }
 import ./order { first_misplaced, order_ends_at }
@@ -18,11 +19,7 @@ import ./records { PositiveSize, Shape }
 const ample_buffer = 256 << 10
 
 // Records are counted from 1. A misplaced one belongs before the one that it follows.
-pub type Verdict =
-  | in_order(records: Size, Missing)
-  | misplaced(record: Size)
-  | bad_line(BadLine)
-  | stopped
+pub type Verdict = in_order(records: Size, Missing) | misplaced(record: Size) | halted(Halt)
 
 // For proofs, true if a file with these contents deserves the verdict.
 pub spec fn Verdict.is_true_of(self, shape: Shape, kind: FileKind, contents: [u8]) -> Bool {
@@ -35,10 +32,11 @@ pub spec fn Verdict.is_true_of(self, shape: Shape, kind: FileKind, contents: [u8
       and if kind is :text {
         bad_lines.has_no_bad_line(contents[..record * shape.size], shape.size)
       }
-    :bad_line(line) => kind is :text
+    :halted(:bad_line(line)) => kind is :text
       and line.is_true_of(contents, shape.size)
       and shape.is_in_order(contents[..(line.record - 1) * shape.size])
-    :stopped => true
+    :halted(:stopped) => true
+    :halted(:read_failed(_) | :fault(_)) => false  // A check fails with those, as refusals.
   }
 }
 
@@ -77,7 +75,7 @@ pub fn run(
     fail failure
   }
 
-  progress.end(if verdict is :stopped | :bad_line(_) { "stopped" } else { "done" })
+  progress.end(if verdict is :halted(_) { "stopped" } else { "done" })
   verdict
 }
 
@@ -133,7 +131,7 @@ fn scan(
     end = min(buffer.size, file.size - start)
     proof reads_are_whole(shape.size, file.size, buffer.size, done)
     file.read(done, edit buffer[kept..end])
-    if signals.next(wait: 0s) is not none { return :stopped }
+    if signals.next(wait: 0s) is not none { return :halted(:stopped) }
 
     // From a bad line on, the records begin in the wrong places, so their order says nothing.
     bad_line_at = if kind is :text {
@@ -172,7 +170,7 @@ fn scan(
 
     if bad_line_at is not none {
       proof lists.multiples_add_up(start, good, shape.size)
-      return :bad_line(BadLine { record: (start + good) / shape.size + 1 })
+      return :halted(:bad_line(BadLine { record: (start + good) / shape.size + 1 }))
     }
 
     missing.add(shape, buffer[kept..end], proof_only(done))

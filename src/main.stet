@@ -78,23 +78,22 @@ fn attended<R: Owned, E>(work: fn(SignalQueue, edit Progress) -> R fails E) -> R
   })
 }
 
-// A sort was asked to stop before it had begun.
-data CalledOff {}
-
 // The preview waits for its reader, but a request to stop doesn't.
-fn show_preview_unless_stopped(chosen: Plan, unstored: Int, signals: SignalQueue) {
-  claim if succeeds { show_preview(chosen: chosen) returned _ }
+fn show_preview_unless_stopped(chosen: Plan, unstored: Int, signals: SignalQueue) -> Halt? {
+  claim if succeeds and result is none { show_preview(chosen: chosen) returned _ }
 
-  var is_stopped = false
+  var halt: Halt? = none
   tasks.cancel_when_with(
-    edit is_stopped,
+    edit halt,
     () => show_preview(chosen, unstored),
-    stopped => { stopped = signals.next() is not none },
+    noted => {
+      if signals.next() is not none { noted = :stopped }
+    },
   ) catch e {
-    if not is_stopped { fail e }
+    if halt is none { fail e }
   }
 
-  if is_stopped { fail CalledOff {} }
+  halt
 }
 
 // A failure is a refusal, and comes before anything has changed.
@@ -130,7 +129,8 @@ fn run_sort(options: Options) -> u8 {
 
   // The exit code is the one for the sort's own outcome.
   claim if succeeds and not options.preview {
-    any session.run(_, _, _, _, _) returned outcome { result == exit_for(outcome) }
+    (any session.run(_, _, _, _, _) returned outcome { result == exit_for(outcome) })
+      or (session.run never called and result == exit_for(:unchanged(:stopped)))
   }
 
   path = options.file.path()
@@ -175,7 +175,10 @@ fn sort_file(options: Options, signals: SignalQueue, edit display: Progress) -> 
   file = RecordFile.open_to_sort(options.file.path())
   kind = checked_kind(options, file)
   chosen = make_plan(options, file)
-  show_preview_unless_stopped(chosen, file.unstored, signals)
+  if show_preview_unless_stopped(chosen, file.unstored, signals) is some(halt) {
+    return (:unchanged(halt), chosen)
+  }
+
   (session.run(file, chosen, kind, signals, edit display), chosen)
 }
 
@@ -284,9 +287,8 @@ fn report_verdict(verdict: Verdict) -> u8 {
   claim if succeeds {
     result == match verdict {
       :in_order(_, _) => 0
-      :stopped => 3
       :misplaced(_) => 6
-      :bad_line(_) => 7
+      :halted(halt) => exit_for(:unchanged(halt))
     }
   }
 
@@ -301,8 +303,9 @@ fn report_verdict(verdict: Verdict) -> u8 {
       io.write_stdout("Not in order: record {later} belongs before record {earlier}\n")
       Exit.not_in_order.code
     }
-    :bad_line(line) => report_unchanged(:bad_line(line))
-    :stopped => report(:stopped, "stopped as asked, before the check was done. Nothing was changed")
+    :halted(:stopped) =>
+      report(:stopped, "stopped as asked, before the check was done. Nothing was changed")
+    :halted(halt) => report_unchanged(halt)
   }
 }
 
@@ -319,8 +322,5 @@ fn report(exit: Exit, message: Str) -> u8 {
 
 fn main() -> u8 {
   options = cli.read<Options>("tightsort") catch e { return cli.report(e) }
-  run(options) catch refusal {
-    if refusal is CalledOff(_) { return report_unchanged(:stopped) }
-    report(:refused, "{refusal}. Nothing was changed")
-  }
+  run(options) catch refusal { report(:refused, "{refusal}. Nothing was changed") }
 }
