@@ -7,16 +7,17 @@ import sockets { SignalQueue }
 import system
 import tasks
 import ./check { Verdict }
+import ./ending { Ending, code_for }
 import ./file_kind { FileKind }
 import ./halt { Halt }
 import ./memory
-import ./missing { Missing }
+import ./messages
 import ./options { Options }
 import ./plan { Plan }
 import ./preview
 import ./progress { Progress }
 import ./record_file { RecordFile }
-import ./session { Outcome }
+import ./session
 
 // The only change that the program makes to any file is to write over bytes that this one has.
 claim never uses files except [
@@ -31,17 +32,6 @@ claim before io.open_to_write(_, create, _) { not create }
 
 // Each write goes through the device, so the sort's proofs know of it.
 claim never uses RecordFile.write except [session.Session.write]
-
-// A wrong command line exits with 2.
-table Exit       | code: u8 {
-  done           | 0
-  refused        | 1
-  stopped        | 3
-  read_failed    | 4
-  may_be_damaged | 5
-  not_in_order   | 6
-  bad_line       | 7
-}
 
 spec fn kind_for(options: Options, contents: [u8]) -> FileKind {
   if not options.binary and file_kind.begins_as_text(contents) { :text } else { :binary }
@@ -82,22 +72,20 @@ fn attended<R: Owned, E>(work: fn(SignalQueue, edit Progress) -> R fails E) -> R
 fn show_preview_unless_stopped(chosen: Plan, unstored: Int, signals: SignalQueue) -> Halt? {
   claim if succeeds and result is none { show_preview(chosen: chosen) returned _ }
 
-  var halt: Halt? = none
+  var is_stopped = false
   tasks.cancel_when_with(
-    edit halt,
+    edit is_stopped,
     () => show_preview(chosen, unstored),
-    noted => {
-      if signals.next() is not none { noted = :stopped }
-    },
+    stopped => { stopped = signals.next() is not none },
   ) catch e {
-    if halt is none { fail e }
+    if not is_stopped { fail e }
   }
 
-  halt
+  if is_stopped { :stopped } else { none }
 }
 
 // A failure is a refusal, and comes before anything has changed.
-fn run(options: Options) -> u8 {
+fn run(options: Options) -> Ending {
   claim if options.check {
     RecordFile.write never called and io.open_to_write never called
   }
@@ -105,7 +93,7 @@ fn run(options: Options) -> u8 {
   if options.check { run_check(options) } else { run_sort(options) }
 }
 
-fn run_sort(options: Options) -> u8 {
+fn run_sort(options: Options) -> Ending {
   claim if fails { RecordFile.write never called }
   claim if options.preview { RecordFile.write never called }
 
@@ -127,10 +115,8 @@ fn run_sort(options: Options) -> u8 {
     }
   }
 
-  // The exit code is the one for the sort's own outcome.
   claim if succeeds and not options.preview {
-    (any session.run(_, _, _, _, _) returned outcome { result == exit_for(outcome) })
-      or (session.run never called and result == exit_for(:unchanged(:stopped)))
+    any sort_file(_, _, _) returned ending { result == ending }
   }
 
   path = options.file.path()
@@ -138,14 +124,13 @@ fn run_sort(options: Options) -> u8 {
     file = RecordFile.open_to_preview(path)
     _ = checked_kind(options, file)
     show_preview(make_plan(options, file), file.unstored)
-    return Exit.done.code
+    return :previewed
   }
 
-  (outcome, chosen) = attended((signals, edit display) => sort_file(options, signals, edit display))
-  report_outcome(outcome, chosen)
+  attended((signals, edit display) => sort_file(options, signals, edit display))
 }
 
-fn sort_file(options: Options, signals: SignalQueue, edit display: Progress) -> (Outcome, Plan) {
+fn sort_file(options: Options, signals: SignalQueue, edit display: Progress) -> Ending {
   claim if fails { RecordFile.write never called }
   claim before session.run(_, followed, _, _, _) { show_preview(chosen: followed) returned _ }
   claim before session.run(_, followed, _, _, _) {
@@ -172,89 +157,30 @@ fn sort_file(options: Options, signals: SignalQueue, edit display: Progress) -> 
     }
   }
 
+  // It ends with the sort's own outcome, unless it was stopped before the sort began.
+  claim if succeeds {
+    (any session.run(_, _, _, _, _) returned outcome { result is :sort(own, _) and own == outcome })
+      or (RecordFile.write never called and result is :sort(:unchanged(:stopped), _))
+  }
+
   file = RecordFile.open_to_sort(options.file.path())
   kind = checked_kind(options, file)
   chosen = make_plan(options, file)
   if show_preview_unless_stopped(chosen, file.unstored, signals) is some(halt) {
-    return (:unchanged(halt), chosen)
+    return :sort(:unchanged(halt), chosen.record_count())
   }
 
-  (session.run(file, chosen, kind, signals, edit display), chosen)
+  :sort(session.run(file, chosen, kind, signals, edit display), chosen.record_count())
 }
 
-// These are README.md's exit codes.
-spec fn exit_for(outcome: Outcome) -> Int {
-  match outcome {
-    :sorted(_) | :already_sorted(_) => 0
-    :unchanged(:fault(_)) => 1
-    :unchanged(:stopped) | :halted(:stopped) => 3
-    :unchanged(:read_failed(_)) | :halted(:read_failed(_)) => 4
-    :halted(:fault(_)) => 5
-    :unchanged(:bad_line(_)) | :halted(:bad_line(_)) => 7
-  }
-}
-
-fn report_outcome(outcome: Outcome, chosen: Plan) -> u8 {
-  claim result == exit_for(outcome)
-
-  records = chosen.record_count().with_noun("record", "records")
-  match outcome {
-    :sorted(missing) => {
-      report_missing(missing)
-      report(:done, "sorted {records}")
-    }
-    :already_sorted(missing) => {
-      report_missing(missing)
-      report(:done, "already sorted, {records}. Nothing was changed")
-    }
-    :unchanged(halt) => report_unchanged(halt)
-    :halted(halt) => report(exit_after(halt), "{reason_for(halt)}. {state_after(halt)}")
-  }
-}
-
-fn report_unchanged(halt: Halt) -> u8 {
-  claim result == exit_for(:unchanged(halt))
-
-  exit = if halt is :fault(_) { Exit.refused } else { exit_after(halt) }
-  report(exit, "{reason_for(halt)}. Nothing was changed")
-}
-
-fn reason_for(halt: Halt) -> Text {
-  match halt {
-    :stopped => "stopped as asked"
-    :bad_line(line) => "record {line.record.with_commas()} doesn't end with a line feed. "
-      + "Mend it, or give --binary if the file isn't text"
-    :read_failed(e) => "can't read {e}"
-    :fault(:write_failed(e)) => "can't write {e}"
-    :fault(:resized) => "another program changed the file's size during the sort"
-  }
-}
-
-table exit_after(halt: Halt) -> Exit {
-  :stopped        => :stopped
-  :bad_line(_)    => :bad_line
-  :read_failed(_) => :read_failed
-  :fault(_)       => :may_be_damaged
-}
-
-// What has become of a file that the sort has written.
-fn state_after(halt: Halt) -> Text {
-  match halt {
-    :stopped => "The file isn't sorted yet, but it has every record exactly once"
-    :bad_line(_) => "Earlier records may have been reordered, but it and all after it are untouched"
-    :read_failed(_) => "The sort has stopped, and all the records that it had read are written back"
-    :fault(_) => "THE FILE MAY BE DAMAGED: some records may be missing, and others repeated"
-  }
-}
-
-fn run_check(options: Options) -> u8 {
+fn run_check(options: Options) -> Ending {
   claim never uses files except [files.read]
   claim before check.run(_, _, _, budget, _, _) {
     if options.memory is some(limit) { budget <= max(limit.bytes, 0) }
   }
 
   // Whatever the file holds, the verdict that's reported is the true one.
-  claim before report_verdict(reported) {
+  claim before show_answer(reported) {
     every contents: List<u8> {
       if io.holds(options.file.path().display(), contents) {
         reported.is_true_of(options.shape(), kind_for(options, contents), contents)
@@ -263,7 +189,7 @@ fn run_check(options: Options) -> u8 {
   }
 
   claim if succeeds {
-    any report_verdict(_) returned code { result == code }
+    any show_answer(reported) returned _ { result == :check(reported) }
   }
 
   path = options.file.path()
@@ -280,47 +206,32 @@ fn run_check(options: Options) -> u8 {
     )
   })
 
-  report_verdict(verdict)
+  show_answer(verdict)
+  :check(verdict)
 }
 
-fn report_verdict(verdict: Verdict) -> u8 {
-  claim if succeeds {
-    result == match verdict {
-      :in_order(_, _) => 0
-      :misplaced(_) => 6
-      :halted(halt) => exit_for(:unchanged(halt))
-    }
-  }
-
-  match verdict {
-    :in_order(records, missing) => {
-      io.write_stdout("In order: {records.with_noun("record", "records")}\n")
-      report_missing(missing)
-      Exit.done.code
-    }
-    :misplaced(record) => {
-      (later, earlier) = (record.with_commas(), (record - 1).with_commas())
-      io.write_stdout("Not in order: record {later} belongs before record {earlier}\n")
-      Exit.not_in_order.code
-    }
-    :halted(:stopped) =>
-      report(:stopped, "stopped as asked, before the check was done. Nothing was changed")
-    :halted(halt) => report_unchanged(halt)
-  }
+fn show_answer(verdict: Verdict) {
+  if messages.answer(verdict) is some(line) { io.write_stdout("{line}\n") }
 }
 
-fn report_missing(missing: Missing) {
-  for line in missing.lines() { io.print_error(line) }
-}
+// Prints the last lines, and returns the exit code.
+fn report(ending: Ending) -> u8 {
+  claim result == code_for(ending)
 
-fn report(exit: Exit, message: Str) -> u8 {
+  exit = ending.exit()
+
   // A job that was asked to stop mustn't stay suspended just to say that it has.
   if exit is :stopped and progress.would_suspend() { return exit.code }
 
-  io.report(exit.code, "tightsort: {system.unquoted_line(message)}")
+  for line in messages.missing_numbers(ending) { io.print_error(line) }
+  line = messages.last_line(ending) else return exit.code
+  io.report(exit.code, "tightsort: {system.unquoted_line(line)}")
 }
 
 fn main() -> u8 {
+  claim every run_sort(_) returned ending { result == code_for(ending) }
+  claim every run_check(_) returned ending { result == code_for(ending) }
+
   options = cli.read<Options>("tightsort") catch e { return cli.report(e) }
-  run(options) catch refusal { report(:refused, "{refusal}. Nothing was changed") }
+  report(run(options) catch refusal { :refused("{refusal}") })
 }
