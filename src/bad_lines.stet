@@ -5,6 +5,10 @@ part proofs/bad_lines
 import ./lists
 import ./records { PositiveSize }
 
+// Only text can have bad lines. file_kind.stet guesses which a file is, but the stages can't import
+// that, since their `must not panic` would then cover the opening of the file too.
+pub type FileKind = text | binary
+
 // A file's first bad line. Records are counted from 1.
 pub data BadLine { record: Size }
 

@@ -4,8 +4,7 @@ part proofs/check
 import net { Net }
 import sockets { SignalQueue }
 import system { Stdout }
-import ./bad_lines { BadLine }
-import ./file_kind { FileKind }
+import ./bad_lines { BadLine, FileKind }
 import ./halt { Halt }
 import ./lists
 import ./missing { Missing }

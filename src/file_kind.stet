@@ -1,5 +1,6 @@
 // Guesses whether a file is text, from a look at its start. A bad line that's found in that look
 // usually means a wrong record size, so it's refused before anything has changed.
+import ./bad_lines { FileKind }
 import ./record_file { RecordFile }
 import ./records { PositiveSize }
 
@@ -7,9 +8,6 @@ const look_size = 64 << 10
 
 // The look isn't part of the plan's memory, so it reads only a little at a time.
 const chunk_size = 4 << 10
-
-// Only text can have bad lines.
-pub type FileKind = text | binary
 
 // `first_line_size` counts the line's ending.
 pub data EarlyBadLine { record_size: Size, first_line_size: Size }

@@ -6,9 +6,10 @@ import io
 import sockets { SignalQueue }
 import system
 import tasks
+import ./bad_lines { FileKind }
 import ./check { Verdict }
 import ./ending { Ending, code_for }
-import ./file_kind { FileKind }
+import ./file_kind
 import ./halt { Halt }
 import ./memory
 import ./messages

@@ -1,9 +1,8 @@
 // The first stage, which sorts each memory-sized piece where it lies.
 part proofs/pieces
 
-import ./bad_lines { BadLine }
+import ./bad_lines { BadLine, FileKind }
 import ./device { Device, keeps_records, overwritten }
-import ./file_kind { FileKind }
 import ./findings { Findings }
 import ./lists { cut, join }
 import ./piece_order { Index }

@@ -5,9 +5,8 @@ import sockets { SignalQueue }
 import system { Stdout }
 import tasks
 import unix { SignalKind }
-import ./bad_lines { BadLine }
+import ./bad_lines { BadLine, FileKind }
 import ./device { Device, Halted, Stage, overwritten }
-import ./file_kind { FileKind }
 import ./findings { Findings }
 import ./halt { Halt }
 import ./missing { Missing }

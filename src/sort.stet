@@ -4,10 +4,9 @@
 // calls.
 must not panic
 
-import ./bad_lines { BadLine }
+import ./bad_lines { BadLine, FileKind }
 import ./block_map { BlockMap }
 import ./device { Device, keeps_records }
-import ./file_kind { FileKind }
 import ./findings { Findings }
 import ./mapped { blocks_in, is_at_rest, view }
 import ./merge { Merger }
