@@ -64,7 +64,9 @@ type Session {
   have_stages_failed: ProofOnly<Bool> = proof_only(false),
 }
   claim @contents.size == @file.size
+  // A bad line only comes from the stages, which is how `sort` knows that it's the true one.
   claim if @halt is some(:bad_line(_)) { @have_stages_failed }
+  // So no write is ever tried after one has been skipped.
   claim every pub method {
     if (old self).is_called_off() { @is_called_off() }
   }
