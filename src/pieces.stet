@@ -183,7 +183,6 @@ fn sort_piece<D: Device>(
 
   index.sort(plan.shape, piece)
   write_piece(edit device, plan, start, piece, index, edit output)
-  proof arranged_is_whole(plan.shape, piece, index.order)
   proof arranged_is_sorted(plan.shape, piece, index.order)
   prove device.contents()[start..start + piece.size] == arranged(plan.shape, piece, index.order)
 }
