@@ -161,7 +161,9 @@ fn sort_file(options: Options, signals: SignalQueue, edit display: Progress) -> 
   // It ends with the sort's own outcome, unless it was stopped before the sort began.
   claim if succeeds {
     (any session.run(_, _, _, _, _) returned outcome { result is :sort(own, _) and own == outcome })
-      or (RecordFile.write never called and result is :sort(:unchanged(:stopped), _))
+      or (session.run never called
+        and RecordFile.write never called
+        and result is :sort(:unchanged(:stopped), _))
   }
 
   file = RecordFile.open_to_sort(options.file.path())
