@@ -89,7 +89,7 @@ The proofs assume that the disk gives back the right bytes, and that no other pr
 **This is proved too.**
 - The program creates, resizes, renames and removes no file, and never writes past the end that it last saw. A preview, a check or a refusal never writes at all.
 - A check's finding is true, whether that's a file in order, the first record out of place or the first bad line.
-- Under the guard for lines, no sort starts with a bad line in the first 65,536 bytes, and no other file is refused for that reason.
+- Under the guard for lines, no sort starts if a bad line lies wholly within the first 65,536 bytes, and no other file is refused for that reason.
 - The memory that a sort plans for is within `--memory`, and within the process's own limit.
 - From its first read of a piece to its last write, a sort can't crash on a bad index, an overflow or a full stack. Running out of memory isn't covered.
 - A sort's first write comes only after it has looked for a request to stop, and found none.
